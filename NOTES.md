@@ -1,0 +1,30 @@
+# Notes
+
+## Open questions
+The brief leaves these open. Each has the answer that the app goes by today.
+
+- **What is a minimum for a job title?** Titles have no order, so the outsider names the title that they expect. The answer is yes if it's the same, apart from capitals and spacing.
+- **What is a minimum for a start date?** It's a minimum length of service, given as a date. Starting on or before that date meets it. A fixed date can't turn a previewed no into a yes while the request waits.
+- **What is a yes or no if no minimum was named?** There's nothing to compare, so the employee chooses between the exact value and nothing.
+- **Is it a secret that someone works here?** Yes. A request about any address is accepted, and "No answer" reads the same whatever the reason for it.
+- **Who checks that an outsider is who they say?** The app confirms only their email address. It shows that to the employee and the clerk, who judge the rest.
+
+## Rules that always hold
+Who may see and do what:
+
+- **An outsider** is anyone with an account. They ask about an employee, withdraw their own requests, and read the responses that were released to them.
+- **An employee** is someone with a record. They see their own record, the requests about them and the copies of what was told, and choose what each answer says.
+- **A clerk** keeps the records, sees every request and copy, and releases responses. **An admin** is a clerk who also gives out roles.
+
+The rules:
+
+1. An outsider sees only answers that the employee allowed and a clerk released.
+2. Only the employee can allow an answer about them, and it's the answer that they previewed.
+3. A value equal to the minimum meets it.
+4. A yes or no gives away nothing but whether the minimum is met, and silence gives away nothing.
+5. Any change to a fact before release cancels the employee's consent to the answers about that fact, even if a yes would still be a yes, or the fact is changed back.
+6. Each response is kept, dated and word for word. Nobody can change or remove that copy.
+7. Only a clerk can change the facts, and never their own.
+8. No clerk can release a response that's about them, or that they asked for.
+9. A request is never reworded once it's sent, and only the outsider who sent it can withdraw it.
+10. Nothing is released for a request that was withdrawn or has expired.
