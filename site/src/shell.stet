@@ -1,0 +1,35 @@
+// The frame around every screen that needs an account.
+import icons { Icon }
+import router
+import ../../src/account
+import ./layout { Layout }
+
+pub view Shell(children: view()) in Layout {
+  live name = await Server.account.my_name()
+  live is_clerk = await Server.account.is_clerk()
+
+  task live { await Server.follow_changes() }
+
+  <div class="shell side">
+    <header>
+      <a class="brand" href="/"><Icon name={icons.stamp}/>"Verification desk"</a>
+      <nav>
+        if @is_clerk {
+          <NavLink section="employees"><Icon name={icons.contact}/>"Employees"</NavLink>
+          <NavLink section="people"><Icon name={icons.key_round}/>"People"</NavLink>
+        }
+      </nav>
+      <div class="row who">
+        <a href="/account">{@name}</a>
+        <button class="ghost small" on.click={Server.sign_out("/")}>"Sign out"</button>
+      </div>
+    </header>
+    <main class="flow">children()</main>
+  </div>
+}
+
+view NavLink(section: Str, children: view()) {
+  <a href="/{section}" aria-current={if router.segments().first() == section { "page" }}>
+    children()
+  </a>
+}
