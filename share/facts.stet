@@ -11,3 +11,30 @@ pub type Title = Text
 
 // `pay` is a year's pay, before tax.
 pub data Facts { title: Title, start_date: Date, pay: Dollars }
+
+pub table Topic | label: Str   | noun: Str {
+  title         | "Job title"  | "job title"
+  start_date    | "Start date" | "start date"
+  pay           | "Pay"        | "pay"
+}
+
+pub fn Facts.agrees_with(self, other: Facts, topic: Topic) -> Bool {
+  match topic {
+    :title => @title == other.title
+    :start_date => @start_date == other.start_date
+    :pay => @pay == other.pay
+  }
+}
+
+// The value as an outsider would read it.
+pub fn Facts.written(self, topic: Topic) -> Text {
+  match topic {
+    :title => @title
+    :start_date => written_date(@start_date)
+    :pay => "{@pay} a year"
+  }
+}
+
+pub fn written_date(date: Date) -> Text {
+  "{time.month_names[date.month - 1]} {date.day}, {date.year}"
+}

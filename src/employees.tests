@@ -1,6 +1,6 @@
 import test_tabs { css }
 import server/scenarios { TestClient, anonymous, checkpoint }
-import ../share/dollars { usd }
+import ../share/facts { usual_facts }
 import ./account { joined, mailed_code, signed_in }
 import ./main { play }
 import ./people
@@ -10,12 +10,6 @@ with scenarios
 
 pub fn address(name: Str) -> Email {
   Email.read("{name}@example.com") else panic("that isn't an address")
-}
-
-pub fn day(text: Str) -> Date { Date.parse(text) else panic("that isn't a date") }
-
-pub fn usual_facts() -> Facts {
-  Facts { title: "Site Engineer", start_date: day("2021-06-14"), pay: usd("84,000") }
 }
 
 // Adds a record with the usual facts, and has the employee accept their invitation.

@@ -1,7 +1,7 @@
 // These tests break each rule in `State.rules` on purpose. The mutations never do, so nothing else
 // would notice if a rule were weakened or removed.
 import ../share/dollars { usd }
-import ./employees { usual_facts }
+import ../share/facts { usual_facts }
 
 const eves_address = "eve@example.com"
 

@@ -1,0 +1,43 @@
+// What an outsider is told, for each choice that an employee can make.
+import ./facts { Facts, Topic }
+import ./questions { Question }
+
+pub type Choice = exact | yes_or_no | nothing
+
+// With neither part, this is silence.
+pub data Answer { value: Text? = none, is_met: Bool? = none }
+
+pub fn Answer.is_silent(self) -> Bool { @value is none and @is_met is none }
+
+// A question and its answer, in the words that the outsider reads.
+pub data Line { key topic: Topic, question: Text, answer: Answer }
+
+pub fn Line.new(question: Question, take answer: Answer) -> Line {
+  Line { topic: question.topic(), question: question.written(), answer }
+}
+
+// A yes or no needs a minimum to compare with.
+pub fn choices_for(question: Question) -> List<Choice> {
+  Choice.all.filter(choice => choice is not :yes_or_no or question.has_minimum())
+}
+
+pub fn answer(question: Question, facts: Facts, choice: Choice) -> Answer {
+  match choice {
+    :exact => Answer { value: facts.written(question.topic()), is_met: question.is_met_by(facts) }
+    :yes_or_no => Answer { is_met: question.is_met_by(facts) }
+    :nothing => Answer {}
+  }
+}
+
+// An outsider can't tell two employees apart by anything that they weren't allowed to learn.
+pub proof fn gives_away_no_more(question: Question, one: Facts, other: Facts, choice: Choice) {
+  claim answer(question, one, :nothing).is_silent()
+  claim if question.is_met_by(one) == question.is_met_by(other) {
+    answer(question, one, :yes_or_no) == answer(question, other, :yes_or_no)
+  }
+
+  // So a change to one fact never alters an answer about another.
+  claim if one.agrees_with(other, question.topic()) {
+    answer(question, one, choice) == answer(question, other, choice)
+  }
+}

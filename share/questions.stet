@@ -1,0 +1,61 @@
+// What an outsider can ask, and how it's compared with the facts.
+import time { Date }
+import unicode
+import ./dollars { Dollars }
+import ./facts { Facts, Title, Topic, written_date }
+
+pub table Period | in_a_year: Int {
+  year           | 1
+  month          | 12
+}
+
+pub data MinimumPay { amount: Dollars, period: Period }
+
+// Each case holds the minimum to be met, if the outsider named one.
+pub type Question = title(expected: Title?) | start_date(latest: Date?) | pay(least: MinimumPay?)
+
+pub fn Question.topic(self) -> Topic {
+  match self {
+    :title(_) => :title
+    :start_date(_) => :start_date
+    :pay(_) => :pay
+  }
+}
+
+pub fn Question.has_minimum(self) -> Bool {
+  self is :title(some(_)) | :start_date(some(_)) | :pay(some(_))
+}
+
+pub fn Question.written(self) -> Text {
+  match self {
+    :title(none) => "What is their job title?"
+    :title(some(expected)) => "Is their job title “{expected}”?"
+    :start_date(none) => "What is their start date?"
+    :start_date(some(latest)) => "Is their start date on or before {written_date(latest)}?"
+    :pay(none) => "What is their pay, before tax?"
+    :pay(some(least)) => "Is their pay at least {least.amount} a {least.period.name}, before tax?"
+  }
+}
+
+// Returns none if the question has no minimum. A monthly one is multiplied up to a year, so that
+// nothing is rounded.
+pub fn Question.is_met_by(self, facts: Facts) -> Bool? {
+  claim match self {
+    :pay(some(MinimumPay { amount, period: :year })) => result == (facts.pay.cents >= amount.cents)
+    :pay(some(MinimumPay { amount, period: :month })) =>
+      result == (facts.pay.cents >= 12 * amount.cents)
+    :start_date(some(latest)) => result == (facts.start_date == latest or facts.start_date < latest)
+    :title(some(expected)) => result is not none and (facts.title != expected or result == true)
+    else => result is none
+  }
+
+  match self {
+    :title(expected) => title_key(facts.title) == title_key(try expected)
+    :start_date(latest) => facts.start_date <= try latest
+    :pay(least) => facts.pay.cents >= (try least).cents_a_year()
+  }
+}
+
+fn MinimumPay.cents_a_year(self) -> Int { @amount.cents * @period.in_a_year }
+
+fn title_key(title: Str) -> Text { unicode.name_key(title.words().list().join(" ")) }

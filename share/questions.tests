@@ -1,0 +1,37 @@
+import ./dollars { usd }
+import ./facts { day, usual_facts }
+
+pub fn pay_of_at_least(amount: Str, period: Period = :year) -> Question {
+  :pay(MinimumPay { amount: usd(amount), period })
+}
+
+test "pay that equals the minimum meets it, and a cent less doesn't" {
+  expect pay_of_at_least(each("83,999.99", "84,000")).is_met_by(usual_facts()) == true
+  expect pay_of_at_least("84,000.01").is_met_by(usual_facts()) == false
+}
+
+test "a monthly minimum isn't helped by rounding" {
+  question = pay_of_at_least("7,000", :month)
+  expect question.is_met_by(usual_facts()) == true
+  expect question.is_met_by(Facts { ..usual_facts(), pay: usd("83,999.99") }) == false
+}
+
+test "starting on the day named meets it, and a day later doesn't" {
+  latest = day(each("2021-06-14", "2021-07-01", "2022-01-01", "9999-12-31"))
+  too_early = day(each("2021-06-13", "2021-05-31", "2020-12-31"))
+  expect Question.start_date(latest).is_met_by(usual_facts()) == true
+  expect Question.start_date(too_early).is_met_by(usual_facts()) == false
+}
+
+test "a title has to match whole, apart from capitals and spacing" {
+  expect Question.title(" site  ENGINEER ").is_met_by(usual_facts()) == true
+  other: Title = each("Engineer", "Senior Site Engineer")
+  expect Question.title(other).is_met_by(usual_facts()) == false
+}
+
+test "a question is written with its minimum" {
+  expect pay_of_at_least("4500", :month).written()
+    == "Is their pay at least $4,500 a month, before tax?"
+  expect Question.start_date(day("2026-12-01")).written()
+    == "Is their start date on or before December 1, 2026?"
+}
