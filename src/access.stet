@@ -1,7 +1,7 @@
 // Who may see and do what. Queries and mutations get their rows from these functions, and don't
 // test the user themselves.
 import calls
-import server/backend { User }
+import server/backend { Tx, User }
 import server/private_rows { Private }
 import ./record { Record }
 import ./roles { Role }
@@ -17,12 +17,8 @@ pub fn read_record(user: User, stored: Private<Record>) -> Record? {
   stored.read(private_rows.read_as(if is_clerk(user) { stored.owner } else { user.id }))
 }
 
-pub fn may_keep_record(user: User, employee_id: Str) -> Bool {
-  is_clerk(user) and user.id != employee_id
-}
-
-pub fn check_may_keep_record(user: User, employee_id: Str) {
-  if not may_keep_record(user, employee_id) {
+pub fn check_may_keep_record(tx: Tx, employee_id: Str) {
+  if tx.user_id == employee_id {
     fail calls.forbidden("Your own record has to be kept by another clerk.")
   }
 }

@@ -56,7 +56,7 @@ NewEmployee is backend.Change {
 
     account = tx.members.by_name(@email)
       else password_reset.invite(edit tx, @email, members.as_staff(staff), database)
-    access.check_may_keep_record(User.of_staff(staff), account.id)
+    access.check_may_keep_record(tx, account.id)
     if not db.names.has(account.id) { db.names.insert(account.id, @name) }
 
     record = Record { name: @name, facts: @facts, updated_at: tx.now }
