@@ -28,3 +28,8 @@ The rules:
 8. No clerk can release a response that's about them, or that they asked for.
 9. A request is never reworded once it's sent, and only the outsider who sent it can withdraw it.
 10. Nothing is released for a request that was withdrawn or has expired.
+
+## Other rules
+- Pay is a year's pay in dollars, before tax. A monthly minimum is multiplied by 12, so nothing is rounded.
+- A request expires 30 days after it's sent.
+- An outsider has one request waiting about an address at a time, sends at most 20 in any 24 hours, and can't ask about their own address.

@@ -4,7 +4,9 @@ import calls
 import server/backend { Tx, User }
 import server/private_rows { Private }
 import ./record { Record }
+import ./request { Request }
 import ./roles { Role }
+import ./state { State }
 
 pub fn is_clerk(user: User) -> Bool { user.role >= Role.clerk.rank() }
 
@@ -21,4 +23,22 @@ pub fn check_may_keep_record(tx: Tx, employee_id: Str) {
   if tx.user_id == employee_id {
     fail calls.forbidden("Your own record has to be kept by another clerk.")
   }
+}
+
+// ## Requests
+// Someone who may not see a request is told that there's no such thing.
+
+const no_such_request = "We can't find that request."
+
+pub fn own_request(db: State, user: User, id: Str) -> Request {
+  if db.requests.get(id) is some(request) and request.asker_id == user.id { return request }
+  fail calls.not_found(no_such_request)
+}
+
+pub fn requests_by(db: State, user: User) -> List<(Text, Request)> {
+  newest_first(db.requests.all_with_key(it => it.asker, user.id).to_list())
+}
+
+fn newest_first(requests: [(Text, Request)]) -> List<(Text, Request)> {
+  requests.sorted_by(((_, request)) => request.inquiry.asked_at).reversed()
 }

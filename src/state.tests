@@ -2,6 +2,8 @@
 // would notice if a rule were weakened or removed.
 import ../share/dollars { usd }
 import ../share/facts { usual_facts }
+import ../share/questions { pay_of_at_least }
+import ./request { Asker, Inquiry }
 
 const eves_address = "eve@example.com"
 
@@ -9,9 +11,24 @@ fn eves_record() -> Record {
   Record { name: "Eve", facts: usual_facts(), updated_at: Moment.epoch() }
 }
 
+fn lous_request() -> Request {
+  inquiry = Inquiry {
+    asker: Asker { name: "Lou", email: "lou@example.com", organization: "Harbor", kind: :landlord },
+    employee_name: "Eve",
+    employee_email: eves_address,
+    purpose: "A lease",
+    questions: [:title(none), pay_of_at_least("50,000")],
+    asked_at: Moment.epoch(),
+    expires_at: Moment.epoch() + 1h,
+  }
+
+  Request { asker_id: "lou", inquiry }
+}
+
 fn sample_state() -> State {
   var sample = State {}
   sample.records.insert(eves_address, Private("eve", eves_record()))
+  sample.requests.insert("1", lous_request())
   sample
 }
 
@@ -46,4 +63,16 @@ test "only a clerk can change the facts, and never their own" {
   expect broken_rule("eve", each(:member, :clerk), give_raise) == rule
   expect broken_rule("lou", :member, give_raise) == rule
   expect broken_rule("lou", :member, db => db.records.remove(eves_address)) == rule
+}
+
+test "a request is never reworded, and only its sender withdraws it" {
+  rule = "a request is never reworded, and only its sender withdraws it"
+  withdrawn = Request { ..lous_request(), is_withdrawn: true }
+  expect broken_rule("lou", :member, db => db.requests.put("1", withdrawn)) is none
+  expect broken_rule("cal", :clerk, db => db.requests.put(each("1", "2"), withdrawn)) == rule
+  expect broken_rule("lou", :member, db => db.requests.remove("1")) == rule
+
+  var reworded = lous_request()
+  reworded.inquiry.questions[1] = pay_of_at_least("80,000")
+  expect broken_rule("lou", :member, db => db.requests.put("1", reworded)) == rule
 }

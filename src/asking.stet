@@ -1,0 +1,123 @@
+// An outsider's side of the desk. Nothing that they're sent depends on a personnel record, so they
+// can't tell who works here, or what an employee has chosen.
+import calls
+import email { Email }
+import time { Date }
+import server/backend { After, Now, Tx, User }
+import ../share/dollars { Dollars }
+import ../share/facts { Name, Title, Topic }
+import ../share/questions { MinimumPay, Period, Question }
+import ./access
+import ./account
+import ./request { Asker, AskerKind, Inquiry, Organization, Purpose, Request, Status }
+import ./state { State }
+
+const time_to_answer = 24h * 30
+const max_requests_a_day = 20
+
+pub data OwnRequest { key id: Text, inquiry: Inquiry, status: Status }
+
+fn OwnRequest.new(db: State, id: Str, request: Request, now: Moment) -> OwnRequest {
+  OwnRequest { id, inquiry: request.inquiry, status: db.status(id, request, now) }
+}
+
+export query list(user: User, db: State, now: Now) -> List<OwnRequest> {
+  access.requests_by(db, user).map(((id, request)) => OwnRequest(db, id, request, now))
+}
+
+export query one(user: User, db: State, now: Now, id: Text) -> OwnRequest {
+  OwnRequest(db, id, access.own_request(db, user, id), now)
+}
+
+export mutation withdraw(user: User, edit db: State, edit tx: Tx, id: Text) {
+  request = access.own_request(db, user, id)
+  db.check_is_open(id, request, tx.now)
+  db.requests.put(id, Request { ..request, is_withdrawn: true })
+}
+
+// A minimum counts only if its topic is among `topics`.
+pub data RequestForm {
+  kind: AskerKind,
+  organization: Organization,
+  employee_name: Name,
+  employee_email: Email,
+  purpose: Purpose,
+  topics: List<Topic>,
+  expected_title: Title? = none,
+  latest_start: Date? = none,
+  least_pay: Dollars? = none,
+  period: Period = :year,
+}
+
+fn RequestForm.questions(self) -> List<Question> {
+  Topic.all.filter(topic => @topics.has(topic)).map(topic => match topic {
+    :title => Question.title(@expected_title)
+    :start_date => Question.start_date(@latest_start)
+    :pay => Question.pay(@least_pay.map(amount => MinimumPay { amount, period: @period }))
+  })
+}
+
+// Returns the new request's id.
+export mutation ask(_: User, asked: RequestForm) -> After<NewRequest, Text> {
+  if asked.topics.is_empty() {
+    fail calls.invalid("Ask at least one question.", field: "topics")
+  }
+
+  After(NewRequest { id: random_reference(), asked })
+}
+
+// Ids from a counter would show outsiders how busy the desk is. This one can also be read out over
+// the phone, since it has no characters that look alike.
+fn random_reference() -> Text {
+  alphabet = "23456789ABCDEFGHJKMNPQRSTVWXYZ"
+  var reference = ""
+  for position in 0..12 {
+    if position is 4 | 8 { reference.add("-") }
+    reference.push(alphabet[Random.below(alphabet.size)])
+  }
+
+  reference
+}
+
+data NewRequest { id: Text, asked: RequestForm }
+
+NewRequest is backend.Change {
+  fn save(self, user: User, edit db: State, edit tx: Tx) -> Text {
+    RequestForm { kind, organization, employee_name, employee_email, purpose, .. } = @asked
+    email = tx.members.get(user.id)?.name else fail calls.refusal(:signed_out)
+    inquiry = Inquiry {
+      asker: Asker { name: account.name_of(db, user.id), email, organization, kind },
+      employee_name,
+      employee_email: "{employee_email}",
+      purpose,
+      questions: @asked.questions(),
+      asked_at: tx.now,
+      expires_at: tx.now + time_to_answer,
+    }
+
+    check_may_ask(db, user, inquiry)
+    db.requests.insert(@id, Request { asker_id: tx.user_id, inquiry })
+    @id
+  }
+}
+
+fn check_may_ask(db: State, user: User, inquiry: Inquiry) {
+  (address, now) = (inquiry.employee_email, inquiry.asked_at)
+  if address == inquiry.asker.email {
+    fail calls.invalid("That's your own address. Enter the employee's.", field: "employee_email")
+  }
+
+  earlier = list(user, db, now)
+  if earlier.any(it => it.status is :open and it.inquiry.employee_email == address) {
+    fail calls.invalid(
+      "You already have a request waiting about them. To ask something else, withdraw it first.",
+      field: "employee_email",
+    )
+  }
+
+  if earlier.count(it => now - it.inquiry.asked_at < 24h) >= max_requests_a_day {
+    fail calls.invalid(
+      "You can send {max_requests_a_day} requests a day. Please try again tomorrow."
+    )
+  }
+}

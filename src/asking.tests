@@ -1,0 +1,90 @@
+import server/scenarios { TestClient, anonymous, kill, start, wait }
+import ../share/dollars { usd }
+import ../share/facts { day }
+import ./account { joined, signed_in }
+import ./employees { address }
+import ./main { play }
+
+with scenarios
+
+// Asks all three questions. The usual facts just meet both minimums.
+pub fn form_about(name: Str) -> RequestForm {
+  RequestForm {
+    kind: :landlord,
+    organization: "Harbor Lettings",
+    employee_name: name,
+    employee_email: address(name),
+    purpose: "Lease of 12 Quay Street",
+    topics: [:title, :start_date, :pay],
+    latest_start: day("2021-06-14"),
+    least_pay: usd("7,000"),
+    period: :month,
+  }
+}
+
+pub fn ask_about(outsider: TestClient, name: Str) -> Text {
+  outsider.send(Server.asking.ask(form_about(name)))
+}
+
+test "each topic is asked once, and a minimum for any other is ignored" {
+  asked = RequestForm { ..form_about("eve"), topics: [:start_date, :title, :start_date] }
+  expect asked.questions() == [:title(none), :start_date(day("2021-06-14"))]
+}
+
+test "a request needs a question, and someone else to be about" {
+  play(() => {
+    lou = joined("lou")
+    expect lou.send(Server.asking.ask(RequestForm { ..form_about("eve"), topics: [] })) fails e
+      and e.message == "Ask at least one question."
+    expect ask_about(lou, "lou") fails e and e.message.contains("your own address")
+    expect ask_about(anonymous(), "eve") fails e and e.kind is :signed_out
+  })
+}
+
+test "only its sender sees or withdraws a request, and may then ask again" {
+  play(() => {
+    (lou, mal) = (joined("lou"), joined("mal"))
+    id = ask_about(lou, "eve")
+    expect mal.send(Server.asking.list()).is_empty()
+    expect mal.send(Server.asking.one(id)) fails e and e.kind is :not_found
+    expect mal.send(Server.asking.withdraw(id)) fails e and e.kind is :not_found
+
+    expect ask_about(lou, "EVE") fails e and e.message.contains("already have a request waiting")
+    lou.send(Server.asking.withdraw(id))
+    wait(1s)
+    _ = ask_about(lou, "eve")
+    expect lou.send(Server.asking.list()).map(it => it.status) == [:open, :withdrawn]
+  })
+}
+
+test "nobody sends more than 20 requests in a day, even by withdrawing them" {
+  play(() => {
+    lou = joined("lou")
+    for _ in 0..20 { lou.send(Server.asking.withdraw(ask_about(lou, "eve"))) }
+    expect ask_about(lou, "eve") fails e and e.message.contains("20 requests a day")
+    wait(24h)
+    _ = ask_about(signed_in("lou"), "eve")
+  })
+}
+
+test "a request expires after 30 days" {
+  play(() => {
+    id = ask_about(joined("lou"), "eve")
+    wait(719h)
+    expect signed_in("lou").send(Server.asking.one(id)).status is :open
+    wait(1h)
+    expect signed_in("lou").send(Server.asking.one(id)).status is :expired
+  })
+}
+
+test "a request is saved once, even if it's sent again after the server is killed" {
+  play(() => {
+    lou = joined("lou")
+    same_call = lou.with_header("idempotency-key", "k1")
+    id = ask_about(same_call, "eve")
+    kill()
+    start([])
+    expect ask_about(same_call, "eve") == id
+    expect lou.send(Server.asking.list()).size == 1
+  })
+}
