@@ -7,6 +7,17 @@
 
 .who { justify-content: space-between }
 .short-form { max-width: 30rem }
+.under, .details small { display: block; color: var(--muted-foreground) }
+
+.details { display: grid; grid-template-columns: repeat(auto-fit, minmax(9.5rem, 1fr)); gap: 1rem 1.5rem; padding-block: 1rem; border-block: 1px solid var(--border) }
+.details > div { display: block }
+.details dt { font-size: .8125rem; color: var(--muted-foreground) }
+.details dd { margin: 0; overflow-wrap: anywhere }
+
+.steps { display: grid; gap: 1.25rem; padding: 0; list-style: none; counter-reset: step }
+.steps li { position: relative; padding-inline-start: 3rem; color: var(--muted-foreground); counter-increment: step }
+.steps li::before { content: counter(step); position: absolute; inset-inline-start: 0; display: grid; place-items: center; width: 2.125rem; height: 2.125rem; border: 1.5px solid; border-radius: 50%; color: var(--primary-text); font: 600 1rem var(--font-heading) }
+.steps strong { display: block; color: var(--foreground) }
 
 .sign-in { width: 100%; max-width: 24rem; margin-inline: auto }
 .signed-out { visibility: hidden }

@@ -1,3 +1,4 @@
+import test_tabs { css }
 import server/scenarios { TestClient, anonymous, kill, start, wait }
 import ../share/dollars { usd }
 import ../share/facts { day }
@@ -86,5 +87,43 @@ test "a request is saved once, even if it's sent again after the server is kille
     start([])
     expect ask_about(same_call, "eve") == id
     expect lou.send(Server.asking.list()).size == 1
+  })
+}
+
+// ## Through the page
+
+test "a lender asks two questions, and then withdraws them" with test_tabs {
+  play(() => {
+    tab = joined("lou").open_tab("/requests")
+    tab.click("Ask about an employee")
+    tab.type("Employee's name", "Eve Marsh")
+    tab.type("Employee's work email", "eve@example.com")
+    tab.type("What it's for", "A car loan")
+    tab.type("Your company", "Tern Bank")
+    tab.type("You are a", "Lender")
+    tab.click("Send the request")
+    expect tab.is_visible("Ask at least one question.")
+
+    tab.click("Start date")
+    tab.click("6 months ago")
+    tab.click("Pay")
+    tab.type("At least, in dollars", "4,500")
+    tab.type("Per", "month")
+    tab.set_network(each(:ok, :lost_reply(1)))
+    tab.click("Send the request")
+    wait(45s)
+    expect tab.texts(css("main li")) == [
+      "Is their start date on or before September 1, 2026?",
+      "Is their pay at least $4,500 a month, before tax?",
+    ]
+    expect tab.has_text(css(".details"), "lou, lender") and tab.is_visible("Expires Mar 31, 2027")
+
+    tab.click("Withdraw the request")
+    tab.click("Withdraw")
+    tab.click("My requests")
+    expect tab.texts(css("tbody td"))[1..] == ["Start date, Pay", "Mar 1, 2027", "Withdrawn"]
+
+    tab.click("Ask about an employee")
+    expect tab.value("Your company") == "Tern Bank" and tab.value("You are a") == "lender"
   })
 }

@@ -18,6 +18,7 @@ pub view Shell(children: view()) in Layout {
           <NavLink section="employees"><Icon name={icons.contact}/>"Employees"</NavLink>
           <NavLink section="people"><Icon name={icons.key_round}/>"People"</NavLink>
         }
+        <NavLink section="requests"><Icon name={icons.send}/>"My requests"</NavLink>
       </nav>
       <div class="row who">
         <a href="/account">{@name}</a>

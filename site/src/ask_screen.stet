@@ -1,0 +1,136 @@
+// The form on which a landlord or a lender asks about an employee.
+import locale
+import router
+import time { Date }
+import ../../share/facts { Topic }
+import ../../share/questions { Period }
+import ../../src/asking
+import ../../src/request { Asker }
+import ./layout { Field }
+import ./shell { Shell }
+
+view AskScreen() at "/ask" in Shell {
+  live earlier = await Server.asking.list()
+
+  <title>"Ask about an employee"</title>
+  <hgroup>
+    <h1>"Ask about an employee"</h1>
+    <p>"They'll see all that you write here, and choose what each answer says."</p>
+  </hgroup>
+  <form
+    class="ask"
+    on.submit={
+      id = await Server.asking.ask(form)
+      router.push("/requests/{id}")
+    }
+  >
+    <div class="stack">
+      <h2>"Who it's about"</h2>
+      <div class="pair">
+        <Field label="Employee's name" name="employee_name" required autocomplete="off"/>
+        <Field
+          label="Employee's work email"
+          name="employee_email"
+          type="email"
+          required
+          autocomplete="off"
+        />
+      </div>
+      <Field
+        label="What it's for"
+        hint="Such as the address of the lease, or the kind of loan."
+        name="purpose"
+        required
+      />
+      <h2>"Who is asking"</h2>
+      <AskerFields last_time={@earlier.first()?.inquiry.asker}/>
+    </div>
+    <div class="stack">
+      <h2>"What you need to know"</h2>
+      <QuestionFields/>
+    </div>
+    <footer><button class="primary">"Send the request"</button></footer>
+  </form>
+}
+
+view AskerFields(last_time: Asker?) {
+  <div class="pair">
+    <Field
+      label="Your company"
+      name="organization"
+      value={last_time?.organization else ""}
+      required
+      autocomplete="organization"
+    />
+    <label>
+      "You are a"
+      <select name="kind" value={last_time?.kind.name else "landlord"}>
+        <option value="landlord">"Landlord"</option>
+        <option value="lender">"Lender"</option>
+      </select>
+    </label>
+  </div>
+}
+
+view QuestionFields() {
+  <fieldset name="topics" class="topics">
+    <p class="muted">
+      "A minimum is optional. Naming one lets them answer with just a yes or no, and a value that equals it meets it."
+    </p>
+    <TopicBox topic={:title}>
+      <Field label="Title that you expect" name="expected_title" autocomplete="off"/>
+    </TopicBox>
+    <TopicBox topic={:start_date}><LatestStartField/></TopicBox>
+    <TopicBox topic={:pay}>
+      <div class="pair">
+        <Field
+          label="At least, in dollars"
+          name="least_pay"
+          inputmode="decimal"
+          autocomplete="off"
+        />
+        <label>
+          "Per"
+          <select name="period" value="year">
+            for period in Period.all { <option value={period.name}>{period.name}</option> }
+          </select>
+        </label>
+      </div>
+    </TopicBox>
+  </fieldset>
+}
+
+view TopicBox(topic: Topic, children: view()) {
+  var is_asked = false
+
+  <div class="topic" class.asked={@is_asked}>
+    <label>
+      <input type="checkbox" name="topics" value={topic.name} on.change={@is_asked = checked}/>
+      {topic.label}
+    </label>
+    if @is_asked { children() }
+  </div>
+}
+
+table Service | months: Int | label: Str {
+  half_year   | 6           | "6 months ago"
+  one_year    | 12          | "1 year ago"
+  two_years   | 24          | "2 years ago"
+}
+
+view LatestStartField() {
+  var latest: Date? = none
+
+  <Field label="Started on or before" name="latest_start" type="date" value={edit @latest}/>
+  <div class="row">
+    for service in Service.all {
+      <button
+        type="button"
+        class="small"
+        on.click={@latest = locale.local_date(Clock.now())?.plus_months(-service.months)}
+      >
+        {service.label}
+      </button>
+    }
+  </div>
+}

@@ -1,0 +1,30 @@
+// How a request is described, to the outsider, the employee and the clerks alike.
+import locale
+import ../../src/request { Inquiry }
+
+pub fn topics_of(inquiry: Inquiry) -> Text {
+  inquiry.questions.map(question => Text(question.topic().label)).join(", ")
+}
+
+pub view InquiryDetails(id: Str, inquiry: Inquiry, is_open: Bool) {
+  asker = inquiry.asker
+
+  <dl class="details">
+    <div>
+      <dt>"Asked by"</dt><dd>"{asker.name}, {asker.kind.name}"<small>{asker.email}</small></dd>
+    </div>
+    <div>
+      <dt>"About"</dt><dd>{inquiry.employee_name}<small>{inquiry.employee_email}</small></dd>
+    </div>
+    <div>
+      <dt>"Asked on"</dt>
+      <dd>
+        {locale.moment_date(inquiry.asked_at)}
+        if is_open {
+          <small>"Expires {locale.moment_date(inquiry.expires_at)}"</small>
+        }
+      </dd>
+    </div>
+    <div><dt>"Reference"</dt><dd>{id}</dd></div>
+  </dl>
+}

@@ -1,0 +1,135 @@
+// An outsider's own requests, as a list and one at a time.
+import fields
+import icons { Icon }
+import locale
+import extra/data_table { DataTable, column }
+import widgets/dialog
+import ../../src/asking { OwnRequest }
+import ../../src/request { Status }
+import ./inquiry { InquiryDetails, topics_of }
+import ./shell { Shell }
+
+data Row { id: Text, name: Text, email: Text, topics: Text, asked_at: Moment, status: Status }
+
+Row is fields.Fields
+
+fn Row.new(request: OwnRequest) -> Row {
+  OwnRequest { id, inquiry, status, .. } = request
+  Row {
+    id,
+    name: inquiry.employee_name,
+    email: inquiry.employee_email,
+    topics: topics_of(inquiry),
+    asked_at: inquiry.asked_at,
+    status,
+  }
+}
+
+view RequestsScreen() at "/requests" in Shell {
+  live requests = await Server.asking.list()
+
+  <title>"My requests"</title>
+  <header>
+    <hgroup><h1>"My requests"</h1><p>"What you've asked, and what you were told."</p></hgroup>
+    <a class="button primary" href="/ask"><Icon name={icons.plus}/>"Ask about an employee"</a>
+  </header>
+  if @requests.is_empty() {
+    <HowItWorks/>
+  } else {
+    <RequestTable rows={@requests.map(it => Row(it))}/>
+  }
+}
+
+pub view HowItWorks() {
+  <ol class="steps">
+    <li>
+      <strong>"A landlord or lender asks"</strong>
+      "about a job title, a start date or pay, and may name a minimum."
+    </li>
+    <li>
+      <strong>"The employee chooses"</strong>
+      "the exact value, only a yes or no, or nothing, for each question."
+    </li>
+    <li>
+      <strong>"A personnel clerk releases"</strong>
+      "the response, and everyone keeps the same dated copy."
+    </li>
+  </ol>
+}
+
+view RequestTable(rows: List<Row>) {
+  live columns = [
+    column("name", "About", also_shows: ["email", "id"]),
+    column("topics", "Questions", sortable: false),
+    column("asked_at", "Asked"),
+    column("status", "Status"),
+  ]
+  live table = data_table.table(rows, row => row.id, @columns)
+
+  <DataTable table={@table} label="My requests">
+    view cell(row, field) {
+      match field {
+        "name" => {
+          <a class="row-link" href="/requests/{row.id}">{row.name}</a>
+          <small class="under">{row.email}</small>
+        }
+        "asked_at" => "{locale.moment_date(row.asked_at)}"
+        "status" => <StatusBadge status={row.status}/>
+        else => "{@table.cell_text(row, field)}"
+      }
+    }
+  </DataTable>
+}
+
+view StatusBadge(status: Status) {
+  match status {
+    :open => <span class="badge warning">"Waiting"</span>
+    :withdrawn => <span class="badge">"Withdrawn"</span>
+    :expired => <span class="badge">"Expired"</span>
+  }
+}
+
+view RequestScreen(id: Text) at "/requests/{id}" in Shell {
+  live request = await Server.asking.one(id)
+  live asked = @request.inquiry
+
+  <title>"About {@asked.employee_name}"</title>
+  <header>
+    <hgroup><h1>"About {@asked.employee_name}"</h1><p>{@asked.purpose}</p></hgroup>
+    <StatusBadge status={@request.status}/>
+  </header>
+  <InquiryDetails id={id} inquiry={@asked} is_open={@request.status is :open}/>
+  <Unanswered request={@request}/>
+}
+
+view Unanswered(request: OwnRequest) {
+  <h2>"You asked"</h2>
+  <ul class="list">
+    for question in request.inquiry.questions key question.topic() { <li>{question.written()}</li> }
+  </ul>
+  if request.status is :open {
+    <p class="muted">
+      "The employee chooses what each answer says, and then a clerk releases the response."
+    </p>
+    <div>
+      <button
+        on.click={
+          if await dialog.confirm(
+            "Withdraw this request?",
+            detail: "You won't get a response to it.",
+            accept: "Withdraw",
+            is_destructive: true,
+          ) {
+            await Server.asking.withdraw(request.id)
+          }
+        }
+      >
+        "Withdraw the request"
+      </button>
+    </div>
+  } else {
+    <p class="muted">
+      "This request closed without a response. You can " <a href="/ask">"ask again"</a> "."
+    </p>
+  }
+}
