@@ -19,6 +19,18 @@ pub fn read_record(user: User, stored: Private<Record>) -> Record? {
   stored.read(private_rows.read_as(if is_clerk(user) { stored.owner } else { user.id }))
 }
 
+// A record that the user may see. Only this module can make one.
+pub check Employee { pub readonly id: Text, pub readonly email: Text, pub readonly record: Record }
+
+pub fn find_employee(db: State, user: User, id: Str) -> Employee? {
+  (email, stored) = try db.records.find(it => it.account, id)
+  Employee { id: stored.owner, email, record: try read_record(user, stored) }
+}
+
+pub fn own_record(db: State, user: User) -> Employee {
+  find_employee(db, user, user.id) else fail calls.not_found("There's no personnel record for you.")
+}
+
 pub fn check_may_keep_record(tx: Tx, employee_id: Str) {
   if tx.user_id == employee_id {
     fail calls.forbidden("Your own record has to be kept by another clerk.")
@@ -37,6 +49,18 @@ pub fn own_request(db: State, user: User, id: Str) -> Request {
 
 pub fn requests_by(db: State, user: User) -> List<(Text, Request)> {
   newest_first(db.requests.all_with_key(it => it.asker, user.id).to_list())
+}
+
+pub fn request_about(db: State, employee: Employee, id: Str) -> Request {
+  if db.requests.get(id) is some(request) and request.inquiry.employee_email == employee.email {
+    return request
+  }
+
+  fail calls.not_found(no_such_request)
+}
+
+pub fn requests_about(db: State, employee: Employee) -> List<(Text, Request)> {
+  newest_first(db.requests.all_with_key(it => it.employee, employee.email).to_list())
 }
 
 fn newest_first(requests: [(Text, Request)]) -> List<(Text, Request)> {

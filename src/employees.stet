@@ -14,7 +14,7 @@ import ./record { Record }
 import ./state { database, State }
 
 // The list leaves out pay, since it's often on show at a clerk's desk.
-pub data Employee {
+pub data Listed {
   key id: Text,
   name: Text,
   email: Text,
@@ -23,12 +23,12 @@ pub data Employee {
   updated_at: Moment,
 }
 
-pub Employee is fields.Fields
+pub Listed is fields.Fields
 
-export query list(staff: Staff, db: State) -> List<Employee> {
+export query list(staff: Staff, db: State) -> List<Listed> {
   db.records.all().to_list().filter_map(((email, stored)) => {
     Record { name, facts, updated_at, .. } = try access.read_record(User.of_staff(staff), stored)
-    Employee {
+    Listed {
       id: stored.owner,
       name,
       email,

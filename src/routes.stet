@@ -4,6 +4,7 @@ import server/http
 import ./account
 import ./account_mail
 import ./asking
+import ./consent
 import ./employees
 import ./people
 import ./reset
@@ -20,6 +21,7 @@ pub fn config() -> http.Config {
 pub fn add(edit router: backend.Router) {
   account.add_routes(edit router)
   asking.add_routes(edit router)
+  consent.add_routes(edit router)
   employees.add_routes(edit router)
   people.add_routes(edit router)
   reset.add_routes(edit router)

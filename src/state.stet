@@ -9,6 +9,7 @@ import ../share/facts { Name }
 import ./record { Record }
 import ./request { Request, Status }
 import ./roles { Role }
+import ./rules
 
 pub type State {
   pub names: store.Table<Text, Name> = store.Table(),  // by account id
@@ -29,10 +30,13 @@ pub RecordIndexes is store.Indexes<Text, Private<Record>> {
   }
 }
 
-pub data RequestIndexes { asker: store.Index<Text> }
+pub data RequestIndexes { asker: store.Index<Text>, employee: store.Index<Text> }
 
 pub RequestIndexes is store.Indexes<Text, Request> {
-  fn add_keys(edit self, _id: Text, request: Request) { @asker.add(request.asker_id) }
+  fn add_keys(edit self, _id: Text, request: Request) {
+    @asker.add(request.asker_id)
+    @employee.add(request.inquiry.employee_email)
+  }
 }
 
 pub fn State.status(self, _id: Str, request: Request, now: Moment) -> Status {
@@ -73,23 +77,34 @@ pub State is saved_state.Stored {
     only_own_name = names.all_changes(before.names, (id, _, _) => id == tx.user_id)
     tx.guard_rule("only a clerk can set someone else's name", only_own_name or is_clerk)
 
-    by_another_clerk = records.all_changes(before.records, (_, old_row, new_row) => {
-      is_clerk and old_row?.owner != tx.user_id and new_row?.owner != tx.user_id
+    by_another_clerk = records.all_changes(before.records, (_, was, now) => {
+      (is_clerk and was?.owner != tx.user_id and now?.owner != tx.user_id)
+        or (was?.owner == now?.owner and rules.are_facts_kept(inside(was), inside(now)))
     })
 
     kept_facts =
       tx.keeps_rule("only a clerk can change the facts, and never their own", by_another_clerk)
     proved require kept_facts
 
-    only_withdrawn = requests.all_changes(before.requests, (_, old_request, new_request) => {
-      request = new_request else return false
-      request.asker_id == tx.user_id
-        and (old_request is not some(earlier)
-          or request == Request { ..earlier, is_withdrawn: true })
+    by_employee = records.all_changes(before.records, (_, was, now) => {
+      now?.owner == tx.user_id or rules.has_no_new_decision(inside(was), inside(now))
+    })
+
+    kept_choices = tx.keeps_rule("only the employee can allow an answer", by_employee)
+    proved require kept_choices
+
+    by_sender = requests.all_changes(before.requests, (_, was, now) => {
+      rules.is_sent_or_withdrawn_by(tx.user_id, was, now)
     })
 
     kept_requests =
-      tx.keeps_rule("a request is never reworded, and only its sender withdraws it", only_withdrawn)
+      tx.keeps_rule("a request is never reworded, and only its sender withdraws it", by_sender)
     proved require kept_requests
   }
+}
+
+// The claim in main.stet lets only the rules call this.
+fn inside<T: Copy + Owned>(row: Private<T>?) -> T? {
+  stored = try row
+  stored.read(private_rows.read_as(stored.owner))
 }

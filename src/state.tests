@@ -1,14 +1,22 @@
 // These tests break each rule in `State.rules` on purpose. The mutations never do, so nothing else
 // would notice if a rule were weakened or removed.
 import ../share/dollars { usd }
-import ../share/facts { usual_facts }
+import ../share/answers { Choice }
+import ../share/facts { Topic, usual_facts }
 import ../share/questions { pay_of_at_least }
+import ./record { Decision }
 import ./request { Asker, Inquiry }
 
 const eves_address = "eve@example.com"
 
+fn decision(topic: Topic, choice: Choice) -> Decision {
+  Decision { request_id: "1", topic, choice, decided_at: Moment.epoch() }
+}
+
+// Eve has allowed Lou her exact title, and a yes or no about her pay.
 fn eves_record() -> Record {
-  Record { name: "Eve", facts: usual_facts(), updated_at: Moment.epoch() }
+  decisions = [decision(:title, :exact), decision(:pay, :yes_or_no)]
+  Record { name: "Eve", facts: usual_facts(), updated_at: Moment.epoch(), decisions }
 }
 
 fn lous_request() -> Request {
@@ -75,4 +83,14 @@ test "a request is never reworded, and only its sender withdraws it" {
   var reworded = lous_request()
   reworded.inquiry.questions[1] = pay_of_at_least("80,000")
   expect broken_rule("lou", :member, db => db.requests.put("1", reworded)) == rule
+}
+
+fn allow_exact_pay(edit db: State) {
+  edit_record(edit db, record => record.decide(decision(:pay, :exact)))
+}
+
+test "only the employee can allow an answer" {
+  expect broken_rule("eve", :member, allow_exact_pay) is none
+  expect broken_rule("cal", each(:member, :clerk, :admin), allow_exact_pay)
+    == "only the employee can allow an answer"
 }

@@ -1,0 +1,86 @@
+// An employee's side of the desk, where they preview each answer and choose what it says.
+import calls { Seen }
+import server/backend { Now, Tx, User }
+import server/private_rows { Private }
+import ../share/answers { Answer, Choice }
+import ../share/facts { Facts, Topic }
+import ../share/questions { Question }
+import ./access
+import ./record { Decision, Record }
+import ./request { Inquiry, Request, Status }
+import ./state { State }
+
+pub data Option { key choice: Choice, answer: Answer }
+
+// One question, with what the outsider would be told for each choice.
+pub data Preview {
+  request_id: Text,
+  key topic: Topic,
+  question: Text,
+  options: List<Option>,
+  decision: Decision?,
+}
+
+fn Preview.new(request_id: Str, question: Question, record: Record) -> Preview {
+  Preview {
+    request_id,
+    topic: question.topic(),
+    question: question.written(),
+    options: answers.choices_for(question)
+      .map(choice => Option { choice, answer: answers.answer(question, record.facts, choice) }),
+    decision: record.decision(request_id, question.topic()),
+  }
+}
+
+pub data Review { key id: Text, inquiry: Inquiry, status: Status, previews: List<Preview> }
+
+fn Review.new(db: State, id: Str, request: Request, record: Record, now: Moment) -> Review {
+  Review {
+    id,
+    inquiry: request.inquiry,
+    status: db.status(id, request, now),
+    previews: request.inquiry.questions.map(question => Preview(id, question, record)),
+  }
+}
+
+pub data Overview { facts: Facts, updated_at: Moment, requests: List<Review> }
+
+export query overview(user: User, db: State, now: Now) -> Overview {
+  own = access.own_record(db, user)
+  requests =
+    access.requests_about(db, own).map(((id, request)) => Review(db, id, request, own.record, now))
+  Overview { facts: own.record.facts, updated_at: own.record.updated_at, requests }
+}
+
+export query review(user: User, db: State, now: Now, id: Text) -> Review {
+  own = access.own_record(db, user)
+  Review(db, id, access.request_about(db, own, id), own.record, now)
+}
+
+// The employee sends back the preview that they saw, so that they can't allow an answer unread.
+export mutation choose(
+  user: User,
+  edit db: State,
+  edit tx: Tx,
+  seen: Seen<Preview>,
+  choice: Choice,
+) {
+  Preview { request_id, topic, .. } = seen.value
+  own = access.own_record(db, user)
+  request = access.request_about(db, own, request_id)
+  db.check_is_open(request_id, request, tx.now)
+
+  question = request.inquiry.questions.first_where(it => it.topic() == topic)
+    else fail calls.invalid("That question wasn't asked.")
+  seen.check_unchanged(
+    Preview(request_id, question, own.record),
+    "This answer has changed since you saw it. Please look again, and then choose.",
+  )
+  if not answers.choices_for(question).has(choice) {
+    fail calls.invalid("They named no minimum, so there's nothing to say yes or no to.")
+  }
+
+  var record = copy own.record
+  record.decide(Decision { request_id, topic, choice, decided_at: tx.now })
+  db.records.put(own.email, Private(own.id, record))
+}
