@@ -33,3 +33,5 @@ The rules:
 - Pay is a year's pay in dollars, before tax. A monthly minimum is multiplied by 12, so nothing is rounded.
 - A request expires 30 days after it's sent.
 - An outsider has one request waiting about an address at a time, sends at most 20 in any 24 hours, and can't ask about their own address.
+- An employee can change a choice until the response is released. A choice of nothing isn't a consent, so a change to the facts leaves it standing.
+- Removing a record also removes the employee's choices, and they no longer see the requests about them. It's how a mistyped address is put right.

@@ -1,7 +1,7 @@
 // Who may see and do what. Queries and mutations get their rows from these functions, and don't
 // test the user themselves.
 import calls
-import server/backend { Tx, User }
+import server/backend { Staff, Tx, User }
 import server/private_rows { Private }
 import ./record { Record }
 import ./request { Request }
@@ -31,8 +31,15 @@ pub fn own_record(db: State, user: User) -> Employee {
   find_employee(db, user, user.id) else fail calls.not_found("There's no personnel record for you.")
 }
 
+pub fn employee(db: State, staff: Staff, id: Str) -> Employee {
+  find_employee(db, User.of_staff(staff), id)
+    else fail calls.not_found("We can't find that record. It may have been removed.")
+}
+
+pub fn may_keep_record(clerk_id: Str, employee_id: Str) -> Bool { clerk_id != employee_id }
+
 pub fn check_may_keep_record(tx: Tx, employee_id: Str) {
-  if tx.user_id == employee_id {
+  if not may_keep_record(tx.user_id, employee_id) {
     fail calls.forbidden("Your own record has to be kept by another clerk.")
   }
 }

@@ -1,5 +1,5 @@
 // The personnel records, as clerks keep them.
-import calls
+import calls { Edit, Seen }
 import email { Email }
 import fields
 import time { Date }
@@ -63,4 +63,47 @@ NewEmployee is backend.Change {
     db.records.insert(@email, Private(account.id, record))
     account.id
   }
+}
+
+pub data Details { name: Name, facts: Facts }
+
+fn Details.new(record: Record) -> Details { Details { name: record.name, facts: record.facts } }
+
+pub data Folder { id: Text, email: Text, details: Details, updated_at: Moment, may_edit: Bool }
+
+export query one(staff: Staff, db: State, id: Text) -> Folder {
+  employee = access.employee(db, staff, id)
+  Folder {
+    id,
+    email: employee.email,
+    details: Details(employee.record),
+    updated_at: employee.record.updated_at,
+    may_edit: access.may_keep_record(staff.id, id),
+  }
+}
+
+export mutation update(
+  staff: Staff,
+  edit db: State,
+  edit tx: Tx,
+  id: Text,
+  change: Edit<Details>,
+) -> Details {
+  employee = access.employee(db, staff, id)
+  access.check_may_keep_record(tx, employee.id)
+  details = change.over(Details(employee.record))
+  if details == Details(employee.record) { return details }
+
+  var record = Record { ..employee.record, name: details.name, updated_at: tx.now }
+  record.change_facts(details.facts)
+  db.records.put(employee.email, Private(employee.id, record))
+  details
+}
+
+// The employee's decisions go with their record, so adding it again brings back no consent.
+export mutation remove(staff: Staff, edit db: State, edit tx: Tx, id: Text, seen: Seen<Details>) {
+  employee = access.employee(db, staff, id)
+  access.check_may_keep_record(tx, employee.id)
+  seen.check_unchanged(Details(employee.record))
+  db.records.remove(employee.email)
 }

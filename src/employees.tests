@@ -1,9 +1,11 @@
 import test_tabs { css }
 import server/scenarios { TestClient, anonymous, checkpoint }
-import ../share/facts { usual_facts }
+import ../share/dollars { usd }
+import ../share/facts { Topic, day, usual_facts }
 import ./account { joined, mailed_code, signed_in }
+import ./consent { Cast, allow, asked_about_eve, preview_of }
 import ./main { play }
-import ./people
+import ./people { id_of }
 import ./reset
 
 with scenarios
@@ -19,6 +21,14 @@ pub fn hired(clerk: TestClient, name: Str) -> TestClient {
   anonymous().send(Server.reset.set_password(mailed_code(name, since), "a-password"))
   signed_in(name)
 }
+
+pub fn change_eves_facts(clerk: TestClient, facts: Facts) {
+  folder = clerk.send(Server.employees.one(id_of(clerk, "eve")))
+  change = Edit.of(folder.details, Details { ..folder.details, facts })
+  _ = clerk.send(Server.employees.update(folder.id, change))
+}
+
+pub fn with_pay(pay: Str) -> Facts { Facts { ..usual_facts(), pay: usd(pay) } }
 
 test "a clerk adds an employee, and is told of a mistake" with test_tabs {
   play(() => {
@@ -64,5 +74,83 @@ test "an invitation can't be deleted from under a record" {
     clerk = signed_in("admin")
     id = clerk.send(Server.employees.add("Eve", address("eve"), usual_facts()))
     expect clerk.send(Server.people.withdraw(id)) fails e and e.message.contains("record")
+  })
+}
+
+// ## Changing the facts
+
+fn canceled_topics(employee: TestClient, id: Str) -> List<Topic> {
+  Topic.all.filter(topic => preview_of(employee, id, topic).decision?.is_canceled == true)
+}
+
+test "a change cancels the consent for that fact alone, and changing it back doesn't restore it" {
+  (topic, facts) = each(
+    (Topic.title, Facts { ..usual_facts(), title: "Chief Engineer" }),
+    (Topic.start_date, Facts { ..usual_facts(), start_date: day("2021-06-13") }),
+    (Topic.pay, with_pay("84,000.01")),
+  )
+
+  play(() => {
+    Cast { clerk, eve, id, .. } = asked_about_eve()
+    allow(eve, id, :title, :exact)
+    allow(eve, id, :start_date, :yes_or_no)
+    allow(eve, id, :pay, :yes_or_no)
+    change_eves_facts(clerk, usual_facts())
+    expect canceled_topics(eve, id).is_empty()
+    change_eves_facts(clerk, facts)
+    change_eves_facts(clerk, usual_facts())
+    expect canceled_topics(eve, id) == [topic]
+  })
+}
+
+test "a choice of silence stands through a change" {
+  play(() => {
+    Cast { clerk, eve, id, .. } = asked_about_eve()
+    allow(eve, id, :pay, :nothing)
+    change_eves_facts(clerk, with_pay("90,000"))
+    expect canceled_topics(eve, id).is_empty()
+  })
+}
+
+test "an answer can't be allowed from a preview of the old facts" {
+  play(() => {
+    Cast { clerk, eve, id, .. } = asked_about_eve()
+    stale = Server.consent.choose(Seen.of(preview_of(eve, id, :pay)), :yes_or_no)
+    change_eves_facts(clerk, with_pay("60,000"))
+    expect eve.send(stale) fails e and e.message.contains("changed since you saw it")
+  })
+}
+
+test "a clerk can't edit or remove their own record, and neither can anyone from an old screen" {
+  play(() => {
+    admin = signed_in("admin")
+    eve = hired(admin, "eve")
+    Folder { id, details, .. } = admin.send(Server.employees.one(id_of(admin, "eve")))
+    raising = Server.employees.update(id, Edit.of(details, Details {
+      ..details,
+      facts: with_pay("99,000"),
+    }))
+
+    removing = Server.employees.remove(id, Seen.of(details))
+
+    admin.send(Server.people.set_role(id, :clerk))
+    expect eve.send(raising) fails e and e.message.contains("another clerk")
+    expect eve.send(removing) fails e and e.message.contains("another clerk")
+
+    change_eves_facts(admin, with_pay("85,000"))
+    expect admin.send(raising) fails e and e.code == "changed_elsewhere"
+    expect admin.send(removing) fails e and e.code == "changed_elsewhere"
+  })
+}
+
+test "a record that's removed and added again brings back no consent" {
+  play(() => {
+    Cast { clerk, eve, id, .. } = asked_about_eve()
+    allow(eve, id, :pay, :exact)
+    folder = clerk.send(Server.employees.one(id_of(clerk, "eve")))
+    clerk.send(Server.employees.remove(folder.id, Seen.of(folder.details)))
+    expect eve.send(Server.consent.overview()) fails e and e.kind is :not_found
+    _ = clerk.send(Server.employees.add("Eve", address("eve"), with_pay("90,000")))
+    expect preview_of(eve, id, :pay).decision is none
   })
 }

@@ -3,8 +3,14 @@
 import ../share/answers { Choice }
 import ../share/facts { Facts, Name, Topic }
 
-// What the employee chose for one question of one request.
-pub data Decision { request_id: Text, topic: Topic, choice: Choice, decided_at: Moment }
+// What the employee chose for one question of one request. It's canceled if the fact then changes.
+pub data Decision {
+  request_id: Text,
+  topic: Topic,
+  choice: Choice,
+  decided_at: Moment,
+  is_canceled: Bool = false,
+}
 
 pub data Record { name: Name, facts: Facts, updated_at: Moment, decisions: List<Decision> = [] }
 
@@ -16,4 +22,19 @@ pub fn Record.decision(self, request_id: Str, topic: Topic) -> Decision? {
 pub fn Record.decide(edit self, take decision: Decision) {
   @decisions.retain(it => it.request_id != decision.request_id or it.topic != decision.topic)
   @decisions.push(decision)
+}
+
+// A choice of silence isn't a consent, so it stands.
+pub fn Record.change_facts(edit self, take facts: Facts) {
+  // Whatever the employee decided about an unchanged fact is left as it was.
+  claim every decision in old @decisions {
+    if (old @facts).agrees_with(@facts, decision.topic) { @decisions.has(decision) }
+  }
+
+  @decisions = @decisions.map(decision => {
+    is_affected = decision.choice is not :nothing and not @facts.agrees_with(facts, decision.topic)
+    Decision { ..decision, is_canceled: decision.is_canceled or is_affected }
+  })
+
+  @facts = facts
 }

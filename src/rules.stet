@@ -9,7 +9,23 @@ pub fn are_facts_kept(before: Record?, after: Record?) -> Bool {
 
 pub fn has_no_new_decision(before: Record?, after: Record?) -> Bool {
   now = after else return true
-  now.decisions.all(decision => before is some(was) and was.decisions.has(decision))
+  now.decisions.all(
+    decision => decision.is_canceled or (before is some(was) and was.decisions.has(decision))
+  )
+}
+
+// This compares the facts itself, so that it shares no mistake with the code that cancels.
+pub fn has_no_stale_consent(before: Record?, after: Record?) -> Bool {
+  now = after else return true
+  now.decisions.all(decision => {
+    if decision.is_canceled or decision.choice is :nothing { return true }
+    was = before else return false
+    match decision.topic {
+      :title => was.facts.title == now.facts.title
+      :start_date => was.facts.start_date == now.facts.start_date
+      :pay => was.facts.pay == now.facts.pay
+    }
+  })
 }
 
 pub fn is_sent_or_withdrawn_by(user_id: Str, before: Request?, after: Request?) -> Bool {

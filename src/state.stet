@@ -93,6 +93,20 @@ pub State is saved_state.Stored {
     kept_choices = tx.keeps_rule("only the employee can allow an answer", by_employee)
     proved require kept_choices
 
+    is_fresh = records.all_changes(before.records, (_, was, now) => {
+      rules.has_no_stale_consent(inside(was), inside(now))
+    })
+
+    kept_fresh = tx.keeps_rule("changing a fact cancels the consent to answers about it", is_fresh)
+    proved require kept_fresh
+
+    same_owner = records.all_changes(before.records, (_, was, now) => {
+      was is none or now is none or was?.owner == now?.owner
+    })
+
+    kept_owner = tx.keeps_rule("a record never passes to someone else", same_owner)
+    proved require kept_owner
+
     by_sender = requests.all_changes(before.requests, (_, was, now) => {
       rules.is_sent_or_withdrawn_by(tx.user_id, was, now)
     })

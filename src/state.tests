@@ -2,7 +2,7 @@
 // would notice if a rule were weakened or removed.
 import ../share/dollars { usd }
 import ../share/answers { Choice }
-import ../share/facts { Topic, usual_facts }
+import ../share/facts { Facts, Topic, usual_facts }
 import ../share/questions { pay_of_at_least }
 import ./record { Decision }
 import ./request { Asker, Inquiry }
@@ -62,7 +62,7 @@ test "only a clerk can set someone else's name" {
 }
 
 fn give_raise(edit db: State) {
-  edit_record(edit db, record => { record.facts.pay = usd("90,000") })
+  edit_record(edit db, record => record.change_facts(Facts { ..usual_facts(), pay: usd("90,000") }))
 }
 
 test "only a clerk can change the facts, and never their own" {
@@ -93,4 +93,19 @@ test "only the employee can allow an answer" {
   expect broken_rule("eve", :member, allow_exact_pay) is none
   expect broken_rule("cal", each(:member, :clerk, :admin), allow_exact_pay)
     == "only the employee can allow an answer"
+}
+
+test "changing a fact cancels the consent to answers about it" {
+  facts =
+    each(Facts { ..usual_facts(), pay: usd("90,000") }, Facts { ..usual_facts(), title: "Chief" })
+  expect broken_rule("cal", :clerk, db => edit_record(edit db, record => { record.facts = facts }))
+    == "changing a fact cancels the consent to answers about it"
+}
+
+test "a record never passes to someone else" {
+  expect broken_rule(
+    "cal",
+    :clerk,
+    db => db.records.put(eves_address, Private("fay", eves_record())),
+  ) == "a record never passes to someone else"
 }

@@ -17,6 +17,8 @@ view AskScreen() at "/ask" in Shell {
     <h1>"Ask about an employee"</h1>
     <p>"They'll see all that you write here, and choose what each answer says."</p>
   </hgroup>
+
+  // allow(unchecked-edit): It only suggests the company from their last request, and edits nothing.
   <form
     class="ask"
     on.submit={
