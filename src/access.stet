@@ -5,6 +5,7 @@ import server/backend { Staff, Tx, User }
 import server/private_rows { Private }
 import ./record { Record }
 import ./request { Request }
+import ./response { Letter }
 import ./roles { Role }
 import ./state { State }
 
@@ -34,6 +35,12 @@ pub fn own_record(db: State, user: User) -> Employee {
 pub fn employee(db: State, staff: Staff, id: Str) -> Employee {
   find_employee(db, User.of_staff(staff), id)
     else fail calls.not_found("We can't find that record. It may have been removed.")
+}
+
+pub fn employee_asked_about(db: State, staff: Staff, request: Request) -> Employee? {
+  email = request.inquiry.employee_email
+  stored = try db.records.get(email)
+  Employee { id: stored.owner, email, record: try read_record(User.of_staff(staff), stored) }
 }
 
 pub fn may_keep_record(clerk_id: Str, employee_id: Str) -> Bool { clerk_id != employee_id }
@@ -70,6 +77,48 @@ pub fn requests_about(db: State, employee: Employee) -> List<(Text, Request)> {
   newest_first(db.requests.all_with_key(it => it.employee, employee.email).to_list())
 }
 
+pub fn any_request(db: State, _: Staff, id: Str) -> Request {
+  db.requests.get(id) else fail calls.not_found(no_such_request)
+}
+
+// Those that expire soonest come first.
+pub fn unexpired_requests(db: State, _: Staff, now: Moment) -> List<(Text, Request)> {
+  db.requests.all_by(it => it.expiry).after(now).to_list()
+}
+
 fn newest_first(requests: [(Text, Request)]) -> List<(Text, Request)> {
   requests.sorted_by(((_, request)) => request.inquiry.asked_at).reversed()
+}
+
+// ## Letters
+
+fn is_about(db: State, request: Request, user_id: Str) -> Bool {
+  db.records.get(request.inquiry.employee_email)?.owner == user_id
+}
+
+// Returns why this clerk may not release a response, or none if they may.
+pub fn release_refusal(db: State, clerk_id: Str, request: Request) -> Text? {
+  if request.asker_id == clerk_id {
+    return "You sent this request, so another clerk has to answer it."
+  }
+
+  if is_about(db, request, clerk_id) {
+    return "This request is about you, so another clerk has to answer it."
+  }
+
+  none
+}
+
+// This is the only way for a query or a mutation to look inside a letter.
+pub fn letter(db: State, user: User, id: Str) -> Letter? {
+  claim if result is not none {
+    user.role >= Role.clerk.rank()
+      or db.letters.row(id)?.owner == user.id
+      or (db.requests.row(id) is some(asked)
+        and db.records.row(asked.inquiry.employee_email)?.owner == user.id)
+  }
+
+  stored = try db.letters.get(id)
+  is_insider = is_clerk(user) or is_about(db, try db.requests.get(id), user.id)
+  stored.read(private_rows.read_as(if is_insider { stored.owner } else { user.id }))
 }

@@ -4,6 +4,7 @@ import server/two_worlds
 import ./account { joined, signed_in }
 import ./asking { ask_about }
 import ./consent { allow }
+import ./desk { turning_down }
 import ./employees { hired }
 import ./main { play }
 import ./people { invited }
@@ -41,20 +42,24 @@ const only_for_admins = """
   /_calls/people/set_disabled
   """
 
-// This is called for each of two users, on one server. If the test can't make an export work, it
-// prints a line to add here, and a release waits for that.
+// This is called for each of two users, on one server. Each is an employee who has been asked
+// about, and has also asked about someone else.
 fn set_up_users(name: Str) -> Customer {
   admin = signed_in("admin")
   (user, signed_out) = (hired(admin, name), joined("old-{name}"))
-  allow(user, ask_about(signed_out, name), :pay, :exact)
-  expect signed_out.post("/_calls/sign_out", "").status() == 204
   ((clerk, _), (leaver, leaver_id)) =
     (invited("clerk-{name}", :clerk), invited("left-{name}", :clerk))
+
+  admin.send(turning_down(admin, ask_about(user, "borrower-{name}")))
   _ = ask_about(user, "tenant-{name}")
+  about_user = ask_about(signed_out, name)
+  expect signed_out.post("/_calls/sign_out", "").status() == 204
+  allow(user, about_user, :pay, :yes_or_no)
+
   Customer {
     people: [user],
     staff: [copy admin, copy clerk],  // They may see every user's data.
-    staff_only: ["/_calls/people/*", "/_calls/employees/*"],
+    staff_only: ["/_calls/people/*", "/_calls/employees/*", "/_calls/desk/*"],
     refused: [(signed_out, "/_calls/account/my_name"), (clerk, only_for_admins)],
     leavers: [(leaver, admin.new_call(Server.people.set_disabled(leaver_id, true)))],
   }

@@ -1,5 +1,5 @@
-// An outsider's side of the desk. Nothing that they're sent depends on a personnel record, so they
-// can't tell who works here, or what an employee has chosen.
+// An outsider's side of the desk. Nothing that they're sent depends on someone else's personnel
+// record, so until a release they can't tell who works here, or what an employee has chosen.
 import calls
 import email { Email }
 import time { Date }
@@ -10,23 +10,29 @@ import ../share/questions { MinimumPay, Period, Question }
 import ./access
 import ./account
 import ./request { Asker, AskerKind, Inquiry, Organization, Purpose, Request, Status }
+import ./response { Letter }
 import ./state { State }
 
 const time_to_answer = 24h * 30
 const max_requests_a_day = 20
 
-pub data OwnRequest { key id: Text, inquiry: Inquiry, status: Status }
+pub data OwnRequest { key id: Text, inquiry: Inquiry, status: Status, letter: Letter? }
 
-fn OwnRequest.new(db: State, id: Str, request: Request, now: Moment) -> OwnRequest {
-  OwnRequest { id, inquiry: request.inquiry, status: db.status(id, request, now) }
+fn OwnRequest.new(db: State, user: User, id: Str, request: Request, now: Moment) -> OwnRequest {
+  OwnRequest {
+    id,
+    inquiry: request.inquiry,
+    status: db.status(id, request, now),
+    letter: access.letter(db, user, id),
+  }
 }
 
 export query list(user: User, db: State, now: Now) -> List<OwnRequest> {
-  access.requests_by(db, user).map(((id, request)) => OwnRequest(db, id, request, now))
+  access.requests_by(db, user).map(((id, request)) => OwnRequest(db, user, id, request, now))
 }
 
 export query one(user: User, db: State, now: Now, id: Text) -> OwnRequest {
-  OwnRequest(db, id, access.own_request(db, user, id), now)
+  OwnRequest(db, user, id, access.own_request(db, user, id), now)
 }
 
 export mutation withdraw(user: User, edit db: State, edit tx: Tx, id: Text) {

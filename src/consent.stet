@@ -8,6 +8,7 @@ import ../share/questions { Question }
 import ./access
 import ./record { Decision, Record }
 import ./request { Inquiry, Request, Status }
+import ./response { DraftLine, Letter }
 import ./state { State }
 
 pub data Option { key choice: Choice, answer: Answer }
@@ -32,14 +33,30 @@ fn Preview.new(request_id: Str, question: Question, record: Record) -> Preview {
   }
 }
 
-pub data Review { key id: Text, inquiry: Inquiry, status: Status, previews: List<Preview> }
+pub data Review {
+  key id: Text,
+  inquiry: Inquiry,
+  status: Status,
+  previews: List<Preview>,
+  draft: List<DraftLine>,
+  letter: Letter?,
+}
 
-fn Review.new(db: State, id: Str, request: Request, record: Record, now: Moment) -> Review {
+fn Review.new(
+  db: State,
+  user: User,
+  id: Str,
+  request: Request,
+  record: Record,
+  now: Moment,
+) -> Review {
   Review {
     id,
     inquiry: request.inquiry,
     status: db.status(id, request, now),
     previews: request.inquiry.questions.map(question => Preview(id, question, record)),
+    draft: response.draft(id, request.inquiry.questions, record),
+    letter: access.letter(db, user, id),
   }
 }
 
@@ -47,14 +64,14 @@ pub data Overview { facts: Facts, updated_at: Moment, requests: List<Review> }
 
 export query overview(user: User, db: State, now: Now) -> Overview {
   own = access.own_record(db, user)
-  requests =
-    access.requests_about(db, own).map(((id, request)) => Review(db, id, request, own.record, now))
+  requests = access.requests_about(db, own)
+    .map(((id, request)) => Review(db, user, id, request, own.record, now))
   Overview { facts: own.record.facts, updated_at: own.record.updated_at, requests }
 }
 
 export query review(user: User, db: State, now: Now, id: Text) -> Review {
   own = access.own_record(db, user)
-  Review(db, id, access.request_about(db, own, id), own.record, now)
+  Review(db, user, id, access.request_about(db, own, id), own.record, now)
 }
 
 // The employee sends back the preview that they saw, so that they can't allow an answer unread.

@@ -27,4 +27,4 @@ pub data Inquiry {
 
 pub data Request { asker_id: Text, inquiry: Inquiry, is_withdrawn: Bool = false }
 
-pub type Status = open | withdrawn | expired
+pub type Status = open | released | withdrawn | expired

@@ -5,6 +5,7 @@ import ./account
 import ./account_mail
 import ./asking
 import ./consent
+import ./desk
 import ./employees
 import ./people
 import ./reset
@@ -22,6 +23,7 @@ pub fn add(edit router: backend.Router) {
   account.add_routes(edit router)
   asking.add_routes(edit router)
   consent.add_routes(edit router)
+  desk.add_routes(edit router)
   employees.add_routes(edit router)
   people.add_routes(edit router)
   reset.add_routes(edit router)

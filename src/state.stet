@@ -8,6 +8,7 @@ import server/store
 import ../share/facts { Name }
 import ./record { Record }
 import ./request { Request, Status }
+import ./response { Letter }
 import ./roles { Role }
 import ./rules
 
@@ -18,6 +19,9 @@ pub type State {
   pub records: store.Table<Text, Private<Record>, store.InMemory, RecordIndexes> = store.Table(),
 
   pub requests: store.Table<Text, Request, store.InMemory, RequestIndexes> = store.Table(),
+
+  // The key is the request's id, and the owner is the outsider who was told.
+  pub letters: store.Table<Text, Private<Letter>> = store.Table(),
 }
 
 pub State is store.Tables
@@ -30,16 +34,22 @@ pub RecordIndexes is store.Indexes<Text, Private<Record>> {
   }
 }
 
-pub data RequestIndexes { asker: store.Index<Text>, employee: store.Index<Text> }
+pub data RequestIndexes {
+  asker: store.Index<Text>,
+  employee: store.Index<Text>,
+  expiry: store.Index<Moment>,
+}
 
 pub RequestIndexes is store.Indexes<Text, Request> {
   fn add_keys(edit self, _id: Text, request: Request) {
     @asker.add(request.asker_id)
     @employee.add(request.inquiry.employee_email)
+    @expiry.add(request.inquiry.expires_at)
   }
 }
 
-pub fn State.status(self, _id: Str, request: Request, now: Moment) -> Status {
+pub fn State.status(self, id: Str, request: Request, now: Moment) -> Status {
+  if @letters.has(id) { return :released }
   if request.is_withdrawn { return :withdrawn }
   if now < request.inquiry.expires_at { :open } else { :expired }
 }
@@ -47,6 +57,7 @@ pub fn State.status(self, _id: Str, request: Request, now: Moment) -> Status {
 pub fn State.check_is_open(self, id: Str, request: Request, now: Moment) {
   match @status(id, request, now) {
     :open => {}
+    :released => fail calls.invalid("The response to this request has already been released.")
     :withdrawn => fail calls.invalid("This request has been withdrawn.")
     :expired => fail calls.invalid("This request has expired.")
   }
@@ -71,7 +82,7 @@ pub State is saved_state.Stored {
   // This runs after every change, and nothing is saved if a rule is broken. Each `proved require`
   // has `stet prove` show that no mutation can break that rule.
   fn rules(before: State, after: State, edit tx: saved_state.Tx) {
-    State { names, records, requests } = after
+    State { names, records, requests, letters: _ } = after
     is_clerk = tx.role >= Role.clerk.rank()
 
     only_own_name = names.all_changes(before.names, (id, _, _) => id == tx.user_id)

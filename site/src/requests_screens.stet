@@ -84,6 +84,7 @@ view RequestTable(rows: List<Row>) {
 view StatusBadge(status: Status) {
   match status {
     :open => <span class="badge warning">"Waiting"</span>
+    :released => <span class="badge success">"Response ready"</span>
     :withdrawn => <span class="badge">"Withdrawn"</span>
     :expired => <span class="badge">"Expired"</span>
   }

@@ -1,0 +1,85 @@
+// The clerks' side of the desk, where they check each response and release it.
+import calls { Seen }
+import server/backend { Now, Staff, Tx, User }
+import server/private_rows { Private }
+import ../share/answers { Line }
+import ./access
+import ./account
+import ./request { Inquiry, Request, Status }
+import ./response { DraftLine, Letter }
+import ./state { State }
+
+// The employee whose address a request names.
+pub data Match { id: Text, name: Text }
+
+// `refusal` says why this clerk may not release it, if they may not.
+pub data Case {
+  key id: Text,
+  inquiry: Inquiry,
+  status: Status,
+  employee: Match?,
+  draft: List<DraftLine>,
+  refusal: Text?,
+}
+
+fn Case.new(db: State, staff: Staff, id: Str, request: Request, now: Moment) -> Case {
+  employee = access.employee_asked_about(db, staff, request)
+  Case {
+    id,
+    inquiry: request.inquiry,
+    status: db.status(id, request, now),
+    employee: employee.map(it => Match { id: it.id, name: it.record.name }),
+    draft: response.draft(id, request.inquiry.questions, employee?.record),
+    refusal: access.release_refusal(db, staff.id, request),
+  }
+}
+
+// The open requests, oldest first.
+export query queue(staff: Staff, db: State, now: Now) -> List<Case> {
+  access.unexpired_requests(db, staff, now)
+    .filter(((id, request)) => db.status(id, request, now) is :open)
+    .map(((id, request)) => Case(db, staff, id, request, now))
+}
+
+export query one(staff: Staff, db: State, now: Now, id: Text) -> Case {
+  Case(db, staff, id, access.any_request(db, staff, id), now)
+}
+
+export query sent_letter(staff: Staff, db: State, id: Text) -> Letter? {
+  access.letter(db, User.of_staff(staff), id)
+}
+
+export mutation release(staff: Staff, edit db: State, edit tx: Tx, seen: Seen<Case>) {
+  (request, case) = checked_case(db, staff, tx, seen)
+  if not response.is_complete(case.draft) {
+    fail calls.invalid("The employee hasn't chosen every answer yet.")
+  }
+
+  send(edit db, edit tx, case.id, request, case.draft.map(it => it.line))
+}
+
+// To the outsider, this looks just as if the employee had allowed nothing.
+export mutation turn_down(staff: Staff, edit db: State, edit tx: Tx, seen: Seen<Case>) {
+  (request, case) = checked_case(db, staff, tx, seen)
+  send(edit db, edit tx, case.id, request, request.inquiry.questions.map(response.silent_line))
+}
+
+// Refuses unless the request is open, this clerk may answer it, and it's still as they saw it.
+fn checked_case(db: State, staff: Staff, tx: Tx, seen: Seen<Case>) -> (Request, Case) {
+  id = seen.value.id
+  request = access.any_request(db, staff, id)
+  if access.release_refusal(db, tx.user_id, request) is some(reason) {
+    fail calls.forbidden(reason)
+  }
+
+  db.check_is_open(id, request, tx.now)
+
+  case = Case(db, staff, id, request, tx.now)
+  seen.check_unchanged(case, "This response has changed since you saw it, so it wasn't sent.")
+  (request, case)
+}
+
+fn send(edit db: State, edit tx: Tx, id: Str, request: Request, take lines: List<Line>) {
+  letter = Letter { released_at: tx.now, clerk_name: account.name_of(db, tx.user_id), lines }
+  db.letters.insert(id, Private(request.asker_id, letter))
+}

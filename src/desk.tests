@@ -1,0 +1,113 @@
+import calls { ExportCall }
+import server/scenarios { TestClient, kill, start, wait }
+import ../share/answers { Answer }
+import ./account { signed_in }
+import ./asking { ask_about }
+import ./consent { Cast, allow, asked_about_eve }
+import ./employees { change_eves_facts, with_pay }
+import ./main { play }
+import ./people { id_of }
+
+with scenarios
+
+// Eve allows her exact title, nothing about her start date, and a yes or no about her pay.
+pub fn ready_for_release() -> Cast {
+  cast = asked_about_eve()
+  allow(cast.eve, cast.id, :title, :exact)
+  allow(cast.eve, cast.id, :start_date, :nothing)
+  allow(cast.eve, cast.id, :pay, :yes_or_no)
+  cast
+}
+
+pub fn releasing(clerk: TestClient, id: Str) -> ExportCall<()> {
+  Server.desk.release(Seen.of(clerk.send(Server.desk.one(id))))
+}
+
+pub fn turning_down(clerk: TestClient, id: Str) -> ExportCall<()> {
+  Server.desk.turn_down(Seen.of(clerk.send(Server.desk.one(id))))
+}
+
+pub fn told(outsider: TestClient, id: Str) -> List<Answer>? {
+  outsider.send(Server.asking.one(id)).letter.map(letter => letter.lines.map(it => it.answer))
+}
+
+pub fn allowed_answers() -> List<Answer> {
+  [Answer { value: "Site Engineer" }, Answer {}, Answer { is_met: true }]
+}
+
+test "an outsider gets just what was allowed, once it's released, and that copy lasts" {
+  play(() => {
+    Cast { clerk, eve, lou, id } = ready_for_release()
+    expect told(lou, id) is none
+    clerk.send(releasing(clerk, id))
+
+    change_eves_facts(clerk, with_pay("30,000"))
+    expect allow(eve, id, :pay, :exact) fails e and e.message.contains("already been released")
+    expect lou.send(Server.asking.withdraw(id)) fails e
+      and e.message.contains("already been released")
+    expect clerk.send(turning_down(clerk, id)) fails e
+      and e.message.contains("already been released")
+    kill()
+    start([])
+    expect told(lou, id) == allowed_answers()
+    expect eve.send(Server.consent.review(id)).letter == lou.send(Server.asking.one(id)).letter
+  })
+}
+
+test "consent to one request isn't consent to the next" {
+  play(() => {
+    Cast { clerk, lou, id, .. } = ready_for_release()
+    clerk.send(releasing(clerk, id))
+    expect clerk.send(releasing(clerk, ask_about(lou, "eve"))) fails e
+      and e.message.contains("hasn't chosen every answer")
+  })
+}
+
+test "after a change to the facts, nothing is released until the employee chooses again" {
+  play(() => {
+    Cast { clerk, eve, lou, id } = ready_for_release()
+    from_old_screen = releasing(clerk, id)
+    change_eves_facts(clerk, with_pay("83,999.99"))
+    expect clerk.send(from_old_screen) fails e and e.message.contains("changed since you saw it")
+    expect clerk.send(releasing(clerk, id)) fails e
+      and e.message.contains("hasn't chosen every answer")
+
+    allow(eve, id, :pay, :yes_or_no)
+    clerk.send(releasing(clerk, id))
+    expect told(lou, id)?.last() == Answer { is_met: false }
+  })
+}
+
+test "a request that's turned down tells nothing, even what was allowed" {
+  play(() => {
+    Cast { clerk, lou, id, .. } = ready_for_release()
+    for asked in [id, ask_about(lou, "nobody")] {
+      clerk.send(turning_down(clerk, asked))
+      expect told(lou, asked) == List.filled(3, Answer {})
+    }
+  })
+}
+
+test "nothing is released for a request that was withdrawn or has expired" {
+  is_withdrawn = each(true, false)
+  play(() => {
+    Cast { clerk, lou, id, .. } = ready_for_release()
+    late = releasing(clerk, id)
+    if is_withdrawn { lou.send(Server.asking.withdraw(id)) } else { wait(720h) }
+    expect signed_in("admin").send(late) fails e
+      and e.message.contains(if is_withdrawn { "withdrawn" } else { "expired" })
+    expect signed_in("admin").send(Server.desk.queue()).is_empty()
+  })
+}
+
+test "neither the employee nor the outsider can release, even if they become a clerk" {
+  name = each("eve", "lou")
+  play(() => {
+    Cast { clerk, id, .. } = ready_for_release()
+    party = signed_in(name)
+    expect party.send(releasing(clerk, id)) fails e and e.kind is :forbidden
+    clerk.send(Server.people.set_role(id_of(clerk, name), :clerk))
+    expect party.send(releasing(party, id)) fails e and e.message.contains("another clerk")
+    expect party.send(turning_down(party, id)) fails e and e.message.contains("another clerk")
+  })
+}

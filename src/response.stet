@@ -1,0 +1,36 @@
+// A response, first as a draft that follows the employee's choices, and then as a released letter.
+import json { Json }
+import ../share/answers { Answer, Line }
+import ../share/questions { Question }
+import ./record { Record }
+
+// This holds the words themselves, so that later changes to the facts or the wording leave it
+// alone.
+pub data Letter { released_at: Moment, clerk_name: Text, lines: List<Line> }
+
+// All of it is sent to the outsider.
+pub Letter is Json
+
+pub type Progress = undecided | canceled | chosen
+
+// The line is silent unless its answer has been chosen.
+pub data DraftLine { line: Line, progress: Progress }
+
+// `record` is none if the request is about someone who doesn't work here.
+pub fn draft(request_id: Str, questions: [Question], record: Record?) -> List<DraftLine> {
+  questions.map(question => draft_line(request_id, question, record))
+}
+
+fn draft_line(request_id: Str, question: Question, found: Record?) -> DraftLine {
+  unanswered = DraftLine { line: silent_line(question), progress: :undecided }
+  record = found else return unanswered
+  decision = record.decision(request_id, question.topic()) else return unanswered
+  if decision.is_canceled { return DraftLine { ..unanswered, progress: :canceled } }
+
+  answer = answers.answer(question, record.facts, decision.choice)
+  DraftLine { line: Line(question, answer), progress: :chosen }
+}
+
+pub fn silent_line(question: Question) -> Line { Line(question, Answer {}) }
+
+pub fn is_complete(lines: [DraftLine]) -> Bool { lines.all(it => it.progress is :chosen) }
