@@ -15,11 +15,18 @@ pub data Decision {
 pub data Record { name: Name, facts: Facts, updated_at: Moment, decisions: List<Decision> = [] }
 
 pub fn Record.decision(self, request_id: Str, topic: Topic) -> Decision? {
+  // The rules and the code both call this, so only this claim would notice a mistake in it.
+  claim if result is some(found) {
+    @decisions.has(found) and found.request_id == request_id and found.topic == topic
+  }
+
   @decisions.first_where(it => it.request_id == request_id and it.topic == topic)
 }
 
-// This replaces any earlier decision on the same question.
-pub fn Record.decide(edit self, take decision: Decision) {
+pub fn Record.decide(edit self, decision: Decision) {
+  // A change of mind replaces the earlier choice.
+  claim @decision(decision.request_id, decision.topic) == decision
+
   @decisions.retain(it => it.request_id != decision.request_id or it.topic != decision.topic)
   @decisions.push(decision)
 }

@@ -1,5 +1,6 @@
 // What each rule in `State.rules` asks of a row. `before` is none for a row that's being added, and
 // `after` for one that's being removed.
+import ../share/answers { Line }
 import ./record { Record }
 import ./request { Request }
 
@@ -32,4 +33,16 @@ pub fn is_sent_or_withdrawn_by(user_id: Str, before: Request?, after: Request?) 
   now = after else return false
   now.asker_id == user_id
     and (before is not some(was) or now == Request { ..was, is_withdrawn: true })
+}
+
+// A line either says nothing, or is the true answer in a form that the employee still allows.
+pub fn is_allowed(line: Line, request_id: Str, request: Request, found: Record?) -> Bool {
+  if line.answer.value is none and line.answer.is_met is none { return true }
+
+  record = found else return false
+  request.inquiry.questions.any(question => {
+    record.decision(request_id, question.topic()) is some(decision)
+      and not decision.is_canceled
+      and line == Line(question, answers.answer(question, record.facts, decision.choice))
+  })
 }

@@ -82,7 +82,7 @@ pub State is saved_state.Stored {
   // This runs after every change, and nothing is saved if a rule is broken. Each `proved require`
   // has `stet prove` show that no mutation can break that rule.
   fn rules(before: State, after: State, edit tx: saved_state.Tx) {
-    State { names, records, requests, letters: _ } = after
+    State { names, records, requests, letters } = after
     is_clerk = tx.role >= Role.clerk.rank()
 
     only_own_name = names.all_changes(before.names, (id, _, _) => id == tx.user_id)
@@ -125,6 +125,40 @@ pub State is saved_state.Stored {
     kept_requests =
       tx.keeps_rule("a request is never reworded, and only its sender withdraws it", by_sender)
     proved require kept_requests
+
+    is_kept = letters.all_changes(before.letters, (_, was, now) => {
+      was is none and inside(now)?.released_at == tx.now
+    })
+
+    kept_copies = tx.keeps_rule("a copy is dated, and never changed or removed", is_kept)
+    proved require kept_copies
+
+    is_proper = letters.all_changes(before.letters, (id, _, now) => {
+      request = requests.get(id) else return false
+      employee_id = records.get(request.inquiry.employee_email)?.owner
+      is_clerk
+        and tx.user_id != request.asker_id
+        and employee_id != tx.user_id
+        and not request.is_withdrawn
+        and tx.now < request.inquiry.expires_at
+        and now?.owner == request.asker_id
+    })
+
+    kept_release = tx.keeps_rule(
+      "only an uninvolved clerk releases, to the sender of an open request",
+      is_proper,
+    )
+    proved require kept_release
+
+    is_allowed = letters.all_changes(before.letters, (id, _, now) => {
+      request = requests.get(id) else return false
+      letter = inside(now) else return false
+      record = inside(records.get(request.inquiry.employee_email))
+      letter.lines.all(line => rules.is_allowed(line, id, request, record))
+    })
+
+    kept_allowed = tx.keeps_rule("a response tells only what the employee allowed", is_allowed)
+    proved require kept_allowed
   }
 }
 

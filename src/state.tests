@@ -1,7 +1,7 @@
 // These tests break each rule in `State.rules` on purpose. The mutations never do, so nothing else
 // would notice if a rule were weakened or removed.
 import ../share/dollars { usd }
-import ../share/answers { Choice }
+import ../share/answers { Answer, Choice, Line }
 import ../share/facts { Facts, Topic, usual_facts }
 import ../share/questions { pay_of_at_least }
 import ./record { Decision }
@@ -42,7 +42,10 @@ fn sample_state() -> State {
 
 // Returns the name of the rule that this edit breaks, if any.
 fn broken_rule(user_id: Str, role: Role, make_edit: fn(edit State)) -> Text? {
-  before = sample_state()
+  broken_rule_from(sample_state(), user_id, role, make_edit)
+}
+
+fn broken_rule_from(before: State, user_id: Str, role: Role, make_edit: fn(edit State)) -> Text? {
   var after = copy before, tx = saved_state.fake_tx(user_id, Moment.epoch(), role.rank())
   make_edit(edit after)
   saved_state.run_rules(before, after, edit tx)
@@ -108,4 +111,66 @@ test "a record never passes to someone else" {
     :clerk,
     db => db.records.put(eves_address, Private("fay", eves_record())),
   ) == "a record never passes to someone else"
+}
+
+// ## Letters
+
+fn letter_saying(answer: Answer) -> Letter {
+  lines = [Line(pay_of_at_least("50,000"), answer)]
+  Letter { released_at: Moment.epoch(), clerk_name: "Cal", lines }
+}
+
+fn tell_yes(edit db: State) { tell(edit db, Answer { is_met: true }) }
+
+fn tell(edit db: State, answer: Answer) {
+  db.letters.put("1", Private("lou", letter_saying(answer)))
+}
+
+test "a copy is dated, and never changed or removed" {
+  rule = "a copy is dated, and never changed or removed"
+  misdated = Letter { ..letter_saying(Answer {}), released_at: Moment.epoch() + 1s }
+  expect broken_rule("cal", :clerk, db => db.letters.put("1", Private("lou", misdated))) == rule
+
+  var sent = sample_state()
+  tell_yes(edit sent)
+  expect broken_rule_from(sent, "cal", :admin, db => db.letters.remove("1")) == rule
+  expect broken_rule_from(sent, "cal", :admin, db => tell(edit db, Answer {})) == rule
+}
+
+test "only an uninvolved clerk releases, to the sender of an open request" {
+  rule = "only an uninvolved clerk releases, to the sender of an open request"
+  expect broken_rule("cal", :clerk, tell_yes) is none
+  expect broken_rule("cal", :member, tell_yes) == rule
+  expect broken_rule(each("eve", "lou"), :clerk, tell_yes) == rule
+  expect broken_rule(
+    "cal",
+    :clerk,
+    db => db.letters.put("1", Private("mal", letter_saying(Answer {}))),
+  ) == rule
+
+  var closed = sample_state(), request = lous_request()
+  if each(true, false) {
+    request.is_withdrawn = true
+  } else {
+    request.inquiry.expires_at = Moment.epoch()
+  }
+
+  closed.requests.put("1", request)
+  expect broken_rule_from(closed, "cal", :clerk, tell_yes) == rule
+}
+
+test "a response tells only what the employee allowed" {
+  rule = "a response tells only what the employee allowed"
+  wrong = each(Answer { is_met: false }, Answer { value: "$84,000 a year", is_met: true })
+  expect broken_rule("cal", :clerk, db => tell(edit db, wrong)) == rule
+
+  no_consent = each(
+    decision(:pay, :nothing),
+    decision(:title, :yes_or_no),
+    Decision { ..decision(:pay, :yes_or_no), is_canceled: true },
+    Decision { ..decision(:pay, :yes_or_no), request_id: "2" },
+  )
+  var before = sample_state()
+  edit_record(edit before, record => { record.decisions = [no_consent] })
+  expect broken_rule_from(before, "cal", :clerk, tell_yes) == rule
 }
