@@ -9,6 +9,15 @@ pub data Answer { value: Text? = none, is_met: Bool? = none }
 
 pub fn Answer.is_silent(self) -> Bool { @value is none and @is_met is none }
 
+pub fn Answer.written(self) -> Text {
+  verdict = @is_met.map(is_met => Text(if is_met { "Yes" } else { "No" }))
+  match (verdict, @value) {
+    (some(word), some(value)) => "{word}: {value}"
+    (some(only), none) | (none, some(only)) => only
+    (none, none) => "No answer"
+  }
+}
+
 // A question and its answer, in the words that the outsider reads.
 pub data Line { key topic: Topic, question: Text, answer: Answer }
 

@@ -13,6 +13,21 @@
 .details > div { display: block }
 .details dt { font-size: .8125rem; color: var(--muted-foreground) }
 .details dd { margin: 0; overflow-wrap: anywhere }
+.facts dd { font: 600 1.375rem var(--font-heading) }
+
+.tiles { display: grid; gap: .5rem; padding: 0; list-style: none }
+.tiles a { display: flex; flex-wrap: wrap; align-items: center; justify-content: space-between; gap: .5rem 1rem; padding: .875rem 1rem; border: 1px solid var(--border); border-radius: var(--radius); background: var(--card); color: inherit; text-decoration: none; overflow-wrap: anywhere }
+.tiles a:hover { border-color: var(--primary) }
+
+.beside-paper { display: grid; gap: 2rem; align-items: start }
+
+@media (min-width: 72rem) {
+  .beside-paper { grid-template-columns: 3fr 2fr }
+}
+
+@media print {
+  .screen-only { display: none }
+}
 
 .steps { display: grid; gap: 1.25rem; padding: 0; list-style: none; counter-reset: step }
 .steps li { position: relative; padding-inline-start: 3rem; color: var(--muted-foreground); counter-increment: step }

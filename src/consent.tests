@@ -1,7 +1,9 @@
-import server/scenarios { TestClient, wait }
+import test_tabs { css }
+import server/scenarios { TestClient, becomes_true, wait }
 import ./account { joined, signed_in }
 import ./asking { ask_about }
-import ./employees { hired }
+import ./desk { ready_for_release, releasing }
+import ./employees { change_eves_facts, hired, with_pay }
 import ./main { play }
 
 with scenarios
@@ -68,5 +70,72 @@ test "nothing can be chosen once a request is withdrawn or has expired" {
     wait(720h)
     expect allow(signed_in("eve"), second, :pay, :exact) fails e
       and e.message == "This request has expired."
+  })
+}
+
+// ## Through the page
+
+test "an employee chooses each answer, and the outsider reads what the draft showed"
+    with test_tabs {
+  play(() => {
+    Cast { clerk, eve, lou, id } = asked_about_eve()
+    (tab, lous_tab) = (eve.open_tab("/about-me"), lou.open_tab("/requests/{id}"))
+    expect tab.texts(css(".facts dd")) == ["Site Engineer", "June 14, 2021", "$84,000 a year"]
+    expect tab.is_visible("3 answers to choose")
+      and tab.is_visible("Nobody has been told anything about you.")
+
+    tab.click("Harbor Lettings: Lease of 12 Quay Street")
+    expect tab.texts(css(".option .answer")) == [
+      "Site Engineer",
+      "No answer",
+      "Yes: June 14, 2021",
+      "Yes",
+      "No answer",
+      "Yes: $84,000 a year",
+      "Yes",
+      "No answer",
+    ]
+    tab.click("Pay: Allow exact value")
+    expect tab.texts(css(".lines dd"))
+      == ["Not chosen yet", "Not chosen yet", "Yes: $84,000 a year"]
+    expect tab.is_visible("2 answers to choose")
+    tab.click("Pay: Only yes or no")
+    tab.click("Job title: Allow exact value")
+    tab.click("Start date: Allow nothing")
+    chosen: List<Text> = ["Site Engineer", "No answer", "Yes"]
+    expect tab.texts(css(".lines dd")) == chosen and tab.is_visible("With the clerk")
+    expect tab.texts(css("[aria-pressed=true] .answer")) == chosen
+    expect not lous_tab.screen().contains("Site Engineer")
+
+    clerk.send(releasing(clerk, id))
+    expect becomes_true(15s, () => lous_tab.texts(css(".lines dd")) == chosen)
+    expect lous_tab.has_text(css(".signature"), "Released by Admin on Mar 1, 2027")
+    expect becomes_true(15s, () => tab.texts(css(".paper")) == lous_tab.texts(css(".paper")))
+  })
+}
+
+test "an employee is shown that a change canceled their consent, and the new answer"
+    with test_tabs {
+  play(() => {
+    Cast { clerk, eve, id, .. } = ready_for_release()
+    change_eves_facts(clerk, with_pay("70,000"))
+    tab = eve.open_tab("/about-me/{id}")
+    expect tab.has_text(css(".alert"), "Your pay was changed after you chose")
+    expect tab.texts(css("[aria-label=Pay] .answer")) == ["No: $70,000 a year", "No", "No answer"]
+    expect tab.count(css("[aria-pressed=true]")) == 2 and tab.is_visible("1 answer to choose")
+    tab.click("Pay: Only yes or no")
+    expect tab.texts(css(".lines dd")) == ["Site Engineer", "No answer", "No"]
+  })
+}
+
+test "a press is stopped if the answer has just changed under the employee's finger"
+    with test_tabs {
+  play(() => {
+    Cast { clerk, eve, id, .. } = asked_about_eve()
+    tab = eve.open_tab("/about-me/{id}")
+    change_eves_facts(clerk, with_pay("70,000"))
+    expect becomes_true(15s, () => tab.is_visible("No: $70,000 a year"))
+    tab.click("Pay: Only yes or no")
+    expect preview_of(eve, id, :pay).decision is none and tab.screen().contains("has changed since")
   })
 }

@@ -3,6 +3,7 @@
 import calls { CallError }
 import site
 import ./layout { Layout }
+import ./about_me_screen
 import ./account_screen
 import ./ask_screen
 import ./employees_screen
@@ -10,6 +11,7 @@ import ./home_screen
 import ./people_screen
 import ./requests_screens
 import ./reset_screens
+import ./review_screen
 import ./sign_in { SignInForm }
 
 // The page's settings, which an ordinary app leaves as they are.

@@ -9,7 +9,7 @@ pub fn topics_of(inquiry: Inquiry) -> Text {
 pub view InquiryDetails(id: Str, inquiry: Inquiry, is_open: Bool) {
   asker = inquiry.asker
 
-  <dl class="details">
+  <dl class="details screen-only">
     <div>
       <dt>"Asked by"</dt><dd>"{asker.name}, {asker.kind.name}"<small>{asker.email}</small></dd>
     </div>

@@ -7,6 +7,7 @@ import widgets/dialog
 import ../../src/asking { OwnRequest }
 import ../../src/request { Status }
 import ./inquiry { InquiryDetails, topics_of }
+import ./paper { LetterCopy, PrintButton }
 import ./shell { Shell }
 
 data Row { id: Text, name: Text, email: Text, topics: Text, asked_at: Moment, status: Status }
@@ -95,12 +96,16 @@ view RequestScreen(id: Text) at "/requests/{id}" in Shell {
   live asked = @request.inquiry
 
   <title>"About {@asked.employee_name}"</title>
-  <header>
+  <header class="screen-only">
     <hgroup><h1>"About {@asked.employee_name}"</h1><p>{@asked.purpose}</p></hgroup>
-    <StatusBadge status={@request.status}/>
+    if @request.letter is none { <StatusBadge status={@request.status}/> } else { <PrintButton/> }
   </header>
   <InquiryDetails id={id} inquiry={@asked} is_open={@request.status is :open}/>
-  <Unanswered request={@request}/>
+  if @request.letter is some(letter) {
+    <LetterCopy id={id} inquiry={@asked} letter={letter}/>
+  } else {
+    <Unanswered request={@request}/>
+  }
 }
 
 view Unanswered(request: OwnRequest) {

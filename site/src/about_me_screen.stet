@@ -1,0 +1,69 @@
+// An employee's own facts, and the requests that have been made about them.
+import locale
+import ../../share/facts { Topic }
+import ../../src/consent { Review }
+import ./inquiry { topics_of }
+import ./shell { Shell }
+
+view AboutMeScreen() at "/about-me" in Shell {
+  live overview = await Server.consent.overview()
+  live open = @overview.requests.filter(review => review.status is :open)
+  live closed = @overview.requests.filter(review => review.status is not :open)
+
+  <title>"About me"</title>
+  <hgroup><h1>"About me"</h1><p>"No outsider is told any of this unless you allow it."</p></hgroup>
+  <dl class="details facts">
+    for topic in Topic.all {
+      <div><dt>{topic.label}</dt><dd>{@overview.facts.written(topic)}</dd></div>
+    }
+  </dl>
+  <p class="muted">
+    "Updated {locale.moment_date(@overview.updated_at)}. If anything is wrong, tell a personnel clerk before you allow an answer."
+  </p>
+
+  <h2>"Open requests"</h2>
+  <ReviewList reviews={@open} empty="Nobody is asking about you right now."/>
+  <h2>"Past requests"</h2>
+  <ReviewList reviews={@closed} empty="Nobody has been told anything about you."/>
+}
+
+view ReviewList(reviews: List<Review>, empty: Str) {
+  if reviews.is_empty() {
+    <p class="empty">{empty}</p>
+    return
+  }
+
+  <ul class="tiles">
+    for review in reviews {
+      inquiry = review.inquiry
+      <li>
+        <a
+          href="/about-me/{review.id}"
+          aria-label="{inquiry.asker.organization}: {inquiry.purpose}"
+        >
+          <div>
+            <strong>{inquiry.asker.organization}</strong>
+            <small class="under">
+              "{inquiry.purpose} · {topics_of(inquiry)} · Asked {locale.moment_date(inquiry.asked_at)}"
+            </small>
+          </div>
+          <ReviewBadge review={review}/>
+        </a>
+      </li>
+    }
+  </ul>
+}
+
+pub view ReviewBadge(review: Review) {
+  left = review.draft.count(line => line.progress is not :chosen)
+
+  match review.status {
+    :open if left > 0 => <span class="badge warning">
+      "{left.with_noun("answer", "answers")} to choose"
+    </span>
+    :open => <span class="badge primary">"With the clerk"</span>
+    :released => <span class="badge success">"Released"</span>
+    :withdrawn => <span class="badge">"Withdrawn"</span>
+    :expired => <span class="badge">"Expired"</span>
+  }
+}

@@ -1,0 +1,94 @@
+// Where an employee previews each answer to a request, and chooses what it says.
+import calls
+import icons { Icon }
+import ../../share/answers { Choice }
+import ../../src/consent { Option, Preview, Review }
+import ./about_me_screen { ReviewBadge }
+import ./inquiry { InquiryDetails }
+import ./paper { AnswerText, DraftCopy, LetterCopy, PrintButton }
+import ./shell { Shell }
+
+view ReviewScreen(id: Text) at "/about-me/{id}" in Shell {
+  live review = await Server.consent.review(id)
+  live asked = @review.inquiry
+
+  <title>"{@asked.asker.organization} asked about you"</title>
+  <header class="screen-only">
+    <hgroup><h1>"{@asked.asker.organization} asked about you"</h1><p>{@asked.purpose}</p></hgroup>
+    if @review.letter is none { <ReviewBadge review={@review}/> } else { <PrintButton/> }
+  </header>
+  <InquiryDetails id={id} inquiry={@asked} is_open={@review.status is :open}/>
+  if @review.letter is some(letter) {
+    <LetterCopy id={id} inquiry={@asked} letter={letter}/>
+  } else if @review.status is :open {
+    <OpenReview review={@review}/>
+  } else {
+    <p class="empty">"This request closed without a response, so they were told nothing."</p>
+  }
+}
+
+view OpenReview(review: Review) {
+  <div class="beside-paper">
+    <div class="stack questions">
+      <p class="muted">
+        "We've confirmed only their email address. If you weren't expecting this, allow nothing."
+      </p>
+      for preview in review.previews { <QuestionChoices preview={preview}/> }
+    </div>
+    <aside class="stack">
+      <DraftCopy id={review.id} inquiry={review.inquiry} lines={review.draft}/>
+      <div role="status">
+        if review.draft.all(line => line.progress is :chosen) {
+          <p class="alert success">
+            "That's all we need from you. You can change your mind until a clerk releases it."
+          </p>
+        }
+      </div>
+    </aside>
+  </div>
+}
+
+view QuestionChoices(preview: Preview) {
+  live deciding = calls.deciding_on(preview)
+  live is_canceled = preview.decision?.is_canceled == true
+
+  <div class="stack question" role="group" aria-label={preview.topic.label}>
+    <h2>{preview.question}</h2>
+    if @is_canceled {
+      <p class="alert warning">
+        "Your {preview.topic.noun} was changed after you chose, which canceled your consent. Please choose again."
+      </p>
+    }
+    <div class="options">
+      for option in preview.options {
+        <OptionTile
+          option={option}
+          is_chosen={not @is_canceled and preview.decision?.choice == option.choice}
+          aria-label="{preview.topic.label}: {label_of(option.choice)}"
+          on.click={await Server.consent.choose(@deciding.seen, option.choice)}
+        />
+      }
+    </div>
+  </div>
+}
+
+view OptionTile(option: Option, is_chosen: Bool, ...button) {
+  <button
+    class="plain option"
+    aria-pressed={is_chosen}
+    aria-description="They'd read: {option.answer.written()}"
+    ...
+  >
+    <span class="option-label">
+      <Icon name={if is_chosen { icons.circle_check } else { icons.circle }}/>
+      {label_of(option.choice)}
+    </span>
+    <AnswerText answer={option.answer}/>
+  </button>
+}
+
+table label_of(choice: Choice) -> Str {
+  :exact     => "Allow exact value"
+  :yes_or_no => "Only yes or no"
+  :nothing   => "Allow nothing"
+}
