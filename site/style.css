@@ -3,7 +3,11 @@
 /* The colors are those of blue-black ink on warm paper. */
 @palette { color: #27477d; gray: warm }
 
-:root { --font-heading: "Iowan Old Style", Charter, "Bitstream Charter", Georgia, serif }
+:root {
+  --font-heading: "Iowan Old Style", Charter, "Bitstream Charter", Georgia, serif;
+  --paper: light-dark(#fffdf7, #211f1c);
+  --stamp-ink: light-dark(#1c6b45, #74d3a2);
+}
 
 .who { justify-content: space-between }
 .short-form { max-width: 30rem }

@@ -1,5 +1,6 @@
 // The clerks' side of the desk, where they check each response and release it.
 import calls { Seen }
+import unicode
 import server/backend { Now, Staff, Tx, User }
 import server/private_rows { Private }
 import ../share/answers { Line }
@@ -9,14 +10,31 @@ import ./request { Inquiry, Request, Status }
 import ./response { DraftLine, Letter }
 import ./state { State }
 
-// The employee whose address a request names.
-pub data Match { id: Text, name: Text }
+// The employee whose address a request names. If the request gives another name, an applicant may
+// be passing off a friend's job as their own.
+pub data Match { id: Text, name: Text, has_same_name: Bool }
+
+fn Match.new(employee: access.Employee, inquiry: Inquiry) -> Match {
+  name = employee.record.name
+  has_same_name = unicode.name_key(name) == unicode.name_key(inquiry.employee_name)
+  Match { id: employee.id, name, has_same_name }
+}
+
+// What a request is waiting for, while it's open.
+pub type Stage = ready | with_employee | no_record
+
+table stage(has_record: Bool, is_complete: Bool) -> Stage {
+  false | _     => :no_record
+  true  | false => :with_employee
+  true  | true  => :ready
+}
 
 // `refusal` says why this clerk may not release it, if they may not.
 pub data Case {
   key id: Text,
   inquiry: Inquiry,
   status: Status,
+  stage: Stage,
   employee: Match?,
   draft: List<DraftLine>,
   refusal: Text?,
@@ -24,12 +42,14 @@ pub data Case {
 
 fn Case.new(db: State, staff: Staff, id: Str, request: Request, now: Moment) -> Case {
   employee = access.employee_asked_about(db, staff, request)
+  draft = response.draft(id, request.inquiry.questions, employee?.record)
   Case {
     id,
     inquiry: request.inquiry,
     status: db.status(id, request, now),
-    employee: employee.map(it => Match { id: it.id, name: it.record.name }),
-    draft: response.draft(id, request.inquiry.questions, employee?.record),
+    stage: stage(has_record: employee is not none, is_complete: response.is_complete(draft)),
+    employee: employee.map(it => Match(it, request.inquiry)),
+    draft,
     refusal: access.release_refusal(db, staff.id, request),
   }
 }
@@ -51,7 +71,7 @@ export query sent_letter(staff: Staff, db: State, id: Text) -> Letter? {
 
 export mutation release(staff: Staff, edit db: State, edit tx: Tx, seen: Seen<Case>) {
   (request, case) = checked_case(db, staff, tx, seen)
-  if not response.is_complete(case.draft) {
+  if case.stage is not :ready {
     fail calls.invalid("The employee hasn't chosen every answer yet.")
   }
 

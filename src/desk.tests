@@ -1,10 +1,11 @@
 import calls { ExportCall }
+import test_tabs { css }
 import server/scenarios { TestClient, kill, start, wait }
 import ../share/answers { Answer }
 import ./account { signed_in }
-import ./asking { ask_about }
+import ./asking { RequestForm, ask_about, form_about }
 import ./consent { Cast, allow, asked_about_eve }
-import ./employees { change_eves_facts, with_pay }
+import ./employees { change_eves_facts, hired, with_pay }
 import ./main { play }
 import ./people { id_of }
 
@@ -109,5 +110,65 @@ test "neither the employee nor the outsider can release, even if they become a c
     clerk.send(Server.people.set_role(id_of(clerk, name), :clerk))
     expect party.send(releasing(party, id)) fails e and e.message.contains("another clerk")
     expect party.send(turning_down(party, id)) fails e and e.message.contains("another clerk")
+  })
+}
+
+// ## Through the page
+
+test "the desk sorts requests by what they wait for, and a clerk releases one" with test_tabs {
+  play(() => {
+    Cast { clerk, lou, id, .. } = ready_for_release()
+    allow(hired(clerk, "fay"), ask_about(lou, "fay"), :pay, :exact)
+    for stranger in ["zed", "abe"] {
+      _ = ask_about(lou, stranger)
+      wait(1s)
+    }
+
+    lou.send(Server.asking.withdraw(ask_about(lou, "gus")))
+
+    tab = clerk.open_tab("/desk")
+    tab.click("No record (2)")
+    expect tab.texts(css(".row-link")) == ["zed", "abe"]
+    tab.click("With the employee (1)")
+    tab.click("fay")
+    expect tab.is_disabled("Release the response")
+
+    tab.visit("/desk")
+    tab.click("eve")
+    expect tab.texts(css(".lines dd")) == ["Site Engineer", "No answer", "Yes"]
+    expect tab.count(css(".alert")) == 0
+    tab.set_network(each(:ok, :lost_reply(1)))
+    tab.click("Release the response")
+    tab.click("Release")
+    wait(45s)
+    expect tab.is_visible("Print") and told(lou, id) == allowed_answers()
+    tab.visit("/desk")
+    expect tab.is_visible("Ready to release (0)") and tab.is_visible("There's nothing to release.")
+  })
+}
+
+test "a clerk is warned of a name that doesn't match, and turns the request down" with test_tabs {
+  play(() => {
+    Cast { clerk, lou, .. } = asked_about_eve()
+    _ = hired(clerk, "fay")
+    id = lou.send(Server.asking.ask(RequestForm { ..form_about("fay"), employee_name: "Mal" }))
+    tab = clerk.open_tab("/desk/{id}")
+    expect tab.has_text(css(".alert"), "They asked about Mal, but that address belongs to fay.")
+    tab.click("Turn it down")
+    tab.click("Send no answers")
+    expect tab.texts(css(".lines dd")) == ["No answer", "No answer", "No answer"]
+  })
+}
+
+test "a slow release is refused if the employee changes their mind first" with test_tabs {
+  play(() => {
+    Cast { clerk, eve, lou, id } = ready_for_release()
+    tab = clerk.open_tab("/desk/{id}")
+    tab.click("Release the response")
+    tab.set_network(:late_request(2s))
+    tab.click("Release")
+    allow(eve, id, :title, :nothing)
+    wait(10s)
+    expect tab.screen().contains("changed since you saw it") and told(lou, id) is none
   })
 }

@@ -6,6 +6,8 @@ import ./layout { Layout }
 import ./about_me_screen
 import ./account_screen
 import ./ask_screen
+import ./case_screen
+import ./desk_screen
 import ./employees_screen
 import ./home_screen
 import ./people_screen

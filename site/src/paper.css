@@ -1,4 +1,4 @@
-.paper { display: grid; gap: 1.25rem; max-width: 44rem; padding: clamp(1.25rem, 5%, 2.5rem); border: 1px solid var(--border); border-top: 4px solid var(--primary); border-radius: 3px; background: light-dark(#fffdf7, var(--card)); box-shadow: 0 10px 28px -18px rgb(40 30 10 / .45) }
+.paper { display: grid; gap: 1.25rem; max-width: 44rem; padding: clamp(1.25rem, 5%, 2.5rem); border: 1px solid var(--border); border-top: 4px solid var(--primary); border-radius: 3px; background: var(--paper); box-shadow: 0 10px 28px -18px rgb(40 30 10 / .45) }
 .paper > header { display: flex; align-items: start; justify-content: space-between; gap: 1rem }
 .paper h2 { margin: 0; font-size: 1.3rem }
 .paper > footer { display: grid; gap: .5rem; font-size: .8125rem; color: var(--muted-foreground) }
@@ -6,7 +6,7 @@
 
 .stamp { flex: none; padding: .25rem .625rem; border: 2px dashed; border-radius: 4px; color: var(--muted-foreground); font-size: .6875rem; letter-spacing: .1em; text-align: center; text-transform: uppercase; rotate: 3deg }
 .stamp b { display: block }
-.stamp.released { border: 4px double; color: light-dark(#1c6b45, #74d3a2) }
+.stamp.released { border: 4px double; color: var(--stamp-ink) }
 
 .addressing { display: grid; grid-template-columns: auto 1fr; gap: .125rem 1rem; font-size: .875rem }
 .lines { display: block; border-top: 1px solid var(--border) }
