@@ -61,6 +61,12 @@ export query queue(staff: Staff, db: State, now: Now) -> List<Case> {
     .map(((id, request)) => Case(db, staff, id, request, now))
 }
 
+// Every request about one employee, newest first.
+export query about(staff: Staff, db: State, now: Now, employee_id: Text) -> List<Case> {
+  access.requests_about(db, access.employee(db, staff, employee_id))
+    .map(((id, request)) => Case(db, staff, id, request, now))
+}
+
 export query one(staff: Staff, db: State, now: Now, id: Text) -> Case {
   Case(db, staff, id, access.any_request(db, staff, id), now)
 }

@@ -4,6 +4,7 @@ import ../share/dollars { usd }
 import ../share/facts { Topic, day, usual_facts }
 import ./account { joined, mailed_code, signed_in }
 import ./consent { Cast, allow, asked_about_eve, preview_of }
+import ./desk { ready_for_release, releasing }
 import ./main { play }
 import ./people { id_of }
 import ./reset
@@ -152,5 +153,37 @@ test "a record that's removed and added again brings back no consent" {
     expect eve.send(Server.consent.overview()) fails e and e.kind is :not_found
     _ = clerk.send(Server.employees.add("Eve", address("eve"), with_pay("90,000")))
     expect preview_of(eve, id, :pay).decision is none
+  })
+}
+
+test "a clerk is warned of the consent that a change will cancel" with test_tabs {
+  play(() => {
+    Cast { clerk, eve, id, .. } = ready_for_release()
+    tab = clerk.open_tab("/employees")
+    tab.click("eve")
+    expect tab.value("Pay per year") == "$84,000" and tab.is_visible("Ready to release")
+    tab.type("Start date", "2020-01-01")
+    expect tab.count(css(".alert")) == 0
+    tab.type("Pay per year", "90000")
+    expect tab.has_text(css(".alert"), "cancels their consent to 1 answer,")
+    tab.click("Save")
+    expect tab.is_visible("With the employee") and canceled_topics(eve, id) == [:pay]
+  })
+}
+
+test "a released answer isn't at stake, and outlasts its record" with test_tabs {
+  play(() => {
+    Cast { clerk, id, .. } = ready_for_release()
+    clerk.send(releasing(clerk, id))
+    tab = clerk.open_tab("/employees/{id_of(clerk, "eve")}")
+    tab.type("Pay per year", "90000")
+    expect tab.count(css(".alert")) == 0
+    tab.click("Save")
+
+    tab.click("Remove the record")
+    tab.click("Remove")
+    expect tab.is_visible("There are no records yet.")
+    tab.visit("/desk/{id}")
+    expect tab.texts(css(".lines dd")) == ["Site Engineer", "No answer", "Yes"]
   })
 }

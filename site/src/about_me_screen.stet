@@ -2,7 +2,7 @@
 import locale
 import ../../share/facts { Topic }
 import ../../src/consent { Review }
-import ./inquiry { topics_of }
+import ./inquiry { InquiryTile }
 import ./shell { Shell }
 
 view AboutMeScreen() at "/about-me" in Shell {
@@ -35,21 +35,9 @@ view ReviewList(reviews: List<Review>, empty: Str) {
 
   <ul class="tiles">
     for review in reviews {
-      inquiry = review.inquiry
-      <li>
-        <a
-          href="/about-me/{review.id}"
-          aria-label="{inquiry.asker.organization}: {inquiry.purpose}"
-        >
-          <div>
-            <strong>{inquiry.asker.organization}</strong>
-            <small class="under">
-              "{inquiry.purpose} · {topics_of(inquiry)} · Asked {locale.moment_date(inquiry.asked_at)}"
-            </small>
-          </div>
-          <ReviewBadge review={review}/>
-        </a>
-      </li>
+      <InquiryTile inquiry={review.inquiry} href="/about-me/{review.id}">
+        <ReviewBadge review={review}/>
+      </InquiryTile>
     }
   </ul>
 }

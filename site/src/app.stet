@@ -11,6 +11,7 @@ import ./desk_screen
 import ./employees_screen
 import ./home_screen
 import ./people_screen
+import ./record_screen
 import ./requests_screens
 import ./reset_screens
 import ./review_screen

@@ -30,6 +30,7 @@ view EmployeesScreen() at "/employees" in Shell {
   <DataTable table={@table} label="Employees" empty="There are no records yet.">
     view cell(employee, field) {
       match field {
+        "name" => <a class="row-link" href="/employees/{employee.id}">{employee.name}</a>
         "start_date" => "{locale.date(employee.start_date)}"
         "updated_at" => "{locale.moment_date(employee.updated_at)}"
         else => "{@table.cell_text(employee, field)}"

@@ -28,3 +28,19 @@ pub view InquiryDetails(id: Str, inquiry: Inquiry, is_open: Bool) {
     <div><dt>"Reference"</dt><dd>{id}</dd></div>
   </dl>
 }
+
+// An item of a list of `tiles`. Its children are a badge for the request's status.
+pub view InquiryTile(inquiry: Inquiry, children: view(), ...a) {
+  <li>
+    <a aria-label="{inquiry.asker.organization}: {inquiry.purpose}" ...>
+      <div>
+        <strong>{inquiry.asker.organization}</strong>
+        " · {inquiry.purpose}"
+        <small class="under">
+          "{topics_of(inquiry)} · Asked {locale.moment_date(inquiry.asked_at)}"
+        </small>
+      </div>
+      children()
+    </a>
+  </li>
+}
