@@ -6,7 +6,6 @@
 :root {
   --font-heading: "Iowan Old Style", Charter, "Bitstream Charter", Georgia, serif;
   --paper: light-dark(#fffdf7, #211f1c);
-  --stamp-ink: light-dark(#1c6b45, #74d3a2);
 }
 
 .who { justify-content: space-between }
@@ -37,6 +36,10 @@
 .steps li { position: relative; padding-inline-start: 3rem; color: var(--muted-foreground); counter-increment: step }
 .steps li::before { content: counter(step); position: absolute; inset-inline-start: 0; display: grid; place-items: center; width: 2.125rem; height: 2.125rem; border: 1.5px solid; border-radius: 50%; color: var(--primary-text); font: 600 1rem var(--font-heading) }
 .steps strong { display: block; color: var(--foreground) }
+
+.welcome { display: grid; grid-template-columns: repeat(auto-fit, minmax(min(22rem, 100%), 1fr)); align-items: center; gap: 2rem 4rem; max-width: 62rem; min-height: 100dvh; margin-inline: auto; padding: 2rem 1.25rem }
+.welcome h1 { margin-bottom: 1rem; font-size: clamp(2rem, 5vw, 3.25rem); line-height: 1.1 }
+.welcome-brand { color: var(--primary-text); font-weight: 600 }
 
 .sign-in { width: 100%; max-width: 24rem; margin-inline: auto }
 .signed-out { visibility: hidden }

@@ -37,10 +37,10 @@ pub fn employee(db: State, staff: Staff, id: Str) -> Employee {
     else fail calls.not_found("We can't find that record. It may have been removed.")
 }
 
-pub fn employee_asked_about(db: State, staff: Staff, request: Request) -> Employee? {
+pub fn employee_asked_about(db: State, user: User, request: Request) -> Employee? {
   email = request.inquiry.employee_email
   stored = try db.records.get(email)
-  Employee { id: stored.owner, email, record: try read_record(User.of_staff(staff), stored) }
+  Employee { id: stored.owner, email, record: try read_record(user, stored) }
 }
 
 pub fn may_keep_record(clerk_id: Str, employee_id: Str) -> Bool { clerk_id != employee_id }
@@ -81,9 +81,11 @@ pub fn any_request(db: State, _: Staff, id: Str) -> Request {
   db.requests.get(id) else fail calls.not_found(no_such_request)
 }
 
-// Those that expire soonest come first.
-pub fn unexpired_requests(db: State, _: Staff, now: Moment) -> List<(Text, Request)> {
-  db.requests.all_by(it => it.expiry).after(now).to_list()
+// The oldest come first. Only a clerk gets any.
+pub fn open_requests(db: State, user: User, now: Moment) -> List<(Text, Request)> {
+  if not is_clerk(user) { return [] }
+  unexpired = db.requests.all_by(it => it.expiry).after(now).to_list()
+  unexpired.filter(((id, request)) => db.status(id, request, now) is :open)
 }
 
 fn newest_first(requests: [(Text, Request)]) -> List<(Text, Request)> {

@@ -41,7 +41,7 @@ pub data Case {
 }
 
 fn Case.new(db: State, staff: Staff, id: Str, request: Request, now: Moment) -> Case {
-  employee = access.employee_asked_about(db, staff, request)
+  employee = access.employee_asked_about(db, User.of_staff(staff), request)
   draft = response.draft(id, request.inquiry.questions, employee?.record)
   Case {
     id,
@@ -56,8 +56,7 @@ fn Case.new(db: State, staff: Staff, id: Str, request: Request, now: Moment) -> 
 
 // The open requests, oldest first.
 export query queue(staff: Staff, db: State, now: Now) -> List<Case> {
-  access.unexpired_requests(db, staff, now)
-    .filter(((id, request)) => db.status(id, request, now) is :open)
+  access.open_requests(db, User.of_staff(staff), now)
     .map(((id, request)) => Case(db, staff, id, request, now))
 }
 

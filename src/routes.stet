@@ -7,6 +7,7 @@ import ./asking
 import ./consent
 import ./desk
 import ./employees
+import ./navigation
 import ./people
 import ./reset
 import ./state { database }
@@ -25,6 +26,7 @@ pub fn add(edit router: backend.Router) {
   consent.add_routes(edit router)
   desk.add_routes(edit router)
   employees.add_routes(edit router)
+  navigation.add_routes(edit router)
   people.add_routes(edit router)
   reset.add_routes(edit router)
   backend.add_sign_out(edit router, database)

@@ -6,7 +6,7 @@
 
 .stamp { flex: none; padding: .25rem .625rem; border: 2px dashed; border-radius: 4px; color: var(--muted-foreground); font-size: .6875rem; letter-spacing: .1em; text-align: center; text-transform: uppercase; rotate: 3deg }
 .stamp b { display: block }
-.stamp.released { border: 4px double; color: var(--stamp-ink) }
+.stamp.released { border: 4px double; color: var(--success) }
 
 .addressing { display: grid; grid-template-columns: auto 1fr; gap: .125rem 1rem; font-size: .875rem }
 .lines { display: block; border-top: 1px solid var(--border) }

@@ -9,6 +9,7 @@ import ../../src/request { Status }
 import ./inquiry { InquiryDetails, topics_of }
 import ./paper { LetterCopy, PrintButton }
 import ./shell { Shell }
+import ./welcome { HowItWorks }
 
 data Row { id: Text, name: Text, email: Text, topics: Text, asked_at: Moment, status: Status }
 
@@ -39,23 +40,6 @@ view RequestsScreen() at "/requests" in Shell {
   } else {
     <RequestTable rows={@requests.map(it => Row(it))}/>
   }
-}
-
-pub view HowItWorks() {
-  <ol class="steps">
-    <li>
-      <strong>"A landlord or lender asks"</strong>
-      "about a job title, a start date or pay, and may name a minimum."
-    </li>
-    <li>
-      <strong>"The employee chooses"</strong>
-      "the exact value, only a yes or no, or nothing, for each question."
-    </li>
-    <li>
-      <strong>"A personnel clerk releases"</strong>
-      "the response, and everyone keeps the same dated copy."
-    </li>
-  </ol>
 }
 
 view RequestTable(rows: List<Row>) {

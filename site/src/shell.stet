@@ -2,11 +2,12 @@
 import icons { Icon }
 import router
 import ../../src/account
+import ../../src/navigation
 import ./layout { Layout }
 
 pub view Shell(children: view()) in Layout {
   live name = await Server.account.my_name()
-  live is_clerk = await Server.account.is_clerk()
+  live waiting = await Server.navigation.waiting()
 
   task live { await Server.follow_changes() }
 
@@ -14,9 +15,15 @@ pub view Shell(children: view()) in Layout {
     <header>
       <a class="brand" href="/"><Icon name={icons.stamp}/>"Verification desk"</a>
       <nav>
-        if @is_clerk {
+        if @waiting.to_release is some(count) {
+          <NavLink section="desk" count={count}><Icon name={icons.inbox}/>"Desk"</NavLink>
           <NavLink section="employees"><Icon name={icons.contact}/>"Employees"</NavLink>
           <NavLink section="people"><Icon name={icons.key_round}/>"People"</NavLink>
+        }
+        if @waiting.to_choose is some(count) {
+          <NavLink section="about-me" count={count}>
+            <Icon name={icons.shield_check}/>"About me"
+          </NavLink>
         }
         <NavLink section="requests"><Icon name={icons.send}/>"My requests"</NavLink>
       </nav>
@@ -29,8 +36,9 @@ pub view Shell(children: view()) in Layout {
   </div>
 }
 
-view NavLink(section: Str, children: view()) {
+view NavLink(section: Str, count: Int = 0, children: view()) {
   <a href="/{section}" aria-current={if router.segments().first() == section { "page" }}>
     children()
+    if count > 0 { <span class="badge primary end">"{count}"</span> }
   </a>
 }

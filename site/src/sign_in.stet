@@ -9,7 +9,10 @@ pub view SignInForm() {
   var is_joining = false
 
   <div class="card stack sign-in">
-    <h1>"Welcome"</h1>
+    <h2>"Welcome"</h2>
+    <p class="muted">
+      "Landlords and lenders create their own accounts. Employees are invited by the personnel office."
+    </p>
     if @is_joining {
       <JoinForm/>
     } else {

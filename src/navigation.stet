@@ -1,0 +1,30 @@
+// Which parts of the app someone has, and how much is waiting for them in each.
+import server/backend { Now, User }
+import ./access
+import ./request { Request }
+import ./response
+import ./state { State }
+
+// A count is none for someone who isn't a clerk, or who isn't an employee.
+pub data Waiting { to_release: Int?, to_choose: Int? }
+
+export query waiting(user: User, db: State, now: Now) -> Waiting {
+  Waiting { to_release: count_to_release(user, db, now), to_choose: count_to_choose(user, db, now) }
+}
+
+fn count_to_release(user: User, db: State, now: Moment) -> Int? {
+  if not access.is_clerk(user) { return none }
+  access.open_requests(db, user, now).count(((id, request)) => is_complete(user, db, id, request))
+}
+
+fn count_to_choose(user: User, db: State, now: Moment) -> Int? {
+  own = try access.find_employee(db, user, user.id)
+  access.requests_about(db, own).count(((id, request)) => {
+    db.status(id, request, now) is :open and not is_complete(user, db, id, request)
+  })
+}
+
+fn is_complete(user: User, db: State, id: Str, request: Request) -> Bool {
+  employee = access.employee_asked_about(db, user, request)
+  response.is_complete(response.draft(id, request.inquiry.questions, employee?.record))
+}
