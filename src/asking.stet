@@ -90,7 +90,7 @@ data NewRequest { id: Text, asked: RequestForm }
 NewRequest is backend.Change {
   fn save(self, user: User, edit db: State, edit tx: Tx) -> Text {
     RequestForm { kind, organization, employee_name, employee_email, purpose, .. } = @asked
-    email = tx.members.get(user.id)?.name else fail calls.refusal(:signed_out)
+    email = tx.members.get(user.id)?.name.lower_ascii() else fail calls.refusal(:signed_out)
     inquiry = Inquiry {
       asker: Asker { name: account.name_of(db, user.id), email, organization, kind },
       employee_name,

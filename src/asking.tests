@@ -34,7 +34,7 @@ test "each topic is asked once, and a minimum for any other is ignored" {
 
 test "a request needs a question, and someone else to be about" {
   play(() => {
-    lou = joined("lou")
+    lou = joined("Lou")
     expect lou.send(Server.asking.ask(RequestForm { ..form_about("eve"), topics: [] })) fails e
       and e.message == "Ask at least one question."
     expect ask_about(lou, "lou") fails e and e.message.contains("your own address")
