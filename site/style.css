@@ -12,10 +12,11 @@
 .short-form { max-width: 30rem }
 .under, .details small { display: block; color: var(--muted-foreground) }
 
-.details { display: grid; grid-template-columns: repeat(auto-fit, minmax(9.5rem, 1fr)); gap: 1rem 1.5rem; padding-block: 1rem; border-block: 1px solid var(--border) }
+.details { display: grid; grid-template-columns: repeat(auto-fit, minmax(9.5rem, 1fr)); gap: 1rem 1.5rem; margin-bottom: 1rem; padding-block: 1rem; border-block: 1px solid var(--border) }
 .details > div { display: block }
 .details dt { font-size: .8125rem; color: var(--muted-foreground) }
 .details dd { margin: 0; overflow-wrap: anywhere }
+.facts { margin-bottom: 0 }
 .facts dd { font: 600 1.375rem var(--font-heading) }
 
 .tiles { display: grid; gap: .5rem; padding: 0; list-style: none }
@@ -24,8 +25,13 @@
 
 .beside-paper { display: grid; gap: 2rem; align-items: start }
 
-@media (min-width: 72rem) {
+@media (min-width: 76rem) {
   .beside-paper { grid-template-columns: 3fr 2fr }
+}
+
+@media (max-width: 30rem) {
+  [role=tablist] { gap: .75rem }
+  [role=tab] { font-size: .8125rem }
 }
 
 @media print {

@@ -11,7 +11,11 @@ view AboutMeScreen() at "/about-me" in Shell {
   live closed = @overview.requests.filter(review => review.status is not :open)
 
   <title>"About me"</title>
-  <hgroup><h1>"About me"</h1><p>"No outsider is told any of this unless you allow it."</p></hgroup>
+  <header>
+    <hgroup>
+      <h1>"About me"</h1><p>"No outsider is told any of this unless you allow it."</p>
+    </hgroup>
+  </header>
   <dl class="details facts">
     for topic in Topic.all {
       <div><dt>{topic.label}</dt><dd>{@overview.facts.written(topic)}</dd></div>

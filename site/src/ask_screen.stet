@@ -13,10 +13,12 @@ view AskScreen() at "/ask" in Shell {
   live earlier = await Server.asking.list()
 
   <title>"Ask about an employee"</title>
-  <hgroup>
-    <h1>"Ask about an employee"</h1>
-    <p>"They'll see all that you write here, and choose what each answer says."</p>
-  </hgroup>
+  <header>
+    <hgroup>
+      <h1>"Ask about an employee"</h1>
+      <p>"They'll see all that you write here, and choose what each answer says."</p>
+    </hgroup>
+  </header>
 
   // allow(unchecked-edit): It only suggests the company from their last request, and edits nothing.
   <form

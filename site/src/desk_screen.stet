@@ -24,7 +24,9 @@ view DeskScreen(edit stage: Stage = :ready) at "/desk" in Shell {
   live shown = @queue.filter(case => case.stage == @stage)
 
   <title>"Desk"</title>
-  <hgroup><h1>"Desk"</h1><p>"Open requests, with the oldest first."</p></hgroup>
+  <header>
+    <hgroup><h1>"Desk"</h1><p>"Open requests, with the oldest first."</p></hgroup>
+  </header>
   <tabs.Tabs
     id="stages"
     aria-label="Stages"
@@ -74,7 +76,7 @@ view CaseTable(cases: List<Case>) {
   live columns = [
     column("name", "About", also_shows: ["email", "id"]),
     column("company", "Asked by", also_shows: ["asker"]),
-    column("topics", "Questions", sortable: false),
+    column("topics", "Questions", sortable: false, cell_class: "wide-only"),
     column("asked_at", "Asked"),
   ]
   live table = data_table.table(cases.map(case => Row(case)), row => row.id, @columns)

@@ -1,6 +1,7 @@
 .paper { display: grid; gap: 1.25rem; max-width: 44rem; padding: clamp(1.25rem, 5%, 2.5rem); border: 1px solid var(--border); border-top: 4px solid var(--primary); border-radius: 3px; background: var(--paper); box-shadow: 0 10px 28px -18px rgb(40 30 10 / .45) }
-.paper > header { display: flex; align-items: start; justify-content: space-between; gap: 1rem }
-.paper h2 { margin: 0; font-size: 1.3rem }
+.paper > * { margin: 0 }
+.paper > header { display: flex; flex-wrap: nowrap; align-items: start; justify-content: space-between; gap: 1rem }
+.paper h2 { min-width: 0; margin: 0; font: 600 1.375rem / 1.2 var(--font-heading) }
 .paper > footer { display: grid; gap: .5rem; font-size: .8125rem; color: var(--muted-foreground) }
 .signature { font: italic 1rem var(--font-heading); color: var(--foreground) }
 
@@ -8,7 +9,7 @@
 .stamp b { display: block }
 .stamp.released { border: 4px double; color: var(--success) }
 
-.addressing { display: grid; grid-template-columns: auto 1fr; gap: .125rem 1rem; font-size: .875rem }
+.addressing { display: grid; grid-template-columns: auto 1fr; align-items: baseline; gap: .125rem 1rem; font-size: .875rem }
 .lines { display: block; border-top: 1px solid var(--border) }
 .lines > div { display: grid; gap: .25rem; padding-block: .875rem; border-bottom: 1px solid var(--border) }
 dt { color: var(--muted-foreground) }

@@ -69,7 +69,7 @@ view RequestTable(rows: List<Row>) {
 view StatusBadge(status: Status) {
   match status {
     :open => <span class="badge warning">"Waiting"</span>
-    :released => <span class="badge success">"Response ready"</span>
+    :released => <span class="badge success">"Released"</span>
     :withdrawn => <span class="badge">"Withdrawn"</span>
     :expired => <span class="badge">"Expired"</span>
   }
