@@ -5,6 +5,7 @@ import ./account
 import ./account_mail
 import ./asking
 import ./consent
+import ./copies
 import ./desk
 import ./employees
 import ./navigation
@@ -24,6 +25,7 @@ pub fn add(edit router: backend.Router) {
   account.add_routes(edit router)
   asking.add_routes(edit router)
   consent.add_routes(edit router)
+  copies.add_routes(edit router)
   desk.add_routes(edit router)
   employees.add_routes(edit router)
   navigation.add_routes(edit router)

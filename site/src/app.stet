@@ -7,6 +7,7 @@ import ./about_me_screen
 import ./account_screen
 import ./ask_screen
 import ./case_screen
+import ./copies_screen
 import ./desk_screen
 import ./employees_screen
 import ./home_screen

@@ -18,6 +18,7 @@ pub view Shell(children: view()) in Layout {
         if @waiting.to_release is some(count) {
           <NavLink section="desk" count={count}><Icon name={icons.inbox}/>"Desk"</NavLink>
           <NavLink section="employees"><Icon name={icons.contact}/>"Employees"</NavLink>
+          <NavLink section="copies"><Icon name={icons.archive}/>"Copies"</NavLink>
           <NavLink section="people"><Icon name={icons.key_round}/>"People"</NavLink>
         }
         if @waiting.to_choose is some(count) {
