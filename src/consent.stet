@@ -74,6 +74,16 @@ export query review(user: User, db: State, now: Now, id: Text) -> Review {
   Review(db, user, id, access.request_about(db, own, id), own.record, now)
 }
 
+// What this request's sender has already been told about the employee, newest first. A few yes or
+// no answers can add up to a figure, so the employee should choose with those in view.
+export query told_before(user: User, db: State, id: Text) -> List<Letter> {
+  own = access.own_record(db, user)
+  asker_id = access.request_about(db, own, id).asker_id
+  access.requests_about(db, own)
+    .filter(((_, request)) => request.asker_id == asker_id)
+    .filter_map(((earlier_id, _)) => access.letter(db, user, earlier_id))
+}
+
 // The employee sends back the preview that they saw, so that they can't allow an answer unread.
 export mutation choose(
   user: User,

@@ -139,3 +139,20 @@ test "a press is stopped if the answer has just changed under the employee's fin
     expect preview_of(eve, id, :pay).decision is none and tab.screen().contains("has changed since")
   })
 }
+
+test "an employee is reminded of what this outsider, and no other, was told before" with test_tabs {
+  play(() => {
+    Cast { clerk, eve, lou, id } = ready_for_release()
+    clerk.send(releasing(clerk, id))
+    tab = eve.open_tab("/about-me/{ask_about(lou, "eve")}")
+    expect tab.count(css(".earlier")) == 2
+    expect tab.texts(css("[aria-label=Pay] .earlier"))
+      == ["On Mar 1, 2027 they were told: Is their pay at least $7,000 a month, before tax? Yes"]
+
+    tab.visit("/about-me/{ask_about(joined("mal"), "eve")}")
+    expect tab.count(css(".question")) == 3 and tab.count(css(".earlier")) == 0
+    tab.visit("/about-me")
+    expect tab.texts(css(".tiles .badge"))
+      == ["3 answers to choose", "3 answers to choose", "Released"]
+  })
+}

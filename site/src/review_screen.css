@@ -7,6 +7,7 @@
 .option[aria-pressed=true] { border-color: var(--primary); background: var(--selected); box-shadow: 0 0 0 1px var(--primary) }
 .option-label { display: flex; align-items: center; gap: .375rem; font-size: .8125rem; color: var(--muted-foreground) }
 .option[aria-pressed=true] .option-label { color: var(--primary-text); font-weight: 600 }
+.earlier { padding-inline-start: .75rem; border-inline-start: 2px solid var(--border); font-size: .8125rem; color: var(--muted-foreground) }
 
 @media (max-width: 36rem) {
   .options { grid-template-columns: 1fr }

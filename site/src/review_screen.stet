@@ -1,8 +1,11 @@
 // Where an employee previews each answer to a request, and chooses what it says.
 import calls
 import icons { Icon }
+import locale
 import ../../share/answers { Choice }
+import ../../share/facts { Topic }
 import ../../src/consent { Option, Preview, Review }
+import ../../src/response { Letter }
 import ./about_me_screen { ReviewBadge }
 import ./inquiry { InquiryDetails }
 import ./paper { AnswerText, DraftCopy, LetterCopy, PrintButton }
@@ -10,6 +13,7 @@ import ./shell { Shell }
 
 view ReviewScreen(id: Text) at "/about-me/{id}" in Shell {
   live review = await Server.consent.review(id)
+  live told_before = await Server.consent.told_before(id)
   live asked = @review.inquiry
 
   <title>"{@asked.asker.organization} asked about you"</title>
@@ -21,19 +25,21 @@ view ReviewScreen(id: Text) at "/about-me/{id}" in Shell {
   if @review.letter is some(letter) {
     <LetterCopy id={id} inquiry={@asked} letter={letter}/>
   } else if @review.status is :open {
-    <OpenReview review={@review}/>
+    <OpenReview review={@review} told_before={@told_before}/>
   } else {
     <p class="empty">"This request closed without a response, so they were told nothing."</p>
   }
 }
 
-view OpenReview(review: Review) {
+view OpenReview(review: Review, told_before: List<Letter>) {
   <div class="beside-paper">
     <div class="stack questions">
       <p class="muted">
         "We've confirmed only their email address. If you weren't expecting this, allow nothing."
       </p>
-      for preview in review.previews { <QuestionChoices preview={preview}/> }
+      for preview in review.previews {
+        <QuestionChoices preview={preview} told_before={told_before}/>
+      }
     </div>
     <aside class="stack">
       <DraftCopy id={review.id} inquiry={review.inquiry} lines={review.draft}/>
@@ -48,7 +54,7 @@ view OpenReview(review: Review) {
   </div>
 }
 
-view QuestionChoices(preview: Preview) {
+view QuestionChoices(preview: Preview, told_before: List<Letter>) {
   live deciding = calls.deciding_on(preview)
   live is_canceled = preview.decision?.is_canceled == true
 
@@ -69,7 +75,19 @@ view QuestionChoices(preview: Preview) {
         />
       }
     </div>
+    <EarlierAnswers topic={preview.topic} letters={told_before}/>
   </div>
+}
+
+view EarlierAnswers(topic: Topic, letters: List<Letter>) {
+  for position, letter in letters key position {
+    for line in letter.lines if line.topic == topic and not line.answer.is_silent() {
+      <p class="earlier">
+        "On {locale.moment_date(letter.released_at)} they were told: {line.question} "
+        <strong>{line.answer.written()}</strong>
+      </p>
+    }
+  }
 }
 
 view OptionTile(option: Option, is_chosen: Bool, ...button) {
