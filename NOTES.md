@@ -36,3 +36,4 @@ The rules:
 - An employee can change a choice until the response is released. A choice of nothing isn't a consent, so a change to the facts leaves it standing.
 - Removing a record also removes the employee's choices, and they no longer see the requests about them. It's how a mistyped address is put right.
 - A response is released whole, once the employee has chosen for every question. A clerk can instead turn down any open request, which sends "No answer" to each question.
+- An employee is mailed when they're asked about, and when a change cancels their consent. An outsider is mailed when a response is released. Each mail has a link, and no facts.

@@ -9,6 +9,7 @@ import ../share/facts { Name, Title, Topic }
 import ../share/questions { MinimumPay, Period, Question }
 import ./access
 import ./account
+import ./notices
 import ./request { Asker, AskerKind, Inquiry, Organization, Purpose, Request, Status }
 import ./response { Letter }
 import ./state { State }
@@ -103,6 +104,7 @@ NewRequest is backend.Change {
 
     check_may_ask(db, user, inquiry)
     db.requests.insert(@id, Request { asker_id: tx.user_id, inquiry })
+    notices.add(edit tx, :asked, @id)
     @id
   }
 }

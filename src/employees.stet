@@ -10,6 +10,7 @@ import server/private_rows { Private }
 import ../share/facts { Facts, Name }
 import ./access
 import ./account_mail
+import ./notices
 import ./record { Record }
 import ./state { database, State }
 
@@ -97,7 +98,17 @@ export mutation update(
   var record = Record { ..employee.record, name: details.name, updated_at: tx.now }
   record.change_facts(details.facts)
   db.records.put(employee.email, Private(employee.id, record))
+  tell_of_cancellations(db, edit tx, employee, record)
   details
+}
+
+fn tell_of_cancellations(db: State, edit tx: Tx, employee: access.Employee, changed: Record) {
+  just_canceled = changed.decisions.filter(it => not employee.record.decisions.has(it))
+  for (id, request) in access.requests_about(db, employee) {
+    if db.status(id, request, tx.now) is :open and just_canceled.any(it => it.request_id == id) {
+      notices.add(edit tx, :canceled, id)
+    }
+  }
 }
 
 // The employee's decisions go with their record, so adding it again brings back no consent.

@@ -99,7 +99,7 @@ view Unanswered(request: OwnRequest) {
   </ul>
   if request.status is :open {
     <p class="muted">
-      "The employee chooses what each answer says, and then a clerk releases the response."
+      "The employee chooses what each answer says, and then a clerk releases the response. We'll email you when it's here."
     </p>
     <div>
       <button

@@ -1,0 +1,61 @@
+// The mail that tells someone to come and look. It holds only a link, so no fact and nothing that
+// an outsider typed ends up in a mailbox.
+import error
+import json { Json }
+import smtp
+import server/backend { Tx }
+import server/jobs
+import server/mail
+import ./mail_settings
+import ./state { database, State }
+
+pub table Occasion | subject: Str {
+  asked            | "Someone has asked about your employment"
+  canceled         | "Your record has changed, so please choose again"
+  released         | "There's a response to your request"
+}
+
+data Notice { occasion: Occasion, request_id: Text }
+
+Notice is Json { is_saved = true }
+
+data Notices {}
+
+Notices is jobs.Queue {
+  name = "notices"
+  Value = Notice
+}
+
+pub fn add(edit tx: Tx, occasion: Occasion, request_id: Str) {
+  caused_by = copy tx.user_id
+  Notices {}.add(edit tx, caused_by, Notice { occasion, request_id })
+}
+
+// Sends the notices until the server stops. One that fails is tried again later.
+pub fn send_all() { Notices {}.run_calls(database, :one_peer, send) }
+
+// Returns whom to write to, and their link. It's none if the request is about someone who doesn't
+// work here, so that outsiders can't have the desk write to strangers.
+fn destination(db: State, notice: Notice, site_url: Href) -> (Text, Href)? {
+  id = notice.request_id
+  inquiry = (try db.requests.get(id)).inquiry
+  if notice.occasion is :released { return (inquiry.asker.email, "{site_url}/requests/{id}") }
+  if not db.records.has(inquiry.employee_email) { return none }
+  (inquiry.employee_email, "{site_url}/about-me/{id}")
+}
+
+fn send(job: jobs.Job<Notice>) {
+  (mailer, site_url) = (mail_settings.mailer(), mail_settings.site_url())
+  (to, link) = destination(database.state(), job.value, site_url) else return
+  address = smtp.Address.parse(to) else fail jobs.give_up(error.other("bad address"))
+  message = smtp.Mail {
+    sender: smtp.Mailbox { name: "", address: mailer.sender },
+    to: [smtp.Mailbox { name: "", address }],
+    subject: job.value.occasion.subject,
+    text: "{link}\n\n{job.value.occasion.subject}. Sign in at that link to see it.\n",
+  }
+
+  with mail.Transport = mailer.relay {
+    jobs.require_sent(mail.try_send(job.idempotency_key, message))
+  }
+}
