@@ -14,7 +14,7 @@ Who may see and do what:
 
 - **An outsider** is anyone with an account. They ask about an employee, withdraw their own requests, and read the responses that were released to them.
 - **An employee** is someone with a record. They see their own record, the requests about them and the copies of what was told, and choose what each answer says.
-- **A clerk** keeps the records, sees every request and copy, and releases responses. **An admin** is a clerk who also gives out roles.
+- **A clerk** keeps the records, sees every request and copy, and releases responses. **An admin** is a clerk who also gives out roles, and names the employer on the letterhead.
 
 The rules:
 

@@ -106,7 +106,13 @@ fn checked_case(db: State, staff: Staff, tx: Tx, seen: Seen<Case>) -> (Request, 
 }
 
 fn send(edit db: State, edit tx: Tx, id: Str, request: Request, take lines: List<Line>) {
-  letter = Letter { released_at: tx.now, clerk_name: account.name_of(db, tx.user_id), lines }
+  letter = Letter {
+    employer: db.employer,
+    released_at: tx.now,
+    clerk_name: account.name_of(db, tx.user_id),
+    lines,
+  }
+
   db.letters.insert(id, Private(request.asker_id, letter))
   notices.add(edit tx, :released, id)
 }

@@ -4,9 +4,8 @@ import ../share/answers { Answer, Line }
 import ../share/questions { Question }
 import ./record { Record }
 
-// This holds the words themselves, so that later changes to the facts or the wording leave it
-// alone.
-pub data Letter { released_at: Moment, clerk_name: Text, lines: List<Line> }
+// This holds its own copy of each question, answer and name, so that no later change can alter it.
+pub data Letter { employer: Text, released_at: Moment, clerk_name: Text, lines: List<Line> }
 
 // All of it is sent to the outsider.
 pub Letter is Json

@@ -8,6 +8,7 @@ import ./consent
 import ./copies
 import ./desk
 import ./employees
+import ./letterhead
 import ./navigation
 import ./notices
 import ./people
@@ -29,6 +30,7 @@ pub fn add(edit router: backend.Router) {
   copies.add_routes(edit router)
   desk.add_routes(edit router)
   employees.add_routes(edit router)
+  letterhead.add_routes(edit router)
   navigation.add_routes(edit router)
   people.add_routes(edit router)
   reset.add_routes(edit router)

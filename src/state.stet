@@ -12,7 +12,10 @@ import ./response { Letter }
 import ./roles { Role }
 import ./rules
 
+pub type EmployerName = Text where it.char_count() <= 100, "Keep the name to 100 characters."
+
 pub type State {
+  pub employer: EmployerName = "",
   pub names: store.Table<Text, Name> = store.Table(),  // by account id
 
   // The key is the employee's email address, and the owner is their account.
@@ -82,8 +85,11 @@ pub State is saved_state.Stored {
   // This runs after every change, and nothing is saved if a rule is broken. Each `proved require`
   // has `stet prove` show that no mutation can break that rule.
   fn rules(before: State, after: State, edit tx: saved_state.Tx) {
-    State { names, records, requests, letters } = after
+    State { employer, names, records, requests, letters } = after
     is_clerk = tx.role >= Role.clerk.rank()
+
+    is_admin = tx.role >= Role.admin.rank()
+    tx.guard_rule("only an admin names the employer", is_admin or employer == before.employer)
 
     only_own_name = names.all_changes(before.names, (id, _, _) => id == tx.user_id)
     tx.guard_rule("only a clerk can set someone else's name", only_own_name or is_clerk)

@@ -64,6 +64,11 @@ test "only a clerk can set someone else's name" {
   expect broken_rule("lou", :member, db => db.names.put("eve", "Eve")) is not none
 }
 
+test "only an admin names the employer" {
+  expect broken_rule("ada", :admin, db => { db.employer = "Alder" }) is none
+  expect broken_rule("cal", :clerk, db => { db.employer = "Alder" }) is not none
+}
+
 fn give_raise(edit db: State) {
   edit_record(edit db, record => record.change_facts(Facts { ..usual_facts(), pay: usd("90,000") }))
 }
@@ -117,7 +122,7 @@ test "a record never passes to someone else" {
 
 fn letter_saying(answer: Answer) -> Letter {
   lines = [Line(pay_of_at_least("50,000"), answer)]
-  Letter { released_at: Moment.epoch(), clerk_name: "Cal", lines }
+  Letter { employer: "Alder", released_at: Moment.epoch(), clerk_name: "Cal", lines }
 }
 
 fn tell_yes(edit db: State) { tell(edit db, Answer { is_met: true }) }

@@ -3,8 +3,10 @@ import fields
 import locale
 import extra/data_table { DataTable, column }
 import widgets/tabs
+import ../../src/account
 import ../../src/desk { Case, Stage }
 import ./inquiry { topics_of }
+import ./letterhead_button { LetterheadButton }
 import ./shell { Shell }
 
 table title_of(stage: Stage) -> Str {
@@ -21,11 +23,13 @@ table when_empty(stage: Stage) -> Str {
 
 view DeskScreen(edit stage: Stage = :ready) at "/desk" in Shell {
   live queue = await Server.desk.queue()
+  live is_admin = await Server.account.is_admin()
   live shown = @queue.filter(case => case.stage == @stage)
 
   <title>"Desk"</title>
   <header>
     <hgroup><h1>"Desk"</h1><p>"Open requests, with the oldest first."</p></hgroup>
+    if @is_admin { <LetterheadButton/> }
   </header>
   <tabs.Tabs
     id="stages"

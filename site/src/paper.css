@@ -3,6 +3,7 @@
 .paper > header { display: flex; flex-wrap: nowrap; align-items: start; justify-content: space-between; gap: 1rem }
 .paper h2 { min-width: 0; margin: 0; font: 600 1.375rem / 1.2 var(--font-heading) }
 .paper > footer { display: grid; gap: .5rem; font-size: .8125rem; color: var(--muted-foreground) }
+.employer { color: var(--primary-text); font-weight: 600; overflow-wrap: anywhere }
 .signature { font: italic 1rem var(--font-heading); color: var(--foreground) }
 
 .stamp { flex: none; padding: .25rem .625rem; border: 2px dashed; border-radius: 4px; color: var(--muted-foreground); font-size: .6875rem; letter-spacing: .1em; text-align: center; text-transform: uppercase; rotate: 3deg }

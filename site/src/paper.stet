@@ -3,6 +3,7 @@
 import icons { Icon }
 import locale
 import ../../share/answers { Answer }
+import ../../src/letterhead
 import ../../src/request { Inquiry }
 import ../../src/response { DraftLine, Letter }
 
@@ -13,7 +14,7 @@ pub view AnswerText(answer: Answer) {
 pub view LetterCopy(id: Str, inquiry: Inquiry, letter: Letter) {
   <article class="paper" aria-label="The response">
     <header>
-      <h2>"Employment verification"</h2>
+      <Heading employer={letter.employer}/>
       <p class="stamp released">"Released " <b>{locale.moment_date(letter.released_at)}</b></p>
     </header>
     <Addressing id={id} inquiry={inquiry}/>
@@ -32,9 +33,11 @@ pub view LetterCopy(id: Str, inquiry: Inquiry, letter: Letter) {
 }
 
 pub view DraftCopy(id: Str, inquiry: Inquiry, lines: List<DraftLine>) {
+  live employer = Server.letterhead.employer()
+
   <article class="paper" aria-label="The draft response">
     <header>
-      <h2>"Employment verification"</h2>
+      <Heading employer={@employer else ""}/>
       <p class="stamp">"Draft " <b>"Not sent"</b></p>
     </header>
     <Addressing id={id} inquiry={inquiry}/>
@@ -54,6 +57,10 @@ pub view DraftCopy(id: Str, inquiry: Inquiry, lines: List<DraftLine>) {
     </dl>
     <footer><SmallPrint/></footer>
   </article>
+}
+
+view Heading(employer: Str) {
+  <div><p class="employer">{employer}</p><h2>"Employment verification"</h2></div>
 }
 
 view Addressing(id: Str, inquiry: Inquiry) {
