@@ -1,10 +1,11 @@
-// What staff and admins do to other people's accounts. Each can change those of a lower rank, and
+// What clerks and admins do to other people's accounts. Each can change those of a lower rank, and
 // admins can also demote or disable each other. Nobody can change their own, so an admin is always
 // left.
 //
 // Nothing here sets a password or an address, since whoever can do that can sign in as anyone, and
 // read what's private to them. People choose their own passwords, by a link that's mailed to them.
 import calls
+import fields
 import server/backend { After, Staff, Tx }
 import server/members
 import server/password_reset
@@ -32,10 +33,22 @@ pub data Person {
   name: Text,
   email: Text,
   role: Role,
+  standing: Text,
   is_invited: Bool,
   is_disabled: Bool,
   may_change: Bool,
 }
+
+pub Person is fields.Fields
+
+table standing(role: Role, is_employee: Bool) -> Str {
+  :admin  | _     => "Admin"
+  :clerk  | _     => "Clerk"
+  :member | true  => "Employee"
+  :member | false => "Outsider"
+}
+
+fn has_record(db: State, id: Str) -> Bool { db.records.find(it => it.account, id) is not none }
 
 export query list(staff: Staff) -> List<Person> {
   database.members().list().items.map(member => Person {
@@ -43,6 +56,7 @@ export query list(staff: Staff) -> List<Person> {
     name: account.name_of(database.state(), member.id),
     email: member.name,
     role: roles.with_rank(member.role),
+    standing: standing(roles.with_rank(member.role), has_record(database.state(), member.id)),
     is_invited: member.invited,
     is_disabled: member.disabled,
     may_change: member.role < staff.role
@@ -71,7 +85,7 @@ Invitation is backend.Change {
 
 // Removes someone who hasn't accepted, which ends their link and frees their address.
 export mutation withdraw(staff: Staff, edit db: State, edit tx: Tx, id: Text) {
-  if db.records.find(it => it.account, id) is not none {
+  if has_record(db, id) {
     fail calls.invalid("They have a personnel record. Remove that first.")
   }
 

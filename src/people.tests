@@ -1,6 +1,9 @@
-import test_tabs { open_tab }
-import server/scenarios { TestClient, anonymous, checkpoint }
+import test_tabs { css }
+import server/scenarios { TestClient, anonymous, checkpoint, wait }
+import ../share/facts { usual_facts }
 import ./account { mailed_code, signed_in }
+import ./consent
+import ./employees { address }
 import ./main { play }
 import ./people
 import ./reset
@@ -24,6 +27,7 @@ test "an admin invites someone as a clerk, demotes them, and disables them"
   play(() => {
     (office, since) = (signed_in("admin").open_tab("/account"), checkpoint())
     office.click("People")
+    office.click("Invite someone")
     office.type("Their name", "ann")
     office.type("Their email", "ann@example.com")
     office.type("Their role", "clerk")
@@ -32,9 +36,13 @@ test "an admin invites someone as a clerk, demotes them, and disables them"
 
     ann = signed_in("ann")
     expect ann.send(Server.people.list()).size == 2
-    office.click("Make ann@example.com member")
+    office.click("Change ann@example.com")
+    office.click("Make member")
+    office.click("Change their role")
+    expect office.is_visible("Outsider")
     expect ann.send(Server.people.list()) fails e and e.kind is :forbidden
-    office.click("Disable ann@example.com")
+    office.click("Change ann@example.com")
+    office.click("Disable")
     expect ann.send(Server.people.list()) fails e and e.kind is :signed_out
   })
 }
@@ -56,5 +64,19 @@ test "an admin can disable another, even the first, but not themselves" with sce
     ann.send(Server.people.set_disabled(id_of(ann, "admin"), true))
     expect first.send(Server.people.list()) fails e and e.kind is :signed_out
     expect ann.send(Server.people.set_disabled(ann_id, true)) fails e and e.kind is :forbidden
+  })
+}
+
+test "an employee whose invitation has expired is invited again, and keeps their record"
+    with scenarios, test_tabs {
+  play(() => {
+    _ = signed_in("admin").send(Server.employees.add("Eve", address("eve"), usual_facts()))
+    wait(200h)
+    (office, since) = (signed_in("admin").open_tab("/people"), checkpoint())
+    expect office.has_text(css("tbody"), "Employee")
+    office.click("Change eve@example.com")
+    office.click("Invite again")
+    anonymous().send(Server.reset.set_password(mailed_code("eve", since), "a-password"))
+    expect signed_in("eve").send(Server.consent.overview()).facts == usual_facts()
   })
 }

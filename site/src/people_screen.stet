@@ -1,4 +1,9 @@
-// The staff's list of accounts. For anyone else the query is refused, and they get the error page.
+// The clerks' list of accounts. For anyone else the query is refused, and they get the error page.
+import icons { Icon }
+import extra/data_table { DataTable, column }
+import widgets/dialog
+import widgets/menus { Menu, MenuItem }
+import widgets/toasts
 import ../../src/account
 import ../../src/people { Person }
 import ../../src/roles { Role }
@@ -8,70 +13,105 @@ import ./shell { Shell }
 view PeopleScreen() at "/people" in Shell {
   live everyone = await Server.people.list()
   live is_admin = await Server.account.is_admin()
+  live columns = [
+    column("name", "Name"),
+    column("email", "Email"),
+    column("standing", "Role", filter: true),
+    data_table.actions_column("Actions"),
+  ]
+  live table = data_table.table(@everyone, person => person.id, @columns, default_sort: "name")
+  var is_inviting = false
 
   <title>"People"</title>
-  <h1>"People"</h1>
-  <ul class="list">
-    for person in @everyone { <PersonRow person={person} is_admin={@is_admin}/> }
-  </ul>
-  <h2>"Invite someone"</h2>
-  <form
-    class="card short-form"
-    on.submit={
-      await Server.people.invite(form)
-      form.reset()
-    }
-  >
-    <Field label="Their name" name="name" required autocomplete="off"/>
-    <Field label="Their email" name="email" type="email" required autocomplete="off"/>
-    <label>
-      "Their role"
-      <select name="role">
-        for role in Role.all.filter(it => @is_admin or it is :member) key role {
-          <option value={role}>{role.name}</option>
+  <header>
+    <hgroup><h1>"People"</h1><p>"Everyone who has an account."</p></hgroup>
+    <button class="primary" on.click={@is_inviting = true}>"Invite someone"</button>
+  </header>
+  <DataTable table={@table} label="People">
+    view cell(person, field) {
+      match field {
+        "actions" => if person.may_change { <PersonMenu person={person} is_admin={@is_admin}/> }
+        "standing" => {
+          "{person.standing} "
+          if person.is_invited { <span class="badge">"Invited"</span> }
+          if person.is_disabled { <span class="badge danger">"Disabled"</span> }
         }
-      </select>
-    </label>
-    if @is_admin {
-      <p class="muted">"An admin can demote or disable any other admin, including you."</p>
+        else => "{@table.cell_text(person, field)}"
+      }
     }
-    <button class="primary">"Invite"</button>
-  </form>
+  </DataTable>
+  if @is_inviting {
+    <InviteDialog is_admin={@is_admin} on.close={@is_inviting = false}/>
+  }
 }
 
-view PersonRow(person: Person, is_admin: Bool) {
-  <li tabindex="-1">
-    <div>
-      "{person.name} ({person.email})"
-      <small>
-        {person.role.name}
-        if person.is_invited { ", invited" }
-      </small>
-    </div>
-    if person.may_change {
-      for role in Role.all.filter(it => is_admin and it != person.role) key role {
-        <button
-          aria-label="Make {person.email} {role.name}"
-          on.click={await Server.people.set_role(person.id, role)}
-        >
-          "Make {role.name}"
-        </button>
-      }
-      verb = if person.is_disabled { "Enable" } else { "Disable" }
-      <button
-        aria-label="{verb} {person.email}"
-        on.click={await Server.people.set_disabled(person.id, not person.is_disabled)}
-      >
-        {verb}
-      </button>
-      if person.is_invited {
-        <button
-          aria-label="Delete {person.email}"
-          on.click={await Server.people.withdraw(person.id)}
-        >
-          "Delete"
-        </button>
-      }
+table powers_of(role: Role) -> Str {
+  :member => "A member sees only their own requests, and their own record if they have one."
+  :clerk  => "A clerk sees everyone's pay, and releases responses."
+  :admin  => "An admin sees everyone's pay, and can demote or disable any other admin, including you."
+}
+
+view PersonMenu(person: Person, is_admin: Bool) {
+  action give_role(role: Role) {
+    skip if running
+
+    if await dialog.confirm(
+      "Make {person.email} {role.name}?",
+      detail: powers_of(role),
+      accept: "Change their role",
+    ) {
+      await Server.people.set_role(person.id, role)
     }
-  </li>
+  }
+
+  action invite_again() {
+    skip if running
+
+    await Server.people.invite(person.name, person.email, person.role)
+    toasts.show("A new invitation is on its way.", kind: :success)
+  }
+
+  <Menu class="ghost icon" aria-label="Change {person.email}">
+    view label() { <Icon name={icons.ellipsis}/> }
+    for role in Role.all if is_admin and role != person.role {
+      <MenuItem on.click={give_role(role)}>"Make {role.name}"</MenuItem>
+    }
+    <MenuItem on.click={Server.people.set_disabled(person.id, not person.is_disabled)}>
+      if person.is_disabled { "Enable" } else { "Disable" }
+    </MenuItem>
+    if person.is_invited {
+      <MenuItem on.click={invite_again()}>"Invite again"</MenuItem>
+      <MenuItem on.click={Server.people.withdraw(person.id)}>"Delete the invitation"</MenuItem>
+    }
+  </Menu>
+}
+
+view InviteDialog(is_admin: Bool, on.close) {
+  var role = Role.member
+
+  <dialog.Dialog aria-label="New invitation" on.close={on.close()}>
+    <form
+      on.submit={
+        await Server.people.invite(form)
+        await on.close()
+      }
+    >
+      <h2>"New invitation"</h2>
+      <Field label="Their name" name="name" required autocomplete="off"/>
+      <Field label="Their email" name="email" type="email" required autocomplete="off"/>
+      <label>
+        "Their role"
+        <select name="role" value={edit @role}>
+          for choice in Role.all if is_admin or choice is :member {
+            <option value={choice}>{choice.name}</option>
+          }
+        </select>
+      </label>
+      <p class="muted">{powers_of(@role)}</p>
+      <footer>
+        <button type="button" on.click={on.close()}>"Cancel"</button>
+        <button class="primary">"Invite"</button>
+      </footer>
+    </form>
+  </dialog.Dialog>
 }
