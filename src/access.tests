@@ -2,12 +2,13 @@ import server/access_test { Customer }
 import server/scenarios { anonymous }
 import server/two_worlds
 import ./account { joined, signed_in }
-import ./asking { ask_about }
+import ./asking { RequestForm, ask_about, form_about }
 import ./consent { allow }
-import ./desk { turning_down }
+import ./desk { releasing, turning_down }
 import ./employees { hired }
 import ./main { play }
 import ./people { invited }
+import ./secrecy { try_other_calls }
 
 // This fails if a user can see or change what's another's, or use what's only for staff. It finds
 // each export by itself. If the app is meant to share something, list that here.
@@ -21,9 +22,8 @@ test "each route keeps users apart" with scenarios {
   ])
 }
 
-// The test above lets a `:shared` route send anything. This one plays a scene twice, changing only
-// a secret, and fails if any route then sends an outsider something different. Copy it for each
-// thing that your app hides, such as a private title or a bid.
+// The test above lets a `:shared` route send anything, and this one doesn't. secrecy.tests does the
+// same for the records.
 test "only staff can tell what a member's email address is" with scenarios {
   set_time_limit(5m)
   two_worlds.run(play, worlds => {
@@ -34,6 +34,7 @@ test "only staff can tell what a member's email address is" with scenarios {
       () => admin.post_call(Server.people.invite("Ann", "ann@example.com", :member)),
       () => admin.post_call(Server.people.invite("Ann", "amy@example.com", :member)),
     )
+    try_other_calls(bo)
   })
 }
 
@@ -51,11 +52,15 @@ fn set_up_users(name: Str) -> Customer {
   ((clerk, _), (leaver, leaver_id)) =
     (invited("clerk-{name}", :clerk), invited("left-{name}", :clerk))
 
-  admin.send(turning_down(admin, ask_about(user, "borrower-{name}")))
   _ = ask_about(user, "tenant-{name}")
+  title_only = RequestForm { ..form_about(name), topics: [:title], expected_title: "Chief {name}" }
+  answered = signed_out.send(Server.asking.ask(title_only))
+  allow(user, answered, :title, :exact)
+  admin.send(releasing(admin, answered))
   about_user = ask_about(signed_out, name)
   expect signed_out.post("/_calls/sign_out", "").status() == 204
   allow(user, about_user, :pay, :yes_or_no)
+  admin.send(turning_down(admin, ask_about(user, "borrower-{name}")))
 
   Customer {
     people: [user],

@@ -1,0 +1,82 @@
+// Each of these plays a scene twice, changing only a secret, and fails if any route then sends the
+// outsider something different.
+import calls { Edit, Seen }
+import server/scenarios { TestClient, anonymous }
+import server/two_worlds
+import ../share/facts { usual_facts }
+import ./account { joined, signed_in }
+import ./asking { ask_about }
+import ./consent { Cast, allow, asked_about_eve, preview_of }
+import ./desk { releasing, turning_down }
+import ./employees { address, with_pay }
+import ./letterhead
+import ./main { play }
+import ./reset
+
+with scenarios
+
+// two_worlds tries each call by itself, but can't make up arguments for these.
+pub fn try_other_calls(outsider: TestClient) {
+  expect outsider.send(Server.letterhead.set_employer(Edit.of("", "Mine"))) fails e
+    and e.kind is :forbidden
+  expect outsider.send(Server.reset.set_password("a-guess", "a-password")) fails _
+}
+
+test "an outsider can't tell whether someone works here" {
+  set_time_limit(5m)
+  two_worlds.run(play, worlds => {
+    (clerk, lou) = (signed_in("admin"), joined("lou"))
+    hiring = Server.employees.add("Eve", address("eve"), usual_facts())
+    _ = worlds.secretly(
+      owner: clerk,
+      outsiders: [copy lou, anonymous()],
+      () => clerk.post_call(hiring),
+    )
+    clerk.send(turning_down(clerk, ask_about(lou, "eve")))
+    expect lou.send(releasing(clerk, ask_about(lou, "eve"))) fails e and e.kind is :forbidden
+    try_other_calls(lou)
+  })
+}
+
+test "an outsider can't tell what was chosen before it's released" {
+  set_time_limit(5m)
+  two_worlds.run(play, worlds => {
+    Cast { eve, lou, id, .. } = asked_about_eve()
+    choosing = Server.consent.choose(Seen.of(preview_of(eve, id, :pay)), :exact)
+    _ = worlds.secretly(owner: eve, outsiders: [lou], () => eve.post_call(choosing))
+  })
+}
+
+test "a released yes doesn't tell an outsider the figure" {
+  set_time_limit(5m)
+  two_worlds.run(play, worlds => {
+    (clerk, eve, lou) = (signed_in("admin"), joined("eve"), joined("lou"))
+    _ = worlds.secretly_either(
+      owner: eve,
+      outsiders: [copy lou],
+      () => clerk.post_call(Server.employees.add("Eve", address("eve"), with_pay("84,000"))),
+      () => clerk.post_call(Server.employees.add("Eve", address("eve"), with_pay("250,000"))),
+    )
+
+    id = ask_about(lou, "eve")
+    allow(eve, id, :title, :exact)
+    allow(eve, id, :start_date, :exact)
+    allow(eve, id, :pay, :yes_or_no)
+    clerk.send(releasing(clerk, id))
+    try_other_calls(lou)
+  })
+}
+
+test "an outsider can't tell an employee's silence from a clerk's refusal" {
+  set_time_limit(5m)
+  two_worlds.run(play, worlds => {
+    Cast { clerk, eve, lou, id } = asked_about_eve()
+    allow(eve, id, :title, :nothing)
+    allow(eve, id, :start_date, :nothing)
+    last_choice = Server.consent.choose(Seen.of(preview_of(eve, id, :pay)), :nothing)
+    _ = worlds.secretly(owner: eve, outsiders: [lou], () => eve.post_call(last_choice))
+
+    is_ready = clerk.send(Server.desk.one(id)).stage is :ready
+    clerk.send(if is_ready { releasing(clerk, id) } else { turning_down(clerk, id) })
+  })
+}
