@@ -1,13 +1,14 @@
-import calls { ExportCall }
+import calls { Edit, ExportCall }
+import tasks
 import test_tabs { css }
 import server/scenarios { TestClient, kill, start, wait }
 import ../share/answers { Answer }
 import ./account { signed_in }
 import ./asking { RequestForm, ask_about, form_about }
-import ./consent { Cast, allow, asked_about_eve }
-import ./employees { change_eves_facts, hired, with_pay }
+import ./consent { Cast, allow, asked_about_eve, preview_of }
+import ./employees { Details, change_eves_facts, hired, with_pay }
 import ./main { play }
-import ./people { id_of }
+import ./people { id_of, invited }
 
 with scenarios
 
@@ -110,6 +111,53 @@ test "neither the employee nor the outsider can release, even if they become a c
     clerk.send(Server.people.set_role(id_of(clerk, name), :clerk))
     expect party.send(releasing(party, id)) fails e and e.message.contains("another clerk")
     expect party.send(turning_down(party, id)) fails e and e.message.contains("another clerk")
+  })
+}
+
+// ## At the same time
+
+test "of a release, a refusal and a withdrawal that race, exactly one takes effect" {
+  play(() => {
+    simulate(only: [], () => {
+      Cast { clerk, lou, id, .. } = ready_for_release()
+      callers = [copy clerk, invited("cal", :clerk).0, copy lou]
+      racing = [releasing(clerk, id), turning_down(clerk, id), Server.asking.withdraw(id)]
+      won = tasks.map_index(3, i => callers[i].post_call(racing[i]).status() == 200)
+      expect won.count(it => it) == 1
+
+      results: List<List<Answer>?> = [allowed_answers(), List.filled(3, Answer {}), none]
+      expect told(lou, id) == results[won.find(true) else panic("one of them won")]
+    })
+  })
+}
+
+test "a release that races a pay cut or a change of mind sends what was allowed, or nothing" {
+  play(() => {
+    simulate(only: [], () => {
+      Cast { clerk, eve, lou, id } = ready_for_release()
+      folder = clerk.send(Server.employees.one(id_of(clerk, "eve")))
+      pay_cut = Edit.of(folder.details, Details { ..folder.details, facts: with_pay("10,000") })
+      (release, title) = (releasing(clerk, id), Seen.of(preview_of(eve, id, :title)))
+      replies = tasks.map_index(3, i => match i {
+        0 => clerk.post_call(release)
+        1 => eve.post_call(Server.consent.choose(title, :nothing))
+        else => clerk.post_call(Server.employees.update(folder.id, pay_cut))
+      })
+
+      (is_released, is_taken_back) = (replies[0].status() == 200, replies[1].status() == 200)
+      expect is_released != is_taken_back
+      expect told(lou, id) == if is_released { some(allowed_answers()) } else { none }
+    })
+  })
+}
+
+test "a release is saved whole and once, even if the server crashes or its disk fails" {
+  play(() => {
+    Cast { clerk, lou, id, .. } = ready_for_release()
+    (same_call, release) = (clerk.with_header("idempotency-key", "k1"), releasing(clerk, id))
+    _ = simulate(() => same_call.post_call(release))
+    same_call.send(release)
+    expect told(lou, id) == allowed_answers()
   })
 }
 
