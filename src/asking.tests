@@ -127,3 +127,15 @@ test "a lender asks two questions, and then withdraws them" with test_tabs {
     expect tab.value("Your company") == "Tern Bank" and tab.value("You are a") == "lender"
   })
 }
+
+test "after a reload, a topic that's ticked still shows its minimum" with test_tabs {
+  play(() => {
+    tab = joined("lou").open_tab("/ask")
+    tab.type("Employee's name", "Eve Marsh")
+    tab.click("Pay")
+    wait(5s)
+    tab.set_allowed(:dialogs, true)
+    tab.reload()
+    expect tab.is_checked("Pay") == tab.is_visible("At least, in dollars")
+  })
+}

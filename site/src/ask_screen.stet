@@ -109,7 +109,7 @@ view TopicBox(topic: Topic, children: view()) {
 
   <div class="topic" class.asked={@is_asked}>
     <label>
-      <input type="checkbox" name="topics" value={topic.name} on.change={@is_asked = checked}/>
+      <input type="checkbox" name="topics" value={topic.name} checked={edit @is_asked}/>
       {topic.label}
     </label>
     if @is_asked { children() }
