@@ -31,6 +31,9 @@ pub fn choices_for(question: Question) -> List<Choice> {
 }
 
 pub fn answer(question: Question, facts: Facts, choice: Choice) -> Answer {
+  claim (result.value is not none) == (choice is :exact)
+  claim if choice is not :nothing { result.is_met == question.is_met_by(facts) }
+
   match choice {
     :exact => Answer { value: facts.written(question.topic()), is_met: question.is_met_by(facts) }
     :yes_or_no => Answer { is_met: question.is_met_by(facts) }
@@ -45,8 +48,9 @@ pub proof fn gives_away_no_more(question: Question, one: Facts, other: Facts, ch
     answer(question, one, :yes_or_no) == answer(question, other, :yes_or_no)
   }
 
-  // So a change to one fact never alters an answer about another.
-  claim if one.agrees_with(other, question.topic()) {
-    answer(question, one, choice) == answer(question, other, choice)
-  }
+  // An answer about one fact says nothing of the other two.
+  spec is_same_answer = answer(question, one, choice) == answer(question, other, choice)
+  claim if question is :title(_) and one.title == other.title { is_same_answer }
+  claim if question is :start_date(_) and one.start_date == other.start_date { is_same_answer }
+  claim if question is :pay(_) and one.pay == other.pay { is_same_answer }
 }

@@ -11,6 +11,7 @@ import ./desk { releasing, turning_down }
 import ./employees { address, with_pay }
 import ./letterhead
 import ./main { play }
+import ./people { invited }
 import ./reset
 
 with scenarios
@@ -25,7 +26,7 @@ pub fn try_other_calls(outsider: TestClient) {
 test "an outsider can't tell whether someone works here" {
   set_time_limit(5m)
   two_worlds.run(play, worlds => {
-    (clerk, lou) = (signed_in("admin"), joined("lou"))
+    (clerk, lou) = (signed_in("admin"), invited("lou").0)
     hiring = Server.employees.add("Eve", address("eve"), usual_facts())
     _ = worlds.secretly(
       owner: clerk,
@@ -50,7 +51,7 @@ test "an outsider can't tell what was chosen before it's released" {
 test "a released yes doesn't tell an outsider the figure" {
   set_time_limit(5m)
   two_worlds.run(play, worlds => {
-    (clerk, eve, lou) = (signed_in("admin"), joined("eve"), joined("lou"))
+    (clerk, eve, lou) = (signed_in("admin"), joined("eve"), invited("lou").0)
     _ = worlds.secretly_either(
       owner: eve,
       outsiders: [copy lou],
