@@ -5,6 +5,24 @@ import ./consent { Cast }
 import ./desk { ready_for_release, releasing, turning_down }
 import ./main { play }
 
+test "a copy says who was told, about whom, and on which day" with scenarios, test_tabs {
+  play(() => {
+    Cast { clerk, lou, id, .. } = ready_for_release()
+    wait(50h)
+    clerk.send(releasing(clerk, id))
+
+    tab = lou.open_tab("/requests/{id}")
+    expect tab.texts(css(".addressing dd")) == ["lou, Harbor Lettings", "eve (eve@example.com)", id]
+    expect tab.texts(css(".lines dt")) == [
+      "What is their job title?",
+      "Is their start date on or before June 14, 2021?",
+      "Is their pay at least $7,000 a month, before tax?",
+    ]
+    expect tab.texts(css(".stamp b"))[0].equals_no_case_ascii("Mar 3, 2027")
+    expect tab.has_text(css(".signature"), "Released by Admin on Mar 3, 2027, 11:00")
+  })
+}
+
 test "the file lists released responses, newest first, and finds one by its reference"
     with scenarios, test_tabs {
   play(() => {
