@@ -94,52 +94,53 @@ pub State is saved_state.Stored {
     only_own_name = names.all_changes(before.names, (id, _, _) => id == tx.user_id)
     tx.guard_rule("only a clerk can set someone else's name", only_own_name or is_clerk)
 
-    by_another_clerk = records.all_changes(before.records, (_, was, now) => {
-      (is_clerk and was?.owner != tx.user_id and now?.owner != tx.user_id)
-        or (was?.owner == now?.owner and rules.are_facts_kept(inside(was), inside(now)))
+    by_another_clerk = records.all_changes(before.records, (_, old_row, new_row) => {
+      (is_clerk and old_row?.owner != tx.user_id and new_row?.owner != tx.user_id)
+        or (old_row?.owner == new_row?.owner
+          and rules.are_facts_kept(inside(old_row), inside(new_row)))
     })
 
     kept_facts =
       tx.keeps_rule("only a clerk can change the facts, and never their own", by_another_clerk)
     proved require kept_facts
 
-    by_employee = records.all_changes(before.records, (_, was, now) => {
-      now?.owner == tx.user_id or rules.has_no_new_decision(inside(was), inside(now))
+    by_employee = records.all_changes(before.records, (_, old_row, new_row) => {
+      new_row?.owner == tx.user_id or rules.has_no_new_decision(inside(old_row), inside(new_row))
     })
 
     kept_choices = tx.keeps_rule("only the employee can allow an answer", by_employee)
     proved require kept_choices
 
-    is_fresh = records.all_changes(before.records, (_, was, now) => {
-      rules.has_no_stale_consent(inside(was), inside(now))
+    is_fresh = records.all_changes(before.records, (_, old_row, new_row) => {
+      rules.has_no_stale_consent(inside(old_row), inside(new_row))
     })
 
     kept_fresh = tx.keeps_rule("changing a fact cancels the consent to answers about it", is_fresh)
     proved require kept_fresh
 
-    same_owner = records.all_changes(before.records, (_, was, now) => {
-      was is none or now is none or was?.owner == now?.owner
+    same_owner = records.all_changes(before.records, (_, old_row, new_row) => {
+      old_row is none or new_row is none or old_row?.owner == new_row?.owner
     })
 
     kept_owner = tx.keeps_rule("a record never passes to someone else", same_owner)
     proved require kept_owner
 
-    by_sender = requests.all_changes(before.requests, (_, was, now) => {
-      rules.is_sent_or_withdrawn_by(tx.user_id, was, now)
+    by_sender = requests.all_changes(before.requests, (_, old_row, new_row) => {
+      rules.is_sent_or_withdrawn_by(tx.user_id, old_row, new_row)
     })
 
     kept_requests =
       tx.keeps_rule("a request is never reworded, and only its sender withdraws it", by_sender)
     proved require kept_requests
 
-    is_kept = letters.all_changes(before.letters, (_, was, now) => {
-      was is none and inside(now)?.released_at == tx.now
+    is_kept = letters.all_changes(before.letters, (_, old_row, new_row) => {
+      old_row is none and inside(new_row)?.released_at == tx.now
     })
 
     kept_copies = tx.keeps_rule("a copy is dated, and never changed or removed", is_kept)
     proved require kept_copies
 
-    is_proper = letters.all_changes(before.letters, (id, _, now) => {
+    is_proper = letters.all_changes(before.letters, (id, _, new_row) => {
       request = requests.get(id) else return false
       employee_id = records.get(request.inquiry.employee_email)?.owner
       is_clerk
@@ -147,7 +148,7 @@ pub State is saved_state.Stored {
         and employee_id != tx.user_id
         and not request.is_withdrawn
         and tx.now < request.inquiry.expires_at
-        and now?.owner == request.asker_id
+        and new_row?.owner == request.asker_id
     })
 
     kept_release = tx.keeps_rule(
@@ -156,9 +157,9 @@ pub State is saved_state.Stored {
     )
     proved require kept_release
 
-    is_allowed = letters.all_changes(before.letters, (id, _, now) => {
+    is_allowed = letters.all_changes(before.letters, (id, _, new_row) => {
       request = requests.get(id) else return false
-      letter = inside(now) else return false
+      letter = inside(new_row) else return false
       record = inside(records.get(request.inquiry.employee_email))
       letter.lines.all(line => rules.is_allowed(line, id, request, record))
     })
