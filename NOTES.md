@@ -23,7 +23,7 @@ The rules:
 3. A value equal to the minimum meets it.
 4. A yes or no gives away nothing but whether the minimum is met, and silence gives away nothing.
 5. Any change to a fact before release cancels the employee's consent to the answers about that fact, even if a yes would still be a yes, or the fact is changed back.
-6. Each response is kept, dated and word for word. Nobody can change or remove that copy.
+6. Each response is kept with its date, just as it was told. Nobody can change or remove that copy.
 7. Only a clerk can change the facts, and never their own.
 8. No clerk can release a response that's about them, or that they asked for.
 9. A request is never reworded once it's sent, and only the outsider who sent it can withdraw it.
@@ -34,6 +34,7 @@ The rules:
 - A request expires 30 days after it's sent.
 - An outsider has one request waiting about an address at a time, sends at most 20 in any 24 hours, and can't ask about their own address.
 - An employee can change a choice until the response is released. A choice of nothing isn't a consent, so a change to the facts leaves it standing.
+- A response names the employee as the outsider typed it, and the clerk is warned if the record has another name. The name on a record is never told, so changing it cancels nothing.
 - Removing a record also removes the employee's choices, and they no longer see the requests about them. It's how a mistyped address is put right.
 - A response is released whole, once the employee has chosen for every question. A clerk can instead turn down any open request, which sends "No answer" to each question.
 - An employee is mailed when they're asked about, and when a change cancels their consent. An outsider is mailed when a response is released. Each mail has a link, and no facts.
