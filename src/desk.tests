@@ -118,10 +118,10 @@ test "neither the employee nor the outsider can release, even if they become a c
 
 test "of a release, a refusal and a withdrawal that race, exactly one takes effect" {
   play(() => {
+    Cast { clerk, lou, id, .. } = ready_for_release()
+    callers = [copy clerk, invited("cal", :clerk).0, copy lou]
+    racing = [releasing(clerk, id), turning_down(clerk, id), Server.asking.withdraw(id)]
     simulate(only: [], () => {
-      Cast { clerk, lou, id, .. } = ready_for_release()
-      callers = [copy clerk, invited("cal", :clerk).0, copy lou]
-      racing = [releasing(clerk, id), turning_down(clerk, id), Server.asking.withdraw(id)]
       won = tasks.map_index(3, i => callers[i].post_call(racing[i]).status() == 200)
       expect won.count(it => it) == 1
 
@@ -133,11 +133,11 @@ test "of a release, a refusal and a withdrawal that race, exactly one takes effe
 
 test "a release that races a pay cut or a change of mind sends what was allowed, or nothing" {
   play(() => {
+    Cast { clerk, eve, lou, id } = ready_for_release()
+    folder = clerk.send(Server.employees.one(id_of(clerk, "eve")))
+    pay_cut = Edit.of(folder.details, Details { ..folder.details, facts: with_pay("10,000") })
+    (release, title) = (releasing(clerk, id), Seen.of(preview_of(eve, id, :title)))
     simulate(only: [], () => {
-      Cast { clerk, eve, lou, id } = ready_for_release()
-      folder = clerk.send(Server.employees.one(id_of(clerk, "eve")))
-      pay_cut = Edit.of(folder.details, Details { ..folder.details, facts: with_pay("10,000") })
-      (release, title) = (releasing(clerk, id), Seen.of(preview_of(eve, id, :title)))
       replies = tasks.map_index(3, i => match i {
         0 => clerk.post_call(release)
         1 => eve.post_call(Server.consent.choose(title, :nothing))
