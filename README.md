@@ -5,9 +5,9 @@ An employment verification desk. A landlord or a lender asks about an employee's
 ## Starting it
 
     stet build
-    ADMIN_EMAIL=you@example.com ADMIN_PASSWORD=… tmp/main    # then open http://127.0.0.1:8080
+    SMTP=log ADMIN_EMAIL=you@example.com ADMIN_PASSWORD=… tmp/main    # then open http://127.0.0.1:8080
 
-Sign in as the admin, set the letterhead, and add employees, who are invited by mail. Invite clerks from People. Landlords and lenders create their own accounts. With no mail settings, the server prints each mail instead of sending it.
+Sign in as the admin, set the letterhead, and add employees, who are invited by mail. Invite clerks from People. Landlords and lenders create their own accounts. With SMTP=log, the server prints each mail instead of sending it.
 
 While you work on it, use `stet run --watch`, `stet test` and `stet prove`. The first two need Node 22.15 or later.
 
