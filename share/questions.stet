@@ -58,4 +58,5 @@ pub fn Question.is_met_by(self, facts: Facts) -> Bool? {
 
 fn MinimumPay.cents_a_year(self) -> Int { @amount.cents * @period.in_a_year }
 
-fn title_key(title: Str) -> Text { unicode.name_key(title.words().list().join(" ")) }
+// A title that's pasted from a document often has a no-break space, which `Str.words` would keep.
+fn title_key(title: Str) -> List<Text> { unicode.words(title).map(word => unicode.name_key(word)) }

@@ -29,6 +29,12 @@ test "a title has to match whole, apart from capitals and spacing" {
   expect Question.title(other).is_met_by(usual_facts()) == false
 }
 
+test "any kind of space separates a title's words" {
+  pasted: Title = each("Site\u{a0}Engineer", "Site\u{2009}Engineer", "Site \u{3000}Engineer")
+  expect Question.title(pasted).is_met_by(usual_facts()) == true
+  expect Question.title("Site Engineer").is_met_by(Facts { ..usual_facts(), title: pasted }) == true
+}
+
 test "a question is written with its minimum" {
   expect pay_of_at_least("4500", :month).written()
     == "Is their pay at least $4,500 a month, before tax?"
