@@ -45,14 +45,25 @@ pub fn Question.is_met_by(self, facts: Facts) -> Bool? {
     :pay(some(MinimumPay { amount, period: :month })) =>
       result == (facts.pay.cents >= 12 * amount.cents)
     :start_date(some(latest)) => result == (facts.start_date == latest or facts.start_date < latest)
-    :title(some(expected)) => result is not none and (facts.title != expected or result == true)
+    :title(some(expected)) => result == are_same_title(facts.title, expected)
     else => result is none
   }
+
+  // Whatever counts as the same title, the one on the record is never denied.
+  claim if self is :title(some(expected)) and facts.title == expected { result == true }
 
   match self {
     :title(expected) => title_key(facts.title) == title_key(try expected)
     :start_date(latest) => facts.start_date <= try latest
     :pay(least) => facts.pay.cents >= (try least).cents_a_year()
+  }
+}
+
+// They have the same words in the same order, apart from capitals.
+spec fn are_same_title(one: Str, other: Str) -> Bool {
+  (words, other_words) = (unicode.words(one), unicode.words(other))
+  words.size == other_words.size and every i in 0..words.size {
+    unicode.name_key(words[i]) == unicode.name_key(other_words[i])
   }
 }
 

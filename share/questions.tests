@@ -35,6 +35,27 @@ test "any kind of space separates a title's words" {
   expect Question.title("Site Engineer").is_met_by(Facts { ..usual_facts(), title: pasted }) == true
 }
 
+// The claim on titles rests on lib/unicode's words and capitals, and this test doesn't.
+table Word | lower: Str | upper: Str {
+  chef     | "chef"     | "CHEF"
+  cafe     | "cafe"     | "CAFE"
+  accented | "café"     | "CAFÉ"
+  one      | "i"        | "I"
+  two      | "ii"       | "II"
+}
+
+type Words = List<Word> where 1 <= it.size <= 3
+
+fn title_of(text: Str) -> Title { Title.of(text) else panic("that isn't a title") }
+
+test "titles match only if they have the same words in the same order" (held: Words, other: Words) {
+  facts = Facts { ..usual_facts(), title: title_of(held.map(word => word.lower).join(" ")) }
+  for asked in [held, held.reversed(), held + other, other + held, other] {
+    expected = title_of(asked.map(word => word.upper).join("  "))
+    expect Question.title(expected).is_met_by(facts) == (asked == held)
+  }
+}
+
 test "a question is written with its minimum" {
   expect pay_of_at_least("4500", :month).written()
     == "Is their pay at least $4,500 a month, before tax?"
