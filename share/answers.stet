@@ -1,6 +1,7 @@
 // What an outsider is told, for each choice that an employee can make.
 import ./facts { Facts, Topic }
 import ./questions { Question }
+import ./wording
 
 pub type Choice = exact | yes_or_no | nothing
 
@@ -10,6 +11,16 @@ pub data Answer { value: Text? = none, is_met: Bool? = none }
 pub fn Answer.is_silent(self) -> Bool { @value is none and @is_met is none }
 
 pub fn Answer.written(self) -> Text {
+  // This is the last step before the screen, so a yes mustn't turn into a no here.
+  claim match (@is_met, @value) {
+    (none, none) => result == "No answer"
+    (none, some(value)) => result == value
+    (some(true), none) => result == "Yes"
+    (some(false), none) => result == "No"
+    (some(true), some(value)) => result == "Yes: {value}"
+    (some(false), some(value)) => result == "No: {value}"
+  }
+
   verdict = @is_met.map(is_met => Text(if is_met { "Yes" } else { "No" }))
   match (verdict, @value) {
     (some(word), some(value)) => "{word}: {value}"
@@ -22,6 +33,8 @@ pub fn Answer.written(self) -> Text {
 pub data Line { key topic: Topic, question: Text, answer: Answer }
 
 pub fn Line.new(question: Question, take answer: Answer) -> Line {
+  claim result.question == wording.of_question(question) and result.answer == answer
+
   Line { topic: question.topic(), question: question.written(), answer }
 }
 
@@ -32,6 +45,7 @@ pub fn choices_for(question: Question) -> List<Choice> {
 
 pub fn answer(question: Question, facts: Facts, choice: Choice) -> Answer {
   claim (result.value is not none) == (choice is :exact)
+  claim if result.value is some(value) { value == wording.value_asked_for(question, facts) }
   claim if choice is not :nothing { result.is_met == question.is_met_by(facts) }
 
   match choice {
