@@ -1,6 +1,7 @@
 // What each rule in `State.rules` asks of a row. `before` is none for a row that's being added, and
 // `after` for one that's being removed.
-import ../share/answers { Line }
+import ../share/answers { Answer, Line }
+import ../share/questions { Question }
 import ./record { Record }
 import ./request { Request }
 
@@ -35,14 +36,25 @@ pub fn is_sent_or_withdrawn_by(user_id: Str, before: Request?, after: Request?) 
     and (before is not some(was) or now == Request { ..was, is_withdrawn: true })
 }
 
-// A line either says nothing, or is the true answer in a form that the employee still allows.
-pub fn is_allowed(line: Line, request_id: Str, request: Request, found: Record?) -> Bool {
-  if line.answer.value is none and line.answer.is_met is none { return true }
+// Each question has one line, in the order that they were asked. The line repeats the question, and
+// either says nothing, or gives the true answer in a form that the employee still allows.
+pub fn is_allowed(lines: [Line], request_id: Str, questions: [Question], record: Record?) -> Bool {
+  if lines.size != questions.size { return false }
+  for at, question in questions {
+    line = lines[at]
+    if line.topic != question.topic() or line.question != question.written() { return false }
+    if line.answer != Answer {} and allowed_answer(request_id, question, record) != line.answer {
+      return false
+    }
+  }
 
-  record = found else return false
-  request.inquiry.questions.any(question => {
-    record.decision(request_id, question.topic()) is some(decision)
-      and not decision.is_canceled
-      and line == Line(question, answers.answer(question, record.facts, decision.choice))
-  })
+  true
+}
+
+// Returns none if the employee hasn't chosen, or if their choice was canceled.
+fn allowed_answer(request_id: Str, question: Question, found: Record?) -> Answer? {
+  record = try found
+  decision = try record.decision(request_id, question.topic())
+  if decision.is_canceled { return none }
+  answers.answer(question, record.facts, decision.choice)
 }

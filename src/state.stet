@@ -161,11 +161,21 @@ pub State is saved_state.Stored {
       request = requests.get(id) else return false
       letter = inside(new_row) else return false
       record = inside(records.get(request.inquiry.employee_email))
-      letter.lines.all(line => rules.is_allowed(line, id, request, record))
+      rules.is_allowed(letter.lines, id, request.inquiry.questions, record)
     })
 
     kept_allowed = tx.keeps_rule("a response tells only what the employee allowed", is_allowed)
     proved require kept_allowed
+
+    // The outsider reads all of a letter, so a new field won't compile until it's listed here.
+    is_signed = letters.all_changes(before.letters, (_, _, new_row) => {
+      Letter { employer: heading, clerk_name, released_at: _, lines: _ } =
+        inside(new_row) else return false
+      heading == before.employer and clerk_name == (before.names.get(tx.user_id) else "")
+    })
+
+    kept_names = tx.keeps_rule("a response names just the employer and its clerk", is_signed)
+    proved require kept_names
   }
 }
 

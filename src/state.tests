@@ -34,7 +34,8 @@ fn lous_request() -> Request {
 }
 
 fn sample_state() -> State {
-  var sample = State {}
+  var sample = State { employer: "Alder" }
+  sample.names.insert("cal", "Cal")
   sample.records.insert(eves_address, Private("eve", eves_record()))
   sample.requests.insert("1", lous_request())
   sample
@@ -65,8 +66,8 @@ test "only a clerk can set someone else's name" {
 }
 
 test "only an admin names the employer" {
-  expect broken_rule("ada", :admin, db => { db.employer = "Alder" }) is none
-  expect broken_rule("cal", :clerk, db => { db.employer = "Alder" }) is not none
+  expect broken_rule("ada", :admin, db => { db.employer = "Birch" }) is none
+  expect broken_rule("cal", :clerk, db => { db.employer = "Birch" }) is not none
 }
 
 fn give_raise(edit db: State) {
@@ -120,8 +121,12 @@ test "a record never passes to someone else" {
 
 // ## Letters
 
+// This gives Eve's title, and `answer` about her pay.
 fn letter_saying(answer: Answer) -> Letter {
-  lines = [Line(pay_of_at_least("50,000"), answer)]
+  lines = [
+    Line(:title(none), Answer { value: "Site Engineer" }),
+    Line(pay_of_at_least("50,000"), answer),
+  ]
   Letter { employer: "Alder", released_at: Moment.epoch(), clerk_name: "Cal", lines }
 }
 
@@ -178,4 +183,36 @@ test "a response tells only what the employee allowed" {
   var before = sample_state()
   edit_record(edit before, record => { record.decisions = [no_consent] })
   expect broken_rule_from(before, "cal", :clerk, tell_yes) == rule
+}
+
+// Returns the rule that Cal breaks by releasing the proper letter with this edit, if any.
+fn broken_by_letter(make_edit: fn(edit Letter)) -> Text? {
+  var letter = letter_saying(Answer { is_met: true })
+  make_edit(edit letter)
+  broken_rule("cal", :clerk, db => db.letters.put("1", Private("lou", letter)))
+}
+
+test "a response repeats each question once and as it was asked, even if it's silent" {
+  (title, pay) = (Line(:title(none), Answer {}), Line(pay_of_at_least("50,000"), Answer {}))
+  expect broken_by_letter(letter => { letter.lines = [title, pay] }) is none
+
+  miscopied: List<List<Line>> = [
+    [title, Line { ..pay, question: "Is their pay $84,000 a year?" }],
+    [title, Line { ..pay, topic: :start_date }],
+    [],
+    [title],
+    [title, title],
+    [pay, title],
+    [title, pay, pay],
+  ]
+  for lines in miscopied {
+    expect broken_by_letter(letter => { letter.lines = lines })
+      == "a response tells only what the employee allowed"
+  }
+}
+
+test "a response names just the employer and its clerk" {
+  rule = "a response names just the employer and its clerk"
+  expect broken_by_letter(letter => { letter.employer = "Alder, which pays $84,000" }) == rule
+  expect broken_by_letter(letter => { letter.clerk_name = "Eve" }) == rule
 }
