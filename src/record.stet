@@ -15,9 +15,12 @@ pub data Decision {
 pub data Record { name: Name, facts: Facts, updated_at: Moment, decisions: List<Decision> = [] }
 
 pub fn Record.decision(self, request_id: Str, topic: Topic) -> Decision? {
-  // The rules and the code both call this, so only this claim would notice a mistake in it.
+  // The rules and the code both call this, so only these claims would notice a mistake in it.
   claim if result is some(found) {
     @decisions.has(found) and found.request_id == request_id and found.topic == topic
+  }
+  claim if result is none {
+    every other in @decisions { other.request_id != request_id or other.topic != topic }
   }
 
   @decisions.first_where(it => it.request_id == request_id and it.topic == topic)

@@ -51,6 +51,17 @@ pub fn is_allowed(lines: [Line], request_id: Str, questions: [Question], record:
   true
 }
 
+// A request that's turned down says nothing. Any other response has all that the employee chose.
+pub fn is_whole(lines: [Line], request_id: Str, questions: [Question], record: Record?) -> Bool {
+  if lines.all(line => line.answer == Answer {}) { return true }
+  for at, question in questions {
+    chosen = allowed_answer(request_id, question, record) else return false
+    if lines.get(at)?.answer != chosen { return false }
+  }
+
+  true
+}
+
 // Returns none if the employee hasn't chosen, or if their choice was canceled.
 fn allowed_answer(request_id: Str, question: Question, found: Record?) -> Answer? {
   record = try found

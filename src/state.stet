@@ -167,6 +167,16 @@ pub State is saved_state.Stored {
     kept_allowed = tx.keeps_rule("a response tells only what the employee allowed", is_allowed)
     proved require kept_allowed
 
+    is_whole = letters.all_changes(before.letters, (id, _, new_row) => {
+      request = requests.get(id) else return false
+      letter = inside(new_row) else return false
+      record = inside(records.get(request.inquiry.employee_email))
+      rules.is_whole(letter.lines, id, request.inquiry.questions, record)
+    })
+
+    kept_whole = tx.keeps_rule("a response waits for every choice, and leaves out none", is_whole)
+    proved require kept_whole
+
     // The outsider reads all of a letter, so a new field won't compile until it's listed here.
     is_signed = letters.all_changes(before.letters, (_, _, new_row) => {
       Letter { employer: heading, clerk_name, released_at: _, lines: _ } =

@@ -211,6 +211,20 @@ test "a response repeats each question once and as it was asked, even if it's si
   }
 }
 
+test "a response waits for every choice, and leaves out none" {
+  rule = "a response waits for every choice, and leaves out none"
+  expect broken_by_letter(letter => { letter.lines[each(0, 1)].answer = Answer {} }) == rule
+
+  (about_pay, broken) = each<(Decision, Text?)>(
+    (decision(:pay, :nothing), none),
+    (Decision { ..decision(:pay, :nothing), request_id: "2" }, rule),
+    (Decision { ..decision(:pay, :yes_or_no), is_canceled: true }, rule),
+  )
+  var before = sample_state()
+  edit_record(edit before, record => { record.decisions = [decision(:title, :exact), about_pay] })
+  expect broken_rule_from(before, "cal", :clerk, db => tell(edit db, Answer {})) == broken
+}
+
 test "a response names just the employer and its clerk" {
   rule = "a response names just the employer and its clerk"
   expect broken_by_letter(letter => { letter.employer = "Alder, which pays $84,000" }) == rule
