@@ -3,7 +3,7 @@
 import ../share/answers { Answer, Line }
 import ../share/questions { Question }
 import ./record { Record }
-import ./request { Request }
+import ./request { Inquiry, Request }
 
 pub fn are_facts_kept(before: Record?, after: Record?) -> Bool {
   before is some(was) and after is some(now) and was.facts == now.facts and was.name == now.name
@@ -34,6 +34,16 @@ pub fn is_sent_or_withdrawn_by(user_id: Str, before: Request?, after: Request?) 
   now = after else return false
   now.asker_id == user_id
     and (before is not some(was) or now == Request { ..was, is_withdrawn: true })
+}
+
+// This has its own 30 days, so that it would notice a slip in the code that sets the date.
+pub fn is_dated(inquiry: Inquiry, now: Moment) -> Bool {
+  inquiry.asked_at == now and inquiry.expires_at == now + 720h
+}
+
+// A choice is saved under its topic, so a second question on one would be answered unseen.
+pub fn has_each_topic_once(questions: [Question]) -> Bool {
+  questions.all(question => questions.count(other => other.topic() == question.topic()) == 1)
 }
 
 // Each question has one line, in the order that they were asked. The line repeats the question, and

@@ -133,6 +133,22 @@ pub State is saved_state.Stored {
       tx.keeps_rule("a request is never reworded, and only its sender withdraws it", by_sender)
     proved require kept_requests
 
+    is_dated = requests.all_new_values(
+      before.requests,
+      request => request.inquiry,
+      inquiry => rules.is_dated(inquiry, tx.now),
+    )
+    kept_dates = tx.keeps_rule("a request is dated when it's sent, and lasts 30 days", is_dated)
+    proved require kept_dates
+
+    is_asked_once = requests.all_new_values(
+      before.requests,
+      request => request.inquiry.questions,
+      questions => rules.has_each_topic_once(questions),
+    )
+    kept_topics = tx.keeps_rule("a request never asks twice about one fact", is_asked_once)
+    proved require kept_topics
+
     is_kept = letters.all_changes(before.letters, (_, old_row, new_row) => {
       old_row is none and inside(new_row)?.released_at == tx.now
     })

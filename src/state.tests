@@ -27,7 +27,7 @@ fn lous_request() -> Request {
     purpose: "A lease",
     questions: [:title(none), pay_of_at_least("50,000")],
     asked_at: Moment.epoch(),
-    expires_at: Moment.epoch() + 1h,
+    expires_at: Moment.epoch() + 24h * 30,
   }
 
   Request { asker_id: "lou", inquiry }
@@ -92,6 +92,31 @@ test "a request is never reworded, and only its sender withdraws it" {
   var reworded = lous_request()
   reworded.inquiry.questions[1] = pay_of_at_least("80,000")
   expect broken_rule("lou", :member, db => db.requests.put("1", reworded)) == rule
+}
+
+// Returns the rule that Lou breaks by sending his usual request again with this edit, if any.
+fn broken_by_asking(make_edit: fn(edit Inquiry)) -> Text? {
+  var request = lous_request()
+  make_edit(edit request.inquiry)
+  broken_rule("lou", :member, db => db.requests.put("2", request))
+}
+
+test "a request is dated when it's sent, and lasts 30 days" {
+  (rule, shift) = ("a request is dated when it's sent, and lasts 30 days", each(-1ms, 1ms))
+  expect broken_by_asking(_ => {}) is none
+  expect broken_by_asking(inquiry => { inquiry.asked_at += shift }) == rule
+  expect broken_by_asking(inquiry => { inquiry.expires_at += shift }) == rule
+  expect broken_by_asking(inquiry => {
+    inquiry.asked_at += shift
+    inquiry.expires_at += shift
+  }) == rule
+}
+
+test "a request never asks twice about one fact" {
+  expect broken_by_asking(inquiry => inquiry.questions.push(:start_date(none))) is none
+  again = pay_of_at_least(each("50,000", "80,000"))
+  expect broken_by_asking(inquiry => inquiry.questions.push(again))
+    == "a request never asks twice about one fact"
 }
 
 fn allow_exact_pay(edit db: State) {
