@@ -23,6 +23,10 @@ pub data Preview {
 }
 
 fn Preview.new(request_id: Str, question: Question, record: Record) -> Preview {
+  claim every option in result.options {
+    option.answer == answers.answer(question, record.facts, option.choice)
+  }
+
   Preview {
     request_id,
     topic: question.topic(),

@@ -19,6 +19,7 @@ pub fn Record.decision(self, request_id: Str, topic: Topic) -> Decision? {
   claim if result is some(found) {
     @decisions.has(found) and found.request_id == request_id and found.topic == topic
   }
+
   claim if result is none {
     every other in @decisions { other.request_id != request_id or other.topic != topic }
   }
@@ -29,6 +30,18 @@ pub fn Record.decision(self, request_id: Str, topic: Topic) -> Decision? {
 pub fn Record.decide(edit self, decision: Decision) {
   // A change of mind replaces the earlier choice.
   claim @decision(decision.request_id, decision.topic) == decision
+  claim every other in @decisions {
+    if other.request_id == decision.request_id and other.topic == decision.topic {
+      other == decision
+    }
+  }
+
+  // The choices for other questions are left as they were.
+  claim every other: Decision {
+    if other.request_id != decision.request_id or other.topic != decision.topic {
+      @decisions.has(other) == (old @decisions).has(other)
+    }
+  }
 
   @decisions.retain(it => it.request_id != decision.request_id or it.topic != decision.topic)
   @decisions.push(decision)
