@@ -60,7 +60,7 @@ NewEmployee is backend.Change {
     access.check_may_keep_record(tx, account.id)
     if not db.names.has(account.id) { db.names.insert(account.id, @name) }
 
-    record = Record { name: @name, facts: @facts, updated_at: tx.now }
+    record = Record(@name, @facts, tx.now)
     db.records.insert(@email, Private(account.id, record))
     account.id
   }
@@ -95,7 +95,9 @@ export mutation update(
   details = change.over(Details(employee.record))
   if details == Details(employee.record) { return details }
 
-  var record = Record { ..employee.record, name: details.name, updated_at: tx.now }
+  var record = copy employee.record
+  record.name = details.name
+  record.updated_at = tx.now
   record.change_facts(details.facts)
   db.records.put(employee.email, Private(employee.id, record))
   tell_of_cancellations(db, edit tx, employee, record)

@@ -13,14 +13,19 @@ import server/http
 import server/private_rows
 import server/saved_state
 import ./access
+import ./consent
 import ./people
 import ./previewed  // so that its claim is proved
+import ./record
 import ./routes
 import ./secrecy  // so that its claim is proved
 import ./state { database }
 
 // Nothing else can look inside a private row.
 claim never uses private_rows.read_as except [access.read_record, access.letter, state.State.rules]
+
+// So every choice is one that previewed.stet's proof covers.
+claim never uses record.Record.decide except [consent.choose]
 
 fn main() {
   system.private_file_modes()  // so that this machine's other users can't read what it saves

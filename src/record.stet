@@ -1,5 +1,6 @@
 // An employee's personnel record, as it's saved. Their decisions are kept in the same row as the
 // facts, so that one edit both changes a fact and cancels the consent that rested on it.
+import server/store
 import ../share/answers { Choice }
 import ../share/facts { Facts, Name, Topic }
 
@@ -12,7 +13,19 @@ pub data Decision {
   is_canceled: Bool = false,
 }
 
-pub data Record { name: Name, facts: Facts, updated_at: Moment, decisions: List<Decision> = [] }
+// Only `decide` adds a decision, and a claim in main.stet says who may call that.
+pub type Record {
+  pub name: Name,
+  pub facts: Facts,
+  pub updated_at: Moment,
+  pub readonly decisions: List<Decision> = [],
+}
+
+pub Record is store.Row
+
+pub fn Record.new(take name: Name, take facts: Facts, updated_at: Moment) -> Record {
+  Record { name, facts, updated_at }
+}
 
 pub fn Record.decision(self, request_id: Str, topic: Topic) -> Decision? {
   // The rules and the code both call this, so only these claims would notice a mistake in it.

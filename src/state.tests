@@ -4,7 +4,7 @@ import ../share/dollars { usd }
 import ../share/answers { Answer, Choice, Line }
 import ../share/facts { Facts, Topic, usual_facts }
 import ../share/questions { pay_of_at_least }
-import ./record { Decision }
+import ./record { Decision, set_decisions }
 import ./request { Asker, Inquiry }
 
 const eves_address = "eve@example.com"
@@ -15,8 +15,10 @@ fn decision(topic: Topic, choice: Choice) -> Decision {
 
 // Eve has allowed Lou her exact title, and a yes or no about her pay.
 fn eves_record() -> Record {
-  decisions = [decision(:title, :exact), decision(:pay, :yes_or_no)]
-  Record { name: "Eve", facts: usual_facts(), updated_at: Moment.epoch(), decisions }
+  var record = Record("Eve", usual_facts(), Moment.epoch())
+  record.decide(decision(:title, :exact))
+  record.decide(decision(:pay, :yes_or_no))
+  record
 }
 
 fn lous_request() -> Request {
@@ -206,7 +208,7 @@ test "a response tells only what the employee allowed" {
     Decision { ..decision(:pay, :yes_or_no), request_id: "2" },
   )
   var before = sample_state()
-  edit_record(edit before, record => { record.decisions = [no_consent] })
+  edit_record(edit before, record => set_decisions(edit record, [no_consent]))
   expect broken_rule_from(before, "cal", :clerk, tell_yes) == rule
 }
 
@@ -246,7 +248,10 @@ test "a response waits for every choice, and leaves out none" {
     (Decision { ..decision(:pay, :yes_or_no), is_canceled: true }, rule),
   )
   var before = sample_state()
-  edit_record(edit before, record => { record.decisions = [decision(:title, :exact), about_pay] })
+  edit_record(edit before, record => set_decisions(edit record, [
+    decision(:title, :exact),
+    about_pay,
+  ]))
   expect broken_rule_from(before, "cal", :clerk, db => tell(edit db, Answer {})) == broken
 }
 
