@@ -9,6 +9,7 @@ import ./account
 import ./notices
 import ./request { Inquiry, Request, Status }
 import ./response { DraftLine, Letter }
+import ./rules
 import ./state { State }
 
 // The employee whose address a request names. If the request gives another name, an applicant may
@@ -76,6 +77,24 @@ export query sent_letter(staff: Staff, db: State, id: Text) -> Letter? {
 }
 
 export mutation release(staff: Staff, edit db: State, edit tx: Tx, seen: Seen<Case>) {
+  // The rules would let this send silence, as `turn_down` does. It sends the draft that the clerk
+  // saw.
+  claim if succeeds {
+    saved_lines(db, seen.value.id) is some(lines) and lines == seen.value.draft.map(it => it.line)
+  }
+
+  // That draft has the employee's choice for every question, even if each of them is silence.
+  claim if succeeds {
+    db.requests.row(seen.value.id) is some(asked)
+      and saved_lines(db, seen.value.id) is some(lines)
+      and rules.has_every_choice(
+        lines,
+        seen.value.id,
+        asked.inquiry.questions,
+        access.employee_asked_about(db, User.of_staff(staff), asked)?.record,
+      )
+  }
+
   (request, case) = checked_case(db, staff, tx, seen)
   if case.stage is not :ready {
     fail calls.invalid("The employee hasn't chosen every answer yet.")
@@ -86,12 +105,24 @@ export mutation release(staff: Staff, edit db: State, edit tx: Tx, seen: Seen<Ca
 
 // To the outsider, this looks just as if the employee had allowed nothing.
 export mutation turn_down(staff: Staff, edit db: State, edit tx: Tx, seen: Seen<Case>) {
+  claim if succeeds {
+    saved_lines(db, seen.value.id) is some(lines)
+      and every line in lines { line.answer.value is none and line.answer.is_met is none }
+  }
+
   (request, case) = checked_case(db, staff, tx, seen)
   send(edit db, edit tx, case.id, request, request.inquiry.questions.map(response.silent_line))
 }
 
+spec fn saved_lines(db: State, id: Str) -> List<Line>? {
+  stored = try db.letters.row(id)
+  stored.read(private_rows.read_as(stored.owner))?.lines
+}
+
 // Refuses unless the request is open, this clerk may answer it, and it's still as they saw it.
 fn checked_case(db: State, staff: Staff, tx: Tx, seen: Seen<Case>) -> (Request, Case) {
+  claim if succeeds { result.1 == seen.value }
+
   id = seen.value.id
   request = access.any_request(db, staff, id)
   if access.release_refusal(db, tx.user_id, request) is some(reason) {
@@ -106,6 +137,8 @@ fn checked_case(db: State, staff: Staff, tx: Tx, seen: Seen<Case>) -> (Request, 
 }
 
 fn send(edit db: State, edit tx: Tx, id: Str, request: Request, take lines: List<Line>) {
+  claim identical(saved_lines(db, id), some(old lines))
+
   letter = Letter {
     employer: db.employer,
     released_at: tx.now,

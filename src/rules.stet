@@ -63,7 +63,16 @@ pub fn is_allowed(lines: [Line], request_id: Str, questions: [Question], record:
 
 // A request that's turned down says nothing. Any other response has all that the employee chose.
 pub fn is_whole(lines: [Line], request_id: Str, questions: [Question], record: Record?) -> Bool {
-  if lines.all(line => line.answer == Answer {}) { return true }
+  lines.all(line => line.answer == Answer {})
+    or has_every_choice(lines, request_id, questions, record)
+}
+
+pub fn has_every_choice(
+  lines: [Line],
+  request_id: Str,
+  questions: [Question],
+  record: Record?,
+) -> Bool {
   for at, question in questions {
     chosen = allowed_answer(request_id, question, record) else return false
     if lines.get(at)?.answer != chosen { return false }
