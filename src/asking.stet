@@ -86,9 +86,9 @@ fn random_reference() -> Text {
   reference
 }
 
-data NewRequest { id: Text, asked: RequestForm }
+pub data NewRequest { id: Text, asked: RequestForm }
 
-NewRequest is backend.Change {
+pub NewRequest is backend.Change {
   fn save(self, user: User, edit db: State, edit tx: Tx) -> Text {
     RequestForm { kind, organization, employee_name, employee_email, purpose, .. } = @asked
     email = tx.members.get(user.id)?.name.lower_ascii() else fail calls.refusal(:signed_out)

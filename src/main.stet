@@ -18,7 +18,7 @@ import ./people
 import ./previewed  // so that its claim is proved
 import ./record
 import ./routes
-import ./secrecy  // so that its claim is proved
+import ./secrecy  // so that its claims are proved
 import ./state { database }
 
 // Nothing else can look inside a private row.
