@@ -24,6 +24,10 @@ pub fn read_record(user: User, stored: Private<Record>) -> Record? {
 pub check Employee { pub readonly id: Text, pub readonly email: Text, pub readonly record: Record }
 
 pub fn find_employee(db: State, user: User, id: Str) -> Employee? {
+  claim if result is some(found) {
+    found.id == id and db.records.row(found.email) == Private(id, found.record)
+  }
+
   (email, stored) = try db.records.find(it => it.account, id)
   Employee { id: stored.owner, email, record: try read_record(user, stored) }
 }
@@ -57,15 +61,25 @@ pub fn check_may_keep_record(tx: Tx, employee_id: Str) {
 const no_such_request = "We can't find that request."
 
 pub fn own_request(db: State, user: User, id: Str) -> Request {
+  claim succeeds == (db.requests.row(id)?.asker_id == user.id)
+  claim if succeeds { db.requests.row(id) == result }
+
   if db.requests.get(id) is some(request) and request.asker_id == user.id { return request }
   fail calls.not_found(no_such_request)
 }
 
 pub fn requests_by(db: State, user: User) -> List<(Text, Request)> {
+  claim if succeeds {
+    every (_, request) in result { request.asker_id == user.id }
+  }
+
   newest_first(db.requests.all_with_key(it => it.asker, user.id).to_list())
 }
 
 pub fn request_about(db: State, employee: Employee, id: Str) -> Request {
+  claim succeeds == (db.requests.row(id)?.inquiry.employee_email == employee.email)
+  claim if succeeds { db.requests.row(id) == result }
+
   if db.requests.get(id) is some(request) and request.inquiry.employee_email == employee.email {
     return request
   }
@@ -74,6 +88,10 @@ pub fn request_about(db: State, employee: Employee, id: Str) -> Request {
 }
 
 pub fn requests_about(db: State, employee: Employee) -> List<(Text, Request)> {
+  claim if succeeds {
+    every (_, request) in result { request.inquiry.employee_email == employee.email }
+  }
+
   newest_first(db.requests.all_with_key(it => it.employee, employee.email).to_list())
 }
 
@@ -83,12 +101,16 @@ pub fn any_request(db: State, _: Staff, id: Str) -> Request {
 
 // The oldest come first. Only a clerk gets any.
 pub fn open_requests(db: State, user: User, now: Moment) -> List<(Text, Request)> {
+  claim if succeeds and user.role < Role.clerk.rank() { result.is_empty() }
+
   if not is_clerk(user) { return [] }
   unexpired = db.requests.all_by(it => it.expiry).after(now).to_list()
   unexpired.filter(((id, request)) => db.status(id, request, now) is :open)
 }
 
 fn newest_first(requests: [(Text, Request)]) -> List<(Text, Request)> {
+  claim is_permutation(result, requests)
+
   requests.sorted_by(((_, request)) => request.inquiry.asked_at).reversed()
 }
 
@@ -119,6 +141,11 @@ pub fn letter(db: State, user: User, id: Str) -> Letter? {
       or (db.requests.row(id) is some(asked)
         and db.records.row(asked.inquiry.employee_email)?.owner == user.id)
   }
+
+  // It's the copy that was saved, and the outsider who asked can always open it.
+  spec saved = db.letters.row(id)
+  claim if result is some(opened) { saved is some(row) and row == Private(row.owner, opened) }
+  claim if saved?.owner == user.id and db.requests.row(id) is not none { result is not none }
 
   stored = try db.letters.get(id)
   is_insider = is_clerk(user) or is_about(db, try db.requests.get(id), user.id)

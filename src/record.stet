@@ -67,6 +67,21 @@ pub fn Record.change_facts(edit self, take facts: Facts) {
     if (old @facts).agrees_with(@facts, decision.topic) { @decisions.has(decision) }
   }
 
+  claim every decision in old @decisions {
+    if decision.choice is :nothing { @decisions.has(decision) }
+  }
+
+  // Any consent that still stands was given before, and its fact hasn't changed.
+  claim every decision in @decisions {
+    if not decision.is_canceled {
+      (old @decisions).has(decision)
+        and (decision.choice is :nothing or (old @facts).agrees_with(@facts, decision.topic))
+    }
+  }
+
+  // The rules would pass an edit that dropped the new facts, and outsiders would get the old ones.
+  claim @facts == old facts
+
   @decisions = @decisions.map(decision => {
     is_affected = decision.choice is not :nothing and not @facts.agrees_with(facts, decision.topic)
     Decision { ..decision, is_canceled: decision.is_canceled or is_affected }

@@ -89,10 +89,14 @@ pub State is saved_state.Stored {
     is_clerk = tx.role >= Role.clerk.rank()
 
     is_admin = tx.role >= Role.admin.rank()
-    tx.guard_rule("only an admin names the employer", is_admin or employer == before.employer)
+    kept_employer =
+      tx.keeps_rule("only an admin names the employer", is_admin or employer == before.employer)
+    proved require kept_employer
 
     only_own_name = names.all_changes(before.names, (id, _, _) => id == tx.user_id)
-    tx.guard_rule("only a clerk can set someone else's name", only_own_name or is_clerk)
+    kept_own_name =
+      tx.keeps_rule("only a clerk can set someone else's name", only_own_name or is_clerk)
+    proved require kept_own_name
 
     by_another_clerk = records.all_changes(before.records, (_, old_row, new_row) => {
       (is_clerk and old_row?.owner != tx.user_id and new_row?.owner != tx.user_id)
