@@ -5,6 +5,7 @@ import ../share/facts { day }
 import ./account { joined, signed_in }
 import ./employees { address }
 import ./main { play }
+import ./racing { each_start }
 
 with scenarios
 
@@ -86,6 +87,17 @@ test "a request is saved once, even if it's sent again after the server is kille
     kill()
     start([])
     expect ask_about(same_call, "eve") == id
+    expect lou.send(Server.asking.list()).size == 1
+  })
+}
+
+test "requests that race can't leave an outsider with two waiting about one address" {
+  starting = each_start()
+  play(() => {
+    (lou, mal) = (joined("lou"), joined("mal"))
+    (callers, asking) = ([copy lou, copy lou, mal], Server.asking.ask(form_about("eve")))
+    won = starting.race(i => callers[i].post_call(asking))
+    expect won[0] != won[1] and won[2]
     expect lou.send(Server.asking.list()).size == 1
   })
 }

@@ -1,10 +1,13 @@
+import calls { Edit }
 import test_tabs { css }
 import server/scenarios { TestClient, becomes_true, wait }
 import ./account { joined, signed_in }
 import ./asking { ask_about }
 import ./desk { ready_for_release, releasing }
-import ./employees { change_eves_facts, hired, with_pay }
+import ./employees { Details, change_eves_facts, hired, with_pay }
 import ./main { play }
+import ./people { id_of }
+import ./racing { each_start }
 
 with scenarios
 
@@ -70,6 +73,27 @@ test "nothing can be chosen once a request is withdrawn or has expired" {
     wait(720h)
     expect allow(signed_in("eve"), second, :pay, :exact) fails e
       and e.message == "This request has expired."
+  })
+}
+
+test "a consent that races a change to its fact never stands, and no other choice is lost" {
+  starting = each_start()
+  play(() => {
+    Cast { clerk, eve, id, .. } = asked_about_eve()
+    folder = clerk.send(Server.employees.one(id_of(clerk, "eve")))
+    raise = Edit.of(folder.details, Details { ..folder.details, facts: with_pay("90,000") })
+    (pay, title) = (Seen.of(preview_of(eve, id, :pay)), Seen.of(preview_of(eve, id, :title)))
+    won = starting.race(i => match i {
+      0 => eve.post_call(Server.consent.choose(pay, :yes_or_no))
+      1 => clerk.post_call(Server.employees.update(folder.id, raise))
+      else => eve.post_call(Server.consent.choose(title, :exact))
+    })
+
+    expect won[1] and won[2]
+    if starting.is_in_turn() { expect won[0] == (starting.turns[0] < starting.turns[1]) }
+    expect preview_of(eve, id, :pay).decision?.is_canceled == if won[0] { some(true) } else { none }
+    expect preview_of(eve, id, :title).decision?.is_canceled == false
+    expect eve.send(Server.consent.overview()).facts == with_pay("90,000")
   })
 }
 

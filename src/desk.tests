@@ -1,5 +1,4 @@
 import calls { Edit, ExportCall }
-import tasks
 import test_tabs { css }
 import server/scenarios { TestClient, kill, start, wait }
 import ../share/answers { Answer }
@@ -9,6 +8,7 @@ import ./consent { Cast, allow, asked_about_eve, preview_of }
 import ./employees { Details, change_eves_facts, hired, with_pay }
 import ./main { play }
 import ./people { id_of, invited }
+import ./racing { each_start }
 
 with scenarios
 
@@ -117,37 +117,37 @@ test "neither the employee nor the outsider can release, even if they become a c
 // ## At the same time
 
 test "of a release, a refusal and a withdrawal that race, exactly one takes effect" {
+  starting = each_start()
   play(() => {
     Cast { clerk, lou, id, .. } = ready_for_release()
     callers = [copy clerk, invited("cal", :clerk).0, copy lou]
     racing = [releasing(clerk, id), turning_down(clerk, id), Server.asking.withdraw(id)]
-    simulate(only: [], () => {
-      won = tasks.map_index(3, i => callers[i].post_call(racing[i]).status() == 200)
-      expect won.count(it => it) == 1
+    won = starting.race(i => callers[i].post_call(racing[i]))
+    expect won.count(it => it) == 1
+    if starting.is_in_turn() { expect won.find(true) == starting.turns.find(0) }
 
-      results: List<List<Answer>?> = [allowed_answers(), List.filled(3, Answer {}), none]
-      expect told(lou, id) == results[won.find(true) else panic("one of them won")]
-    })
+    results: List<List<Answer>?> = [allowed_answers(), List.filled(3, Answer {}), none]
+    expect told(lou, id) == results[won.find(true) else panic("one of them won")]
   })
 }
 
 test "a release that races a pay cut or a change of mind sends what was allowed, or nothing" {
+  starting = each_start()
   play(() => {
     Cast { clerk, eve, lou, id } = ready_for_release()
     folder = clerk.send(Server.employees.one(id_of(clerk, "eve")))
     pay_cut = Edit.of(folder.details, Details { ..folder.details, facts: with_pay("10,000") })
     (release, title) = (releasing(clerk, id), Seen.of(preview_of(eve, id, :title)))
-    simulate(only: [], () => {
-      replies = tasks.map_index(3, i => match i {
-        0 => clerk.post_call(release)
-        1 => eve.post_call(Server.consent.choose(title, :nothing))
-        else => clerk.post_call(Server.employees.update(folder.id, pay_cut))
-      })
-
-      (is_released, is_taken_back) = (replies[0].status() == 200, replies[1].status() == 200)
-      expect is_released != is_taken_back
-      expect told(lou, id) == if is_released { some(allowed_answers()) } else { none }
+    won = starting.race(i => match i {
+      0 => clerk.post_call(release)
+      1 => eve.post_call(Server.consent.choose(title, :nothing))
+      else => clerk.post_call(Server.employees.update(folder.id, pay_cut))
     })
+
+    (is_released, is_taken_back, is_cut) = (won[0], won[1], won[2])
+    expect is_cut and is_released != is_taken_back
+    if starting.is_in_turn() { expect is_released == (starting.turns[0] == 0) }
+    expect told(lou, id) == if is_released { some(allowed_answers()) } else { none }
   })
 }
 
