@@ -1,7 +1,7 @@
 import server/scenarios { checkpoint, last_as_reply, wait }
 import ./asking { ask_about }
 import ./consent { Cast, allow }
-import ./desk { ready_for_release, releasing }
+import ./desk { ready_for_release, releasing, turning_down }
 import ./employees { change_eves_facts, with_pay }
 import ./main { play }
 
@@ -14,7 +14,12 @@ fn link_mailed<E>(name: Str, step: fn() fails E) -> Text? fails E {
   sent = since.outgoing_calls("MAIL {name}@example.com")
   if sent.is_empty() { return none }
   expect sent.size == 1
-  Text(last_as_reply(sent).body.lines()[0])
+
+  // Apart from its link, a mail has only fixed words.
+  mail_sent = last_as_reply(sent)
+  (link, rest) = mail_sent.body.cut('\n')
+  expect Occasion.all.any(it => rest?.trim() == "{it.subject}. Sign in at that link to see it.")
+  Text(link)
 }
 
 test "each person is mailed when it's their turn, and a stranger never is" with scenarios {
@@ -30,5 +35,28 @@ test "each person is mailed when it's their turn, and a stranger never is" with 
 
     expect link_mailed("eve", () => { _ = ask_about(lou, "eve") }) is not none
     expect link_mailed("zed", () => { _ = ask_about(lou, "zed") }) is none
+  })
+}
+
+test "no fact, and nothing that an outsider typed, reaches a mailbox or the log" with scenarios {
+  play(() => {
+    since = checkpoint()
+    Cast { clerk, eve, lou, id } = ready_for_release()
+    from_old_screen = releasing(clerk, id)
+    change_eves_facts(clerk, with_pay("90,000"))
+    expect clerk.send(from_old_screen) fails e and e.code == "changed_elsewhere"
+    allow(eve, id, :pay, :exact)
+    allow(eve, id, :start_date, :exact)
+    clerk.send(releasing(clerk, id))
+    clerk.send(turning_down(clerk, ask_about(lou, "eve")))
+    wait(1m)
+
+    // This shows that the search would find a text that was there.
+    expect since.places_reached(id).has(:mail("lou@example.com")) and since.was_logged(id)
+    for text in [
+      "Site Engineer", "June 14", "2021-06-14", "84,000", "90,000", "7,000", "Harbor", "Quay",
+    ] {
+      expect since.places_reached(text).is_empty()
+    }
   })
 }
