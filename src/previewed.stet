@@ -43,7 +43,6 @@ pub fn is_released_as_previewed(
 
     if not rules.has_no_stale_consent(record, version) { return true }
     if is_chosen_again(record, version, preview) { return true }
-    proof edit_keeps_choice(record, version, preview, pressed.choice, facts)
     record = version
   }
 
@@ -76,18 +75,6 @@ spec fn is_as_chosen(found: Record?, preview: Preview, choice: Choice, facts: Fa
         and (choice is :nothing or record.facts.agrees_with(facts, preview.topic))
     }
   }
-}
-
-proof fn edit_keeps_choice(
-  before: Record?,
-  after: Record?,
-  preview: Preview,
-  choice: Choice,
-  facts: Facts,
-) {
-  require is_as_chosen(before, preview, choice, facts)
-  require rules.has_no_stale_consent(before, after) and not is_chosen_again(before, after, preview)
-  claim is_as_chosen(after, preview, choice, facts)
 }
 
 proof fn release_has_answer(

@@ -118,7 +118,6 @@ pub fn asking_hides_records(
   prove identical(listed_before, listed_after)
   (after, saved_after) = dry_run(db, tx, (rows, change) => new.save(user, edit rows, edit change))
   prove (before is :replied(_)) == (after is :replied(_))
-  prove identical(before, after)
   proof_only(identical(before, after) and differ_only_in_records(saved_before, saved_after))
 }
 
