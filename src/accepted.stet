@@ -2,11 +2,13 @@
 // to a response go through. Each sends back what a query has just shown. Nothing calls this code.
 import calls { Seen }
 import server/backend { Staff, Tx, User }
+import ../share/answers
+import ../share/questions { Question }
+import ./access
 import ./consent { Option, Preview }
 import ./desk
 import ./rules
 import ./state { State }
-import ./access
 
 // An employee can press any option that they're shown for an open request.
 pub fn choice_is_accepted(
@@ -24,10 +26,23 @@ pub fn choice_is_accepted(
     return true
   }
 
-  if not review.previews.has(preview) or not preview.options.has(pressed) { return true }
+  at = review.previews.find(preview) else return true
+  if not preview.options.has(pressed) { return true }
+
+  // `choose` finds a question by its topic, and this is why it finds the one that was previewed.
+  spec question = review.inquiry.questions[at]
+  proof topic_finds_question(review.inquiry.questions, question)
+  prove question.topic() == preview.topic and answers.choices_for(question).has(pressed.choice)
 
   consent.choose(user, edit db, edit tx, Seen.of(preview), pressed.choice) catch _ { return false }
   true
+}
+
+proof fn topic_finds_question(questions: [Question], question: Question) {
+  require rules.has_each_topic_once(questions) and questions.has(question)
+  claim every other in questions {
+    if other.topic() == question.topic() { other == question }
+  }
 }
 
 // A clerk who is neither party can release an open request, once every answer has been chosen.

@@ -27,6 +27,12 @@ fn Preview.new(request_id: Str, question: Question, record: Record) -> Preview {
     option.answer == answers.answer(question, record.facts, option.choice)
   }
 
+  // Silence and the exact value are always on offer, and a yes or no is if there's a minimum.
+  claim every choice: Choice {
+    result.options.any(option => option.choice == choice)
+      == (choice is not :yes_or_no or question.is_met_by(record.facts) is not none)
+  }
+
   Preview {
     request_id,
     topic: question.topic(),
@@ -96,6 +102,20 @@ export mutation choose(
   seen: Seen<Preview>,
   choice: Choice,
 ) {
+  // The choice is saved on their own record, under the question that they saw.
+  claim if succeeds {
+    db.requests.row(seen.value.request_id) is some(asked)
+      and db.records.row(asked.inquiry.employee_email) is some(stored)
+      and stored.owner == user.id
+      and access.read_record(user, stored) is some(saved)
+      and saved.decisions.has(Decision {
+        request_id: seen.value.request_id,
+        topic: seen.value.topic,
+        choice,
+        decided_at: tx.now,
+      })
+  }
+
   Preview { request_id, topic, .. } = seen.value
   own = access.own_record(db, user)
   request = access.request_about(db, own, request_id)

@@ -77,8 +77,7 @@ export query sent_letter(staff: Staff, db: State, id: Text) -> Letter? {
 }
 
 export mutation release(staff: Staff, edit db: State, edit tx: Tx, seen: Seen<Case>) {
-  // The rules would let this send silence, as `turn_down` does. It sends the draft that the clerk
-  // saw.
+  // It sends the draft that the clerk saw. The rules alone would also let it send silence.
   claim if succeeds {
     saved_lines(db, seen.value.id) is some(lines) and lines == seen.value.draft.map(it => it.line)
   }
