@@ -3,7 +3,7 @@
 ## Open questions
 The brief leaves these open. Each has the answer that the app goes by today.
 
-- **What is a minimum for a job title?** Titles have no order, so the outsider names the title that they expect. The answer is yes if it's the same, apart from capitals and spacing.
+- **What is a minimum for a job title?** Titles have no order, so the outsider names the title that they expect. The answer is yes if it has the same words in the same order, whatever their capitals and whichever kind of space is between them.
 - **What is a minimum for a start date?** It's a minimum length of service, given as a date. Starting on or before that date meets it. A fixed date can't turn a previewed no into a yes while the request waits.
 - **What is a yes or no if no minimum was named?** There's nothing to compare, so the employee chooses between the exact value and nothing.
 - **Is it a secret that someone works here?** Yes. A request about any address is accepted, and "No answer" reads the same whatever the reason for it.
@@ -28,13 +28,14 @@ The rules:
 8. No clerk can release a response that's about them, or that they asked for.
 9. A request is never reworded once it's sent, and only the outsider who sent it can withdraw it.
 10. Nothing is released for a request that was withdrawn or has expired.
+11. A request is dated when it's sent, expires 30 days later, and asks at most one question about each fact.
+12. A response repeats each question once, as it was asked. It's released whole, once the employee has chosen for every question, or else it's turned down and says nothing.
 
 ## Other rules
 - Pay is a year's pay in dollars, before tax. A monthly minimum is multiplied by 12, so nothing is rounded.
-- A request expires 30 days after it's sent.
 - An outsider has one request waiting about an address at a time, sends at most 20 in any 24 hours, and can't ask about their own address.
 - An employee can change a choice until the response is released. A choice of nothing isn't a consent, so a change to the facts leaves it standing.
 - A response names the employee as the outsider typed it, and the clerk is warned if the record has another name. The name on a record is never told, so changing it cancels nothing.
 - Removing a record also removes the employee's choices, and they no longer see the requests about them. It's how a mistyped address is put right.
-- A response is released whole, once the employee has chosen for every question. A clerk can instead turn down any open request, which sends "No answer" to each question.
+- A clerk can turn down any open request, which sends "No answer" to each question.
 - An employee is mailed when they're asked about, and when a change cancels their consent. An outsider is mailed when a response is released. Each mail has a link, and no facts.

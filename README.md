@@ -12,24 +12,43 @@ Sign in as the admin, set the letterhead, and add employees, who are invited by 
 While you work on it, use `stet run --watch`, `stet test` and `stet prove`. The first two need Node 22.15 or later.
 
 ## What's proved
-These are proved of every mutation, and are also checked on every save (`State.rules`, in src/state.stet).
-- Each answer in a released response is either silence, or worked out from the current facts in the form that the employee allowed for that request.
+These are proved of every mutation, and are also checked on every save (`State.rules`, in src/state.stet). No change may skip the proof.
+- A response repeats each question once, in order and as it was asked. Its only other text is the employer's name and the clerk's.
+- Each answer in it is either silence, or worked out from the current facts in the form that the employee allowed for that request. Unless it's all silence, the employee has chosen for every question, and nothing that they allowed is left out.
 - Only the employee can allow an answer, and changing a fact cancels their consent to every answer about it.
-- Only a clerk changes the facts, and never their own.
+- Only a clerk changes the facts, and never their own. Only a clerk sets someone else's name, and only an admin the employer's.
 - Only a clerk releases a response, and not one that's about them or that they asked for. It goes to whoever asked, and only if the request hasn't been withdrawn or expired.
-- A copy has the time of its release, and is never changed or removed. A request is never reworded, and only its sender withdraws it.
+- A request has the time at which it was sent, expires 30 days later, and never asks twice about one fact. It's never reworded, and only its sender withdraws it.
+- A copy has the time of its release, and is never changed or removed.
+
+These are proved of particular calls.
+- Unless a response is all silence, it has the question and the answer that the employee previewed when they last chose, however their record was edited in between (src/previewed.stet).
+- A release waits for every choice, and saves the draft that the clerk saw. Turning a request down saves only silence (src/desk.stet).
+- An employee can choose any option that they're shown for an open request, and it's saved. Once they've chosen every answer, an uninvolved clerk can release it (src/accepted.stet).
+- What an outsider gets by listing, opening, sending or withdrawing requests doesn't depend on anyone else's record, on the choices in it, or on whether there is one. That includes refusals, and trying the employees' calls (src/secrecy.stet).
 
 These are proved of single functions.
-- Pay and start dates are compared exactly, and one that equals its minimum meets it. So does an identical title. Which other titles match is only tested.
+- Pay and start dates are compared exactly, and one that equals its minimum meets it. A title gets a yes just when it has the same words in the same order, apart from capitals. Stet's Unicode library decides what's a word and what's a capital.
+- An exact answer is the title, the date or the pay on the record, to the cent. A question's words name the minimum that's compared, and a yes is worded as Yes. share/wording.stet says how values and questions read.
 - Silence holds nothing, a yes or no depends only on the comparison, and an answer about one fact doesn't depend on the other two.
-- Only its employee or a clerk can open a record. Only they or the outsider who was told can open a copy.
-- What an outsider gets on opening a request doesn't depend on anyone else's record, or on the choices in it (src/secrecy.stet).
+- A preview always offers silence and the exact value, and offers a yes or no just when there's a minimum. A change to the facts leaves standing every choice of silence, and every choice about an unchanged fact.
+- Only its employee or a clerk can open a record. Only they or the outsider who was told can open a copy, and they get it as it was saved.
+- src/access.stet gives an outsider only the requests that they sent, an employee only those about them, and only a clerk the queue.
+
+Where the proofs stop:
+- They trust Stet's store and sign-in, and say nothing of a call that panics, or of how long one takes.
+- The rules cover this build's changes. Rows that an earlier build saved aren't checked again.
+- They end at what the server sends and is sent. They don't cover the page's drawing, or mail.
+- The compiler checks that only `consent.choose` calls `Record.decide`. Any other way to add a choice would have to be written in src/record.stet, and would need its own proof about previews.
 
 ## What's only tested
-- That what the employee allows is what they previewed, and that a clerk can't release from a screen that's out of date.
-- That a release waits for every choice, and then leaves out nothing that was allowed.
-- Who may see a request, and that an outsider's other calls don't give away a figure, a choice or who works here.
-- How amounts, dates and questions are read and worded, the limits on asking, accounts, mail, races, crashes and every screen.
+- That each screen shows what the server sent, and sends back the preview or the draft that it showed.
+- That every query gets its requests from src/access.stet, and that lists leave none out.
+- That the calls for accounts, the letterhead and clerks give an outsider nothing from the records, and that mail and the log hold no facts.
+- That a request or a record holds what was typed, and that valid calls other than choosing and releasing are accepted.
+- The limits on asking, accounts, who is mailed, and crashes.
+- Whole histories, which src/model.tests compares with a plain model.
+- Four races of three calls each. Each is tried in all six orders with four gaps between the calls, which comes to over 300 runs in `stet test --thorough` (src/racing.tests).
 
 ## What it doesn't stop
 - Clerks see everyone's pay, and are trusted to enter the facts truly.
@@ -38,7 +57,7 @@ These are proved of single functions.
 
 ## Finding your way
 - share/ has the questions, the comparisons and the answers, as pure functions.
-- src/ is the server. state.stet has the tables and their rules, and access.stet says who may see what. asking.stet is the outsider's side, consent.stet the employee's, and desk.stet, employees.stet and copies.stet the clerk's.
+- src/ is the server. state.stet has the tables and their rules, and access.stet says who may see what. asking.stet is the outsider's side, consent.stet the employee's, and desk.stet, employees.stet and copies.stet the clerk's. previewed.stet, accepted.stet and secrecy.stet hold only proofs.
 - site/ is the page, which starts in site/src/app.stet. It uses Stet's look, data tables, dialogs, toasts, tabs, menus and icons. It leaves out the combobox for picking an employee, since its suggestions would tell outsiders who works here. It leaves out tooltips because the hints are always on show, and shortcuts because a release shouldn't be one keystroke.
 
 ## Putting it online
