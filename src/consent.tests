@@ -164,6 +164,21 @@ test "a press is stopped if the answer has just changed under the employee's fin
   })
 }
 
+test "a slip of the finger is taken back, even before the server has answered it" with test_tabs {
+  (label, meant) = each(("Allow nothing", Choice.nothing), ("Only yes or no", Choice.yes_or_no))
+  play(() => {
+    Cast { eve, id, .. } = asked_about_eve()
+    tab = eve.open_tab("/about-me/{id}")
+    tab.set_network(each(:late_request(2s), :lost_reply(1), :offline))
+    tab.click("Pay: Allow exact value")
+    wait(each(0ms, 300ms))
+    tab.click("Pay: {label}")
+    tab.set_network(:ok)
+    wait(45s)
+    expect preview_of(eve, id, :pay).decision?.choice == meant
+  })
+}
+
 test "an employee is reminded of what this outsider, and no other, was told before" with test_tabs {
   play(() => {
     Cast { clerk, eve, lou, id } = ready_for_release()
