@@ -2,11 +2,12 @@
 // to a response go through. Each sends back what a query has just shown. Nothing calls this code.
 import calls { Seen }
 import server/backend { Staff, Tx, User }
-import ../share/answers
+import ../share/answers { Answer }
 import ../share/questions { Question }
 import ./access
 import ./consent { Option, Preview }
 import ./desk
+import ./record { Decision }
 import ./rules
 import ./state { State }
 
@@ -36,6 +37,45 @@ pub fn choice_is_accepted(
 
   consent.choose(user, edit db, edit tx, Seen.of(preview), pressed.choice) catch _ { return false }
   true
+}
+
+// Until a press has been answered, the screen still shows the choice from before it. A second press
+// may then be refused, but never if that would leave more allowed than the employee now wants.
+pub fn taking_back_is_accepted(
+  edit db: State,
+  edit tx: Tx,
+  user: User,
+  id: Str,
+  preview: Preview,
+  shown_decision: Decision?,
+  pressed: Option,
+  allowed: Option,
+) -> Bool fails nothing {
+  claim result
+
+  review = consent.review(user, db, tx.now, id) catch _ { return true }
+  if review.status is not :open or not rules.has_each_topic_once(review.inquiry.questions) {
+    return true
+  }
+
+  at = review.previews.find(preview) else return true
+  if not preview.options.has(pressed) or not preview.options.has(allowed) { return true }
+  saved = preview.decision else return true
+  if saved.is_canceled or saved.choice != allowed.choice { return true }
+  if not tells_more(allowed.answer, pressed.answer) { return true }
+
+  spec question = review.inquiry.questions[at]
+  proof topic_finds_question(review.inquiry.questions, question)
+  prove question.topic() == preview.topic and answers.choices_for(question).has(pressed.choice)
+
+  seen = Seen.of(Preview { ..preview, decision: shown_decision })
+  consent.choose(user, edit db, edit tx, seen, pressed.choice) catch _ { return false }
+  true
+}
+
+fn tells_more(one: Answer, other: Answer) -> Bool {
+  (one.value is not none and other.value is none)
+    or (one.is_met is not none and other.is_met is none)
 }
 
 proof fn topic_finds_question(questions: [Question], question: Question) {
