@@ -5,6 +5,12 @@ import ./wording
 
 pub type Choice = exact | yes_or_no | nothing
 
+pub table Choice.tells_less_than(self, other: Choice) -> Bool {
+  :nothing   | :exact or :yes_or_no => true
+  :yes_or_no | :exact               => true
+  _          | _                    => false
+}
+
 // With neither part, this is silence.
 pub data Answer { value: Text? = none, is_met: Bool? = none }
 

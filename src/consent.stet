@@ -43,6 +43,10 @@ fn Preview.new(request_id: Str, question: Question, record: Record) -> Preview {
   }
 }
 
+fn Preview.allows_more_than(self, choice: Choice) -> Bool {
+  @decision is some(saved) and not saved.is_canceled and choice.tells_less_than(saved.choice)
+}
+
 pub data Review {
   key id: Text,
   inquiry: Inquiry,
@@ -123,8 +127,12 @@ export mutation choose(
 
   question = request.inquiry.questions.first_where(it => it.topic() == topic)
     else fail calls.invalid("That question wasn't asked.")
+
+  // Someone who is taking back a slip of the finger may not have seen it saved yet.
+  var current = Preview(request_id, question, own.record)
+  if current.allows_more_than(choice) { current.decision = seen.value.decision }
   seen.check_unchanged(
-    Preview(request_id, question, own.record),
+    current,
     "This answer has changed since you saw it. Please look again, and then choose.",
   )
   if not answers.choices_for(question).has(choice) {

@@ -64,6 +64,29 @@ test "a choice that arrives late doesn't undo a newer one" {
   })
 }
 
+test "whichever of two presses from one screen arrives first, the one that tells less stands" {
+  from_least_to_most = [Choice.nothing, Choice.yes_or_no, Choice.exact]
+  (first, second) = (each(0..3), each(0..3))
+  play(() => {
+    Cast { eve, id, .. } = asked_about_eve()
+    seen = Seen.of(preview_of(eve, id, :pay))
+    eve.send(Server.consent.choose(seen, from_least_to_most[first]))
+    reply = eve.post_call(Server.consent.choose(seen, from_least_to_most[second]))
+    expect reply.status() == if second < first { 200 } else { 400 }
+    expect preview_of(eve, id, :pay).decision?.choice == from_least_to_most[min(first, second)]
+  })
+}
+
+test "a late press doesn't replace a canceled consent, even if the fact was changed back" {
+  play(() => {
+    Cast { clerk, eve, id, .. } = asked_about_eve()
+    late = Server.consent.choose(Seen.of(preview_of(eve, id, :pay)), :yes_or_no)
+    allow(eve, id, :pay, :exact)
+    for pay in ["90,000", "84,000"] { change_eves_facts(clerk, with_pay(pay)) }
+    expect eve.send(late) fails e and e.message.contains("changed since you saw it")
+  })
+}
+
 test "nothing can be chosen once a request is withdrawn or has expired" {
   play(() => {
     Cast { eve, lou, id, .. } = asked_about_eve()
@@ -169,9 +192,9 @@ test "a slip of the finger is taken back, even before the server has answered it
   play(() => {
     Cast { eve, id, .. } = asked_about_eve()
     tab = eve.open_tab("/about-me/{id}")
-    tab.set_network(each(:late_request(2s), :lost_reply(1), :offline))
+    tab.set_network(each(:late_request(2s), :lost_reply(1), :lost_reply(5), :offline))
     tab.click("Pay: Allow exact value")
-    wait(each(0ms, 300ms))
+    wait(each(0ms, 300ms, 3s))
     tab.click("Pay: {label}")
     tab.set_network(:ok)
     wait(45s)
