@@ -59,6 +59,19 @@ test "someone who has already joined keeps their account, and gets only one reco
   })
 }
 
+test "someone who has left doesn't get the record of a new hire who is given their address" {
+  play(() => {
+    clerk = signed_in("admin")
+    leaver = hired(clerk, "eve")
+    folder = clerk.send(Server.employees.one(id_of(clerk, "eve")))
+    clerk.send(Server.employees.remove(folder.id, Seen.of(folder.details)))
+
+    reply = clerk.post_call(Server.employees.add("Eve Stone", address("eve"), with_pay("55,000")))
+    expect leaver.send(Server.consent.overview()) fails e and e.kind is :not_found
+    expect reply.status() == 400
+  })
+}
+
 test "only a clerk lists or adds records, and they can't add their own" {
   play(() => {
     clerk = signed_in("admin")
