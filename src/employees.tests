@@ -6,7 +6,7 @@ import ./account { joined, mailed_code, signed_in }
 import ./consent { Cast, allow, asked_about_eve, preview_of }
 import ./desk { ready_for_release, releasing }
 import ./main { play }
-import ./people { id_of }
+import ./people { id_of, invited }
 import ./reset
 
 with scenarios
@@ -27,6 +27,11 @@ pub fn change_eves_facts(clerk: TestClient, facts: Facts) {
   folder = clerk.send(Server.employees.one(id_of(clerk, "eve")))
   change = Edit.of(folder.details, Details { ..folder.details, facts })
   _ = clerk.send(Server.employees.update(folder.id, change))
+}
+
+pub fn remove_eves_record(clerk: TestClient) {
+  folder = clerk.send(Server.employees.one(id_of(clerk, "eve")))
+  clerk.send(Server.employees.remove(folder.id, Seen.of(folder.details)))
 }
 
 pub fn with_pay(pay: Str) -> Facts { Facts { ..usual_facts(), pay: usd(pay) } }
@@ -63,12 +68,38 @@ test "someone who has left doesn't get the record of a new hire who is given the
   play(() => {
     clerk = signed_in("admin")
     leaver = hired(clerk, "eve")
-    folder = clerk.send(Server.employees.one(id_of(clerk, "eve")))
-    clerk.send(Server.employees.remove(folder.id, Seen.of(folder.details)))
-
+    remove_eves_record(clerk)
     reply = clerk.post_call(Server.employees.add("Eve Stone", address("eve"), with_pay("55,000")))
     expect leaver.send(Server.consent.overview()) fails e and e.kind is :not_found
     expect reply.status() == 400
+  })
+}
+
+type Holder = outsider | invitee | clerk | leaver
+
+test "no account gets a record on the strength of its address alone, even if its name matches" {
+  (holder, is_disabled) = (each(Holder.all), each(false, true))
+  name: Name = each("eve", "Eve Stone")
+  play(() => {
+    clerk = signed_in("admin")
+    match holder {
+      :outsider => _ = joined("eve")
+      :invitee => clerk.send(Server.people.invite("eve", "EVE@example.com", :member))
+      :clerk => _ = invited("eve", :clerk)
+      :leaver => {
+        _ = hired(clerk, "eve")
+        remove_eves_record(clerk)
+      }
+    }
+
+    if is_disabled {
+      account = clerk.send(Server.people.list()).first_where(it => it.name == "eve")
+      clerk.send(Server.people.set_disabled(account?.id else panic("not listed"), true))
+    }
+
+    expect clerk.send(Server.employees.add(name, address("eve"), usual_facts())) fails e
+      and e.kind is :invalid
+    expect clerk.send(Server.employees.list()).is_empty()
   })
 }
 
@@ -161,8 +192,7 @@ test "a record that's removed and added again brings back no consent" {
   play(() => {
     Cast { clerk, eve, id, .. } = asked_about_eve()
     allow(eve, id, :pay, :exact)
-    folder = clerk.send(Server.employees.one(id_of(clerk, "eve")))
-    clerk.send(Server.employees.remove(folder.id, Seen.of(folder.details)))
+    remove_eves_record(clerk)
     expect eve.send(Server.consent.overview()) fails e and e.kind is :not_found
     _ = clerk.send(Server.employees.add("Eve", address("eve"), with_pay("90,000")))
     expect preview_of(eve, id, :pay).decision is none
