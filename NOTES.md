@@ -36,6 +36,7 @@ The rules:
 - An outsider has one request waiting about an address at a time, sends at most 20 in any 24 hours, and can't ask about their own address.
 - An employee can change a choice until the response is released. If two of their presses cross, the one that tells less stands. A choice of nothing isn't a consent, so a change to the facts leaves it standing.
 - A response names the employee as the outsider typed it, and the clerk is warned if the record has another name. The name on a record is never told, so changing it cancels nothing.
+- If a new record's address already has an account, the clerk is told whose it is, and has to say that it's the same person.
 - Removing a record also removes the employee's choices, and they no longer see the requests about them. It's how a mistyped address is put right.
 - A clerk can turn down any open request, which sends "No answer" to each question.
 - An employee is mailed when they're asked about, and when a change cancels their consent. An outsider is mailed when a response is released. Each mail has a link, and no facts.

@@ -106,4 +106,4 @@
 .sign-in-again[open] { display: grid; gap: 1rem }
 .sign-in-again > .row { order: -1 }
 .sign-in-again::backdrop { background: var(--background) }
-fieldset[name=code] { display: contents }
+fieldset[name=code], fieldset[name=is_same_person] { display: contents }

@@ -9,6 +9,7 @@ import server/password_reset
 import server/private_rows { Private }
 import ../share/facts { Facts, Name }
 import ./access
+import ./account { name_of }
 import ./account_mail
 import ./notices
 import ./record { Record }
@@ -42,22 +43,40 @@ export query list(staff: Staff, db: State) -> List<Listed> {
 
 // Adds a record, and invites the employee if they have no account. Checking the mail settings needs
 // a port, which a transaction can't use, so NewEmployee's `save` is the transaction.
-export mutation add(_: Staff, name: Name, email: Email, facts: Facts) -> After<NewEmployee, Text> {
+export mutation add(
+  _: Staff,
+  name: Name,
+  email: Email,
+  facts: Facts,
+  is_same_person: Bool = false,
+) -> After<NewEmployee, Text> {
   account_mail.check_can_send()
-  After(NewEmployee { name, email: "{email}", facts })
+  After(NewEmployee { name, email: "{email}", facts, is_same_person })
 }
 
-data NewEmployee { name: Name, email: Text, facts: Facts }
+// Work addresses get reused, so an account that has this one may be a leaver's. `is_same_person` is
+// the clerk's word that it's the employee's own.
+data NewEmployee { name: Name, email: Text, facts: Facts, is_same_person: Bool }
 
 NewEmployee is backend.Change {
   fn save(self, staff: Staff, edit db: State, edit tx: Tx) -> Text {
+    claim if succeeds and (old tx).members.by_name(@email) is some(holder) {
+      @is_same_person and db.records.row(@email)?.owner == holder.id
+    }
+
     if db.records.has(@email) {
       fail calls.invalid("There's already a record for that address.", field: "email")
     }
 
-    account = tx.members.by_name(@email)
-      else password_reset.invite(edit tx, @email, members.as_staff(staff), database)
+    existing = tx.members.by_name(@email)
+    account =
+      existing else password_reset.invite(edit tx, @email, members.as_staff(staff), database)
     access.check_may_keep_record(tx, account.id)
+    if existing is not none and not @is_same_person {
+      message = "That address already has an account, in the name of {name_of(db, account.id)}."
+      fail calls.invalid(message, field: "email").with_code("has_account")
+    }
+
     if not db.names.has(account.id) { db.names.insert(account.id, @name) }
 
     record = Record(@name, @facts, tx.now)

@@ -57,7 +57,7 @@ test "a clerk adds an employee, and is told of a mistake" with test_tabs {
 test "someone who has already joined keeps their account, and gets only one record" {
   play(() => {
     (clerk, eve) = (signed_in("admin"), joined("eve"))
-    adding = Server.employees.add("Eve Marsh", address("eve"), usual_facts())
+    adding = Server.employees.add("Eve Marsh", address("eve"), usual_facts(), is_same_person: true)
     _ = clerk.send(adding)
     expect eve.send(Server.account.my_name()) == "eve"
     expect clerk.send(adding) fails e and e.message == "There's already a record for that address."
@@ -103,11 +103,38 @@ test "no account gets a record on the strength of its address alone, even if its
   })
 }
 
+test "a clerk vouches for an account, and is asked again if they change the address"
+    with test_tabs {
+  play(() => {
+    (eve, fay, tab) = (joined("eve"), joined("fay"), signed_in("admin").open_tab("/employees"))
+    tab.click("Add an employee")
+    tab.type("Full name", "Eve Marsh")
+    tab.type("Job title", "Site Engineer")
+    tab.type("Start date", "2021-06-14")
+    tab.type("Pay per year", "84,000")
+    for name in ["fay", "eve"] {
+      tab.type("Email", "{name}@example.com")
+      tab.click("Add")
+      expect tab.has_text(css("dialog"), "already has an account, in the name of {name}.")
+      tab.click("That account is this employee's")
+    }
+
+    tab.click("Add")
+    expect eve.send(Server.consent.overview()).facts == usual_facts()
+    expect fay.send(Server.consent.overview()) fails e and e.kind is :not_found
+  })
+}
+
 test "only a clerk lists or adds records, and they can't add their own" {
   play(() => {
     clerk = signed_in("admin")
     eve = hired(clerk, "eve")
-    adding = Server.employees.add("Admin", address("admin"), usual_facts())
+    adding = Server.employees.add(
+      "Admin",
+      address("admin"),
+      usual_facts(),
+      is_same_person: each(false, true),
+    )
     expect eve.send(Server.employees.list()) fails e and e.kind is :forbidden
     expect eve.send(adding) fails e and e.kind is :forbidden
     expect clerk.send(adding) fails e and e.message.contains("another clerk")
@@ -194,7 +221,9 @@ test "a record that's removed and added again brings back no consent" {
     allow(eve, id, :pay, :exact)
     remove_eves_record(clerk)
     expect eve.send(Server.consent.overview()) fails e and e.kind is :not_found
-    _ = clerk.send(Server.employees.add("Eve", address("eve"), with_pay("90,000")))
+    _ = clerk.send(
+      Server.employees.add("Eve", address("eve"), with_pay("90,000"), is_same_person: true)
+    )
     expect preview_of(eve, id, :pay).decision is none
   })
 }

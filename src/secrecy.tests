@@ -55,8 +55,12 @@ test "a released yes doesn't tell an outsider the figure" {
     _ = worlds.secretly_either(
       owner: eve,
       outsiders: [copy lou],
-      () => clerk.post_call(Server.employees.add("Eve", address("eve"), with_pay("84,000"))),
-      () => clerk.post_call(Server.employees.add("Eve", address("eve"), with_pay("250,000"))),
+      () => clerk.post_call(
+        Server.employees.add("Eve", address("eve"), with_pay("84,000"), is_same_person: true)
+      ),
+      () => clerk.post_call(
+        Server.employees.add("Eve", address("eve"), with_pay("250,000"), is_same_person: true)
+      ),
     )
 
     id = ask_about(lou, "eve")

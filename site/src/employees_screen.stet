@@ -41,11 +41,17 @@ view EmployeesScreen() at "/employees" in Shell {
 }
 
 view NewEmployeeDialog(on.close) {
+  var has_account = false
+
   <dialog.Dialog aria-label="New employee" on.close={on.close()}>
     <form
       data-never-store=""
       on.submit={
-        _ = await Server.employees.add(form)
+        _ = await Server.employees.add(form) catch error {
+          if error.code == "has_account" { @has_account = true }
+          fail error
+        }
+
         toasts.show("The record has been added.", kind: :success)
         await on.close()
       }
@@ -59,7 +65,11 @@ view NewEmployeeDialog(on.close) {
         type="email"
         required
         autocomplete="off"
+        on.input={@has_account = false}
       />
+      <fieldset name="is_same_person">
+        if @has_account { <SamePersonBox/> }
+      </fieldset>
       <Field label="Job title" name="title" required/>
       <Field label="Start date" name="start_date" type="date" required/>
       <Field
@@ -76,4 +86,11 @@ view NewEmployeeDialog(on.close) {
       </footer>
     </form>
   </dialog.Dialog>
+}
+
+view SamePersonBox() {
+  <p class="alert warning">
+    "Whoever has that account will see this record, and every past response about the address. If it was someone else's, use another address."
+  </p>
+  <label><input type="checkbox" name="is_same_person"/>"That account is this employee's"</label>
 }
