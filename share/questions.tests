@@ -35,6 +35,13 @@ test "any kind of space separates a title's words" {
   expect Question.title("Site Engineer").is_met_by(Facts { ..usual_facts(), title: pasted }) == true
 }
 
+test "a title matches with a phone's apostrophe, or a character that can't be seen" {
+  facts = Facts { ..usual_facts(), title: "Chef's Assistant" }
+  typed: Title =
+    each("Chef\u{2019}s Assistant", "Chef's Assis\u{ad}tant", "Chef's Assistant\u{200b}")
+  expect Question.title(typed).is_met_by(facts) == true
+}
+
 // The claim on titles rests on lib/unicode's words and capitals, and this test doesn't.
 table Word | lower: Str | upper: Str {
   chef     | "chef"     | "CHEF"

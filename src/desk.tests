@@ -2,10 +2,11 @@ import calls { Edit, ExportCall }
 import test_tabs { css }
 import server/scenarios { TestClient, kill, start, wait }
 import ../share/answers { Answer }
-import ./account { signed_in }
+import ../share/facts { Name, usual_facts }
+import ./account { joined, signed_in }
 import ./asking { RequestForm, ask_about, form_about }
 import ./consent { Cast, allow, asked_about_eve, preview_of }
-import ./employees { Details, change_eves_facts, hired, with_pay }
+import ./employees { Details, address, change_eves_facts, hired, with_pay }
 import ./main { play }
 import ./people { id_of, invited }
 import ./racing { each_start }
@@ -111,6 +112,16 @@ test "neither the employee nor the outsider can release, even if they become a c
     clerk.send(Server.people.set_role(id_of(clerk, name), :clerk))
     expect party.send(releasing(party, id)) fails e and e.message.contains("another clerk")
     expect party.send(turning_down(party, id)) fails e and e.message.contains("another clerk")
+  })
+}
+
+test "a name that reads the same as the record's brings no warning" {
+  typed: Name = each("Eve O\u{2019}Neil", "Eve\u{a0}O'Neil", "eve  o'neil")
+  play(() => {
+    clerk = signed_in("admin")
+    _ = clerk.send(Server.employees.add("Eve O'Neil", address("eve"), usual_facts()))
+    asking = Server.asking.ask(RequestForm { ..form_about("eve"), employee_name: typed })
+    expect clerk.send(Server.desk.one(joined("lou").send(asking))).employee?.has_same_name == true
   })
 }
 
