@@ -49,6 +49,9 @@ table Word | lower: Str | upper: Str {
   accented | "café"     | "CAFÉ"
   one      | "i"        | "I"
   two      | "ii"       | "II"
+  its      | "chef's"   | "CHEF'S"
+  many     | "chefs"    | "CHEFS"
+  joined   | "i-i"      | "I-I"
 }
 
 type Words = List<Word> where 1 <= it.size <= 3
@@ -61,6 +64,40 @@ test "titles match only if they have the same words in the same order" (held: Wo
     expected = title_of(asked.map(word => word.upper).join("  "))
     expect Question.title(expected).is_met_by(facts) == (asked == held)
   }
+}
+
+// What a phone or a word processor may do to a title, without changing how it reads.
+const apostrophes = ["'", "\u{2018}", "\u{2019}", "\u{2bc}"]
+const hyphens = ["-", "\u{2010}", "\u{2011}", "\u{2013}", "\u{2014}"]
+const unseen = ["", "\u{ad}", "\u{200b}", "\u{200e}", "\u{2060}", "\u{feff}"]
+
+data Typography { apostrophe: u8, hyphen: u8, unseen: u8, unseen_at: u8 }
+
+fn Typography.set(self, words: Words) -> Title {
+  plain = words.map(word => word.lower).join(" ")
+  at = unicode.grapheme_start(plain, Int(@unseen_at) % (plain.size + 1))
+  text = "{plain[..at]}{unseen[Int(@unseen) % unseen.size]}{plain[at..]}"
+    .replace("'", apostrophes[Int(@apostrophe) % apostrophes.size])
+    .replace("-", hyphens[Int(@hyphen) % hyphens.size])
+  title_of(text)
+}
+
+test "typography changes no answer" (
+  held: Words,
+  other: Words,
+  ours: Typography,
+  theirs: Typography,
+) {
+  facts = Facts { ..usual_facts(), title: ours.set(held) }
+  for asked in [held, other] {
+    expect Question.title(theirs.set(asked)).is_met_by(facts) == (asked == held)
+  }
+}
+
+test "a title gets no yes if hidden controls would show its words in another order" {
+  shown_reversed: Title =
+    each("\u{202e}Site Engineer", "\u{2067}\u{2066}Site\u{2069} \u{2066}Engineer")
+  expect Question.title(shown_reversed).is_met_by(usual_facts()) == false
 }
 
 test "a question is written with its minimum" {
