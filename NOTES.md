@@ -3,7 +3,7 @@
 ## Open questions
 The brief leaves these open. Each has the answer that the app goes by today.
 
-- **What is a minimum for a job title?** Titles have no order, so the outsider names the title that they expect. The answer is yes if it has the same words in the same order, whatever their capitals and whichever kind of space is between them.
+- **What is a minimum for a job title?** Titles have no order, so the outsider names the title that they expect. The answer is yes if it has the same words in the same order, whatever their capitals and their kinds of space, apostrophe and dash. A character that can't be seen doesn't count, unless it reorders the others.
 - **What is a minimum for a start date?** It's a minimum length of service, given as a date. Starting on or before that date meets it. A fixed date can't turn a previewed no into a yes while the request waits.
 - **What is a yes or no if no minimum was named?** There's nothing to compare, so the employee chooses between the exact value and nothing.
 - **Is it a secret that someone works here?** Yes. A request about any address is accepted, and "No answer" reads the same whatever the reason for it.

@@ -29,7 +29,7 @@ These are proved of particular calls.
 - What an outsider gets by listing, opening, sending or withdrawing requests doesn't depend on anyone else's record, on the choices in it, or on whether there is one. That includes refusals, and trying the employees' calls (src/secrecy.stet).
 
 These are proved of single functions.
-- Pay and start dates are compared exactly, and one that equals its minimum meets it. A title gets a yes just when it has the same words in the same order, apart from capitals. Stet's Unicode library decides what's a word and what's a capital.
+- Pay and start dates are compared exactly, and one that equals its minimum meets it. A title gets a yes just when it has the same words in the same order, apart from capitals, once its typography has been made plain. That step keeps every visible character but apostrophes and dashes. Stet's Unicode library decides what's a word, a capital or visible.
 - An exact answer is the title, the date or the pay on the record, to the cent. A question's words name the minimum that's compared, and a yes is worded as Yes. share/wording.stet says how values and questions read.
 - Silence holds nothing, a yes or no depends only on the comparison, and an answer about one fact doesn't depend on the other two.
 - A preview always offers silence and the exact value, and offers a yes or no just when there's a minimum. A change to the facts leaves standing every choice of silence, and every choice about an unchanged fact.
@@ -47,6 +47,7 @@ Where the proofs stop:
 - That every query gets its requests from src/access.stet, and that lists leave none out.
 - That the calls for accounts, the letterhead and clerks give an outsider nothing from the records, and that mail and the log hold no facts.
 - That a request or a record holds what was typed, and that valid calls other than choosing and releasing are accepted.
+- That a curly apostrophe, another dash or an unseen character changes no answer about a title.
 - The limits on asking, accounts, who is mailed, and crashes.
 - Whole histories, which src/model.tests compares with a plain model.
 - Four races of three calls each. Each is tried in all six orders with four gaps between the calls, which comes to over 300 runs in `stet test --thorough` (src/racing.tests).

@@ -3,6 +3,7 @@ import time { Date }
 import unicode
 import ./dollars { Dollars }
 import ./facts { Facts, Title, Topic, written_date }
+import ./spelling
 
 pub table Period | in_a_year: Int {
   year           | 1
@@ -53,21 +54,18 @@ pub fn Question.is_met_by(self, facts: Facts) -> Bool? {
   claim if self is :title(some(expected)) and facts.title == expected { result == true }
 
   match self {
-    :title(expected) => title_key(facts.title) == title_key(try expected)
+    :title(expected) => spelling.key(facts.title) == spelling.key(try expected)
     :start_date(latest) => facts.start_date <= try latest
     :pay(least) => facts.pay.cents >= (try least).cents_a_year()
   }
 }
 
-// They have the same words in the same order, apart from capitals.
+// They have the same words in the same order, apart from capitals and typography.
 spec fn are_same_title(one: Str, other: Str) -> Bool {
-  (words, other_words) = (unicode.words(one), unicode.words(other))
+  (words, other_words) = (unicode.words(spelling.plain(one)), unicode.words(spelling.plain(other)))
   words.size == other_words.size and every i in 0..words.size {
     unicode.name_key(words[i]) == unicode.name_key(other_words[i])
   }
 }
 
 fn MinimumPay.cents_a_year(self) -> Int { @amount.cents * @period.in_a_year }
-
-// A title that's pasted from a document often has a no-break space, which `Str.words` would keep.
-fn title_key(title: Str) -> List<Text> { unicode.words(title).map(word => unicode.name_key(word)) }

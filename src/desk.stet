@@ -1,9 +1,9 @@
 // The clerks' side of the desk, where they check each response and release it.
 import calls { Seen }
-import unicode
 import server/backend { Now, Staff, Tx, User }
 import server/private_rows { Private }
 import ../share/answers { Line }
+import ../share/spelling
 import ./access
 import ./account
 import ./notices
@@ -18,7 +18,7 @@ pub data Match { id: Text, name: Text, has_same_name: Bool }
 
 fn Match.new(employee: access.Employee, inquiry: Inquiry) -> Match {
   name = employee.record.name
-  has_same_name = unicode.name_key(name) == unicode.name_key(inquiry.employee_name)
+  has_same_name = spelling.key(name) == spelling.key(inquiry.employee_name)
   Match { id: employee.id, name, has_same_name }
 }
 
