@@ -1,8 +1,10 @@
-import server/scenarios { checkpoint, last_as_reply, wait }
+import server/scenarios { TestClient, checkpoint, last_as_reply, wait }
+import ../share/facts { usual_facts }
+import ./account { joined, signed_in }
 import ./asking { ask_about }
 import ./consent { Cast, allow }
 import ./desk { ready_for_release, releasing, turning_down }
-import ./employees { change_eves_facts, with_pay }
+import ./employees { address, change_eves_facts, with_pay }
 import ./main { play }
 
 // Returns the link in the mail that `step` has the server send to them, if it sends any.
@@ -36,6 +38,18 @@ test "each person is mailed when it's their turn, and a stranger never is" with 
     expect link_mailed("eve", () => { _ = ask_about(lou, "eve") }) is not none
     expect link_mailed("zed", () => { _ = ask_about(lou, "zed") }) is none
   })
+}
+
+test "an employee whose record is added late is mailed the request that waits" with scenarios {
+  play(() => {
+    (clerk, _) = (signed_in("admin"), joined("eve"))
+    id = ask_about(joined("lou"), "eve")
+    expect link_mailed("eve", () => add_eves_record(clerk)) == "https://app.example/about-me/{id}"
+  })
+}
+
+fn add_eves_record(clerk: TestClient) {
+  _ = clerk.send(Server.employees.add("Eve", address("eve"), usual_facts(), is_same_person: true))
 }
 
 test "no fact, and nothing that an outsider typed, reaches a mailbox or the log" with scenarios {
