@@ -1,11 +1,12 @@
 import server/scenarios { TestClient, checkpoint, last_as_reply, wait }
-import ../share/facts { usual_facts }
+import ../share/facts { Topic, usual_facts }
 import ./account { joined, signed_in }
 import ./asking { ask_about }
 import ./consent { Cast, allow }
 import ./desk { ready_for_release, releasing, turning_down }
-import ./employees { address, change_eves_facts, with_pay }
+import ./employees { address, change_eves_facts, remove_eves_record, with_pay }
 import ./main { play }
+import ./navigation
 
 // Returns the link in the mail that `step` has the server send to them, if it sends any.
 fn link_mailed<E>(name: Str, step: fn() fails E) -> Text? fails E {
@@ -50,6 +51,40 @@ test "an employee whose record is added late is mailed the request that waits" w
 
 fn add_eves_record(clerk: TestClient) {
   _ = clerk.send(Server.employees.add("Eve", address("eve"), usual_facts(), is_same_person: true))
+}
+
+type Step = ask_or_withdraw | add_or_remove_record | allow_all | raise_pay
+type Steps = List<Step> where it.size <= 8
+
+test "an employee is mailed just when a request comes to need their choice" (steps: Steps)
+    with scenarios {
+  set_time_limit(2m)
+  play(() => {
+    (clerk, eve, lou) = (signed_in("admin"), joined("eve"), joined("lou"))
+    var open_id: Text? = none
+    for turn, step in steps {
+      to_choose = eve.send(Server.navigation.waiting()).to_choose
+      has_record = to_choose is not none
+      link = link_mailed("eve", () => match (step, copy open_id) {
+        (:ask_or_withdraw, none) => open_id = ask_about(lou, "eve")
+        (:ask_or_withdraw, some(id)) => {
+          lou.send(Server.asking.withdraw(id))
+          open_id = none
+        }
+        (:add_or_remove_record, _) if has_record => remove_eves_record(clerk)
+        (:add_or_remove_record, _) => add_eves_record(clerk)
+        (:allow_all, some(id)) if has_record => {
+          for topic in Topic.all { allow(eve, id, topic, :exact) }
+        }
+        (:raise_pay, _) if has_record => change_eves_facts(clerk, with_pay("{90_000 + turn}"))
+        else => {}
+      })
+
+      is_new = to_choose != 1 and eve.send(Server.navigation.waiting()).to_choose == 1
+      expect link
+        == if is_new { open_id.map(id => Text("https://app.example/about-me/{id}")) } else { none }
+    }
+  })
 }
 
 test "no fact, and nothing that an outsider typed, reaches a mailbox or the log" with scenarios {
