@@ -39,4 +39,4 @@ The rules:
 - If a new record's address already has an account, the clerk is told whose it is, and has to say that it's the same person.
 - Removing a record also removes the employee's choices, and they no longer see the requests about them. It's how a mistyped address is put right.
 - A clerk can turn down any open request, which sends "No answer" to each question.
-- An employee is mailed when they're asked about, and when a change cancels their consent. An outsider is mailed when a response is released. Each mail has a link, and no facts.
+- An employee is mailed when they're asked about, when their record is added while a request waits, and when a change cancels their consent. An outsider is mailed when a response is released. Each mail has a link, and no facts.

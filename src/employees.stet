@@ -81,7 +81,14 @@ NewEmployee is backend.Change {
 
     record = Record(@name, @facts, tx.now)
     db.records.insert(@email, Private(account.id, record))
+    tell_of_open_requests(db, edit tx, access.employee(db, staff, account.id))
     account.id
+  }
+}
+
+fn tell_of_open_requests(db: State, edit tx: Tx, employee: access.Employee) {
+  for (id, request) in access.requests_about(db, employee) {
+    if db.status(id, request, tx.now) is :open { notices.add(edit tx, :asked, id) }
   }
 }
 
