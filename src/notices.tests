@@ -87,6 +87,14 @@ test "an employee is mailed just when a request comes to need their choice" (ste
   })
 }
 
+test "an outsider whose address has an accent is mailed too" with scenarios {
+  play(() => {
+    (clerk, id) = (signed_in("admin"), ask_about(joined("josé"), "eve"))
+    expect link_mailed("josé", () => clerk.send(turning_down(clerk, id)))
+      == "https://app.example/requests/{id}"
+  })
+}
+
 test "no fact, and nothing that an outsider typed, reaches a mailbox or the log" with scenarios {
   play(() => {
     since = checkpoint()
