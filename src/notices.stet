@@ -47,7 +47,7 @@ fn destination(db: State, notice: Notice, site_url: Href) -> (Text, Href)? {
 fn send(job: jobs.Job<Notice>) {
   (mailer, site_url) = (mail_settings.mailer(), mail_settings.site_url())
   (to, link) = destination(database.state(), job.value, site_url) else return
-  address = smtp.Address.parse(to) else fail jobs.give_up(error.other("bad address"))
+  address = smtp.Address.parse_international(to) else fail jobs.give_up(error.other("bad address"))
   message = smtp.Mail {
     sender: smtp.Mailbox { name: "", address: mailer.sender },
     to: [smtp.Mailbox { name: "", address }],
