@@ -115,6 +115,14 @@ test "neither the employee nor the outsider can release, even if they become a c
   })
 }
 
+test "a clerk who has no record can't turn down a request about themselves" {
+  play(() => {
+    (clerk, lou) = (signed_in("admin"), joined("lou"))
+    expect clerk.send(turning_down(clerk, ask_about(lou, "admin"))) fails e
+      and e.message.contains("another clerk")
+  })
+}
+
 test "a name that reads the same as the record's brings no warning" {
   typed: Name = each("Eve O\u{2019}Neil", "Eve\u{a0}O'Neil", "eve  o'neil")
   play(() => {
