@@ -166,6 +166,7 @@ pub State is saved_state.Stored {
       is_clerk
         and tx.user_id != request.asker_id
         and employee_id != tx.user_id
+        and tx.members.by_name(request.inquiry.employee_email)?.id != tx.user_id
         and not request.is_withdrawn
         and tx.now < request.inquiry.expires_at
         and new_row?.owner == request.asker_id
