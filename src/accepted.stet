@@ -93,6 +93,7 @@ pub fn release_is_accepted(edit db: State, edit tx: Tx, staff: Staff, id: Str) -
   request = db.requests.get(id) else return true
   employee = access.employee_asked_about(db, User.of_staff(staff), request) else return true
   if tx.user_id == request.asker_id or tx.user_id == employee.id { return true }
+  if tx.members.by_name(request.inquiry.employee_email)?.id == tx.user_id { return true }
   if db.letters.has(id) or request.is_withdrawn or tx.now >= request.inquiry.expires_at {
     return true
   }

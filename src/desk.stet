@@ -124,10 +124,7 @@ fn checked_case(db: State, staff: Staff, tx: Tx, seen: Seen<Case>) -> (Request, 
 
   id = seen.value.id
   request = access.any_request(db, staff, id)
-  if access.release_refusal(db, tx.user_id, request) is some(reason) {
-    fail calls.forbidden(reason)
-  }
-
+  access.check_may_release(db, tx, request)
   db.check_is_open(id, request, tx.now)
 
   case = Case(db, staff, id, request, tx.now)
