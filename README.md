@@ -23,6 +23,8 @@ These are proved of every mutation, and are also checked on every save (`State.r
 
 These are proved of particular calls.
 - Unless a response is all silence, it has the question and the answer that the employee previewed when they last chose, however their record was edited in between (src/previewed.stet).
+- A choice decides one question of one request, and leaves the employee's other choices as they were (src/consent.stet).
+- A request gives its sender's address as it is on their account (src/asking.stet).
 - A release waits for every choice, and saves the draft that the clerk saw. Turning a request down saves only silence (src/desk.stet).
 - An employee can choose any option that they're shown for an open request, and it's saved. One that tells less than they've allowed is accepted even if their screen doesn't show that earlier choice yet. Once they've chosen every answer, an uninvolved clerk can release it (src/accepted.stet).
 - A new record goes to an account that already exists only if the clerk says that it's the same person (src/employees.stet).

@@ -63,7 +63,7 @@ pub fn answer(question: Question, facts: Facts, choice: Choice) -> Answer {
 
 // An outsider can't tell two employees apart by anything that they weren't allowed to learn.
 pub proof fn gives_away_no_more(question: Question, one: Facts, other: Facts, choice: Choice) {
-  claim answer(question, one, :nothing).is_silent()
+  claim answer(question, one, :nothing) == Answer { value: none, is_met: none }
   claim if question.is_met_by(one) == question.is_met_by(other) {
     answer(question, one, :yes_or_no) == answer(question, other, :yes_or_no)
   }

@@ -90,6 +90,12 @@ pub data NewRequest { id: Text, asked: RequestForm }
 
 pub NewRequest is backend.Change {
   fn save(self, user: User, edit db: State, edit tx: Tx) -> Text {
+    // The employee and the clerk judge an outsider by this address, so it can't be one they typed.
+    claim if succeeds {
+      (old tx).members.get(user.id) is some(sender)
+        and db.requests.row(@id)?.inquiry.asker.email == sender.name.lower_ascii()
+    }
+
     RequestForm { kind, organization, employee_name, employee_email, purpose, .. } = @asked
     email = tx.members.get(user.id)?.name.lower_ascii() else fail calls.refusal(:signed_out)
     inquiry = Inquiry {

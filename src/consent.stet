@@ -120,6 +120,16 @@ export mutation choose(
       })
   }
 
+  // One press decides one question, and leaves their other choices as they were.
+  claim if succeeds {
+    every other: Decision {
+      if other.request_id != seen.value.request_id or other.topic != seen.value.topic {
+        is_saved(db, user, seen.value.request_id, other)
+          == is_saved(old db, user, seen.value.request_id, other)
+      }
+    }
+  }
+
   Preview { request_id, topic, .. } = seen.value
   own = access.own_record(db, user)
   request = access.request_about(db, own, request_id)
@@ -142,4 +152,12 @@ export mutation choose(
   var record = copy own.record
   record.decide(Decision { request_id, topic, choice, decided_at: tx.now })
   db.records.put(own.email, Private(own.id, record))
+}
+
+// Whether this decision is on the record of the employee whom a request is about.
+spec fn is_saved(db: State, user: User, request_id: Str, decision: Decision) -> Bool {
+  db.requests.row(request_id) is some(asked)
+    and db.records.row(asked.inquiry.employee_email) is some(stored)
+    and access.read_record(user, stored) is some(record)
+    and record.decisions.has(decision)
 }
