@@ -218,3 +218,11 @@ test "an employee is reminded of what this outsider, and no other, was told befo
       == ["3 answers to choose", "3 answers to choose", "Released"]
   })
 }
+
+test "an employee is warned of an address that only looks like a bank's" with test_tabs {
+  play(() => {
+    eve = hired(signed_in("admin"), "eve")
+    tab = eve.open_tab("/about-me/{ask_about(joined("b\u{430}nk"), "eve")}")
+    expect tab.screen().contains("may only look like")
+  })
+}
