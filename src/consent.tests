@@ -219,10 +219,15 @@ test "an employee is reminded of what this outsider, and no other, was told befo
   })
 }
 
-test "an employee is warned of an address that only looks like a bank's" with test_tabs {
+test "the employee and the clerk are warned of an address that only looks like a bank's"
+    with test_tabs {
+  // After the real one come a Cyrillic a, a Greek k, a full-width n and a Kelvin sign.
+  name = each("bank", "b\u{430}nk", "ban\u{3ba}", "ba\u{ff4e}k", "ban\u{212a}")
   play(() => {
-    eve = hired(signed_in("admin"), "eve")
-    tab = eve.open_tab("/about-me/{ask_about(joined("b\u{430}nk"), "eve")}")
-    expect tab.screen().contains("may only look like")
+    clerk = signed_in("admin")
+    (eve, id) = (hired(clerk, "eve"), ask_about(joined(name), "eve"))
+    for tab in [eve.open_tab("/about-me/{id}"), clerk.open_tab("/desk/{id}")] {
+      expect tab.screen().contains("may only look like") == (name != "bank")
+    }
   })
 }
