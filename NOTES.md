@@ -7,7 +7,7 @@ The brief leaves these open. Each has the answer that the app goes by today.
 - **What is a minimum for a start date?** It's a minimum length of service, given as a date. Starting on or before that date meets it. A fixed date can't turn a previewed no into a yes while the request waits.
 - **What is a yes or no if no minimum was named?** There's nothing to compare, so the employee chooses between the exact value and nothing.
 - **Is it a secret that someone works here?** Yes. A request about any address is accepted, and "No answer" reads the same whatever the reason for it.
-- **Who checks that an outsider is who they say?** The app confirms only their email address. It shows that to the employee and the clerk, who judge the rest.
+- **Who checks that an outsider is who they say?** The app confirms only their email address. It shows that to the employee and the clerk, who judge the rest. They're warned if it has a character outside ASCII, which may be a look-alike.
 
 ## Rules that always hold
 Who may see and do what:

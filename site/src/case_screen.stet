@@ -4,7 +4,7 @@ import icons { Icon }
 import widgets/dialog
 import ../../src/desk { Case }
 import ./desk_screen { CaseBadge }
-import ./inquiry { InquiryDetails }
+import ./inquiry { InquiryDetails, LookAlikeWarning }
 import ./paper { DraftCopy, LetterCopy, PrintButton }
 import ./shell { Shell }
 
@@ -43,6 +43,7 @@ view CaseScreen(id: Text) at "/desk/{id}" in Shell {
 view Checks(case: Case) {
   inquiry = case.inquiry
 
+  <LookAlikeWarning email={inquiry.asker.email}/>
   if case.employee is some(employee) {
     if not employee.has_same_name {
       <p class="alert warning">

@@ -29,6 +29,15 @@ pub view InquiryDetails(id: Str, inquiry: Inquiry, is_open: Bool) {
   </dl>
 }
 
+// A Cyrillic letter can be drawn just like a Latin one, so no care in reading would catch it.
+pub view LookAlikeWarning(email: Str) {
+  if not email.bytes.is_ascii() {
+    <p class="alert warning">
+      "Their address, {email}, has an accent or an unusual letter, so it may only look like one that you know."
+    </p>
+  }
+}
+
 // An item of a list of `tiles`. Its children are a badge for the request's status.
 pub view InquiryTile(inquiry: Inquiry, children: view(), ...a) {
   <li>

@@ -7,7 +7,7 @@ import ../../share/facts { Topic }
 import ../../src/consent { Option, Preview, Review }
 import ../../src/response { Letter }
 import ./about_me_screen { ReviewBadge }
-import ./inquiry { InquiryDetails }
+import ./inquiry { InquiryDetails, LookAlikeWarning }
 import ./paper { AnswerText, DraftCopy, LetterCopy, PrintButton }
 import ./shell { Shell }
 
@@ -37,6 +37,7 @@ view OpenReview(review: Review, told_before: List<Letter>) {
       <p class="muted">
         "We've confirmed only their email address. If you weren't expecting this, allow nothing."
       </p>
+      <LookAlikeWarning email={review.inquiry.asker.email}/>
       for preview in review.previews {
         <QuestionChoices preview={preview} told_before={told_before}/>
       }
