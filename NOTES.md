@@ -9,6 +9,14 @@ The brief leaves these open. Each has the answer that the app goes by today.
 - **Is it a secret that someone works here?** Yes. A request about any address is accepted, and "No answer" reads the same whatever the reason for it.
 - **Who checks that an outsider is who they say?** The app confirms only their email address. It shows that to the employee and the clerk, who judge the rest. They're warned if it has a character outside ASCII, which may be a look-alike.
 
+Today's answers to these allow some harm, so please settle them before a release.
+
+- **Can a work address pass to someone new?** No, since an account and its copies stay with their address. A new hire needs one that's unused. If a clerk wrongly says that an old account is theirs, each can read the other's pay. The alternative is to retire an account with its record, and then a returning employee wouldn't get their copies back.
+- **Should a second clerk be needed?** No, so one clerk can add a record under a second address of their own, allow its answers and release them. The alternative is that whoever entered the facts can't release them, which an office with one clerk couldn't do.
+- **May a response name someone other than the employee?** Yes, if the employee allows it and the clerk passes the warning, so a friend can lend an applicant their pay. The alternative is to refuse, which would also stop a nickname or a misspelling.
+- **Does disabling someone end their consent, or their requests?** No. A disabled employee's answers can still be released, though they can no longer take them back, and the desk doesn't show who is disabled. The alternative is to hold any response while either party is disabled.
+- **Should anyone be able to join and ask?** Yes, and the limits are for each account. One mailbox with many +tags can so send an employee thousands of requests and mails. None is ever removed, and the employee's list and the desk load all of theirs at once. The alternatives are to invite outsiders (share/joining.stet), or to limit the requests about an address, which would let a stranger shut out a real lender.
+
 ## Rules that always hold
 Who may see and do what:
 

@@ -49,6 +49,7 @@ Where the proofs stop:
 - That every query gets its requests from src/access.stet, and that lists leave none out.
 - That the calls for accounts, the letterhead and clerks give an outsider nothing from the records, and that mail and the log hold no facts.
 - That a request or a record holds what was typed, and that valid calls other than choosing and releasing are accepted.
+- That a new employee's record goes to the account that's invited at their address. The rules take a record's account to be its employee.
 - That a curly apostrophe, another dash or an unseen character changes no answer about a title.
 - The limits on asking, accounts, who is mailed, and crashes.
 - Whole histories, which src/model.tests compares with a plain model.
@@ -56,8 +57,10 @@ Where the proofs stop:
 
 ## What it doesn't stop
 - Clerks see everyone's pay, and are trusted to enter the facts truly.
-- The rules go by account, so an admin who makes a second account a clerk can use it on their own record. Any admin can demote or disable another.
-- An outsider may guess something from how long a response takes.
+- The rules go by account, and not by person. So any clerk can vouch for themselves under a second address, and an admin who makes a second account a clerk can use it on their own record. Any admin can demote or disable another.
+- An outsider may guess something from how long a response takes. A request that's turned down at once suggests that there's no such employee.
+- A few yes or no answers can add up to a figure. An employee is reminded only of those that the same account was given.
+- The harms that are listed under NOTES.md's open questions.
 
 ## Finding your way
 - share/ has the questions, the comparisons and the answers, as pure functions.
