@@ -22,6 +22,16 @@ pub fn id_of(staff: TestClient, name: Str) -> Text {
   copy (everyone.first_where(it => it.email == "{name}@example.com") else panic("not listed")).id
 }
 
+pub fn disable(staff: TestClient, name: Str) {
+  staff.send(Server.people.set_disabled(id_of(staff, name), true))
+}
+
+// Being disabled signed them out, so this returns a new client.
+pub fn enable(staff: TestClient, name: Str) -> TestClient {
+  staff.send(Server.people.set_disabled(id_of(staff, name), false))
+  signed_in(name)
+}
+
 test "an admin invites someone as a clerk, demotes them, and disables them"
     with scenarios, test_tabs {
   play(() => {
