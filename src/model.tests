@@ -9,8 +9,10 @@ import ./consent { allow }
 import ./desk { releasing, told, turning_down }
 import ./employees { change_eves_facts, hired, with_pay }
 import ./main { play }
+import ./people { disable, enable }
 
 type Outsider = lou | mal
+type Party = eve | sender(Outsider)
 
 table Fact | topic: Topic {
   title    | :title
@@ -24,9 +26,10 @@ type Step =
   | release(Outsider)
   | turn_down(Outsider)
   | withdraw(Outsider)
+  | disable_or_enable(Party)
   | restart
 
-type Steps = List<Step> where it.size <= 12
+type Steps = List<Step> where it.size <= 14
 
 // ## The model
 
@@ -44,7 +47,19 @@ table expected_answer(choice: Choice, fact: Fact, is_met: Bool) -> Str {
 // An outsider's latest request. A choice is kept as the words that Eve saw when she made it.
 data Asked { is_open: Bool = false, allowed: List<Text?> = [none, none], told: List<Text>? = none }
 
-data Model { is_met: List<Bool> = [true, true], requests: List<Asked> = [Asked {}, Asked {}] }
+data Model {
+  is_met: List<Bool> = [true, true],
+  requests: List<Asked> = [Asked {}, Asked {}],
+  disabled: List<Party> = [],
+}
+
+fn Model.is_signed_out(self, step: Step) -> Bool {
+  match step {
+    :ask(who) | :withdraw(who) => @disabled.has(:sender(who))
+    :choose(_, _, _) => @disabled.has(:eve)
+    else => false
+  }
+}
 
 // Returns false if the step should be refused.
 fn Model.apply(edit self, step: Step) -> Bool {
@@ -65,12 +80,15 @@ fn Model.apply(edit self, step: Step) -> Bool {
       }
     }
     :release(who) => {
+      if @disabled.has(:eve) or @disabled.has(:sender(who)) { return false }
       edit asked = @requests[Int(who)]
       [some(title), some(pay)] = copy asked.allowed else return false
       return asked.close([title, pay])
     }
     :turn_down(who) => return @requests[Int(who)].close(["No answer", "No answer"])
     :withdraw(who) => return @requests[Int(who)].close(none)
+    :disable_or_enable(party) if @disabled.has(party) => @disabled.retain(it => it != party)
+    :disable_or_enable(party) => @disabled.push(party)
     :restart => {}
   }
 
@@ -92,8 +110,9 @@ type Office {
   ids: List<Text> = ["", ""],
 }
 
-// `is_met` says which value each fact should have after this step.
-fn Office.apply(edit self, step: Step, is_met: [Bool]) {
+// `after` says which value each fact should have after this step, and who should be disabled.
+fn Office.apply(edit self, step: Step, after: Model) {
+  Model { is_met, disabled, .. } = after
   match step {
     :ask(who) => {
       form = RequestForm {
@@ -112,10 +131,31 @@ fn Office.apply(edit self, step: Step, is_met: [Bool]) {
     :release(who) => @clerk.send(releasing(@clerk, @ids[Int(who)]))
     :turn_down(who) => @clerk.send(turning_down(@clerk, @ids[Int(who)]))
     :withdraw(who) => @outsiders[Int(who)].send(Server.asking.withdraw(@ids[Int(who)]))
+    :disable_or_enable(:eve) if disabled.has(:eve) => disable(@clerk, "eve")
+    :disable_or_enable(:eve) => @eve = enable(@clerk, "eve")
+    :disable_or_enable(:sender(who)) if disabled.has(:sender(who)) => disable(@clerk, who.name)
+    :disable_or_enable(:sender(who)) => @outsiders[Int(who)] = enable(@clerk, who.name)
     :restart => {
       kill()
       start([])
     }
+  }
+}
+
+// Takes a step on both, and compares them.
+fn Office.check(edit self, edit model: Model, step: Step) {
+  if model.is_signed_out(step) {
+    expect @apply(step, model) fails e and e.kind is :signed_out
+  } else if model.apply(step) {
+    @apply(step, model)
+  } else {
+    expect @apply(step, model) fails e and e.kind is :invalid
+  }
+
+  for at, who in Outsider.all {
+    if @ids[at].is_empty() or model.disabled.has(:sender(who)) { continue }
+    response = told(@outsiders[at], @ids[at]).map(all => all.map(answer => answer.written()))
+    expect response == model.requests[at].told
   }
 }
 
@@ -139,18 +179,9 @@ test "outsiders are told what a plain model says" (first: Choice, second: Choice
     }
 
     var model = Model {}
-    for step in opening + steps + ending {
-      if model.apply(step) {
-        office.apply(step, model.is_met)
-      } else {
-        expect office.apply(step, model.is_met) fails e and e.kind is :invalid
-      }
+    for step in opening + steps + ending { office.check(edit model, step) }
 
-      for at, id in office.ids {
-        if id.is_empty() { continue }
-        response = told(office.outsiders[at], id).map(all => all.map(answer => answer.written()))
-        expect response == model.requests[at].told
-      }
-    }
+    enabling = model.disabled.map(party => Step.disable_or_enable(party))
+    for step in enabling + ending { office.check(edit model, step) }
   })
 }

@@ -63,9 +63,10 @@ pub fn is_allowed(lines: [Line], request_id: Str, questions: [Question], record:
 
 // A request that's turned down says nothing. Any other response has all that the employee chose.
 pub fn is_whole(lines: [Line], request_id: Str, questions: [Question], record: Record?) -> Bool {
-  lines.all(line => line.answer == Answer {})
-    or has_every_choice(lines, request_id, questions, record)
+  says_nothing(lines) or has_every_choice(lines, request_id, questions, record)
 }
+
+pub fn says_nothing(lines: [Line]) -> Bool { lines.all(line => line.answer == Answer {}) }
 
 pub fn has_every_choice(
   lines: [Line],

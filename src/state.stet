@@ -198,6 +198,18 @@ pub State is saved_state.Stored {
     kept_whole = tx.keeps_rule("a response waits for every choice, and leaves out none", is_whole)
     proved require kept_whole
 
+    is_held_back = letters.all_changes(before.letters, (id, _, new_row) => {
+      request = requests.get(id) else return false
+      letter = inside(new_row) else return false
+      if rules.says_nothing(letter.lines) { return true }
+      record = records.get(request.inquiry.employee_email) else return false
+      tx.members.get(record.owner)?.disabled != true
+        and tx.members.get(request.asker_id)?.disabled != true
+    })
+
+    kept_holds = tx.keeps_rule("nothing is told while either party is disabled", is_held_back)
+    proved require kept_holds
+
     // The outsider reads all of a letter, so a new field won't compile until it's listed here.
     is_signed = letters.all_changes(before.letters, (_, _, new_row) => {
       Letter { employer: heading, clerk_name, released_at: _, lines: _ } =

@@ -49,7 +49,12 @@ fn broken_rule(user_id: Str, role: Role, make_edit: fn(edit State)) -> Text? {
 }
 
 fn broken_rule_from(before: State, user_id: Str, role: Role, make_edit: fn(edit State)) -> Text? {
-  var after = copy before, tx = saved_state.fake_tx(user_id, Moment.epoch(), role.rank())
+  var tx = saved_state.fake_tx(user_id, Moment.epoch(), role.rank())
+  broken_rule_in(edit tx, before, make_edit)
+}
+
+fn broken_rule_in(edit tx: saved_state.Tx, before: State, make_edit: fn(edit State)) -> Text? {
+  var after = copy before
   make_edit(edit after)
   saved_state.run_rules(before, after, edit tx)
   tx.broken_rule.map(error => Text("{error.text()}"))
@@ -253,6 +258,35 @@ test "a response waits for every choice, and leaves out none" {
     about_pay,
   ]))
   expect broken_rule_from(before, "cal", :clerk, db => tell(edit db, Answer {})) == broken
+}
+
+// Returns the new account's id.
+fn add_account(edit tx: saved_state.Tx, email: Str, is_disabled: Bool) -> Text {
+  id = copy members.add_account(edit tx, email, members.no_password(), database).id
+  if is_disabled {
+    members.disable(edit tx, id, members.allowed_by_app(), database)
+  }
+
+  id
+}
+
+test "nothing is told while either party is disabled" {
+  rule: Text? = "nothing is told while either party is disabled"
+  (is_eve_disabled, is_lou_disabled) = (each(false, true), each(false, true))
+  var tx = saved_state.fake_tx("cal", Moment.epoch(), Role.clerk.rank()), before = sample_state()
+  eve = add_account(edit tx, eves_address, is_eve_disabled)
+  lou = add_account(edit tx, "lou@example.com", is_lou_disabled)
+  before.records.put(eves_address, Private(eve, eves_record()))
+  before.requests.put("1", Request { ..lous_request(), asker_id: lou })
+
+  var letter = letter_saying(Answer { is_met: true })
+  is_turned_down = each(false, true)
+  if is_turned_down {
+    for edit line in letter.lines { line.answer = Answer {} }
+  }
+
+  expect broken_rule_in(edit tx, before, db => db.letters.put("1", Private(lou, letter)))
+    == if (is_eve_disabled or is_lou_disabled) and not is_turned_down { rule } else { none }
 }
 
 test "a response names just the employer and its clerk" {
