@@ -85,7 +85,8 @@ proof fn topic_finds_question(questions: [Question], question: Question) {
   }
 }
 
-// A clerk who is neither party can release an open request, once every answer has been chosen.
+// A clerk who is neither party can release an open request, once every answer has been chosen,
+// unless a party is disabled.
 pub fn release_is_accepted(edit db: State, edit tx: Tx, staff: Staff, id: Str) -> Bool
     fails nothing {
   claim result
@@ -94,6 +95,8 @@ pub fn release_is_accepted(edit db: State, edit tx: Tx, staff: Staff, id: Str) -
   employee = access.employee_asked_about(db, User.of_staff(staff), request) else return true
   if tx.user_id == request.asker_id or tx.user_id == employee.id { return true }
   if tx.members.by_name(request.inquiry.employee_email)?.id == tx.user_id { return true }
+  if tx.members.get(employee.id)?.disabled == true { return true }
+  if tx.members.get(request.asker_id)?.disabled == true { return true }
   if db.letters.has(id) or request.is_withdrawn or tx.now >= request.inquiry.expires_at {
     return true
   }

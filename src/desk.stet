@@ -6,6 +6,7 @@ import ../share/answers { Line }
 import ../share/spelling
 import ./access
 import ./account
+import ./holds
 import ./notices
 import ./request { Inquiry, Request, Status }
 import ./response { DraftLine, Letter }
@@ -94,7 +95,19 @@ export mutation release(staff: Staff, edit db: State, edit tx: Tx, seen: Seen<Ca
       )
   }
 
+  // The rules let silence through a hold, but that's only for turning a request down.
+  claim if succeeds {
+    db.requests.row(seen.value.id) is some(asked)
+      and db.records.row(asked.inquiry.employee_email) is some(record)
+      and (old tx).members.get(record.owner)?.disabled != true
+      and (old tx).members.get(asked.asker_id)?.disabled != true
+  }
+
   (request, case) = checked_case(db, staff, tx, seen)
+  if holds.find(db, tx.members, request) is not none {
+    fail calls.invalid("This request is on hold while an account is disabled.")
+  }
+
   if case.stage is not :ready {
     fail calls.invalid("The employee hasn't chosen every answer yet.")
   }

@@ -5,7 +5,8 @@ import ./consent { Cast, allow }
 import ./desk { releasing, told, turning_down }
 import ./employees { hired }
 import ./main { play }
-import ./people { disable, enable }
+import ./people { disable, enable, id_of }
+import ./racing { each_start }
 
 with scenarios
 
@@ -67,5 +68,21 @@ test "a hold lasts until both accounts are enabled, and a clerk can still turn i
     expect clerk.send(releasing(clerk, id)) fails e and e.message.contains("on hold")
     clerk.send(turning_down(clerk, id))
     expect pay_told(lou, id) == "No answer"
+  })
+}
+
+test "a release that races the disabling of both parties goes through only if it's first" {
+  starting = each_start()
+  play(() => {
+    Cast { clerk, id, .. } = pay_allowed()
+    racing = [
+      releasing(clerk, id),
+      Server.people.set_disabled(id_of(clerk, "eve"), true),
+      Server.people.set_disabled(id_of(clerk, "lou"), true),
+    ]
+    won = starting.race(i => clerk.post_call(racing[i]))
+    expect won[1] and won[2]
+    if starting.is_in_turn() { expect won[0] == (starting.turns[0] == 0) }
+    expect (clerk.send(Server.desk.sent_letter(id)) is not none) == won[0]
   })
 }
