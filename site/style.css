@@ -52,8 +52,10 @@
   .beside-paper { grid-template-columns: 3fr 2fr }
 }
 
+[role=tablist] { flex-wrap: wrap; row-gap: 0 }
+
 @media (max-width: 30rem) {
-  [role=tablist] { gap: .75rem }
+  [role=tablist] { column-gap: .75rem }
   [role=tab] { font-size: .8125rem }
 }
 

@@ -106,7 +106,7 @@ pub fn release_is_accepted(edit db: State, edit tx: Tx, staff: Staff, id: Str) -
   )
   if not is_chosen { return true }
 
-  case = desk.one(staff, db, tx.now, id) catch _ { return false }
+  case = desk.case_for(db, tx.members, staff, id, tx.now) catch _ { return false }
   desk.release(staff, edit db, edit tx, Seen.of(case)) catch _ { return false }
   true
 }

@@ -132,7 +132,7 @@ pub fn release_refusal(db: State, clerk_id: Str, request: Request) -> Text? {
   none
 }
 
-// A clerk who has no record is known only by their address, which a query can't look up.
+// A clerk who has no record is known only by their address.
 pub fn check_may_release(db: State, tx: Tx, request: Request) {
   if release_refusal(db, tx.user_id, request) is some(reason) { fail calls.forbidden(reason) }
   if tx.members.by_name(request.inquiry.employee_email)?.id == tx.user_id {

@@ -1,17 +1,18 @@
 // The clerks' side of the desk, where they check each response and release it.
 import calls { Seen }
 import server/backend { Now, Staff, Tx, User }
+import server/members { Members }
 import server/private_rows { Private }
 import ../share/answers { Line }
 import ../share/spelling
 import ./access
 import ./account
-import ./holds
+import ./holds { Hold }
 import ./notices
 import ./request { Inquiry, Request, Status }
 import ./response { DraftLine, Letter }
 import ./rules
-import ./state { State }
+import ./state { State, read_with_accounts }
 
 // The employee whose address a request names. If the request gives another name, an applicant may
 // be passing off a friend's job as their own.
@@ -24,12 +25,13 @@ fn Match.new(employee: access.Employee, inquiry: Inquiry) -> Match {
 }
 
 // What a request is waiting for, while it's open.
-pub type Stage = ready | with_employee | no_record
+pub type Stage = ready | with_employee | no_record | on_hold
 
-table stage(has_record: Bool, is_complete: Bool) -> Stage {
-  false | _     => :no_record
-  true  | false => :with_employee
-  true  | true  => :ready
+table stage(is_held: Bool, has_record: Bool, is_complete: Bool) -> Stage {
+  true  | _     | _     => :on_hold
+  false | false | _     => :no_record
+  false | true  | false => :with_employee
+  false | true  | true  => :ready
 }
 
 // `refusal` says why this clerk may not release it, if they may not.
@@ -38,19 +40,33 @@ pub data Case {
   inquiry: Inquiry,
   status: Status,
   stage: Stage,
+  hold: Hold?,
   employee: Match?,
   draft: List<DraftLine>,
   refusal: Text?,
 }
 
-fn Case.new(db: State, staff: Staff, id: Str, request: Request, now: Moment) -> Case {
+fn Case.new(
+  db: State,
+  accounts: Members,
+  staff: Staff,
+  id: Str,
+  request: Request,
+  now: Moment,
+) -> Case {
   employee = access.employee_asked_about(db, User.of_staff(staff), request)
   draft = response.draft(id, request.inquiry.questions, employee?.record)
+  hold = holds.find(db, accounts, request)
   Case {
     id,
     inquiry: request.inquiry,
     status: db.status(id, request, now),
-    stage: stage(has_record: employee is not none, is_complete: response.is_complete(draft)),
+    stage: stage(
+      is_held: hold is not none,
+      has_record: employee is not none,
+      is_complete: response.is_complete(draft),
+    ),
+    hold,
     employee: employee.map(it => Match(it, request.inquiry)),
     draft,
     refusal: access.release_refusal(db, staff.id, request),
@@ -58,19 +74,27 @@ fn Case.new(db: State, staff: Staff, id: Str, request: Request, now: Moment) -> 
 }
 
 // The open requests, oldest first.
-export query queue(staff: Staff, db: State, now: Now) -> List<Case> {
-  access.open_requests(db, User.of_staff(staff), now)
-    .map(((id, request)) => Case(db, staff, id, request, now))
+export query queue(staff: Staff, call: backend.Request, now: Now) -> List<Case> {
+  read_with_accounts(call, (db, accounts) => {
+    access.open_requests(db, User.of_staff(staff), now)
+      .map(((id, request)) => Case(db, accounts, staff, id, request, now))
+  })
 }
 
 // Every request about one employee, newest first.
-export query about(staff: Staff, db: State, now: Now, employee_id: Text) -> List<Case> {
-  access.requests_about(db, access.employee(db, staff, employee_id))
-    .map(((id, request)) => Case(db, staff, id, request, now))
+export query about(staff: Staff, call: backend.Request, now: Now, employee_id: Text) -> List<Case> {
+  read_with_accounts(call, (db, accounts) => {
+    access.requests_about(db, access.employee(db, staff, employee_id))
+      .map(((id, request)) => Case(db, accounts, staff, id, request, now))
+  })
 }
 
-export query one(staff: Staff, db: State, now: Now, id: Text) -> Case {
-  Case(db, staff, id, access.any_request(db, staff, id), now)
+export query one(staff: Staff, call: backend.Request, now: Now, id: Text) -> Case {
+  read_with_accounts(call, (db, accounts) => case_for(db, accounts, staff, id, now))
+}
+
+pub fn case_for(db: State, accounts: Members, staff: Staff, id: Str, now: Moment) -> Case {
+  Case(db, accounts, staff, id, access.any_request(db, staff, id), now)
 }
 
 export query sent_letter(staff: Staff, db: State, id: Text) -> Letter? {
@@ -104,7 +128,7 @@ export mutation release(staff: Staff, edit db: State, edit tx: Tx, seen: Seen<Ca
   }
 
   (request, case) = checked_case(db, staff, tx, seen)
-  if holds.find(db, tx.members, request) is not none {
+  if case.stage is :on_hold {
     fail calls.invalid("This request is on hold while an account is disabled.")
   }
 
@@ -140,7 +164,7 @@ fn checked_case(db: State, staff: Staff, tx: Tx, seen: Seen<Case>) -> (Request, 
   access.check_may_release(db, tx, request)
   db.check_is_open(id, request, tx.now)
 
-  case = Case(db, staff, id, request, tx.now)
+  case = Case(db, tx.members, staff, id, request, tx.now)
   seen.check_unchanged(case, "This response has changed since you saw it, so it wasn't sent.")
   (request, case)
 }

@@ -1,20 +1,31 @@
 // Which parts of the app someone has, and how much is waiting for them in each.
 import server/backend { Now, User }
+import server/members { Members }
 import ./access
+import ./holds
 import ./request { Request }
 import ./response
-import ./state { State }
+import ./state { State, read_with_accounts }
 
 // A count is none for someone who isn't a clerk, or who isn't an employee.
 pub data Waiting { to_release: Int?, to_choose: Int? }
 
-export query waiting(user: User, db: State, now: Now) -> Waiting {
-  Waiting { to_release: count_to_release(user, db, now), to_choose: count_to_choose(user, db, now) }
+export query waiting(user: User, call: backend.Request, now: Now) -> Waiting {
+  read_with_accounts(call, (db, accounts) => waiting_for(user, db, accounts, now))
 }
 
-fn count_to_release(user: User, db: State, now: Moment) -> Int? {
+pub fn waiting_for(user: User, db: State, accounts: Members, now: Moment) -> Waiting {
+  Waiting {
+    to_release: count_to_release(user, db, accounts, now),
+    to_choose: count_to_choose(user, db, now),
+  }
+}
+
+fn count_to_release(user: User, db: State, accounts: Members, now: Moment) -> Int? {
   if not access.is_clerk(user) { return none }
-  access.open_requests(db, user, now).count(((id, request)) => is_complete(user, db, id, request))
+  access.open_requests(db, user, now).count(((id, request)) => {
+    is_complete(user, db, id, request) and holds.find(db, accounts, request) is none
+  })
 }
 
 fn count_to_choose(user: User, db: State, now: Moment) -> Int? {

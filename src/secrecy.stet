@@ -3,6 +3,7 @@
 // that haven't been released, and who works here. Nothing calls this code.
 import calls { Seen }
 import server/backend { Now, Tx, User }
+import server/members { Members }
 import server/private_rows { Private }
 import ../share/answers { Choice }
 import ./asking { NewRequest }
@@ -129,6 +130,7 @@ fn is_outsider(db: State, user: User) -> Bool {
 
 pub fn employee_queries_hide_records(
   edit db: State,
+  accounts: Members,
   user: User,
   now: Now,
   id: Str,
@@ -141,14 +143,14 @@ pub fn employee_queries_hide_records(
     outcome(() => consent.overview(user, db, now)),
     outcome(() => consent.review(user, db, now, id)),
     outcome(() => consent.told_before(user, db, id)),
-    outcome(() => navigation.waiting(user, db, now)),
+    navigation.waiting_for(user, db, accounts, now),
   )
   swap.apply(edit db)
   after = (
     outcome(() => consent.overview(user, db, now)),
     outcome(() => consent.review(user, db, now, id)),
     outcome(() => consent.told_before(user, db, id)),
-    outcome(() => navigation.waiting(user, db, now)),
+    navigation.waiting_for(user, db, accounts, now),
   )
   proof_only(identical(before, after))
 }

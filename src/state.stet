@@ -1,7 +1,8 @@
 // What the server saves, and the rules that it follows. Rows are held in memory, and each change is
 // synced to a log on disk before the reply is sent.
 import calls
-import server/members
+import server/backend
+import server/members { Members }
 import server/private_rows { Private }
 import server/saved_state
 import server/store
@@ -67,6 +68,15 @@ pub fn State.check_is_open(self, id: Str, request: Request, now: Moment) {
 }
 
 pub const database = saved_state.Database<State>.new()
+
+// A query that takes `db` can't see the accounts, so one that needs them calls this instead.
+pub fn read_with_accounts<T: Copy + Owned>(
+  call: backend.Request,
+  reply: pure fn(State, Members) -> T fails calls.CallError,
+) -> T {
+  accounts = database.members()
+  database.read(call, db => reply(db, accounts))
+}
 
 // Users sign in with an email address that they've shown is theirs. Their session is in a cookie.
 pub const store_options: saved_state.Options = saved_state.Options {

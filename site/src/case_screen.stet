@@ -43,8 +43,14 @@ view CaseScreen(id: Text) at "/desk/{id}" in Shell {
 view Checks(case: Case) {
   inquiry = case.inquiry
 
+  if case.hold?.is_sender_disabled == true {
+    <HoldNotice name={inquiry.asker.name} party="sender"/>
+  }
   <LookAlikeWarning email={inquiry.asker.email}/>
   if case.employee is some(employee) {
+    if case.hold?.is_employee_disabled == true {
+      <HoldNotice name={employee.name} party="employee"/>
+    }
     if not employee.has_same_name {
       <p class="alert warning">
         "They asked about {inquiry.employee_name}, but that address belongs to {employee.name}. Make sure that it's the same person."
@@ -65,6 +71,12 @@ view Checks(case: Case) {
       ", and the request will reach them. If not, turn it down."
     </p>
   }
+}
+
+view HoldNotice(name: Str, party: Str) {
+  <p class="alert warning">
+    "{name}'s account is disabled. They're the {party}, so this is on hold until they're enabled."
+  </p>
 }
 
 view Buttons(case: Case) {

@@ -13,12 +13,14 @@ table title_of(stage: Stage) -> Str {
   :ready         => "Ready to release"
   :with_employee => "With the employee"
   :no_record     => "No record"
+  :on_hold       => "On hold"
 }
 
 table when_empty(stage: Stage) -> Str {
   :ready         => "There's nothing to release."
   :with_employee => "No request is waiting for an employee."
-  :no_record     => "Every open request matches a record."
+  :no_record     => "No request is waiting for a record."
+  :on_hold       => "No open request has a disabled employee or sender."
 }
 
 view DeskScreen(edit stage: Stage = :ready) at "/desk" in Shell {
