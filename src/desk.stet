@@ -136,6 +136,8 @@ export mutation release(staff: Staff, edit db: State, edit tx: Tx, seen: Seen<Ca
     fail calls.invalid("The employee hasn't chosen every answer yet.")
   }
 
+  spec record = access.employee_asked_about(db, User.of_staff(staff), request)?.record
+  prove rules.is_allowed(case.draft.map(it => it.line), case.id, request.inquiry.questions, record)
   send(edit db, edit tx, case.id, request, case.draft.map(it => it.line))
 }
 

@@ -98,7 +98,7 @@ export mutation set_role(staff: Staff, edit _db: State, edit tx: Tx, id: Text, r
   members.set_role(edit tx, id, role.rank(), members.as_staff(staff), database)
 }
 
-// For someone who has left. They're signed out and can't sign in, and their rows stay.
+// For a leaver or an impostor. They're signed out and can't sign in, and their rows stay.
 export mutation set_disabled(
   staff: Staff,
   edit _db: State,
@@ -106,6 +106,9 @@ export mutation set_disabled(
   id: Text,
   is_disabled: Bool,
 ) {
+  // An outsider's queries read only these tables, so they can't show that an employee is disabled.
+  claim identical(_db, old _db)
+
   if is_disabled {
     members.disable(edit tx, id, members.as_staff(staff), database)
   } else {

@@ -122,6 +122,42 @@ pub fn asking_hides_records(
   proof_only(identical(before, after) and differ_only_in_records(saved_before, saved_after))
 }
 
+// ## A hold
+// Whether someone is disabled is kept only in their account, as `people.set_disabled` claims.
+// Listing and opening aren't given the accounts. Here, every account but the caller's own changes
+// in any way.
+
+pub fn withdrawing_hides_accounts(
+  db: State,
+  edit tx: Tx,
+  user: User,
+  id: Str,
+  accounts: Members,
+) -> ProofOnly<Bool> fails nothing {
+  claim result
+
+  before = dry_run(db, tx, (rows, change) => asking.withdraw(user, edit rows, edit change, id))
+  tx.members = copy accounts
+  after = dry_run(db, tx, (rows, change) => asking.withdraw(user, edit rows, edit change, id))
+  proof_only(identical(before, after))
+}
+
+pub fn asking_hides_accounts(
+  db: State,
+  edit tx: Tx,
+  user: User,
+  new: NewRequest,
+  accounts: Members,
+) -> ProofOnly<Bool> fails nothing {
+  claim result
+
+  if accounts.get(user.id) != tx.members.get(user.id) { return proof_only(true) }
+  before = dry_run(db, tx, (rows, change) => new.save(user, edit rows, edit change))
+  tx.members = copy accounts
+  after = dry_run(db, tx, (rows, change) => new.save(user, edit rows, edit change))
+  proof_only(identical(before, after))
+}
+
 // ## The employees' calls, which an outsider can make too
 
 fn is_outsider(db: State, user: User) -> Bool {

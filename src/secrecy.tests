@@ -7,11 +7,11 @@ import ../share/facts { usual_facts }
 import ./account { joined, signed_in }
 import ./asking { ask_about }
 import ./consent { Cast, allow, asked_about_eve, preview_of }
-import ./desk { releasing, turning_down }
+import ./desk { ready_for_release, releasing, turning_down }
 import ./employees { address, with_pay }
 import ./letterhead
 import ./main { play }
-import ./people { invited }
+import ./people { id_of, invited }
 import ./reset
 
 with scenarios
@@ -45,6 +45,24 @@ test "an outsider can't tell what was chosen before it's released" {
     Cast { eve, lou, id, .. } = asked_about_eve()
     choosing = Server.consent.choose(Seen.of(preview_of(eve, id, :pay)), :exact)
     _ = worlds.secretly(owner: eve, outsiders: [lou], () => eve.post_call(choosing))
+  })
+}
+
+test "an outsider can't tell that the employee is disabled" {
+  set_time_limit(5m)
+  two_worlds.run(play, worlds => {
+    Cast { clerk, eve, lou, id } = ready_for_release()
+
+    // Everyone starts with the same password, so Lou could otherwise try signing in as Eve.
+    _ = eve.with_login(
+      eve.post_call(Server.account.change_password("a-password", "her-own-password"))
+    )
+    disabling = Server.people.set_disabled(id_of(clerk, "eve"), true)
+    _ = worlds.secretly(owner: clerk, outsiders: [copy lou], () => clerk.post_call(disabling))
+    clerk.send(turning_down(clerk, id))
+    lou.send(Server.asking.withdraw(ask_about(lou, "eve")))
+    expect lou.send(releasing(clerk, ask_about(lou, "eve"))) fails e and e.kind is :forbidden
+    try_other_calls(lou)
   })
 }
 
