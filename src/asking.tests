@@ -1,10 +1,11 @@
 import test_tabs { css }
-import server/scenarios { TestClient, anonymous, kill, start, wait }
+import server/scenarios { TestClient, anonymous, checkpoint, kill, start, wait }
 import ../share/dollars { usd }
 import ../share/facts { day }
 import ./account { joined, signed_in }
-import ./employees { address }
+import ./employees { address, hired }
 import ./main { play }
+import ./people { disable }
 import ./racing { each_start }
 
 with scenarios
@@ -66,6 +67,37 @@ test "nobody sends more than 20 requests in a day, even by withdrawing them" {
     expect ask_about(lou, "eve") fails e and e.message.contains("20 requests a day")
     wait(24h)
     _ = ask_about(signed_in("lou"), "eve")
+  })
+}
+
+test "one mailbox shares its 20 requests, even those that are withdrawn or from a disabled account" {
+  play(() => {
+    clerk = signed_in("admin")
+    _ = hired(clerk, "eve")
+    (plain, a, b, d) = (joined("max"), joined("Max+a"), joined("max+b+c"), joined("max+d"))
+    _ = ask_about(plain, "first")
+    wait(30m)
+    for n in 0..7 { _ = ask_about(plain, "open{n}") }
+    for n in 0..7 { a.send(Server.asking.withdraw(ask_about(a, "withdrawn{n}"))) }
+    for n in 0..5 { _ = ask_about(b, "disabled{n}") }
+    disable(clerk, "max+b+c")
+
+    since = checkpoint()
+    expect ask_about(plain, "eve") fails e and e.message.contains("20 requests a day")
+    expect ask_about(d, "eve") fails e and e.message.contains("20 requests a day")
+    wait(1m)
+    expect since.outgoing_calls("MAIL eve@example.com").is_empty()
+
+    for other in [joined("maxine"), joined("max@example.org")] { _ = ask_about(other, "eve") }
+    wait(1m)
+    expect since.outgoing_calls("MAIL eve@example.com").size == 2
+
+    // Only the first of the 20 stops counting, 24 hours after it was sent.
+    wait(23h + 27m)
+    expect ask_about(d, "eve") fails e and e.message.contains("20 requests a day")
+    wait(1m)
+    _ = ask_about(d, "eve")
+    expect ask_about(d, "fay") fails e and e.message.contains("20 requests a day")
   })
 }
 
@@ -137,6 +169,20 @@ test "a lender asks two questions, and then withdraws them" with test_tabs {
 
     tab.click("Ask about an employee")
     expect tab.value("Your company") == "Tern Bank" and tab.value("You are a") == "lender"
+  })
+}
+
+test "accounts that share a mailbox stay separate, and are shown in full" with test_tabs {
+  play(() => {
+    (eve, senders) = (hired(signed_in("admin"), "eve"), [joined("max+a"), joined("max+b")])
+    ids = senders.map(sender => ask_about(sender, "eve"))
+    for at, tag in ["a", "b"] {
+      (sender, others_id) = (senders[at], ids[1 - at])
+      expect sender.send(Server.asking.list()).map(it => it.id) == [ids[at]]
+      expect sender.send(Server.asking.one(others_id)) fails e and e.kind is :not_found
+      expect sender.send(Server.asking.withdraw(others_id)) fails e and e.kind is :not_found
+      expect eve.open_tab("/about-me/{ids[at]}").is_visible("max+{tag}@example.com")
+    }
   })
 }
 
