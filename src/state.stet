@@ -7,6 +7,7 @@ import server/private_rows { Private }
 import server/saved_state
 import server/store
 import ../share/facts { Name }
+import ./mailbox
 import ./record { Record }
 import ./request { Request, Status }
 import ./response { Letter }
@@ -42,6 +43,7 @@ pub data RequestIndexes {
   asker: store.Index<Text>,
   employee: store.Index<Text>,
   expiry: store.Index<Moment>,
+  mailbox: store.Index<(Text, Moment)>,
 }
 
 pub RequestIndexes is store.Indexes<Text, Request> {
@@ -49,7 +51,15 @@ pub RequestIndexes is store.Indexes<Text, Request> {
     @asker.add(request.asker_id)
     @employee.add(request.inquiry.employee_email)
     @expiry.add(request.inquiry.expires_at)
+    @mailbox.add((mailbox.key(request.inquiry.asker.email), request.inquiry.asked_at))
   }
+}
+
+// Counts the requests from every account that shares this address's mailbox, whatever became of
+// them.
+pub fn State.count_sent_after(self, address: Str, moment: Moment) -> Int {
+  sender = mailbox.key(address)
+  @requests.all_by(it => it.mailbox).under(sender).after((sender, moment)).count()
 }
 
 pub fn State.status(self, id: Str, request: Request, now: Moment) -> Status {
@@ -162,6 +172,14 @@ pub State is saved_state.Stored {
     )
     kept_topics = tx.keeps_rule("a request never asks twice about one fact", is_asked_once)
     proved require kept_topics
+
+    is_in_limit = requests.all_new_values(
+      before.requests,
+      request => request.inquiry.asker.email,
+      address => after.count_sent_after(address, tx.now - 24h) <= 20,
+    )
+    kept_limit = tx.keeps_rule("a mailbox sends at most 20 requests in any 24 hours", is_in_limit)
+    proved require kept_limit
 
     is_kept = letters.all_changes(before.letters, (_, old_row, new_row) => {
       old_row is none and inside(new_row)?.released_at == tx.now

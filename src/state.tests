@@ -126,6 +126,40 @@ test "a request never asks twice about one fact" {
     == "a request never asks twice about one fact"
 }
 
+// Lou's mailbox has sent this many requests, each from an account of its own, and withdrawn them.
+fn sent_by_lous_mailbox(count: Int, ago: Duration) -> State {
+  var db = State {}
+  for tag in 0..count {
+    var request = Request { ..lous_request(), asker_id: "lou+{tag}", is_withdrawn: true }
+    request.inquiry.asker.email = "lou+{tag}@example.com"
+    request.inquiry.asked_at -= ago
+    db.requests.insert("earlier {tag}", request)
+  }
+
+  db
+}
+
+test "a mailbox sends at most 20 requests in any 24 hours" {
+  rule = "a mailbox sends at most 20 requests in any 24 hours"
+  (count, ago, broken) = each<(Int, Duration, Text?)>(
+    (19, 0s, none),
+    (20, 0s, rule),
+    (20, 24h - 1ms, rule),
+    (20, 24h, none),
+    (20, -1h, rule),  // The clock has been set back.
+  )
+  before = sent_by_lous_mailbox(count, ago)
+  expect broken_rule_from(before, "lou", :member, db => db.requests.put("1", lous_request()))
+    == broken
+}
+
+test "a mailbox that an earlier build let over the limit can still withdraw" {
+  var before = sent_by_lous_mailbox(60, 0s)
+  before.requests.insert("1", lous_request())
+  withdrawn = Request { ..lous_request(), is_withdrawn: true }
+  expect broken_rule_from(before, "lou", :member, db => db.requests.put("1", withdrawn)) is none
+}
+
 fn allow_exact_pay(edit db: State) {
   edit_record(edit db, record => record.decide(decision(:pay, :exact)))
 }
