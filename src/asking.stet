@@ -109,7 +109,12 @@ pub NewRequest is backend.Change {
     }
 
     check_may_ask(db, user, inquiry)
+    spec address = inquiry.asker.email
+    spec earlier = db.ids_sent_after(address, tx.now - 24h)
     db.requests.insert(@id, Request { asker_id: tx.user_id, inquiry })
+
+    // The mailbox's count has gone up by at most this one.
+    proof pigeonhole(db.ids_sent_after(address, tx.now - 24h), id => id, earlier + [@id])
     notices.add(edit tx, :asked, @id)
     @id
   }
@@ -129,9 +134,9 @@ fn check_may_ask(db: State, user: User, inquiry: Inquiry) {
     )
   }
 
-  if earlier.count(it => now - it.inquiry.asked_at < 24h) >= max_requests_a_day {
+  if db.count_sent_after(inquiry.asker.email, now - 24h) >= max_requests_a_day {
     fail calls.invalid(
-      "You can send {max_requests_a_day} requests a day. Please try again tomorrow."
+      "You can send {max_requests_a_day} requests a day from one mailbox. Please try again tomorrow."
     )
   }
 }

@@ -134,6 +134,18 @@ test "requests that race can't leave an outsider with two waiting about one addr
   })
 }
 
+test "of three accounts that race for their mailbox's last request, just one gets it" {
+  starting = each_start()
+  play(() => {
+    senders = [joined("max"), joined("max+a"), joined("max+b")]
+    for n in 0..19 { _ = ask_about(senders[n % 3], "earlier{n}") }
+    asking = Server.asking.ask(form_about("eve"))
+    won = starting.race(i => senders[i].post_call(asking))
+    expect won.count(it => it) == 1
+    if starting.is_in_turn() { expect won.find(true) == starting.turns.find(0) }
+  })
+}
+
 // ## Through the page
 
 test "a lender asks two questions, and then withdraws them" with test_tabs {

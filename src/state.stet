@@ -43,7 +43,7 @@ pub data RequestIndexes {
   asker: store.Index<Text>,
   employee: store.Index<Text>,
   expiry: store.Index<Moment>,
-  mailbox: store.Index<(Text, Moment)>,
+  mailbox: store.Index<Text>,
 }
 
 pub RequestIndexes is store.Indexes<Text, Request> {
@@ -51,15 +51,33 @@ pub RequestIndexes is store.Indexes<Text, Request> {
     @asker.add(request.asker_id)
     @employee.add(request.inquiry.employee_email)
     @expiry.add(request.inquiry.expires_at)
-    @mailbox.add((mailbox.key(request.inquiry.asker.email), request.inquiry.asked_at))
+    @mailbox.add(mailbox.key(request.inquiry.asker.email))
   }
 }
 
 // Counts the requests from every account that shares this address's mailbox, whatever became of
 // them.
 pub fn State.count_sent_after(self, address: Str, moment: Moment) -> Int {
-  sender = mailbox.key(address)
-  @requests.all_by(it => it.mailbox).under(sender).after((sender, moment)).count()
+  spec expected = @ids_sent_after(address, moment)
+  claim result == expected.size
+
+  sent = @requests.all_with_key(it => it.mailbox, mailbox.key(address)).keys()
+  ids = sent.filter(id => @requests.get(id) is some(request) and request.inquiry.asked_at > moment)
+  prove sent.all_distinct(id => id)
+  prove ids.all_distinct(id => id)
+  proof pigeonhole(ids, id => id, expected)
+  proof pigeonhole(expected, id => id, ids)
+  ids.size
+}
+
+// This looks at every request, so that a proof would notice one that the index left out.
+pub spec fn State.ids_sent_after(self, address: Str, moment: Moment) -> [Text] {
+  @requests.contents()
+    .filter((_, request) => {
+      mailbox.key(request.inquiry.asker.email) == mailbox.key(address)
+        and request.inquiry.asked_at > moment
+    })
+    .keys()
 }
 
 pub fn State.status(self, id: Str, request: Request, now: Moment) -> Status {
