@@ -6,7 +6,7 @@ import ./asking { ask_about }
 import ./desk { ready_for_release, releasing }
 import ./employees { Details, change_eves_facts, hired, with_pay }
 import ./main { play }
-import ./people { id_of }
+import ./people { disable, enable, id_of }
 import ./racing { each_start }
 
 with scenarios
@@ -229,5 +229,28 @@ test "the employee and the clerk are warned of an address that only looks like a
     for tab in [eve.open_tab("/about-me/{id}"), clerk.open_tab("/desk/{id}")] {
       expect tab.screen().contains("may only look like") == (name != "bank")
     }
+  })
+}
+
+test "a disabled sender's untouched requests leave the employee's lists, and come back"
+    with test_tabs {
+  play(() => {
+    Cast { clerk, eve, lou, id } = ready_for_release()
+    clerk.send(releasing(clerk, id))
+    wait(1s)
+    lou.send(Server.asking.withdraw(ask_about(lou, "eve")))
+    _ = ask_about(lou, "eve")
+
+    disable(clerk, "lou")
+    tab = eve.open_tab("/about-me")
+    expect tab.texts(css(".tiles .badge")) == ["Released"] and tab.count(css("nav .badge")) == 0
+    tab.click("Harbor Lettings: Lease of 12 Quay Street")
+    expect tab.texts(css(".lines dd")) == ["Site Engineer", "No answer", "Yes"]
+    expect clerk.send(Server.desk.about(id_of(clerk, "eve"))).size == 3
+
+    tab.visit("/about-me")
+    _ = enable(clerk, "lou")
+    expect becomes_true(15s, () => tab.texts(css("nav .badge")) == ["1"])
+    expect tab.texts(css(".tiles .badge")) == ["3 answers to choose", "Withdrawn", "Released"]
   })
 }
