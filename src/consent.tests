@@ -3,9 +3,10 @@ import test_tabs { css }
 import server/scenarios { TestClient, becomes_true, wait }
 import ./account { joined, signed_in }
 import ./asking { ask_about }
-import ./desk { ready_for_release, releasing }
+import ./desk { ready_for_release, releasing, turning_down }
 import ./employees { Details, change_eves_facts, hired, with_pay }
 import ./main { play }
+import ./navigation
 import ./people { disable, enable, id_of }
 import ./racing { each_start }
 
@@ -96,6 +97,44 @@ test "nothing can be chosen once a request is withdrawn or has expired" {
     wait(720h)
     expect allow(signed_in("eve"), second, :pay, :exact) fails e
       and e.message == "This request has expired."
+  })
+}
+
+type Chosen = not_yet | one_consent | one_silence | canceled_consent | everything
+type Fate = open | withdrawn | expired | turned_down
+
+test "a disabled sender's request is listed just if it has a response or a choice" {
+  (chosen, fate) = (each(Chosen.all), each(Fate.all))
+  play(() => {
+    Cast { clerk, eve, lou, id } = asked_about_eve()
+    match chosen {
+      :not_yet => {}
+      :one_consent | :canceled_consent => allow(eve, id, :pay, :exact)
+      :one_silence => allow(eve, id, :title, :nothing)
+      :everything => {
+        for topic in Topic.all { allow(eve, id, topic, :exact) }
+      }
+    }
+
+    if chosen is :canceled_consent { change_eves_facts(clerk, with_pay("90,000")) }
+    match fate {
+      :open => {}
+      :withdrawn => lou.send(Server.asking.withdraw(id))
+      :expired => wait(720h)
+      :turned_down => clerk.send(turning_down(clerk, id))
+    }
+
+    // This sender shares Lou's mailbox, but isn't disabled.
+    other = ask_about(joined("lou+a"), "eve")
+    disable(signed_in("admin"), "lou")
+
+    is_listed = chosen is not :not_yet or fate is :turned_down
+    is_counted = is_listed and fate is :open and chosen is not :everything
+    employee = signed_in("eve")
+    listed = employee.send(Server.consent.overview()).requests.map(it => it.id)
+    expect listed.has(other) and listed.has(id) == is_listed
+    expect employee.send(Server.navigation.waiting()).to_choose == 1 + Int(is_counted)
+    expect employee.send(Server.consent.review(id)).id == id
   })
 }
 
