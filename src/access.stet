@@ -2,7 +2,9 @@
 // test the user themselves.
 import calls
 import server/backend { Staff, Tx, User }
+import server/members { Members }
 import server/private_rows { Private }
+import ./holds
 import ./record { Record }
 import ./request { Request }
 import ./response { Letter }
@@ -93,6 +95,20 @@ pub fn requests_about(db: State, employee: Employee) -> List<(Text, Request)> {
   }
 
   newest_first(db.requests.all_with_key(it => it.employee, employee.email).to_list())
+}
+
+// The requests in an employee's own lists. A disabled sender's stay only if the employee may want
+// to read what was told, or to take back a choice.
+pub fn requests_listed_for(
+  db: State,
+  accounts: Members,
+  employee: Employee,
+) -> List<(Text, Request)> {
+  requests_about(db, employee).filter(((id, request)) => {
+    not holds.is_disabled(accounts, request.asker_id)
+      or db.letters.has(id)
+      or employee.record.decisions.any(decision => decision.request_id == id)
+  })
 }
 
 pub fn any_request(db: State, _: Staff, id: Str) -> Request {

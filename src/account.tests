@@ -16,7 +16,9 @@ pub fn joined(name: Str) -> TestClient {
 }
 
 // Someone is at example.com, unless their name is a whole address.
-fn email_of(name: Str) -> Text { if name.has('@') { name } else { "{name}@example.com" } }
+fn email_of(name: Str) -> Text {
+  if name.has('@') { name } else { "{name}@example.com" }
+}
 
 fn post_join(name: Str, code: Text?) -> Reply {
   anonymous().post_call(Server.account.join(name, email_of(name), "a-password", code))

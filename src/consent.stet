@@ -1,6 +1,7 @@
 // An employee's side of the desk, where they preview each answer and choose what it says.
 import calls { Seen }
 import server/backend { Now, Tx, User }
+import server/members { Members }
 import server/private_rows { Private }
 import ../share/answers { Answer, Choice }
 import ../share/facts { Facts, Topic }
@@ -9,7 +10,7 @@ import ./access
 import ./record { Decision, Record }
 import ./request { Inquiry, Request, Status }
 import ./response { DraftLine, Letter }
-import ./state { State }
+import ./state { State, read_with_accounts }
 
 pub data Option { key choice: Choice, answer: Answer }
 
@@ -76,9 +77,13 @@ fn Review.new(
 
 pub data Overview { facts: Facts, updated_at: Moment, requests: List<Review> }
 
-export query overview(user: User, db: State, now: Now) -> Overview {
+export query overview(user: User, call: backend.Request, now: Now) -> Overview {
+  read_with_accounts(call, (db, accounts) => overview_for(user, db, accounts, now))
+}
+
+pub fn overview_for(user: User, db: State, accounts: Members, now: Moment) -> Overview {
   own = access.own_record(db, user)
-  requests = access.requests_about(db, own)
+  requests = access.requests_listed_for(db, accounts, own)
     .map(((id, request)) => Review(db, user, id, request, own.record, now))
   Overview { facts: own.record.facts, updated_at: own.record.updated_at, requests }
 }

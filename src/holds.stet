@@ -15,4 +15,4 @@ pub fn find(db: State, accounts: Members, request: Request) -> Hold? {
   Hold { is_employee_disabled, is_sender_disabled }
 }
 
-fn is_disabled(accounts: Members, id: Str) -> Bool { accounts.get(id)?.disabled == true }
+pub fn is_disabled(accounts: Members, id: Str) -> Bool { accounts.get(id)?.disabled == true }

@@ -17,7 +17,7 @@ export query waiting(user: User, call: backend.Request, now: Now) -> Waiting {
 pub fn waiting_for(user: User, db: State, accounts: Members, now: Moment) -> Waiting {
   Waiting {
     to_release: count_to_release(user, db, accounts, now),
-    to_choose: count_to_choose(user, db, now),
+    to_choose: count_to_choose(user, db, accounts, now),
   }
 }
 
@@ -28,9 +28,9 @@ fn count_to_release(user: User, db: State, accounts: Members, now: Moment) -> In
   })
 }
 
-fn count_to_choose(user: User, db: State, now: Moment) -> Int? {
+fn count_to_choose(user: User, db: State, accounts: Members, now: Moment) -> Int? {
   own = try access.find_employee(db, user, user.id)
-  access.requests_about(db, own).count(((id, request)) => {
+  access.requests_listed_for(db, accounts, own).count(((id, request)) => {
     db.status(id, request, now) is :open and not is_complete(user, db, id, request)
   })
 }

@@ -176,14 +176,14 @@ pub fn employee_queries_hide_records(
 
   if swap.is_about(db, user) or not is_outsider(db, user) { return proof_only(true) }
   before = (
-    outcome(() => consent.overview(user, db, now)),
+    outcome(() => consent.overview_for(user, db, accounts, now)),
     outcome(() => consent.review(user, db, now, id)),
     outcome(() => consent.told_before(user, db, id)),
     navigation.waiting_for(user, db, accounts, now),
   )
   swap.apply(edit db)
   after = (
-    outcome(() => consent.overview(user, db, now)),
+    outcome(() => consent.overview_for(user, db, accounts, now)),
     outcome(() => consent.review(user, db, now, id)),
     outcome(() => consent.told_before(user, db, id)),
     navigation.waiting_for(user, db, accounts, now),
