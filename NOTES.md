@@ -1,21 +1,18 @@
 # Notes
 
 ## Open questions
-The brief leaves these open. Each has the answer that the app goes by today.
+There are none. The owner has settled these ten, and accepts that a request lasts 30 days. README.md lists the harms that remain.
 
 - **What is a minimum for a job title?** Titles have no order, so the outsider names the title that they expect. The answer is yes if it has the same words in the same order, whatever their capitals and their kinds of space, apostrophe and dash. A character that can't be seen doesn't count, unless it reorders the others.
 - **What is a minimum for a start date?** It's a minimum length of service, given as a date. Starting on or before that date meets it. A fixed date can't turn a previewed no into a yes while the request waits.
 - **What is a yes or no if no minimum was named?** There's nothing to compare, so the employee chooses between the exact value and nothing.
 - **Is it a secret that someone works here?** Yes. A request about any address is accepted, and "No answer" reads the same whatever the reason for it.
 - **Who checks that an outsider is who they say?** The app confirms only their email address. It shows that to the employee and the clerk, who judge the rest. They're warned if it has a character outside ASCII, which may be a look-alike.
-
-Today's answers to these allow some harm, so please settle them before a release.
-
-- **Can a work address pass to someone new?** No, since an account and its copies stay with their address. A new hire needs one that's unused. If a clerk wrongly says that an old account is theirs, each can read the other's pay. The alternative is to retire an account with its record, and then a returning employee wouldn't get their copies back.
-- **Should a second clerk be needed?** No, so one clerk can add a record under a second address of their own, allow its answers and release them. The alternative is that whoever entered the facts can't release them, which an office with one clerk couldn't do.
-- **May a response name someone other than the employee?** Yes, if the employee allows it and the clerk passes the warning, so a friend can lend an applicant their pay. The alternative is to refuse, which would also stop a nickname or a misspelling.
-- **Does disabling someone end their consent, or their requests?** No. A disabled employee's answers can still be released, though they can no longer take them back, and the desk doesn't show who is disabled. The alternative is to hold any response while either party is disabled.
-- **Should anyone be able to join and ask?** Yes, and the limits are for each account. One mailbox with many +tags can so send an employee thousands of requests and mails. None is ever removed, and the employee's list and the desk load all of theirs at once. The alternatives are to invite outsiders (share/joining.stet), or to limit the requests about an address, which would let a stranger shut out a real lender.
+- **Can a work address pass to someone new?** No, since an account and its copies stay with their address. A new hire needs one that's unused.
+- **Should a second clerk be needed?** No. One clerk can both enter the facts and release them.
+- **May a response name someone other than the employee?** Yes, if the employee allows it and the clerk passes the warning.
+- **Does disabling someone end their consent, or their requests?** No, but it puts their open requests on hold.
+- **Should anyone be able to join and ask?** Yes, and the daily limit is for each mailbox.
 
 ## Rules that always hold
 Who may see and do what:
@@ -38,13 +35,20 @@ The rules:
 10. Nothing is released for a request that was withdrawn or has expired.
 11. A request is dated when it's sent, expires 30 days later, and asks at most one question about each fact.
 12. A response repeats each question once, as it was asked. It's released whole, once the employee has chosen for every question, or else it's turned down and says nothing.
+13. Nothing but "No answer" is released while the employee's account or the sender's is disabled.
+14. Nothing that an outsider is shown of their requests depends on whether the employee is disabled.
+15. No mailbox sends more than 20 requests in any 24 hours.
 
 ## Other rules
 - Pay is a year's pay in dollars, before tax. A monthly minimum is multiplied by 12, so nothing is rounded.
-- An outsider has one request waiting about an address at a time, sends at most 20 in any 24 hours, and can't ask about their own address.
+- An outsider has one request waiting about an address at a time, and can't ask about their own address.
+- Two senders share a mailbox if their addresses match, apart from capitals in any script, once everything from the first + up to the @ is dropped. They share only the daily limit, which counts withdrawn requests and those from disabled accounts too. Each address is shown in full.
+- An open request is on hold while either party is disabled. It can't be released, but it can be turned down or withdrawn, its choices can be changed or canceled, and it expires on its date. Once both are enabled, the choices that still stand can be released.
+- The desk lists a held request only under "On hold", doesn't count it as ready, and says whose account is disabled. A clerk sees that there even if they sent it. An address with no record has no employee, so a request about it is held only for its sender.
+- While a sender is disabled, their requests leave the employee's lists and count, unless they have a response or a choice. Being turned down counts as a response, and a canceled consent as a choice. The others still open from a mailed link, and clerks still see them.
 - An employee can change a choice until the response is released. If two of their presses cross, the one that tells less stands. A choice of nothing isn't a consent, so a change to the facts leaves it standing.
 - A response names the employee as the outsider typed it, and the clerk is warned if the record has another name. The name on a record is never told, so changing it cancels nothing.
 - If a new record's address already has an account, the clerk is told whose it is, and has to say that it's the same person.
 - Removing a record also removes the employee's choices, and they no longer see the requests about them. It's how a mistyped address is put right.
 - A clerk can turn down any open request, which sends "No answer" to each question.
-- An employee is mailed when they're asked about, when their record is added while a request waits, and when a change cancels their consent. An outsider is mailed when a response is released. Each mail has a link, and no facts.
+- An employee is mailed when they're asked about, when their record is added while a request waits, and when a change cancels their consent. An outsider is mailed when a response is released. Each mail has a link, and no facts. A hold stops no mail.

@@ -18,6 +18,8 @@ These are proved of every mutation, and are also checked on every save (`State.r
 - Only the employee can allow an answer, and changing a fact cancels their consent to every answer about it.
 - Only a clerk changes the facts, and never their own. Only a clerk sets someone else's name, and only an admin the employer's.
 - Only a clerk releases a response, and not one that's about them or that they asked for. It goes to whoever asked, and only if the request hasn't been withdrawn or expired.
+- A response is all "No answer" if the employee's account or the sender's is disabled.
+- No request takes its mailbox over 20 in any 24 hours, whatever became of the others.
 - A request has the time at which it was sent, expires 30 days later, and never asks twice about one fact. It's never reworded, and only its sender withdraws it.
 - A copy has the time of its release, and is never changed or removed.
 
@@ -25,16 +27,18 @@ These are proved of particular calls.
 - Unless a response is all silence, it has the question and the answer that the employee previewed when they last chose, however their record was edited in between (src/previewed.stet).
 - A choice decides one question of one request, and leaves the employee's other choices as they were (src/consent.stet).
 - A request gives its sender's address as it is on their account (src/asking.stet).
-- A release waits for every choice, and saves the draft that the clerk saw. Turning a request down saves only silence (src/desk.stet).
-- An employee can choose any option that they're shown for an open request, and it's saved. One that tells less than they've allowed is accepted even if their screen doesn't show that earlier choice yet. Once they've chosen every answer, an uninvolved clerk can release it (src/accepted.stet).
+- A release waits for every choice and for both accounts to be enabled, and saves the draft that the clerk saw. Turning a request down saves only silence (src/desk.stet).
+- An employee can choose any option that they're shown for an open request, and it's saved. One that tells less than they've allowed is accepted even if their screen doesn't show that earlier choice yet. Once they've chosen every answer, an uninvolved clerk can release it, unless either party is disabled (src/accepted.stet).
 - A new record goes to an account that already exists only if the clerk says that it's the same person (src/employees.stet).
 - What an outsider gets by listing, opening, sending or withdrawing requests doesn't depend on anyone else's record, on the choices in it, or on whether there is one. That includes refusals, and trying the employees' calls (src/secrecy.stet).
+- Nor does what they get from those four calls depend on whether the employee is disabled. Sending and withdrawing ignore every other account, and listing and opening read only tables that disabling leaves alone (src/secrecy.stet, src/people.stet).
 
 These are proved of single functions.
 - Pay and start dates are compared exactly, and one that equals its minimum meets it. A title gets a yes just when it has the same words in the same order, apart from capitals, once its typography has been made plain. That step keeps every visible character but apostrophes and dashes. Stet's Unicode library decides what's a word, a capital or visible.
 - An exact answer is the title, the date or the pay on the record, to the cent. A question's words name the minimum that's compared, and a yes is worded as Yes. share/wording.stet says how values and questions read.
 - Silence holds nothing, a yes or no depends only on the comparison, and an answer about one fact doesn't depend on the other two.
 - A preview always offers silence and the exact value, and offers a yes or no just when there's a minimum. A change to the facts leaves standing every choice of silence, and every choice about an unchanged fact.
+- An address's mailbox is that address without its +tag, with its capitals folded by Stet's Unicode library (src/mailbox.stet).
 - Only its employee or a clerk can open a record. Only they or the outsider who was told can open a copy, and they get it as it was saved.
 - src/access.stet gives an outsider only the requests that they sent, an employee only those about them, and only a clerk the queue.
 
@@ -42,29 +46,34 @@ Where the proofs stop:
 - They trust Stet's store and sign-in, and say nothing of a call that panics, or of how long one takes.
 - The rules cover this build's changes. Rows that an earlier build saved aren't checked again.
 - They end at what the server sends and is sent. They don't cover the page's drawing, or mail.
-- The compiler checks that only `consent.choose` calls `Record.decide`. Any other way to add a choice would have to be written in src/record.stet, and would need its own proof about previews.
+- A query that needs the accounts runs inside `read_with_accounts`, which a proof can't see through. So for the desk, the employee's lists and the counts, they cover the function that the query runs there.
+ `consent.choose` calls `Record.decide`. Any other way to add a choice would have to be written in src/record.stet, and would need its own proof about previews.
 
 ## What's only tested
 - That each screen shows what the server sent, and sends back the preview or the draft that it showed.
-- That every query gets its requests from src/access.stet, and that lists leave none out.
+- That every query gets its requests from src/access.stet, and that lists leave none out, apart from a disabled sender's.
+- Which of a disabled sender's requests an employee still lists and counts, and how the desk lists, counts and explains a hold.
 - That the calls for accounts, the letterhead and clerks give an outsider nothing from the records, and that mail and the log hold no facts.
 - That a request or a record holds what was typed, and that valid calls other than choosing and releasing are accepted.
 - That a new employee's record goes to the account that's invited at their address. The rules take a record's account to be its employee.
 - That a curly apostrophe, another dash or an unseen character changes no answer about a title.
-- The limits on asking, accounts, who is mailed, and crashes.
+- The limits on asking other than the daily one, accounts, who is mailed, and crashes.
 - Whole histories, which src/model.tests compares with a plain model.
-- Four races of three calls each. Each is tried in all six orders with four gaps between the calls, which comes to over 300 runs in `stet test --thorough` (src/racing.tests).
+- Six races of three calls each. Each is tried in all six orders with four gaps between the calls (src/racing.tests).
 
 ## What it doesn't stop
 - Clerks see everyone's pay, and are trusted to enter the facts truly.
 - The rules go by account, and not by person. So any clerk can vouch for themselves under a second address, and an admin who makes a second account a clerk can use it on their own record. Any admin can demote or disable another.
 - An outsider may guess something from how long a response takes. A request that's turned down at once suggests that there's no such employee.
 - A few yes or no answers can add up to a figure. An employee is reminded only of those that the same account was given.
-- The harms that are listed under NOTES.md's open questions.
+- The daily limit joins only addresses that differ in capitals or a +tag. Other aliases, such as extra dots or a second domain, and other mailboxes count separately. So someone with many can still flood an employee, until a clerk disables each account.
+- No request is ever removed, and the desk and the employee's list load all of theirs at once. Turning down a disabled sender's request gives it a response, which puts it back in the employee's list, so leave a flood to expire.
+- A response can name someone other than the employee, if the clerk passes the warning. So a friend can lend an applicant their pay.
+- If a clerk wrongly says that an old account is a new hire's, each can read the other's pay.
 
 ## Finding your way
 - share/ has the questions, the comparisons and the answers, as pure functions.
-- src/ is the server. state.stet has the tables and their rules, and access.stet says who may see what. asking.stet is the outsider's side, consent.stet the employee's, and desk.stet, employees.stet and copies.stet the clerk's. previewed.stet, accepted.stet and secrecy.stet hold only proofs.
+- src/ is the server. state.stet has the tables and their rules, and access.stet says who may see what. asking.stet is the outsider's side, consent.stet the employee's, and desk.stet, employees.stet and copies.stet the clerk's. holds.stet says when a request is on hold, and mailbox.stet who shares a daily limit. previewed.stet, accepted.stet and secrecy.stet hold only proofs.
 - site/ is the page, which starts in site/src/app.stet. It uses Stet's look, data tables, dialogs, toasts, tabs, menus and icons. It leaves out the combobox for picking an employee, since its suggestions would tell outsiders who works here. It leaves out tooltips because the hints are always on show, and shortcuts because a release shouldn't be one keystroke.
 
 ## Putting it online
