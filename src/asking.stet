@@ -136,7 +136,7 @@ fn check_may_ask(db: State, user: User, inquiry: Inquiry) {
 
   if db.count_sent_after(inquiry.asker.email, now - 24h) >= max_requests_a_day {
     fail calls.invalid(
-      "You can send {max_requests_a_day} requests a day from one mailbox. Please try again tomorrow."
+      "Your mailbox can send {max_requests_a_day} requests a day. Please try again tomorrow."
     )
   }
 }

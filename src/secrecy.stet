@@ -115,7 +115,7 @@ pub fn asking_hides_records(
   swap.apply(edit db)
   listed_after = outcome(() => asking.list(user, db, tx.now))
 
-  // The limits on asking are worked out from this list.
+  // Whether they already have a request waiting is worked out from this list.
   prove identical(listed_before, listed_after)
   (after, saved_after) = dry_run(db, tx, (rows, change) => new.save(user, edit rows, edit change))
   prove (before is :replied(_)) == (after is :replied(_))
