@@ -38,9 +38,18 @@ The rules:
 13. Nothing but "No answer" is released while the employee's account or the sender's is disabled.
 14. Nothing that an outsider is shown of their requests depends on whether the employee is disabled.
 15. No mailbox sends more than 20 requests in any 24 hours.
+16. No response that's released after someone has left gives their title or pay as current, or says that either meets a minimum.
+17. An outsider is told only the answer that the employee previewed, however much time passes before release.
+18. Until someone has left, only an allowed answer about their end date shows an outsider anything of it.
+19. Leaving cancels consent to title and pay at once, and so does becoming current again. A canceled consent never comes back.
+20. An end date is never before the start date.
 
 ## Other rules
 - Pay is a year's pay in dollars, before tax. A monthly minimum is multiplied by 12, so nothing is rounded.
+- An end date is optional, and is the last day of employment. Someone has left once that day is over, in UTC.
+- An end date meets a minimum that's on or before it. Having none meets any minimum, and reads "Open-ended". The form's "Today", "In 6 months" and "In 1 year" fill in fixed dates by the outsider's own calendar, as those for a start date do.
+- A leaver's title and pay meet no minimum, and their exact values begin with "Formerly". A change to the end date cancels consent to those two only if it changes whether they've left.
+- Leaving changes no account or role. A leaver is listed under "Left" in Employees, and marked in People and on the clerk's screen for a request.
 - An outsider has one request waiting about an address at a time, and can't ask about their own address.
 - Two senders share a mailbox if their addresses match, apart from capitals in any script, once everything from the first + up to the @ is dropped. They share only the daily limit, which counts withdrawn requests and those from disabled accounts too. Each address is shown in full.
 - An open request is on hold while either party is disabled. It can't be released, but it can be turned down or withdrawn, its choices can be changed or canceled, and it expires on its date. Once both are enabled, the choices that still stand can be released.
@@ -52,3 +61,4 @@ The rules:
 - Removing a record also removes the employee's choices, and they no longer see the requests about them. It's how a mistyped address is put right.
 - A clerk can turn down any open request, which sends "No answer" to each question.
 - An employee is mailed when they're asked about, when their record is added while a request waits, and when a change cancels their consent. An outsider is mailed when a response is released. Each mail has a link, and no facts. A hold stops no mail.
+- When a last day runs out, the employee is mailed within an hour, or when the server next starts, once for each open request that lost a consent. If they've already chosen those answers again by then, there's nothing to ask, and they aren't mailed.
