@@ -9,8 +9,10 @@ pub type Name = Text
 pub type Title = Text
   where not it.is_blank() and it.char_count() <= 100, "Enter a job title of up to 100 characters."
 
-// `pay` is a year's pay, before tax.
-pub data Facts { title: Title, start_date: Date, pay: Dollars }
+// `pay` is a year's pay, before tax. `end_date` is their last day of employment, past or future.
+pub data Facts { title: Title, start_date: Date, pay: Dollars, end_date: Date? = none }
+  where end_date is not some(last_day) or start_date <= last_day,
+    "The end date can't be before the start date."
 
 pub table Topic | label: Str   | noun: Str {
   title         | "Job title"  | "job title"

@@ -1,7 +1,7 @@
 import test_tabs { css }
 import server/scenarios { TestClient, anonymous, checkpoint }
 import ../share/dollars { usd }
-import ../share/facts { Topic, day, usual_facts }
+import ../share/facts { Topic, day, ending_on, usual_facts }
 import ./account { joined, mailed_code, signed_in }
 import ./consent { Cast, allow, asked_about_eve, preview_of }
 import ./desk { ready_for_release, releasing }
@@ -257,5 +257,82 @@ test "a released answer isn't at stake, and outlasts its record" with test_tabs 
     expect tab.is_visible("There are no records yet.")
     tab.visit("/desk/{id}")
     expect tab.texts(css(".lines dd")) == ["Site Engineer", "No answer", "Yes"]
+  })
+}
+
+// ## The end date
+
+const out_of_order = "The end date can't be before the start date."
+
+test "a clerk sets, changes and clears an end date, which is never before the start"
+    with test_tabs {
+  play(() => {
+    clerk = signed_in("admin")
+    eve = hired(clerk, "eve")
+    tab = clerk.open_tab("/employees/{id_of(clerk, "eve")}")
+    tab.type("End date", "2021-06-13")
+    tab.click("Save")
+    expect tab.is_visible(out_of_order)
+      and eve.send(Server.consent.overview()).facts == usual_facts()
+
+    for last_day in ["2027-06-30", "2021-06-14"] {
+      tab.type("End date", last_day)
+      tab.click("Save")
+      expect eve.send(Server.consent.overview()).facts == ending_on(last_day)
+    }
+
+    tab.reload()
+    expect tab.value("End date") == "2021-06-14"
+    tab.type("Start date", "2021-06-15")
+    tab.click("Save")
+    expect tab.is_visible(out_of_order)
+    expect eve.send(Server.consent.overview()).facts == ending_on("2021-06-14")
+
+    tab.type("Start date", "2021-06-14")
+    tab.type("End date", "")
+    tab.click("Save")
+    expect eve.send(Server.consent.overview()).facts == usual_facts()
+  })
+}
+
+test "a new record can have an end date, but not one before its start" with test_tabs {
+  play(() => {
+    tab = signed_in("admin").open_tab("/employees")
+    tab.click("Add an employee")
+    tab.type("Full name", "Eve Marsh")
+    tab.type("Email", "eve@example.com")
+    tab.type("Job title", "Site Engineer")
+    tab.type("Start date", "2021-06-14")
+    tab.type("Pay per year", "84,000")
+    tab.type("End date", "2021-06-13")
+    tab.click("Add")
+    expect tab.has_text(css("dialog"), out_of_order)
+    tab.type("End date", "2027-06-30")
+    tab.click("Add")
+    tab.click("Eve Marsh")
+    expect tab.value("End date") == "2027-06-30"
+  })
+}
+
+test "the server refuses an end date before the start, even if the page doesn't" {
+  play(() => {
+    clerk = signed_in("admin")
+    var call = clerk.new_call(Server.employees.add("Eve", address("eve"), ending_on("2027-06-30")))
+    call.body = call.body.replace("2027-06-30", "2021-06-13")
+    reply = call.send()
+    expect reply.status() == 400 and reply.contains(out_of_order)
+    expect clerk.send(Server.employees.list()).is_empty()
+  })
+}
+
+test "a clerk can't set or clear their own end date" {
+  (saved, wanted) =
+    each((usual_facts(), ending_on("2027-06-30")), (ending_on("2021-06-14"), usual_facts()))
+  play(() => {
+    admin = signed_in("admin")
+    eve = hired(admin, "eve")
+    admin.send(Server.people.set_role(id_of(admin, "eve"), :clerk))
+    change_eves_facts(admin, saved)
+    expect change_eves_facts(eve, wanted) fails e and e.message.contains("another clerk")
   })
 }

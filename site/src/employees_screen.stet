@@ -80,6 +80,12 @@ view NewEmployeeDialog(on.close) {
         required
         autocomplete="off"
       />
+      <Field
+        label="End date"
+        hint="Their last day of employment. Leave it blank if there's none."
+        name="end_date"
+        type="date"
+      />
       <footer>
         <button type="button" on.click={on.close()}>"Cancel"</button>
         <button class="primary">"Add"</button>

@@ -76,6 +76,13 @@ view RecordForm(folder: Folder, cases: List<Case>) {
       required
       readonly={@is_locked}
     />
+    <Field
+      label="End date"
+      hint="Their last day of employment. Leave it blank if there's none."
+      type="date"
+      value={edit @draft.facts.end_date}
+      readonly={@is_locked}
+    />
     if @at_stake > 0 {
       <p class="alert warning" role="status">
         "Saving this cancels their consent to {@at_stake.with_noun("answer", "answers")}, and they'll have to choose again."
