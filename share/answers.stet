@@ -68,9 +68,10 @@ pub proof fn gives_away_no_more(question: Question, one: Facts, other: Facts, ch
     answer(question, one, :yes_or_no) == answer(question, other, :yes_or_no)
   }
 
-  // An answer about one fact says nothing of the other two.
+  // An answer about one fact says nothing of the others.
   spec is_same_answer = answer(question, one, choice) == answer(question, other, choice)
   claim if question is :title(_) and one.title == other.title { is_same_answer }
   claim if question is :start_date(_) and one.start_date == other.start_date { is_same_answer }
   claim if question is :pay(_) and one.pay == other.pay { is_same_answer }
+  claim if question is :end_date(_) and one.end_date == other.end_date { is_same_answer }
 }

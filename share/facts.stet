@@ -18,6 +18,7 @@ pub table Topic | label: Str   | noun: Str {
   title         | "Job title"  | "job title"
   start_date    | "Start date" | "start date"
   pay           | "Pay"        | "pay"
+  end_date      | "End date"   | "end date"
 }
 
 pub fn Facts.agrees_with(self, other: Facts, topic: Topic) -> Bool {
@@ -25,6 +26,7 @@ pub fn Facts.agrees_with(self, other: Facts, topic: Topic) -> Bool {
     :title => @title == other.title
     :start_date => @start_date == other.start_date
     :pay => @pay == other.pay
+    :end_date => @end_date == other.end_date
   }
 }
 
@@ -34,6 +36,7 @@ pub fn Facts.written(self, topic: Topic) -> Text {
     :title => @title
     :start_date => written_date(@start_date)
     :pay => "{@pay} a year"
+    :end_date => @end_date.map(written_date) else "Open-ended"
   }
 }
 

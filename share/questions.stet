@@ -13,18 +13,23 @@ pub table Period | in_a_year: Int {
 pub data MinimumPay { amount: Dollars, period: Period }
 
 // Each case holds the minimum to be met, if the outsider named one.
-pub type Question = title(expected: Title?) | start_date(latest: Date?) | pay(least: MinimumPay?)
+pub type Question =
+  | title(expected: Title?)
+  | start_date(latest: Date?)
+  | pay(least: MinimumPay?)
+  | end_date(earliest: Date?)
 
 pub fn Question.topic(self) -> Topic {
   match self {
     :title(_) => :title
     :start_date(_) => :start_date
     :pay(_) => :pay
+    :end_date(_) => :end_date
   }
 }
 
 pub fn Question.has_minimum(self) -> Bool {
-  self is :title(some(_)) | :start_date(some(_)) | :pay(some(_))
+  self is :title(some(_)) | :start_date(some(_)) | :pay(some(_)) | :end_date(some(_))
 }
 
 pub fn Question.written(self) -> Text {
@@ -35,6 +40,9 @@ pub fn Question.written(self) -> Text {
     :start_date(some(latest)) => "Is their start date on or before {written_date(latest)}?"
     :pay(none) => "What is their pay, before tax?"
     :pay(some(least)) => "Is their pay at least {least.amount} a {least.period.name}, before tax?"
+    :end_date(none) => "What is their end date?"
+    :end_date(some(earliest)) =>
+      "Does their employment last until at least {written_date(earliest)}?"
   }
 }
 
@@ -47,6 +55,8 @@ pub fn Question.is_met_by(self, facts: Facts) -> Bool? {
       result == (facts.pay.cents >= 12 * amount.cents)
     :start_date(some(latest)) => result == (facts.start_date == latest or facts.start_date < latest)
     :title(some(expected)) => result == are_same_title(facts.title, expected)
+    :end_date(some(earliest)) =>
+      result == not (facts.end_date is some(last_day) and last_day < earliest)
     else => result is none
   }
 
@@ -57,6 +67,8 @@ pub fn Question.is_met_by(self, facts: Facts) -> Bool? {
     :title(expected) => spelling.key(facts.title) == spelling.key(try expected)
     :start_date(latest) => facts.start_date <= try latest
     :pay(least) => facts.pay.cents >= (try least).cents_a_year()
+    :end_date(none) => none
+    :end_date(some(earliest)) => facts.end_date is not some(last_day) or last_day >= earliest
   }
 }
 

@@ -10,6 +10,8 @@ pub spec fn value_asked_for(question: Question, facts: Facts) -> [u8] {
     :title(_) => facts.title.bytes
     :start_date(_) => of_date(facts.start_date)
     :pay(_) => of_cents(facts.pay.cents) + " a year".bytes
+    :end_date(_) if facts.end_date is some(last_day) => of_date(last_day)
+    :end_date(_) => "Open-ended".bytes
   }
 }
 
@@ -26,6 +28,9 @@ pub spec fn of_question(question: Question) -> [u8] {
       "Is their pay at least ".bytes + of_cents(amount.cents) + " a year, before tax?".bytes
     :pay(some(MinimumPay { amount, period: :month })) =>
       "Is their pay at least ".bytes + of_cents(amount.cents) + " a month, before tax?".bytes
+    :end_date(none) => "What is their end date?".bytes
+    :end_date(some(earliest)) =>
+      "Does their employment last until at least ".bytes + of_date(earliest) + "?".bytes
   }
 }
 

@@ -54,6 +54,7 @@ pub data RequestForm {
   latest_start: Date? = none,
   least_pay: Dollars? = none,
   period: Period = :year,
+  earliest_end: Date? = none,
 }
 
 fn RequestForm.questions(self) -> List<Question> {
@@ -61,6 +62,7 @@ fn RequestForm.questions(self) -> List<Question> {
     :title => Question.title(@expected_title)
     :start_date => Question.start_date(@latest_start)
     :pay => Question.pay(@least_pay.map(amount => MinimumPay { amount, period: @period }))
+    :end_date => Question.end_date(@earliest_end)
   })
 }
 

@@ -10,7 +10,7 @@ import ./racing { each_start }
 
 with scenarios
 
-// Asks all three questions. The usual facts just meet both minimums.
+// Asks about all but the end date. The usual facts just meet both minimums.
 pub fn form_about(name: Str) -> RequestForm {
   RequestForm {
     kind: :landlord,
@@ -181,6 +181,28 @@ test "a lender asks two questions, and then withdraws them" with test_tabs {
 
     tab.click("Ask about an employee")
     expect tab.value("Your company") == "Tern Bank" and tab.value("You are a") == "lender"
+  })
+}
+
+test "a lender asks about the end date, which comes last" with test_tabs {
+  (button, question) = each<(Text?, Text)>(
+    (none, "What is their end date?"),
+    ("Today", "Does their employment last until at least March 1, 2027?"),
+    ("In 6 months", "Does their employment last until at least September 1, 2027?"),
+    ("In 1 year", "Does their employment last until at least March 1, 2028?"),
+  )
+  play(() => {
+    tab = joined("lou").open_tab("/ask")
+    tab.type("Employee's name", "Eve Marsh")
+    tab.type("Employee's work email", "eve@example.com")
+    tab.type("What it's for", "A car loan")
+    tab.type("Your company", "Tern Bank")
+    expect tab.texts(css(".topic")) == ["Job title", "Start date", "Pay", "End date"]
+    tab.click("End date")
+    tab.click("Pay")
+    if button is some(label) { tab.click(label) }
+    tab.click("Send the request")
+    expect tab.texts(css("main li")) == ["What is their pay, before tax?", question]
   })
 }
 

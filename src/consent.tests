@@ -1,8 +1,10 @@
 import calls { Edit }
 import test_tabs { css }
+import time { Date }
 import server/scenarios { TestClient, becomes_true, wait }
+import ../share/facts { day, ending_on, usual_facts }
 import ./account { joined, signed_in }
-import ./asking { ask_about }
+import ./asking { RequestForm, ask_about, form_about }
 import ./desk { ready_for_release, releasing, turning_down }
 import ./employees { Details, change_eves_facts, hired, with_pay }
 import ./main { play }
@@ -12,7 +14,7 @@ import ./racing { each_start }
 
 with scenarios
 
-// Lou, a landlord, has asked all three questions about Eve.
+// Lou, a landlord, has asked about Eve's title, start date and pay.
 pub type Cast { pub clerk: TestClient, pub eve: TestClient, pub lou: TestClient, pub id: Text }
 
 pub fn asked_about_eve() -> Cast {
@@ -112,7 +114,7 @@ test "a disabled sender's request is listed just if it has a response or a choic
       :one_consent | :canceled_consent => allow(eve, id, :pay, :exact)
       :one_silence => allow(eve, id, :title, :nothing)
       :everything => {
-        for topic in Topic.all { allow(eve, id, topic, :exact) }
+        for topic in form_about("eve").topics { allow(eve, id, topic, :exact) }
       }
     }
 
@@ -166,7 +168,8 @@ test "an employee chooses each answer, and the outsider reads what the draft sho
   play(() => {
     Cast { clerk, eve, lou, id } = asked_about_eve()
     (tab, lous_tab) = (eve.open_tab("/about-me"), lou.open_tab("/requests/{id}"))
-    expect tab.texts(css(".facts dd")) == ["Site Engineer", "June 14, 2021", "$84,000 a year"]
+    expect tab.texts(css(".facts dd"))
+      == ["Site Engineer", "June 14, 2021", "$84,000 a year", "Open-ended"]
     expect tab.is_visible("3 answers to choose")
       and tab.is_visible("Nobody has been told anything about you.")
 
@@ -197,6 +200,25 @@ test "an employee chooses each answer, and the outsider reads what the draft sho
     expect becomes_true(15s, () => lous_tab.texts(css(".lines dd")) == chosen)
     expect lous_tab.has_text(css(".signature"), "Released by Admin on Mar 1, 2027")
     expect becomes_true(15s, () => tab.texts(css(".paper")) == lous_tab.texts(css(".paper")))
+  })
+}
+
+test "an employee previews each answer about their end date, or about having none" with test_tabs {
+  (facts, earliest_end, previews) = each<(Facts, Date?, List<Text>)>(
+    (ending_on("2027-06-30"), day("2027-06-30"), ["Yes: June 30, 2027", "Yes", "No answer"]),
+    (ending_on("2027-06-30"), day("2027-07-01"), ["No: June 30, 2027", "No", "No answer"]),
+    (ending_on("2027-06-30"), none, ["June 30, 2027", "No answer"]),
+    (usual_facts(), day("2027-06-30"), ["Yes: Open-ended", "Yes", "No answer"]),
+    (usual_facts(), day("2027-07-01"), ["Yes: Open-ended", "Yes", "No answer"]),
+    (usual_facts(), none, ["Open-ended", "No answer"]),
+  )
+  play(() => {
+    clerk = signed_in("admin")
+    eve = hired(clerk, "eve")
+    change_eves_facts(clerk, facts)
+    form = RequestForm { ..form_about("eve"), topics: [:end_date], earliest_end }
+    tab = eve.open_tab("/about-me/{joined("lou").send(Server.asking.ask(form))}")
+    expect tab.texts(css(".option .answer")) == previews
   })
 }
 

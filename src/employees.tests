@@ -151,8 +151,9 @@ test "an invitation can't be deleted from under a record" {
 
 // ## Changing the facts
 
-fn canceled_topics(employee: TestClient, id: Str) -> List<Topic> {
-  Topic.all.filter(topic => preview_of(employee, id, topic).decision?.is_canceled == true)
+pub fn canceled_topics(employee: TestClient, id: Str) -> List<Topic> {
+  previews = employee.send(Server.consent.review(id)).previews
+  previews.filter(it => it.decision?.is_canceled == true).map(it => it.topic)
 }
 
 test "a change cancels the consent for that fact alone, and changing it back doesn't restore it" {

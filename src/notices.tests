@@ -1,7 +1,7 @@
 import server/scenarios { TestClient, checkpoint, last_as_reply, wait }
-import ../share/facts { Topic, usual_facts }
+import ../share/facts { usual_facts }
 import ./account { joined, signed_in }
-import ./asking { ask_about }
+import ./asking { ask_about, form_about }
 import ./consent { Cast, allow }
 import ./desk { ready_for_release, releasing, turning_down }
 import ./employees { address, change_eves_facts, remove_eves_record, with_pay }
@@ -74,7 +74,7 @@ test "an employee is mailed just when a request comes to need their choice" (ste
         (:add_or_remove_record, _) if has_record => remove_eves_record(clerk)
         (:add_or_remove_record, _) => add_eves_record(clerk)
         (:allow_all, some(id)) if has_record => {
-          for topic in Topic.all { allow(eve, id, topic, :exact) }
+          for topic in form_about("eve").topics { allow(eve, id, topic, :exact) }
         }
         (:raise_pay, _) if has_record => change_eves_facts(clerk, with_pay("{90_000 + turn}"))
         else => {}

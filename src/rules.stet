@@ -26,6 +26,7 @@ pub fn has_no_stale_consent(before: Record?, after: Record?) -> Bool {
       :title => was.facts.title == now.facts.title
       :start_date => was.facts.start_date == now.facts.start_date
       :pay => was.facts.pay == now.facts.pay
+      :end_date => was.facts.end_date == now.facts.end_date
     }
   })
 }

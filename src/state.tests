@@ -2,7 +2,7 @@
 // would notice if a rule were weakened or removed.
 import ../share/dollars { usd }
 import ../share/answers { Answer, Choice, Line }
-import ../share/facts { Facts, Topic, usual_facts }
+import ../share/facts { Facts, Topic, ending_on, usual_facts }
 import ../share/questions { pay_of_at_least }
 import ./record { Decision, set_decisions }
 import ./request { Asker, Inquiry }
@@ -175,6 +175,19 @@ test "changing a fact cancels the consent to answers about it" {
     each(Facts { ..usual_facts(), pay: usd("90,000") }, Facts { ..usual_facts(), title: "Chief" })
   expect broken_rule("cal", :clerk, db => edit_record(edit db, record => { record.facts = facts }))
     == "changing a fact cancels the consent to answers about it"
+}
+
+test "changing the end date cancels the consent to answers about it" {
+  var before = sample_state(), record = eves_record()
+  record.decide(decision(:end_date, :yes_or_no))
+  before.records.put(eves_address, Private("eve", record))
+  record.facts = ending_on("2027-06-30")
+  expect broken_rule_from(
+    before,
+    "cal",
+    :clerk,
+    db => db.records.put(eves_address, Private("eve", record)),
+  ) == "changing a fact cancels the consent to answers about it"
 }
 
 test "a record never passes to someone else" {

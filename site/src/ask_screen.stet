@@ -101,6 +101,7 @@ view QuestionFields() {
         </label>
       </div>
     </TopicBox>
+    <TopicBox topic={:end_date}><EarliestEndField/></TopicBox>
   </fieldset>
 }
 
@@ -116,25 +117,35 @@ view TopicBox(topic: Topic, children: view()) {
   </div>
 }
 
-table Service | months: Int | label: Str {
-  half_year   | 6           | "6 months ago"
-  one_year    | 12          | "1 year ago"
-  two_years   | 24          | "2 years ago"
-}
-
 view LatestStartField() {
   var latest: Date? = none
 
   <Field label="Started on or before" name="latest_start" type="date" value={edit @latest}/>
   <div class="row">
-    for service in Service.all {
-      <button
-        type="button"
-        class="small"
-        on.click={@latest = locale.local_date(Clock.now())?.plus_months(-service.months)}
-      >
-        {service.label}
-      </button>
-    }
+    <DateButton label="6 months ago" months={-6} date={edit @latest}/>
+    <DateButton label="1 year ago" months={-12} date={edit @latest}/>
+    <DateButton label="2 years ago" months={-24} date={edit @latest}/>
   </div>
+}
+
+view EarliestEndField() {
+  var earliest: Date? = none
+
+  <Field label="Lasts until at least" name="earliest_end" type="date" value={edit @earliest}/>
+  <div class="row">
+    <DateButton label="Today" months={0} date={edit @earliest}/>
+    <DateButton label="In 6 months" months={6} date={edit @earliest}/>
+    <DateButton label="In 1 year" months={12} date={edit @earliest}/>
+  </div>
+}
+
+// Fills in the date that's this many months from today.
+view DateButton(label: Str, months: Int, edit date: Date?) {
+  <button
+    type="button"
+    class="small"
+    on.click={@date = locale.local_date(Clock.now())?.plus_months(months)}
+  >
+    {label}
+  </button>
 }

@@ -17,7 +17,7 @@ pub view HowItWorks() {
   <ol class="steps">
     <li>
       <strong>"A landlord or lender asks"</strong>
-      "about a job title, a start date or pay, and may name a minimum."
+      "about a job title, a start date, pay or an end date, and may name a minimum."
     </li>
     <li>
       <strong>"The employee chooses"</strong>
