@@ -21,7 +21,25 @@ pub table Topic | label: Str   | noun: Str {
   end_date      | "End date"   | "end date"
 }
 
-pub fn Facts.agrees_with(self, other: Facts, topic: Topic) -> Bool {
+// Whether this fact stops being current when someone leaves.
+pub fn Topic.ends_with_job(self) -> Bool { self is :title | :pay }
+
+pub fn Facts.has_left(self, now: Moment) -> Bool {
+  // The rules and the code both call this, so only this claim would notice a mistake in it.
+  claim if 0 < time.date(now).year < 9999 {
+    result == (@end_date is some(last_day) and now >= last_day.start_of_day() + 24h)
+  }
+
+  @end_date is some(last_day) and last_day < time.date(now)
+}
+
+// Whether a consent to answers about this topic would outlast a change to `other`, made `now`.
+pub fn Facts.agrees_with(self, other: Facts, topic: Topic, now: Moment) -> Bool {
+  if topic.ends_with_job() and @has_left(now) != other.has_left(now) { return false }
+  @has_same_value(other, topic)
+}
+
+pub fn Facts.has_same_value(self, other: Facts, topic: Topic) -> Bool {
   match topic {
     :title => @title == other.title
     :start_date => @start_date == other.start_date

@@ -102,7 +102,7 @@ pub fn release_is_accepted(edit db: State, edit tx: Tx, staff: Staff, id: Str) -
   }
 
   is_chosen = request.inquiry.questions.all(
-    question => employee.record.decision(id, question.topic())?.is_canceled == false
+    question => employee.record.decision(id, question.topic(), tx.now)?.is_canceled == false
   )
   if not is_chosen { return true }
 

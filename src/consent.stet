@@ -23,7 +23,7 @@ pub data Preview {
   decision: Decision?,
 }
 
-fn Preview.new(request_id: Str, question: Question, record: Record) -> Preview {
+fn Preview.new(request_id: Str, question: Question, record: Record, now: Moment) -> Preview {
   claim every option in result.options {
     option.answer == answers.answer(question, record.facts, option.choice)
   }
@@ -40,7 +40,7 @@ fn Preview.new(request_id: Str, question: Question, record: Record) -> Preview {
     question: question.written(),
     options: answers.choices_for(question)
       .map(choice => Option { choice, answer: answers.answer(question, record.facts, choice) }),
-    decision: record.decision(request_id, question.topic()),
+    decision: record.decision(request_id, question.topic(), now),
   }
 }
 
@@ -69,8 +69,8 @@ fn Review.new(
     id,
     inquiry: request.inquiry,
     status: db.status(id, request, now),
-    previews: request.inquiry.questions.map(question => Preview(id, question, record)),
-    draft: response.draft(id, request.inquiry.questions, record),
+    previews: request.inquiry.questions.map(question => Preview(id, question, record, now)),
+    draft: response.draft(id, request.inquiry.questions, record, now),
     letter: access.letter(db, user, id),
   }
 }
@@ -122,6 +122,7 @@ export mutation choose(
         topic: seen.value.topic,
         choice,
         decided_at: tx.now,
+        had_left: saved.facts.has_left(tx.now),
       })
   }
 
@@ -144,7 +145,7 @@ export mutation choose(
     else fail calls.invalid("That question wasn't asked.")
 
   // Someone who is taking back a slip of the finger may not have seen it saved yet.
-  var current = Preview(request_id, question, own.record)
+  var current = Preview(request_id, question, own.record, tx.now)
   if current.allows_more_than(choice) { current.decision = seen.value.decision }
   seen.check_unchanged(
     current,
@@ -155,7 +156,8 @@ export mutation choose(
   }
 
   var record = copy own.record
-  record.decide(Decision { request_id, topic, choice, decided_at: tx.now })
+  had_left = record.facts.has_left(tx.now)
+  record.decide(Decision { request_id, topic, choice, decided_at: tx.now, had_left })
   db.records.put(own.email, Private(own.id, record))
 }
 

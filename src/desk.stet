@@ -55,7 +55,7 @@ fn Case.new(
   now: Moment,
 ) -> Case {
   employee = access.employee_asked_about(db, User.of_staff(staff), request)
-  draft = response.draft(id, request.inquiry.questions, employee?.record)
+  draft = response.draft(id, request.inquiry.questions, employee?.record, now)
   hold = holds.find(db, accounts, request)
   Case {
     id,
@@ -116,6 +116,7 @@ export mutation release(staff: Staff, edit db: State, edit tx: Tx, seen: Seen<Ca
         seen.value.id,
         asked.inquiry.questions,
         access.employee_asked_about(db, User.of_staff(staff), asked)?.record,
+        tx.now,
       )
   }
 
@@ -137,7 +138,13 @@ export mutation release(staff: Staff, edit db: State, edit tx: Tx, seen: Seen<Ca
   }
 
   spec record = access.employee_asked_about(db, User.of_staff(staff), request)?.record
-  prove rules.is_allowed(case.draft.map(it => it.line), case.id, request.inquiry.questions, record)
+  prove rules.is_allowed(
+    case.draft.map(it => it.line),
+    case.id,
+    request.inquiry.questions,
+    record,
+    tx.now,
+  )
   send(edit db, edit tx, case.id, request, case.draft.map(it => it.line))
 }
 

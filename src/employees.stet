@@ -3,7 +3,7 @@ import calls { Edit, Seen }
 import email { Email }
 import fields
 import time { Date }
-import server/backend { After, Staff, Tx, User }
+import server/backend { After, Now, Staff, Tx, User }
 import server/members
 import server/password_reset
 import server/private_rows { Private }
@@ -96,9 +96,17 @@ pub data Details { name: Name, facts: Facts }
 
 fn Details.new(record: Record) -> Details { Details { name: record.name, facts: record.facts } }
 
-pub data Folder { id: Text, email: Text, details: Details, updated_at: Moment, may_edit: Bool }
+// `today` is the server's date, by which the page tells what a new end date would cancel.
+pub data Folder {
+  id: Text,
+  email: Text,
+  details: Details,
+  updated_at: Moment,
+  may_edit: Bool,
+  today: Date,
+}
 
-export query one(staff: Staff, db: State, id: Text) -> Folder {
+export query one(staff: Staff, db: State, now: Now, id: Text) -> Folder {
   employee = access.employee(db, staff, id)
   Folder {
     id,
@@ -106,6 +114,7 @@ export query one(staff: Staff, db: State, id: Text) -> Folder {
     details: Details(employee.record),
     updated_at: employee.record.updated_at,
     may_edit: access.may_keep_record(staff.id, id),
+    today: time.date(now),
   }
 }
 
@@ -124,7 +133,7 @@ export mutation update(
   var record = copy employee.record
   record.name = details.name
   record.updated_at = tx.now
-  record.change_facts(details.facts)
+  record.change_facts(details.facts, tx.now)
   db.records.put(employee.email, Private(employee.id, record))
   tell_of_cancellations(db, edit tx, employee, record)
   details

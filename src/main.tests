@@ -1,5 +1,6 @@
 // Scenes run the real main on a simulated network, disk and clock.
 import server/scenarios
+import ../share/facts { moment }
 import ./account { joined }  // so that stet eval has it
 
 // Starts the server and runs a scene. Put any settings that the server needs here, as in "LIMIT=5".
@@ -13,4 +14,9 @@ pub fn play(scene: fn()) {
   ]
 
   scenarios.run(main, settings: settings, scene)
+}
+
+// Takes a time in UTC, such as "2027-03-02T23:59".
+pub fn wait_until(time: Str) {
+  scenarios.wait(moment("{time}:00Z") - Moment.from_ms(scenarios.checkpoint().at))
 }

@@ -24,18 +24,18 @@ pub fn waiting_for(user: User, db: State, accounts: Members, now: Moment) -> Wai
 fn count_to_release(user: User, db: State, accounts: Members, now: Moment) -> Int? {
   if not access.is_clerk(user) { return none }
   access.open_requests(db, user, now).count(((id, request)) => {
-    is_complete(user, db, id, request) and holds.find(db, accounts, request) is none
+    is_complete(user, db, id, request, now) and holds.find(db, accounts, request) is none
   })
 }
 
 fn count_to_choose(user: User, db: State, accounts: Members, now: Moment) -> Int? {
   own = try access.find_employee(db, user, user.id)
   access.requests_listed_for(db, accounts, own).count(((id, request)) => {
-    db.status(id, request, now) is :open and not is_complete(user, db, id, request)
+    db.status(id, request, now) is :open and not is_complete(user, db, id, request, now)
   })
 }
 
-fn is_complete(user: User, db: State, id: Str, request: Request) -> Bool {
+fn is_complete(user: User, db: State, id: Str, request: Request, now: Moment) -> Bool {
   employee = access.employee_asked_about(db, user, request)
-  response.is_complete(response.draft(id, request.inquiry.questions, employee?.record))
+  response.is_complete(response.draft(id, request.inquiry.questions, employee?.record, now))
 }

@@ -10,8 +10,11 @@ import ./record { Decision, Record }
 import ./rules
 import ./state { State }
 
+// `record` is none if it was removed.
+pub data Version { record: Record?, saved_at: Moment }
+
 // The employee presses one of the options on their screen. Their record then goes through any
-// number of `versions`, in which none means that it was removed, and at last `lines` are released.
+// number of `versions`, and at last `lines` are released. Any time may pass between those steps.
 // Unless they chose again, or the response is all silence, it has the question and the answer that
 // they saw. This assumes only the store's rules of those later steps, so it covers every mutation.
 pub fn is_released_as_previewed(
@@ -20,8 +23,9 @@ pub fn is_released_as_previewed(
   user: User,
   seen: Seen<Preview>,
   pressed: Option,
-  versions: [Record?],
+  versions: [Version],
   lines: [Line],
+  released_at: Moment,
 ) -> Bool fails nothing {
   claim result
 
@@ -34,21 +38,24 @@ pub fn is_released_as_previewed(
   question = questions.first_where(it => it.topic() == preview.topic) else return false
   employee = access.employee_asked_about(db, user, request) else return false
   spec facts = employee.record.facts
+  spec chosen_at: Moment = tx.now
   prove answers.answer(question, facts, pressed.choice) == pressed.answer
   prove preview.question == question.written()
 
   var record: Record? = employee.record
   for version in versions {
-    invariant is_as_chosen(record, preview, pressed.choice, facts)
+    invariant is_as_chosen(record, preview, pressed.choice, facts, chosen_at)
 
-    if not rules.has_no_stale_consent(record, version) { return true }
-    if is_chosen_again(record, version, preview) { return true }
-    record = version
+    if not rules.has_no_stale_consent(record, version.record, version.saved_at) { return true }
+    if is_chosen_again(record, version.record, preview) { return true }
+    record = version.record
   }
 
-  if not rules.is_allowed(lines, preview.request_id, questions, record) { return true }
-  if not rules.is_whole(lines, preview.request_id, questions, record) { return true }
-  proof release_has_answer(lines, questions, question, record, preview, pressed, facts)
+  if not rules.is_allowed(lines, preview.request_id, questions, record, released_at) { return true }
+  if not rules.is_whole(lines, preview.request_id, questions, record, released_at) { return true }
+  proof release_has_answer(
+    lines, questions, question, record, preview, pressed, facts, chosen_at, released_at,
+  )
   lines.all(line => line.answer.is_silent())
     or lines.has(Line { topic: preview.topic, question: preview.question, answer: pressed.answer })
 }
@@ -67,12 +74,19 @@ fn is_chosen_again(before: Record?, after: Record?, preview: Preview) -> Bool {
 }
 
 // If a choice still stands for this question, it's the same one, and it rests on the same fact.
-spec fn is_as_chosen(found: Record?, preview: Preview, choice: Choice, facts: Facts) -> Bool {
+spec fn is_as_chosen(
+  found: Record?,
+  preview: Preview,
+  choice: Choice,
+  facts: Facts,
+  chosen_at: Moment,
+) -> Bool {
   record = found else return true
   every decision in record.decisions {
     if stands_for(decision, preview) {
       decision.choice == choice
-        and (choice is :nothing or record.facts.agrees_with(facts, preview.topic))
+        and decision.had_left == facts.has_left(chosen_at)
+        and (choice is :nothing or record.facts.has_same_value(facts, preview.topic))
     }
   }
 }
@@ -85,13 +99,15 @@ proof fn release_has_answer(
   preview: Preview,
   pressed: Option,
   facts: Facts,
+  chosen_at: Moment,
+  released_at: Moment,
 ) {
   require questions.has(question)
   require question.topic() == preview.topic and question.written() == preview.question
   require answers.answer(question, facts, pressed.choice) == pressed.answer
-  require is_as_chosen(record, preview, pressed.choice, facts)
-  require rules.is_allowed(lines, preview.request_id, questions, record)
-  require rules.is_whole(lines, preview.request_id, questions, record)
+  require is_as_chosen(record, preview, pressed.choice, facts, chosen_at)
+  require rules.is_allowed(lines, preview.request_id, questions, record, released_at)
+  require rules.is_whole(lines, preview.request_id, questions, record, released_at)
   claim lines.all(line => line.answer.is_silent())
     or lines.has(Line { topic: preview.topic, question: preview.question, answer: pressed.answer })
 }

@@ -4,13 +4,32 @@ import server/store
 import ../share/answers { Choice }
 import ../share/facts { Facts, Name, Topic }
 
+// Why a consent was canceled. The last two are only for a title or pay.
+pub type Cause = fact_changed | end_date_changed | last_day_passed
+
 // What the employee chose for one question of one request. It's canceled if the fact then changes.
+// `had_left` says whether they had left when they chose, and `cause` counts once it's canceled.
 pub data Decision {
   request_id: Text,
   topic: Topic,
   choice: Choice,
   decided_at: Moment,
+  had_left: Bool = false,
   is_canceled: Bool = false,
+  cause: Cause = :fact_changed,
+}
+
+// A choice of silence isn't a consent, so it stands.
+fn Decision.is_consent(self) -> Bool { not @is_canceled and @choice is not :nothing }
+
+fn Decision.canceled_by(self, cause: Cause) -> Decision {
+  if @is_consent() { Decision { ..self, is_canceled: true, cause } } else { self }
+}
+
+// A last day that runs out cancels consent at once, without waiting for that to be saved.
+fn Decision.as_of(self, facts: Facts, now: Moment) -> Decision {
+  has_lapsed = @topic.ends_with_job() and @had_left != facts.has_left(now)
+  if has_lapsed { @canceled_by(:last_day_passed) } else { self }
 }
 
 // Only `decide` adds a decision, and a claim in main.stet says who may call that.
@@ -27,7 +46,12 @@ pub fn Record.new(take name: Name, take facts: Facts, updated_at: Moment) -> Rec
   Record { name, facts, updated_at }
 }
 
-pub fn Record.decision(self, request_id: Str, topic: Topic) -> Decision? {
+pub fn Record.decision(self, request_id: Str, topic: Topic, now: Moment) -> Decision? {
+  @saved_decision(request_id, topic)?.as_of(@facts, now)
+}
+
+// This may have lapsed since it was saved, so call `decision` to find out whether it stands.
+pub fn Record.saved_decision(self, request_id: Str, topic: Topic) -> Decision? {
   // The rules and the code both call this, so only these claims would notice a mistake in it.
   claim if result is some(found) {
     @decisions.has(found) and found.request_id == request_id and found.topic == topic
@@ -42,7 +66,7 @@ pub fn Record.decision(self, request_id: Str, topic: Topic) -> Decision? {
 
 pub fn Record.decide(edit self, decision: Decision) {
   // A change of mind replaces the earlier choice.
-  claim @decision(decision.request_id, decision.topic) == decision
+  claim @saved_decision(decision.request_id, decision.topic) == decision
   claim every other in @decisions {
     if other.request_id == decision.request_id and other.topic == decision.topic {
       other == decision
@@ -60,11 +84,10 @@ pub fn Record.decide(edit self, decision: Decision) {
   @decisions.push(decision)
 }
 
-// A choice of silence isn't a consent, so it stands.
-pub fn Record.change_facts(edit self, take facts: Facts) {
+pub fn Record.change_facts(edit self, take facts: Facts, now: Moment) {
   // Whatever the employee decided about an unchanged fact is left as it was.
   claim every decision in old @decisions {
-    if (old @facts).agrees_with(@facts, decision.topic) { @decisions.has(decision) }
+    if (old @facts).agrees_with(@facts, decision.topic, now) { @decisions.has(decision) }
   }
 
   claim every decision in old @decisions {
@@ -75,7 +98,7 @@ pub fn Record.change_facts(edit self, take facts: Facts) {
   claim every decision in @decisions {
     if not decision.is_canceled {
       (old @decisions).has(decision)
-        and (decision.choice is :nothing or (old @facts).agrees_with(@facts, decision.topic))
+        and (decision.choice is :nothing or (old @facts).agrees_with(@facts, decision.topic, now))
     }
   }
 
@@ -83,8 +106,9 @@ pub fn Record.change_facts(edit self, take facts: Facts) {
   claim @facts == old facts
 
   @decisions = @decisions.map(decision => {
-    is_affected = decision.choice is not :nothing and not @facts.agrees_with(facts, decision.topic)
-    Decision { ..decision, is_canceled: decision.is_canceled or is_affected }
+    if @facts.agrees_with(facts, decision.topic, now) { return decision }
+    is_by_end_date = decision.topic.ends_with_job() and @facts.has_left(now) != facts.has_left(now)
+    decision.canceled_by(if is_by_end_date { :end_date_changed } else { :fact_changed })
   })
 
   @facts = facts

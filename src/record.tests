@@ -1,4 +1,144 @@
+import calls { Seen }
+import test_tabs { css }
+import server/scenarios { TestClient }
+import ../share/facts { day, ending_on, usual_facts }
+import ./account { joined, signed_in }
+import ./asking { RequestForm, form_about }
+import ./consent { Cast, allow }
+import ./desk { releasing, told }
+import ./employees { canceled_topics, change_eves_facts, hired }
+import ./main { play, wait_until }
+import ./navigation
+import ./people { id_of }
+
+with scenarios
+
 // Lets a test set up decisions that no employee could have made.
 pub fn set_decisions(edit record: Record, take decisions: List<Decision>) {
   record.decisions = decisions
+}
+
+// ## Leaving
+
+pub fn asked_with(facts: Facts, form: RequestForm) -> Cast {
+  (clerk, lou) = (signed_in("admin"), joined("lou"))
+  eve = hired(clerk, "eve")
+  change_eves_facts(clerk, facts)
+  id = lou.send(Server.asking.ask(form))
+  Cast { clerk, eve, lou, id }
+}
+
+// Only the pay has a minimum.
+pub fn all_four() -> RequestForm {
+  RequestForm { ..form_about("eve"), topics: Topic.all, latest_start: none }
+}
+
+// Eve allows nothing about her title, a yes or no about her pay, and both exact dates.
+pub fn leaving_on_march_2() -> Cast {
+  cast = asked_with(ending_on("2027-03-02"), all_four())
+  allow(cast.eve, cast.id, :title, :nothing)
+  allow(cast.eve, cast.id, :start_date, :exact)
+  allow(cast.eve, cast.id, :pay, :yes_or_no)
+  allow(cast.eve, cast.id, :end_date, :exact)
+  cast
+}
+
+pub fn words_told(outsider: TestClient, id: Str) -> List<Text> {
+  (told(outsider, id) else []).map(answer => answer.written())
+}
+
+test "a release at midnight after the last day is refused, and the sender sees no difference" {
+  play(() => {
+    Cast { clerk, eve, lou, id } = leaving_on_march_2()
+    wait_until("2027-03-02T23:59")
+    from_old_screen = releasing(clerk, id)
+    before = (lou.send(Server.asking.list()), lou.send(Server.asking.one(id)))
+    expect clerk.send(Server.navigation.waiting()).to_release == 1
+
+    wait_until("2027-03-03T00:00")
+    expect clerk.send(from_old_screen) fails e and e.message.contains("changed since you saw it")
+    expect clerk.send(releasing(clerk, id)) fails e and e.message.contains("hasn't chosen")
+    expect clerk.send(Server.desk.sent_letter(id)) is none
+    expect clerk.send(Server.desk.one(id)).stage is :with_employee
+    expect clerk.send(Server.navigation.waiting()).to_release == 0
+    expect eve.send(Server.navigation.waiting()).to_choose == 1
+    expect canceled_topics(eve, id) == [:pay]
+    expect (lou.send(Server.asking.list()), lou.send(Server.asking.one(id))) == before
+
+    allow(eve, id, :pay, :yes_or_no)
+    clerk.send(releasing(clerk, id))
+  })
+}
+
+test "a change to the end date cancels consent to pay only if it changes whether they've left" {
+  play(() => {
+    form = RequestForm { ..all_four(), topics: [:pay, :end_date], earliest_end: day("2027-04-01") }
+    Cast { clerk, eve, id, .. } = asked_with(usual_facts(), form)
+    allow(eve, id, :pay, :exact)
+    allow(eve, id, :end_date, :yes_or_no)
+    change_eves_facts(clerk, ending_on("2027-06-30"))
+    expect canceled_topics(eve, id) == [:end_date]
+    expect pay_drafted(clerk, id) == "Yes: $84,000 a year"
+
+    change_eves_facts(clerk, ending_on("2027-02-26"))
+    expect canceled_topics(eve, id) == [:pay, :end_date]
+    allow(eve, id, :pay, :exact)
+    change_eves_facts(clerk, ending_on("2027-02-25"))
+    expect canceled_topics(eve, id) == [:end_date]
+
+    change_eves_facts(clerk, usual_facts())
+    expect canceled_topics(eve, id) == [:pay, :end_date]
+  })
+}
+
+fn pay_drafted(clerk: TestClient, id: Str) -> Text {
+  clerk.send(Server.desk.one(id)).draft[0].line.answer.written()
+}
+
+test "putting an end date back doesn't bring back a consent" {
+  (first, second) = each(
+    (usual_facts(), ending_on("2027-02-28")),
+    (ending_on("2027-02-28"), ending_on("2027-03-01")),
+  )
+  play(() => {
+    Cast { clerk, eve, id, .. } = asked_with(first, all_four())
+    for topic in Topic.all { allow(eve, id, topic, :exact) }
+    change_eves_facts(clerk, second)
+    change_eves_facts(clerk, first)
+    expect canceled_topics(eve, id) == [:title, :pay, :end_date]
+  })
+}
+
+test "an employee's screen says why they must choose again about their pay" with test_tabs {
+  rest = "after you chose, which canceled your consent. Please choose again."
+  play(() => {
+    Cast { clerk, eve, id, .. } = leaving_on_march_2()
+    wait_until("2027-03-02T23:59")
+    (tab, notice) = (eve.open_tab("/about-me/{id}"), css("[aria-label=Pay] .alert"))
+    expect tab.count(notice) == 0
+    wait_until("2027-03-03T00:01")
+    expect tab.texts(notice) == ["Your last day of employment passed {rest}"]
+    expect tab.count(css("[aria-pressed=true]")) == 3 and tab.is_visible("1 answer to choose")
+
+    allow(eve, id, :pay, :exact)
+    change_eves_facts(clerk, usual_facts())
+    tab.reload()
+    expect tab.texts(notice) == ["You were recorded as still working here {rest}"]
+
+    allow(eve, id, :pay, :exact)
+    change_eves_facts(clerk, ending_on("2027-03-01"))
+    tab.reload()
+    expect tab.texts(notice) == ["You were recorded as having left {rest}"]
+  })
+}
+
+test "a clerk is warned of the consents that a new end date will cancel" with test_tabs {
+  play(() => {
+    Cast { clerk, .. } = leaving_on_march_2()
+    tab = clerk.open_tab("/employees/{id_of(clerk, "eve")}")
+    tab.type("End date", "2027-03-01")
+    expect tab.has_text(css(".alert"), "cancels their consent to 1 answer,")
+    tab.type("End date", "2027-02-28")
+    expect tab.has_text(css(".alert"), "cancels their consent to 2 answers,")
+  })
 }

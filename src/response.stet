@@ -16,14 +16,19 @@ pub type Progress = undecided | canceled | chosen
 pub data DraftLine { line: Line, progress: Progress }
 
 // `record` is none if the request is about someone who doesn't work here.
-pub fn draft(request_id: Str, questions: [Question], record: Record?) -> List<DraftLine> {
-  questions.map(question => draft_line(request_id, question, record))
+pub fn draft(
+  request_id: Str,
+  questions: [Question],
+  record: Record?,
+  now: Moment,
+) -> List<DraftLine> {
+  questions.map(question => draft_line(request_id, question, record, now))
 }
 
-fn draft_line(request_id: Str, question: Question, found: Record?) -> DraftLine {
+fn draft_line(request_id: Str, question: Question, found: Record?, now: Moment) -> DraftLine {
   unanswered = DraftLine { line: silent_line(question), progress: :undecided }
   record = found else return unanswered
-  decision = record.decision(request_id, question.topic()) else return unanswered
+  decision = record.decision(request_id, question.topic(), now) else return unanswered
   if decision.is_canceled { return DraftLine { ..unanswered, progress: :canceled } }
 
   answer = answers.answer(question, record.facts, decision.choice)

@@ -17,15 +17,16 @@ pub fn has_no_new_decision(before: Record?, after: Record?) -> Bool {
 }
 
 // This compares the facts itself, so that it shares no mistake with the code that cancels.
-pub fn has_no_stale_consent(before: Record?, after: Record?) -> Bool {
+pub fn has_no_stale_consent(before: Record?, after: Record?, changed_at: Moment) -> Bool {
   now = after else return true
   now.decisions.all(decision => {
     if decision.is_canceled or decision.choice is :nothing { return true }
     was = before else return false
+    is_as_current = was.facts.has_left(changed_at) == now.facts.has_left(changed_at)
     match decision.topic {
-      :title => was.facts.title == now.facts.title
+      :title => was.facts.title == now.facts.title and is_as_current
       :start_date => was.facts.start_date == now.facts.start_date
-      :pay => was.facts.pay == now.facts.pay
+      :pay => was.facts.pay == now.facts.pay and is_as_current
       :end_date => was.facts.end_date == now.facts.end_date
     }
   })
@@ -49,12 +50,19 @@ pub fn has_each_topic_once(questions: [Question]) -> Bool {
 
 // Each question has one line, in the order that they were asked. The line repeats the question, and
 // either says nothing, or gives the true answer in a form that the employee still allows.
-pub fn is_allowed(lines: [Line], request_id: Str, questions: [Question], record: Record?) -> Bool {
+pub fn is_allowed(
+  lines: [Line],
+  request_id: Str,
+  questions: [Question],
+  record: Record?,
+  now: Moment,
+) -> Bool {
   if lines.size != questions.size { return false }
   for at, question in questions {
     line = lines[at]
     if line.topic != question.topic() or line.question != question.written() { return false }
-    if line.answer != Answer {} and allowed_answer(request_id, question, record) != line.answer {
+    if line.answer != Answer {}
+        and allowed_answer(request_id, question, record, now) != line.answer {
       return false
     }
   }
@@ -63,8 +71,14 @@ pub fn is_allowed(lines: [Line], request_id: Str, questions: [Question], record:
 }
 
 // A request that's turned down says nothing. Any other response has all that the employee chose.
-pub fn is_whole(lines: [Line], request_id: Str, questions: [Question], record: Record?) -> Bool {
-  says_nothing(lines) or has_every_choice(lines, request_id, questions, record)
+pub fn is_whole(
+  lines: [Line],
+  request_id: Str,
+  questions: [Question],
+  record: Record?,
+  now: Moment,
+) -> Bool {
+  says_nothing(lines) or has_every_choice(lines, request_id, questions, record, now)
 }
 
 pub fn says_nothing(lines: [Line]) -> Bool { lines.all(line => line.answer == Answer {}) }
@@ -74,19 +88,24 @@ pub fn has_every_choice(
   request_id: Str,
   questions: [Question],
   record: Record?,
+  now: Moment,
 ) -> Bool {
   for at, question in questions {
-    chosen = allowed_answer(request_id, question, record) else return false
+    chosen = allowed_answer(request_id, question, record, now) else return false
     if lines.get(at)?.answer != chosen { return false }
   }
 
   true
 }
 
-// Returns none if the employee hasn't chosen, or if their choice was canceled.
-fn allowed_answer(request_id: Str, question: Question, found: Record?) -> Answer? {
+// Returns none if the employee hasn't chosen, or if their choice was canceled or has lapsed.
+fn allowed_answer(request_id: Str, question: Question, found: Record?, now: Moment) -> Answer? {
   record = try found
-  decision = try record.decision(request_id, question.topic())
+  decision = try record.saved_decision(request_id, question.topic())
   if decision.is_canceled { return none }
+  if decision.topic is :title | :pay and decision.choice is not :nothing {
+    if decision.had_left != record.facts.has_left(now) { return none }
+  }
+
   answers.answer(question, record.facts, decision.choice)
 }

@@ -154,7 +154,7 @@ pub State is saved_state.Stored {
     proved require kept_choices
 
     is_fresh = records.all_changes(before.records, (_, old_row, new_row) => {
-      rules.has_no_stale_consent(inside(old_row), inside(new_row))
+      rules.has_no_stale_consent(inside(old_row), inside(new_row), tx.now)
     })
 
     kept_fresh = tx.keeps_rule("changing a fact cancels the consent to answers about it", is_fresh)
@@ -228,7 +228,7 @@ pub State is saved_state.Stored {
       request = requests.get(id) else return false
       letter = inside(new_row) else return false
       record = inside(records.get(request.inquiry.employee_email))
-      rules.is_allowed(letter.lines, id, request.inquiry.questions, record)
+      rules.is_allowed(letter.lines, id, request.inquiry.questions, record, tx.now)
     })
 
     kept_allowed = tx.keeps_rule("a response tells only what the employee allowed", is_allowed)
@@ -238,7 +238,7 @@ pub State is saved_state.Stored {
       request = requests.get(id) else return false
       letter = inside(new_row) else return false
       record = inside(records.get(request.inquiry.employee_email))
-      rules.is_whole(letter.lines, id, request.inquiry.questions, record)
+      rules.is_whole(letter.lines, id, request.inquiry.questions, record, tx.now)
     })
 
     kept_whole = tx.keeps_rule("a response waits for every choice, and leaves out none", is_whole)

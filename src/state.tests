@@ -2,7 +2,7 @@
 // would notice if a rule were weakened or removed.
 import ../share/dollars { usd }
 import ../share/answers { Answer, Choice, Line }
-import ../share/facts { Facts, Topic, ending_on, usual_facts }
+import ../share/facts { Facts, Topic, day, ending_on, usual_facts }
 import ../share/questions { pay_of_at_least }
 import ./record { Decision, set_decisions }
 import ./request { Asker, Inquiry }
@@ -78,7 +78,10 @@ test "only an admin names the employer" {
 }
 
 fn give_raise(edit db: State) {
-  edit_record(edit db, record => record.change_facts(Facts { ..usual_facts(), pay: usd("90,000") }))
+  edit_record(
+    edit db,
+    record => record.change_facts(Facts { ..usual_facts(), pay: usd("90,000") }, Moment.epoch()),
+  )
 }
 
 test "only a clerk can change the facts, and never their own" {
@@ -190,6 +193,26 @@ test "changing the end date cancels the consent to answers about it" {
   ) == "changing a fact cancels the consent to answers about it"
 }
 
+// These tests run at the first moment of 1970.
+fn just_left() -> Facts {
+  Facts { ..usual_facts(), start_date: day("1960-01-01"), end_date: day("1969-12-31") }
+}
+
+test "leaving cancels the consent to title and pay, and so does becoming current again" {
+  current = Facts { ..just_left(), end_date: day("1970-01-01") }
+  (old_facts, new_facts) = each((current, just_left()), (just_left(), current))
+  rule: Text? = "changing a fact cancels the consent to answers about it"
+  (topic, broken) = each<(Topic, Text?)>((:title, rule), (:pay, rule), (:start_date, none))
+
+  var before = sample_state(), record = Record("Eve", old_facts, Moment.epoch())
+  record.decide(Decision { ..decision(topic, :exact), had_left: each(false, true) })
+  before.records.put(eves_address, Private("eve", record))
+  record.facts = new_facts
+  changed = Private("eve", record)
+  expect broken_rule_from(before, "cal", :clerk, db => db.records.put(eves_address, changed))
+    == broken
+}
+
 test "a record never passes to someone else" {
   expect broken_rule(
     "cal",
@@ -262,6 +285,18 @@ test "a response tells only what the employee allowed" {
   var before = sample_state()
   edit_record(edit before, record => set_decisions(edit record, [no_consent]))
   expect broken_rule_from(before, "cal", :clerk, tell_yes) == rule
+}
+
+test "a consent from before the last day ran out allows nothing, even if it's saved as standing" {
+  var before = sample_state(), letter = letter_saying(Answer {})
+  edit_record(edit before, record => { record.facts = just_left() })
+  for at, choice in [Choice.exact, Choice.yes_or_no] {
+    letter.lines[at].answer =
+      answers.answer(lous_request().inquiry.questions[at], just_left(), choice)
+  }
+
+  expect broken_rule_from(before, "cal", :clerk, db => db.letters.put("1", Private("lou", letter)))
+    == "a response tells only what the employee allowed"
 }
 
 // Returns the rule that Cal breaks by releasing the proper letter with this edit, if any.

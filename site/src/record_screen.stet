@@ -47,8 +47,7 @@ view RecordScreen(id: Text) at "/employees/{id}" in Shell {
 view RecordForm(folder: Folder, cases: List<Case>) {
   var draft = Draft.of(folder.details)
   live is_locked = not folder.may_edit
-  live at_stake =
-    consents_affected(cases, folder.details.facts, @draft.facts.value() else folder.details.facts)
+  live at_stake = consents_affected(cases, folder, @draft.facts.value() else folder.details.facts)
 
   <form
     edits={edit @draft}
@@ -96,12 +95,13 @@ view RecordForm(folder: Folder, cases: List<Case>) {
   </form>
 }
 
-// Counts the allowed answers, not yet released, that are about a fact which is being changed.
-fn consents_affected(cases: [Case], saved: Facts, typed: Facts) -> Int {
+// Counts the allowed answers, not yet released, that saving these facts would cancel.
+fn consents_affected(cases: [Case], folder: Folder, typed: Facts) -> Int {
+  (saved, now) = (folder.details.facts, folder.today.start_of_day())
   cases
     .filter(case => case.status is :open)
     .flat_map(case => case.draft.map(it => it.line))
-    .count(line => not line.answer.is_silent() and not saved.agrees_with(typed, line.topic))
+    .count(line => not line.answer.is_silent() and not saved.agrees_with(typed, line.topic, now))
 }
 
 view RemoveButton(folder: Folder) {

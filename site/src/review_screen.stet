@@ -5,6 +5,7 @@ import locale
 import ../../share/answers { Choice }
 import ../../share/facts { Topic }
 import ../../src/consent { Option, Preview, Review }
+import ../../src/record { Decision }
 import ../../src/response { Letter }
 import ./about_me_screen { ReviewBadge }
 import ./inquiry { InquiryDetails, LookAlikeWarning }
@@ -61,9 +62,9 @@ view QuestionChoices(preview: Preview, told_before: List<Letter>) {
 
   <div class="stack question" role="group" aria-label={preview.topic.label}>
     <h2>{preview.question}</h2>
-    if @is_canceled {
+    if preview.decision is some(decision) and decision.is_canceled {
       <p class="alert warning">
-        "Your {preview.topic.noun} was changed after you chose, which canceled your consent. Please choose again."
+        "{what_happened(decision)} after you chose, which canceled your consent. Please choose again."
       </p>
     }
     <div class="options">
@@ -78,6 +79,15 @@ view QuestionChoices(preview: Preview, told_before: List<Letter>) {
     </div>
     <EarlierAnswers topic={preview.topic} letters={told_before}/>
   </div>
+}
+
+fn what_happened(canceled: Decision) -> Text {
+  match canceled.cause {
+    :fact_changed => "Your {canceled.topic.noun} was changed"
+    :end_date_changed if canceled.had_left => "You were recorded as still working here"
+    :end_date_changed => "You were recorded as having left"
+    :last_day_passed => "Your last day of employment passed"
+  }
 }
 
 view EarlierAnswers(topic: Topic, letters: List<Letter>) {
