@@ -49,29 +49,57 @@ pub fn choices_for(question: Question) -> List<Choice> {
   Choice.all.filter(choice => choice is not :yes_or_no or question.has_minimum())
 }
 
-pub fn answer(question: Question, facts: Facts, choice: Choice) -> Answer {
+// A leaver's title and pay are only what they used to be, and meet no minimum.
+pub fn answer(question: Question, facts: Facts, choice: Choice, now: Moment) -> Answer {
+  spec is_past = question is :title(_) | :pay(_) and facts.has_left(now)
+  spec on_record = wording.value_asked_for(question, facts)
   claim (result.value is not none) == (choice is :exact)
-  claim if result.value is some(value) { value == wording.value_asked_for(question, facts) }
-  claim if choice is not :nothing { result.is_met == question.is_met_by(facts) }
+  claim if result.value is some(value) {
+    value == if is_past { "Formerly ".bytes + on_record } else { on_record }
+  }
 
+  claim if choice is not :nothing {
+    result.is_met
+      == if is_past and question.has_minimum() { some(false) } else { question.is_met_by(facts) }
+  }
+
+  topic = question.topic()
+  is_former = topic.ends_with_job() and facts.has_left(now)
+  is_met = question.is_met_by(facts).map(would_meet => would_meet and not is_former)
   match choice {
-    :exact => Answer { value: facts.written(question.topic()), is_met: question.is_met_by(facts) }
-    :yes_or_no => Answer { is_met: question.is_met_by(facts) }
+    :exact if is_former => Answer { value: "Formerly {facts.written(topic)}", is_met }
+    :exact => Answer { value: facts.written(topic), is_met }
+    :yes_or_no => Answer { is_met }
     :nothing => Answer {}
   }
 }
 
 // An outsider can't tell two employees apart by anything that they weren't allowed to learn.
-pub proof fn gives_away_no_more(question: Question, one: Facts, other: Facts, choice: Choice) {
-  claim answer(question, one, :nothing) == Answer { value: none, is_met: none }
-  claim if question.is_met_by(one) == question.is_met_by(other) {
-    answer(question, one, :yes_or_no) == answer(question, other, :yes_or_no)
+pub proof fn gives_away_no_more(
+  question: Question,
+  one: Facts,
+  other: Facts,
+  choice: Choice,
+  now: Moment,
+) {
+  claim answer(question, one, :nothing, now) == Answer { value: none, is_met: none }
+
+  // A yes or no holds only whether the minimum is met, so a leaver's no is like anyone else's.
+  claim if meets(question, one, now) == meets(question, other, now) {
+    answer(question, one, :yes_or_no, now) == answer(question, other, :yes_or_no, now)
   }
 
-  // An answer about one fact says nothing of the others.
-  spec is_same_answer = answer(question, one, choice) == answer(question, other, choice)
-  claim if question is :title(_) and one.title == other.title { is_same_answer }
+  // An answer about one fact says nothing of the others, except that a title or pay shows whether
+  // they've left. It never shows when they did, or that they're going to.
+  spec is_same_answer = answer(question, one, choice, now) == answer(question, other, choice, now)
+  spec is_as_current = one.has_left(now) == other.has_left(now)
+  claim if question is :title(_) and one.title == other.title and is_as_current { is_same_answer }
   claim if question is :start_date(_) and one.start_date == other.start_date { is_same_answer }
-  claim if question is :pay(_) and one.pay == other.pay { is_same_answer }
+  claim if question is :pay(_) and one.pay == other.pay and is_as_current { is_same_answer }
   claim if question is :end_date(_) and one.end_date == other.end_date { is_same_answer }
+}
+
+spec fn meets(question: Question, facts: Facts, now: Moment) -> Bool {
+  question.is_met_by(facts) == true
+    and not (question is :title(_) | :pay(_) and facts.has_left(now))
 }

@@ -47,7 +47,7 @@ pub fn Question.written(self) -> Text {
 }
 
 // Returns none if the question has no minimum. A monthly one is multiplied up to a year, so that
-// nothing is rounded.
+// nothing is rounded. This only compares, and it's `answers.answer` that allows for leaving.
 pub fn Question.is_met_by(self, facts: Facts) -> Bool? {
   claim match self {
     :pay(some(MinimumPay { amount, period: :year })) => result == (facts.pay.cents >= amount.cents)

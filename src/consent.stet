@@ -25,7 +25,7 @@ pub data Preview {
 
 fn Preview.new(request_id: Str, question: Question, record: Record, now: Moment) -> Preview {
   claim every option in result.options {
-    option.answer == answers.answer(question, record.facts, option.choice)
+    option.answer == answers.answer(question, record.facts, option.choice, now)
   }
 
   // Silence and the exact value are always on offer, and a yes or no is if there's a minimum.
@@ -39,7 +39,7 @@ fn Preview.new(request_id: Str, question: Question, record: Record, now: Moment)
     topic: question.topic(),
     question: question.written(),
     options: answers.choices_for(question)
-      .map(choice => Option { choice, answer: answers.answer(question, record.facts, choice) }),
+      .map(choice => Option { choice, answer: answers.answer(question, record.facts, choice, now) }),
     decision: record.decision(request_id, question.topic(), now),
   }
 }

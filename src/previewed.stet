@@ -39,7 +39,7 @@ pub fn is_released_as_previewed(
   employee = access.employee_asked_about(db, user, request) else return false
   spec facts = employee.record.facts
   spec chosen_at: Moment = tx.now
-  prove answers.answer(question, facts, pressed.choice) == pressed.answer
+  prove answers.answer(question, facts, pressed.choice, chosen_at) == pressed.answer
   prove preview.question == question.written()
 
   var record: Record? = employee.record
@@ -104,7 +104,7 @@ proof fn release_has_answer(
 ) {
   require questions.has(question)
   require question.topic() == preview.topic and question.written() == preview.question
-  require answers.answer(question, facts, pressed.choice) == pressed.answer
+  require answers.answer(question, facts, pressed.choice, chosen_at) == pressed.answer
   require is_as_chosen(record, preview, pressed.choice, facts, chosen_at)
   require rules.is_allowed(lines, preview.request_id, questions, record, released_at)
   require rules.is_whole(lines, preview.request_id, questions, record, released_at)

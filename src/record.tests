@@ -1,12 +1,12 @@
 import calls { Seen }
 import test_tabs { css }
-import server/scenarios { TestClient }
+import server/scenarios { TestClient, wait }
 import ../share/facts { day, ending_on, usual_facts }
 import ./account { joined, signed_in }
-import ./asking { RequestForm, form_about }
-import ./consent { Cast, allow }
+import ./asking { RequestForm, ask_about, form_about }
+import ./consent { Cast, allow, preview_of }
 import ./desk { releasing, told }
-import ./employees { canceled_topics, change_eves_facts, hired }
+import ./employees { address, canceled_topics, change_eves_facts, hired, with_pay }
 import ./main { play, wait_until }
 import ./navigation
 import ./people { id_of }
@@ -47,6 +47,44 @@ pub fn words_told(outsider: TestClient, id: Str) -> List<Text> {
   (told(outsider, id) else []).map(answer => answer.written())
 }
 
+test "a leaver previews what they used to have, and their no is like anyone else's" {
+  play(() => {
+    form = RequestForm { ..form_about("eve"), expected_title: "site engineer", latest_start: none }
+    Cast { clerk, eve, lou, id } = asked_with(ending_on("2027-02-28"), form)
+    expect form.topics.map(topic => preview_of(eve, id, topic).options[0].answer.written())
+      == ["No: Formerly Site Engineer", "June 14, 2021", "No: Formerly $84,000 a year"]
+
+    fay = joined("fay")
+    _ = clerk.send(Server.employees.add("fay", address("fay"), with_pay("50,000"), true))
+    fays_id = ask_about(lou, "fay")
+    for (employee, asked) in [(eve, copy id), (fay, copy fays_id)] {
+      allow(employee, asked, :title, :nothing)
+      allow(employee, asked, :start_date, :nothing)
+      allow(employee, asked, :pay, :yes_or_no)
+      clerk.send(releasing(clerk, asked))
+    }
+
+    lines = [id, fays_id].map(asked => lou.send(Server.asking.one(asked)).letter?.lines[2])
+    expect lines[0] == lines[1] and lines[0]?.answer.written() == "No"
+  })
+}
+
+test "a press on the last day's preview is refused if it arrives after midnight" with test_tabs {
+  play(() => {
+    form = RequestForm { ..form_about("eve"), topics: [:pay] }
+    Cast { eve, id, .. } = asked_with(ending_on("2027-03-02"), form)
+    wait_until("2027-03-02T23:59")
+    (tab, seen) = (eve.open_tab("/about-me/{id}"), Seen.of(preview_of(eve, id, :pay)))
+    expect tab.texts(css(".option .answer")) == ["Yes: $84,000 a year", "Yes", "No answer"]
+
+    wait(2m)
+    expect eve.send(Server.consent.choose(seen, each(:exact, :yes_or_no))) fails e
+      and e.message.contains("changed since you saw it")
+    expect preview_of(eve, id, :pay).decision is none
+    expect tab.texts(css(".option .answer")) == ["No: Formerly $84,000 a year", "No", "No answer"]
+  })
+}
+
 test "a release at midnight after the last day is refused, and the sender sees no difference" {
   play(() => {
     Cast { clerk, eve, lou, id } = leaving_on_march_2()
@@ -67,6 +105,7 @@ test "a release at midnight after the last day is refused, and the sender sees n
 
     allow(eve, id, :pay, :yes_or_no)
     clerk.send(releasing(clerk, id))
+    expect words_told(lou, id) == ["No answer", "June 14, 2021", "No", "March 2, 2027"]
   })
 }
 
@@ -85,6 +124,7 @@ test "a change to the end date cancels consent to pay only if it changes whether
     allow(eve, id, :pay, :exact)
     change_eves_facts(clerk, ending_on("2027-02-25"))
     expect canceled_topics(eve, id) == [:end_date]
+    expect pay_drafted(clerk, id) == "No: Formerly $84,000 a year"
 
     change_eves_facts(clerk, usual_facts())
     expect canceled_topics(eve, id) == [:pay, :end_date]

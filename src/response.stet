@@ -31,7 +31,7 @@ fn draft_line(request_id: Str, question: Question, found: Record?, now: Moment) 
   decision = record.decision(request_id, question.topic(), now) else return unanswered
   if decision.is_canceled { return DraftLine { ..unanswered, progress: :canceled } }
 
-  answer = answers.answer(question, record.facts, decision.choice)
+  answer = answers.answer(question, record.facts, decision.choice, now)
   DraftLine { line: Line(question, answer), progress: :chosen }
 }
 

@@ -83,6 +83,15 @@ pub fn is_whole(
 
 pub fn says_nothing(lines: [Line]) -> Bool { lines.all(line => line.answer == Answer {}) }
 
+// This goes by the words that the outsider reads, and not by how they were worked out.
+pub fn confirms_no_job(lines: [Line]) -> Bool {
+  lines.all(line => {
+    if line.topic is not :title | :pay { return true }
+    Answer { value, is_met } = line.answer
+    is_met != true and (value is not some(words) or words.starts_with("Formerly "))
+  })
+}
+
 pub fn has_every_choice(
   lines: [Line],
   request_id: Str,
@@ -107,5 +116,5 @@ fn allowed_answer(request_id: Str, question: Question, found: Record?, now: Mome
     if decision.had_left != record.facts.has_left(now) { return none }
   }
 
-  answers.answer(question, record.facts, decision.choice)
+  answers.answer(question, record.facts, decision.choice, now)
 }

@@ -3,7 +3,7 @@
 import calls { Edit, Seen }
 import server/scenarios { TestClient, anonymous }
 import server/two_worlds
-import ../share/facts { usual_facts }
+import ../share/facts { Topic, ending_on, usual_facts }
 import ./account { joined, signed_in }
 import ./asking { ask_about }
 import ./consent { Cast, allow, asked_about_eve, preview_of }
@@ -12,6 +12,7 @@ import ./employees { address, with_pay }
 import ./letterhead
 import ./main { play }
 import ./people { id_of, invited }
+import ./record { all_four }
 import ./reset
 
 with scenarios
@@ -85,6 +86,33 @@ test "a released yes doesn't tell an outsider the figure" {
     allow(eve, id, :title, :exact)
     allow(eve, id, :start_date, :exact)
     allow(eve, id, :pay, :yes_or_no)
+    clerk.send(releasing(clerk, id))
+    try_other_calls(lou)
+  })
+}
+
+test "a response doesn't show that someone has given notice, or when a leaver left" {
+  set_time_limit(5m)
+  (one, other) = each(
+    (usual_facts(), ending_on("2027-03-01")),
+    (ending_on("2022-01-01"), ending_on("2027-02-28")),
+  )
+  two_worlds.run(play, worlds => {
+    (clerk, eve, lou) = (signed_in("admin"), joined("eve"), invited("lou").0)
+    _ = worlds.secretly_either(
+      owner: eve,
+      outsiders: [copy lou],
+      () => clerk.post_call(Server.employees.add("Eve", address("eve"), one, is_same_person: true)),
+      () => clerk.post_call(
+        Server.employees.add("Eve", address("eve"), other, is_same_person: true)
+      ),
+    )
+
+    id = lou.send(Server.asking.ask(all_four()))
+    for topic in Topic.all {
+      allow(eve, id, topic, if topic is :end_date { :nothing } else { :exact })
+    }
+
     clerk.send(releasing(clerk, id))
     try_other_calls(lou)
   })

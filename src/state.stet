@@ -224,6 +224,16 @@ pub State is saved_state.Stored {
     )
     proved require kept_release
 
+    is_only_former = letters.all_changes(before.letters, (id, _, new_row) => {
+      request = requests.get(id) else return false
+      letter = inside(new_row) else return false
+      record = inside(records.get(request.inquiry.employee_email)) else return true
+      not record.facts.has_left(tx.now) or rules.confirms_no_job(letter.lines)
+    })
+
+    kept_leavers = tx.keeps_rule("a leaver's title and pay are never confirmed", is_only_former)
+    proved require kept_leavers
+
     is_allowed = letters.all_changes(before.letters, (id, _, new_row) => {
       request = requests.get(id) else return false
       letter = inside(new_row) else return false

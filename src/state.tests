@@ -292,7 +292,7 @@ test "a consent from before the last day ran out allows nothing, even if it's sa
   edit_record(edit before, record => { record.facts = just_left() })
   for at, choice in [Choice.exact, Choice.yes_or_no] {
     letter.lines[at].answer =
-      answers.answer(lous_request().inquiry.questions[at], just_left(), choice)
+      answers.answer(lous_request().inquiry.questions[at], just_left(), choice, Moment.epoch())
   }
 
   expect broken_rule_from(before, "cal", :clerk, db => db.letters.put("1", Private("lou", letter)))
@@ -340,6 +340,27 @@ test "a response waits for every choice, and leaves out none" {
     about_pay,
   ]))
   expect broken_rule_from(before, "cal", :clerk, db => tell(edit db, Answer {})) == broken
+}
+
+test "a leaver's title and pay are never confirmed" {
+  (title, pay) = (Answer { value: "Formerly Site Engineer" }, Answer { is_met: false })
+  rule: Text? = "a leaver's title and pay are never confirmed"
+  (about_title, about_pay, broken) = each<(Answer, Answer, Text?)>(
+    (title, pay, none),
+    (Answer { value: "Site Engineer" }, pay, rule),
+    (Answer { ..title, is_met: true }, pay, rule),
+    (title, Answer { is_met: true }, rule),
+    (title, Answer { ..pay, value: "$84,000 a year" }, rule),
+  )
+  var before = sample_state(), letter = letter_saying(about_pay)
+  letter.lines[0].answer = about_title
+  edit_record(edit before, record => {
+    record.facts = just_left()
+    set_decisions(edit record, eves_record().decisions.map(it => Decision { ..it, had_left: true }))
+  })
+
+  expect broken_rule_from(before, "cal", :clerk, db => db.letters.put("1", Private("lou", letter)))
+    == broken
 }
 
 // Returns the new account's id.
