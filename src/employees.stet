@@ -135,17 +135,8 @@ export mutation update(
   record.updated_at = tx.now
   record.change_facts(details.facts, tx.now)
   db.records.put(employee.email, Private(employee.id, record))
-  tell_of_cancellations(db, edit tx, employee, record)
+  notices.add_for_cancellations(db, edit tx, employee.record, record)
   details
-}
-
-fn tell_of_cancellations(db: State, edit tx: Tx, employee: access.Employee, changed: Record) {
-  just_canceled = changed.decisions.filter(it => not employee.record.decisions.has(it))
-  for (id, request) in access.requests_about(db, employee) {
-    if db.status(id, request, tx.now) is :open and just_canceled.any(it => it.request_id == id) {
-      notices.add(edit tx, :canceled, id)
-    }
-  }
 }
 
 // The employee's decisions go with their record, so adding it again brings back no consent.

@@ -15,6 +15,7 @@ import server/saved_state
 import ./accepted  // so that its claims are proved
 import ./access
 import ./consent
+import ./leaving
 import ./people
 import ./previewed  // so that its claim is proved
 import ./record
@@ -23,7 +24,7 @@ import ./secrecy  // so that its claims are proved
 import ./state { database }
 
 // Nothing else can look inside a private row.
-claim never uses private_rows.read_as except [access.read_record, access.letter, state.State.rules]
+claim never uses private_rows.read_as except [access.read_record, access.letter, leaving.watch_last_days, state.State.rules]
 
 // So every choice is one that previewed.stet's proof covers.
 claim never uses record.Record.decide except [consent.choose]

@@ -7,6 +7,7 @@ import server/backend { Tx }
 import server/jobs
 import server/mail
 import ./mail_settings
+import ./record { Record }
 import ./state { database, State }
 
 pub table Occasion | subject: Str {
@@ -29,6 +30,16 @@ Notices is jobs.Queue {
 pub fn add(edit tx: Tx, occasion: Occasion, request_id: Str) {
   caused_by = copy tx.user_id
   Notices {}.add(edit tx, caused_by, Notice { occasion, request_id })
+}
+
+// Adds one for each open request that lost a consent in this change to a record.
+pub fn add_for_cancellations(db: State, edit tx: Tx, before: Record, after: Record) {
+  just_canceled = after.decisions.filter(it => not before.decisions.has(it))
+  for id in Set.of(just_canceled.map(it => it.request_id)) {
+    if db.requests.get(id) is some(request) and db.status(id, request, tx.now) is :open {
+      add(edit tx, :canceled, id)
+    }
+  }
 }
 
 // Sends the notices until the server stops. One that fails is tried again later.

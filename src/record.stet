@@ -113,3 +113,15 @@ pub fn Record.change_facts(edit self, take facts: Facts, now: Moment) {
 
   @facts = facts
 }
+
+// When their last day is over, if that will cancel any consent that's saved as standing.
+pub fn Record.consent_lapses_at(self) -> Moment? {
+  last_day = try @facts.end_date
+  is_at_stake =
+    @decisions.any(it => it.is_consent() and it.topic.ends_with_job() and not it.had_left)
+  if is_at_stake { last_day.plus_days(1)?.start_of_day() } else { none }
+}
+
+pub fn Record.cancel_lapsed_consents(edit self, now: Moment) {
+  @decisions = @decisions.map(decision => decision.as_of(@facts, now))
+}

@@ -1,7 +1,7 @@
 import calls { Seen }
 import test_tabs { css }
 import server/scenarios { TestClient, wait }
-import ../share/facts { day, ending_on, usual_facts }
+import ../share/facts { day, ending_on, moment, usual_facts }
 import ./account { joined, signed_in }
 import ./asking { RequestForm, ask_about, form_about }
 import ./consent { Cast, allow, preview_of }
@@ -45,6 +45,22 @@ pub fn leaving_on_march_2() -> Cast {
 
 pub fn words_told(outsider: TestClient, id: Str) -> List<Text> {
   (told(outsider, id) else []).map(answer => answer.written())
+}
+
+test "a consent lapses as the last day ends, and saving that changes nothing that's shown" {
+  (chosen_at, midnight) = (moment("2027-03-01T09:00:00Z"), moment("2027-03-03T00:00:00Z"))
+  (topic, choice) = (each(Topic.all), each(Choice.all))
+  var record = Record("Eve", ending_on("2027-03-02"), chosen_at)
+  record.decide(Decision { request_id: "1", topic, choice, decided_at: chosen_at })
+
+  lapses = topic is :title | :pay and choice is not :nothing
+  shown = record.decision("1", topic, midnight)
+  expect record.decision("1", topic, midnight - 1ms)?.is_canceled == false
+  expect shown?.is_canceled == lapses
+  expect record.consent_lapses_at() == if lapses { some(midnight) } else { none }
+
+  record.cancel_lapsed_consents(midnight)
+  expect record.saved_decision("1", topic) == shown and record.consent_lapses_at() is none
 }
 
 test "a leaver previews what they used to have, and their no is like anyone else's" {

@@ -8,6 +8,7 @@ import ./consent
 import ./copies
 import ./desk
 import ./employees
+import ./leaving
 import ./letterhead
 import ./navigation
 import ./notices
@@ -38,6 +39,7 @@ pub fn add(edit router: backend.Router) {
   router.background(() => account_mail.send_codes(database))
   router.background(() => account_mail.send_links(database))
   router.background(() => notices.send_all())
+  router.background(() => leaving.watch_last_days())
 }
 
 // Says who sent each request.

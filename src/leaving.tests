@@ -1,0 +1,130 @@
+import calls { Edit, Seen }
+import server/scenarios { Checkpoint, checkpoint, kill, move_clock, start, wait }
+import ../share/facts { Topic, ending_on }
+import ./account { joined }
+import ./consent { Cast, allow, preview_of }
+import ./desk { releasing }
+import ./employees { Details, canceled_topics, change_eves_facts }
+import ./main { play, wait_until }
+import ./people { disable, enable, id_of }
+import ./racing { each_start }
+import ./record { all_four, leaving_on_march_2, words_told }
+import ./asking
+
+with scenarios
+
+// Returns the request that each mail to Eve links to. They all have to ask her to choose again.
+fn mailed_about(since: Checkpoint) -> List<Text> {
+  sent = since.outgoing_calls("MAIL eve@example.com")
+  expect sent.all(mail => mail.contains("Your record has changed, so please choose again."))
+  sent.map(mail => mail.body.lines()[0].replace("https://app.example/about-me/", "")).sorted()
+}
+
+test "a response from the last minute of the last day stays as it was, and brings no mail" {
+  play(() => {
+    Cast { clerk, lou, id, .. } = leaving_on_march_2()
+    wait_until("2027-03-02T23:59")
+    since = checkpoint()
+    clerk.send(releasing(clerk, id))
+    expect words_told(lou, id) == ["No answer", "June 14, 2021", "Yes", "March 2, 2027"]
+
+    before = lou.send(Server.asking.one(id))
+    wait_until("2027-03-03T12:00")
+    expect lou.send(Server.asking.one(id)) == before and mailed_about(since).is_empty()
+  })
+}
+
+test "when the last day runs out, the employee is mailed once, even after a restart" {
+  play(() => {
+    Cast { eve, id, .. } = leaving_on_march_2()
+    wait(1m)
+    (since, updated_at) = (checkpoint(), eve.send(Server.consent.overview()).updated_at)
+    wait_until("2027-03-02T23:59")
+    expect mailed_about(since).is_empty()
+    wait_until("2027-03-03T01:00")
+    expect mailed_about(since) == [id]
+
+    kill()
+    start([])
+    wait(25h)
+    expect mailed_about(since) == [id] and since.outgoing_calls("MAIL lou").is_empty()
+    expect eve.send(Server.consent.overview()).updated_at == updated_at
+  })
+}
+
+test "there's one mail for each open request that lost a consent, and none for any other" {
+  play(() => {
+    Cast { eve, id, .. } = leaving_on_march_2()
+    senders = ["both", "neither", "withdrawn"].map(name => joined(name))
+    ids = senders.map(sender => sender.send(Server.asking.ask(all_four())))
+    for topic in Topic.all {
+      allow(eve, ids[0], topic, :exact)
+      allow(eve, ids[1], topic, if topic is :title | :pay { :nothing } else { :exact })
+      allow(eve, ids[2], topic, :exact)
+    }
+
+    senders[2].send(Server.asking.withdraw(ids[2]))
+    wait(1m)
+    since = checkpoint()
+    wait_until("2027-03-03T01:00")
+    expect mailed_about(since) == [id, ids[0]].sorted()
+  })
+}
+
+test "a day that runs out on hold, with the server stopped, is mailed and isn't undone" {
+  play(() => {
+    Cast { clerk, id, .. } = leaving_on_march_2()
+    disable(clerk, "eve")
+    wait_until("2027-03-02T12:00")
+    since = checkpoint()
+    kill()
+    wait_until("2027-03-04T12:00")
+    start([])
+    wait(1m)
+    expect mailed_about(since) == [id]
+
+    change_eves_facts(clerk, ending_on("2027-12-31"))
+    eve = enable(clerk, "eve")
+    expect eve.send(Server.consent.review(id)).draft.map(it => it.progress)
+      == [:chosen, :chosen, :canceled, :canceled]
+    expect preview_of(eve, id, :pay).options[1].answer.written() == "Yes"
+  })
+}
+
+test "a past date is mailed when it's entered, and a day that was put off brings no more mail" {
+  last_day = each("2027-02-28", "2027-12-31", "9999-12-30", "9999-12-31")
+  play(() => {
+    Cast { clerk, eve, id, .. } = leaving_on_march_2()
+    wait(1m)
+    since = checkpoint()
+    change_eves_facts(clerk, ending_on(last_day))
+    allow(eve, id, :pay, :exact)
+    wait_until("2027-03-04T12:00")
+    expect mailed_about(since) == [id] and canceled_topics(eve, id) == [:end_date]
+  })
+}
+
+test "a release and a later end date that race the end of the day bring back no consent" {
+  starting = each_start()
+  play(() => {
+    Cast { clerk, eve, id, .. } = leaving_on_march_2()
+    allow(eve, id, :end_date, :nothing)
+    folder = clerk.send(Server.employees.one(id_of(clerk, "eve")))
+    staying = Edit.of(folder.details, Details { ..folder.details, facts: ending_on("2027-12-31") })
+    (release, start_date) = (releasing(clerk, id), Seen.of(preview_of(eve, id, :start_date)))
+    wait(20s)
+    since = checkpoint()
+
+    // The server takes a moment to notice a jump, so these calls can come before it has saved.
+    move_clock(48h)
+    won = starting.race(i => match i {
+      0 => clerk.post_call(release)
+      1 => clerk.post_call(Server.employees.update(folder.id, staying))
+      else => eve.post_call(Server.consent.choose(start_date, :nothing))
+    })
+
+    wait(20s)
+    expect won == [false, true, true]
+    expect canceled_topics(eve, id) == [:pay] and mailed_about(since) == [id]
+  })
+}
