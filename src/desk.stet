@@ -16,12 +16,12 @@ import ./state { State, read_with_accounts }
 
 // The employee whose address a request names. If the request gives another name, an applicant may
 // be passing off a friend's job as their own.
-pub data Match { id: Text, name: Text, has_same_name: Bool }
+pub data Match { id: Text, name: Text, has_same_name: Bool, has_left: Bool }
 
-fn Match.new(employee: access.Employee, inquiry: Inquiry) -> Match {
+fn Match.new(employee: access.Employee, inquiry: Inquiry, now: Moment) -> Match {
   name = employee.record.name
   has_same_name = spelling.key(name) == spelling.key(inquiry.employee_name)
-  Match { id: employee.id, name, has_same_name }
+  Match { id: employee.id, name, has_same_name, has_left: employee.record.facts.has_left(now) }
 }
 
 // What a request is waiting for, while it's open.
@@ -67,7 +67,7 @@ fn Case.new(
       is_complete: response.is_complete(draft),
     ),
     hold,
-    employee: employee.map(it => Match(it, request.inquiry)),
+    employee: employee.map(it => Match(it, request.inquiry, now)),
     draft,
     refusal: access.release_refusal(db, staff.id, request),
   }

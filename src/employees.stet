@@ -15,19 +15,21 @@ import ./notices
 import ./record { Record }
 import ./state { database, State }
 
-// The list leaves out pay, since it's often on show at a clerk's desk.
+// The list leaves out pay, since it's often on show at a clerk's desk. `left_on` is the last day of
+// someone who has left.
 pub data Listed {
   key id: Text,
   name: Text,
   email: Text,
   title: Text,
   start_date: Date,
+  left_on: Date?,
   updated_at: Moment,
 }
 
 pub Listed is fields.Fields
 
-export query list(staff: Staff, db: State) -> List<Listed> {
+export query list(staff: Staff, db: State, now: Now) -> List<Listed> {
   db.records.all().to_list().filter_map(((email, stored)) => {
     Record { name, facts, updated_at, .. } = try access.read_record(User.of_staff(staff), stored)
     Listed {
@@ -36,6 +38,7 @@ export query list(staff: Staff, db: State) -> List<Listed> {
       email,
       title: facts.title,
       start_date: facts.start_date,
+      left_on: if facts.has_left(now) { facts.end_date } else { none },
       updated_at,
     }
   })

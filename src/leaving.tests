@@ -1,10 +1,11 @@
 import calls { Edit, Seen }
+import test_tabs { css }
 import server/scenarios { Checkpoint, checkpoint, kill, move_clock, start, wait }
 import ../share/facts { Topic, ending_on }
-import ./account { joined }
+import ./account { joined, signed_in }
 import ./consent { Cast, allow, preview_of }
 import ./desk { releasing }
-import ./employees { Details, canceled_topics, change_eves_facts }
+import ./employees { Details, canceled_topics, change_eves_facts, hired }
 import ./main { play, wait_until }
 import ./people { disable, enable, id_of }
 import ./racing { each_start }
@@ -126,5 +127,48 @@ test "a release and a later end date that race the end of the day bring back no 
     wait(20s)
     expect won == [false, true, true]
     expect canceled_topics(eve, id) == [:pay] and mailed_about(since) == [id]
+  })
+}
+
+// ## Through the page
+
+test "the office's open screens mark a leaver once their last day is over" with test_tabs {
+  play(() => {
+    Cast { clerk, id, .. } = leaving_on_march_2()
+    _ = hired(clerk, "fay")
+    clerk.send(Server.people.set_role(id_of(clerk, "eve"), :clerk))
+    wait_until("2027-03-02T23:59")
+    (staff, accounts) = (clerk.open_tab("/employees"), clerk.open_tab("/people"))
+    request = clerk.open_tab("/desk/{id}")
+    expect staff.texts(css("h2, .row-link")) == ["eve", "fay"]
+    expect not accounts.is_visible("Left") and request.count(css(".alert")) == 0
+
+    wait_until("2027-03-03T00:01")
+    expect staff.texts(css("h2, .row-link")) == ["fay", "Left", "eve"]
+    expect staff.texts(css("section td"))
+      == ["eve", "eve@example.com", "Site Engineer", "Jun 14, 2021", "Mar 2, 2027", "Mar 1, 2027"]
+    expect accounts.texts(css("td .row span")) == ["Admin", "Clerk", "Left", "Employee", "Outsider"]
+    expect request.texts(css(".alert")) == ["eve has left, and no longer works here."]
+    expect request.is_disabled("Release the response")
+    expect signed_in("eve").send(Server.desk.queue()).size == 1
+  })
+}
+
+test "a leaver is listed only under Left, and still signs in and reads a copy as it was"
+    with test_tabs {
+  play(() => {
+    Cast { clerk, id, .. } = leaving_on_march_2()
+    clerk.send(releasing(clerk, id))
+    change_eves_facts(clerk, ending_on("2021-06-14"))
+    office = clerk.open_tab("/employees")
+    expect office.texts(css("h2, .row-link")) == ["Left", "eve"]
+      and office.is_visible("Everyone has left.")
+    expect clerk.open_tab("/people").texts(css("tbody .badge")) == ["Left"]
+
+    tab = signed_in("eve").open_tab("/about-me")
+    expect tab.texts(css(".facts dd"))
+      == ["Site Engineer", "June 14, 2021", "$84,000 a year", "June 14, 2021"]
+    tab.click("Harbor Lettings: Lease of 12 Quay Street")
+    expect tab.texts(css(".lines dd")) == ["No answer", "June 14, 2021", "Yes", "March 2, 2027"]
   })
 }

@@ -6,10 +6,11 @@
 // read what's private to them. People choose their own passwords, by a link that's mailed to them.
 import calls
 import fields
-import server/backend { After, Staff, Tx }
+import server/backend { After, Now, Staff, Tx, User }
 import server/members
 import server/password_reset
 import ../share/facts { Name }
+import ./access
 import ./account
 import ./account_mail
 import ./roles
@@ -36,6 +37,7 @@ pub data Person {
   standing: Text,
   is_invited: Bool,
   is_disabled: Bool,
+  has_left: Bool,
   may_change: Bool,
 }
 
@@ -50,17 +52,23 @@ table standing(role: Role, is_employee: Bool) -> Str {
 
 fn has_record(db: State, id: Str) -> Bool { db.records.find(it => it.account, id) is not none }
 
-export query list(staff: Staff) -> List<Person> {
-  database.members().list().items.map(member => Person {
-    id: member.id,
-    name: account.name_of(database.state(), member.id),
-    email: member.name,
-    role: roles.with_rank(member.role),
-    standing: standing(roles.with_rank(member.role), has_record(database.state(), member.id)),
-    is_invited: member.invited,
-    is_disabled: member.disabled,
-    may_change: member.role < staff.role
-      or (member.role == staff.role and staff.role >= Role.admin.rank() and member.id != staff.id),
+export query list(staff: Staff, now: Now) -> List<Person> {
+  database.members().list().items.map(member => {
+    employee = access.find_employee(database.state(), User.of_staff(staff), member.id)
+    Person {
+      id: member.id,
+      name: account.name_of(database.state(), member.id),
+      email: member.name,
+      role: roles.with_rank(member.role),
+      standing: standing(roles.with_rank(member.role), employee is not none),
+      is_invited: member.invited,
+      is_disabled: member.disabled,
+      has_left: employee?.record.facts.has_left(now) == true,
+      may_change: member.role < staff.role
+        or (member.role == staff.role
+          and staff.role >= Role.admin.rank()
+          and member.id != staff.id),
+    }
   })
 }
 

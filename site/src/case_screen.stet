@@ -20,6 +20,9 @@ view CaseScreen(id: Text) at "/desk/{id}" in Shell {
     if @sent is none { <CaseBadge case={@case}/> } else { <PrintButton/> }
   </header>
   <InquiryDetails id={id} inquiry={@asked} is_open={@case.status is :open}/>
+  if @case.employee is some(employee) and employee.has_left {
+    <div class="alert screen-only">"{employee.name} has left, and no longer works here."</div>
+  }
   if @sent is some(letter) {
     <LetterCopy id={id} inquiry={@asked} letter={letter}/>
   } else if @case.status is :open {

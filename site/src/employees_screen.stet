@@ -4,20 +4,14 @@ import locale
 import extra/data_table { DataTable, column }
 import widgets/dialog
 import widgets/toasts
-import ../../src/employees
+import ../../src/employees { Listed }
 import ./layout { Field }
 import ./shell { Shell }
 
 view EmployeesScreen() at "/employees" in Shell {
   live everyone = await Server.employees.list()
-  live columns = [
-    column("name", "Name"),
-    column("email", "Email"),
-    column("title", "Job title"),
-    column("start_date", "Start date"),
-    column("updated_at", "Updated"),
-  ]
-  live table = data_table.table(@everyone, employee => employee.id, @columns, default_sort: "name")
+  live current = @everyone.filter(employee => employee.left_on is none)
+  live leavers = @everyone.filter(employee => employee.left_on is not none)
   var is_adding = false
 
   <title>"Employees"</title>
@@ -27,17 +21,42 @@ view EmployeesScreen() at "/employees" in Shell {
       <Icon name={icons.plus}/>"Add an employee"
     </button>
   </header>
-  <DataTable table={@table} label="Employees" empty="There are no records yet.">
+  <EmployeeTable
+    listed={@current}
+    label="Employees"
+    empty={if @leavers.is_empty() { "There are no records yet." } else { "Everyone has left." }}
+  />
+  if not @leavers.is_empty() {
+    <section class="stack">
+      <h2>"Left"</h2>
+      <EmployeeTable listed={@leavers} label="Employees who have left"/>
+    </section>
+  }
+  if @is_adding { <NewEmployeeDialog on.close={@is_adding = false}/> }
+}
+
+view EmployeeTable(listed: List<Listed>, label: Str, empty: Str = "") {
+  live columns = [
+    column("name", "Name"),
+    column("email", "Email"),
+    column("title", "Job title"),
+    column("start_date", "Start date"),
+    column("left_on", "End date"),
+    column("updated_at", "Updated"),
+  ].filter(it => it.field != "left_on" or listed.any(employee => employee.left_on is not none))
+  live table = data_table.table(listed, employee => employee.id, @columns, default_sort: "name")
+
+  <DataTable table={@table} label={label} empty={empty}>
     view cell(employee, field) {
       match field {
         "name" => <a class="row-link" href="/employees/{employee.id}">{employee.name}</a>
         "start_date" => "{locale.date(employee.start_date)}"
+        "left_on" if employee.left_on is some(last_day) => "{locale.date(last_day)}"
         "updated_at" => "{locale.moment_date(employee.updated_at)}"
         else => "{@table.cell_text(employee, field)}"
       }
     }
   </DataTable>
-  if @is_adding { <NewEmployeeDialog on.close={@is_adding = false}/> }
 }
 
 view NewEmployeeDialog(on.close) {

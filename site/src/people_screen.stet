@@ -31,11 +31,12 @@ view PeopleScreen() at "/people" in Shell {
     view cell(person, field) {
       match field {
         "actions" => if person.may_change { <PersonMenu person={person} is_admin={@is_admin}/> }
-        "standing" => {
-          "{person.standing} "
+        "standing" => <div class="row">
+          <span>{person.standing}</span>
+          if person.has_left { <span class="badge warning">"Left"</span> }
           if person.is_invited { <span class="badge">"Invited"</span> }
           if person.is_disabled { <span class="badge danger">"Disabled"</span> }
-        }
+        </div>
         else => "{@table.cell_text(person, field)}"
       }
     }
