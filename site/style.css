@@ -52,7 +52,9 @@
   .beside-paper { grid-template-columns: 3fr 2fr }
 }
 
-[role=tablist] { flex-wrap: wrap; row-gap: 0 }
+/* Where there's no room, a tab's words wrap, so that the tabs stay in one row. */
+[role=tablist] { align-items: stretch }
+[role=tab] { flex: 0 1 auto; height: auto; padding-block: .375rem; white-space: normal }
 
 @media (max-width: 30rem) {
   [role=tablist] { column-gap: .75rem }

@@ -214,6 +214,18 @@ test "the desk sorts requests by what they wait for, and a clerk releases one" w
   })
 }
 
+test "on a phone, the desk's tabs are all in view and in one row" with test_tabs {
+  play(() => {
+    tab = ready_for_release().clerk.open_tab("/desk")
+    for width in [320, 390, 500, 800] {
+      tab.resize(width, 800)
+      boxes = tab.bounding_boxes(css("[role=tab]"))
+      expect boxes.size == 4 and not tab.overflows_horizontally(css("[role=tablist]"))
+      expect boxes.all(box => box.y == boxes[0].y and box.height == boxes[0].height)
+    }
+  })
+}
+
 test "a clerk is warned of a name that doesn't match, and turns the request down" with test_tabs {
   play(() => {
     Cast { clerk, lou, .. } = asked_about_eve()
