@@ -1,8 +1,8 @@
 // Plays generated histories on the server and on a plain model of NOTES.md. Two outsiders have
 // requests about Eve at once, so a choice or a change that reaches the wrong one is noticed.
-import server/scenarios { TestClient, kill, start }
+import server/scenarios { TestClient, kill, start, wait }
 import ../share/answers { Choice }
-import ../share/facts { Facts, Topic }
+import ../share/facts { Facts, Topic, day }
 import ./account { joined, signed_in }
 import ./asking { RequestForm, form_about }
 import ./consent { allow }
@@ -17,12 +17,23 @@ type Party = eve | sender(Outsider)
 table Fact | topic: Topic {
   title    | :title
   pay      | :pay
+  end_date | :end_date
+}
+
+table LastDay | days_ahead: Int? {
+  cleared     | none
+  yesterday   | -1
+  today       | 0
+  tomorrow    | 1
 }
 
 type Step =
   | ask(Outsider)
   | choose(Outsider, Fact, Choice)
-  | change(Fact)
+  | change_title
+  | change_pay
+  | set_end_date(LastDay)
+  | next_day
   | release(Outsider)
   | turn_down(Outsider)
   | withdraw(Outsider)
@@ -33,24 +44,49 @@ type Steps = List<Step> where it.size <= 14
 
 // ## The model
 
-// Each fact goes back and forth between two values. The first just meets what's asked.
-table expected_answer(choice: Choice, fact: Fact, is_met: Bool) -> Str {
-  :nothing   | _      | _     => "No answer"
-  :yes_or_no | _      | true  => "Yes"
-  :yes_or_no | _      | false => "No"
-  :exact     | :title | true  => "Yes: Site Engineer"
-  :exact     | :title | false => "No: Engineer"
-  :exact     | :pay   | true  => "Yes: $84,000 a year"
-  :exact     | :pay   | false => "No: $83,999.99 a year"
+// An outsider's latest request. A choice is kept as the words that Eve saw when she made it.
+data Asked {
+  is_open: Bool = false,
+  allowed: List<Text?> = [none, none, none],
+  told: List<Text>? = none,
 }
 
-// An outsider's latest request. A choice is kept as the words that Eve saw when she made it.
-data Asked { is_open: Bool = false, allowed: List<Text?> = [none, none], told: List<Text>? = none }
-
+// The title and the pay each go back and forth between two values, and the first just meets what's
+// asked. A date is a day of March, so February 28 is 0.
 data Model {
-  is_met: List<Bool> = [true, true],
+  is_title_met: Bool = true,
+  is_pay_met: Bool = true,
+  last_day: Int? = none,
+  today: Int = 1,
   requests: List<Asked> = [Asked {}, Asked {}],
   disabled: List<Party> = [],
+}
+
+fn Model.has_left(self) -> Bool { @last_day is some(last_day) and @today > last_day }
+
+fn Model.expected_answer(self, fact: Fact, choice: Choice) -> Text {
+  (is_met, value): (Bool, Text) = match (fact, @last_day) {
+    (:title, _) => (@is_title_met, if @is_title_met { "Site Engineer" } else { "Engineer" })
+    (:pay, _) => (@is_pay_met, if @is_pay_met { "$84,000 a year" } else { "$83,999.99 a year" })
+    (:end_date, none) => (true, "Open-ended")
+    (:end_date, some(0)) => (false, "February 28, 2027")
+    (:end_date, some(last_day)) => (last_day >= 2, "March {last_day}, 2027")
+  }
+
+  is_former = fact is not :end_date and @has_left()
+  word = if is_met and not is_former { "Yes" } else { "No" }
+  match choice {
+    :nothing => "No answer"
+    :yes_or_no => word
+    :exact if is_former => "No: Formerly {value}"
+    :exact => "{word}: {value}"
+  }
+}
+
+fn Model.cancel(edit self, fact: Fact) {
+  for edit asked in @requests {
+    if asked.allowed[Int(fact)] != "No answer" { asked.allowed[Int(fact)] = none }
+  }
 }
 
 fn Model.is_signed_out(self, step: Step) -> Bool {
@@ -63,33 +99,46 @@ fn Model.is_signed_out(self, step: Step) -> Bool {
 
 // Returns false if the step should be refused.
 fn Model.apply(edit self, step: Step) -> Bool {
+  had_left = @has_left()
   match step {
     :ask(who) => {
       if @requests[Int(who)].is_open { return false }
       @requests[Int(who)] = Asked { is_open: true }
     }
     :choose(who, fact, choice) => {
-      edit asked = @requests[Int(who)]
-      if not asked.is_open { return false }
-      asked.allowed[Int(fact)] = Text(expected_answer(choice, fact, @is_met[Int(fact)]))
+      if not @requests[Int(who)].is_open { return false }
+      @requests[Int(who)].allowed[Int(fact)] = @expected_answer(fact, choice)
     }
-    :change(fact) => {
-      @is_met[Int(fact)] = not @is_met[Int(fact)]
-      for edit asked in @requests {
-        if asked.allowed[Int(fact)] != "No answer" { asked.allowed[Int(fact)] = none }
-      }
+    :change_title => {
+      @is_title_met = not @is_title_met
+      @cancel(:title)
     }
+    :change_pay => {
+      @is_pay_met = not @is_pay_met
+      @cancel(:pay)
+    }
+    :set_end_date(entered) => {
+      last_day = entered.days_ahead.map(days => @today + days)
+      if last_day != @last_day { @cancel(:end_date) }
+      @last_day = last_day
+    }
+    :next_day => @today += 1
     :release(who) => {
       if @disabled.has(:eve) or @disabled.has(:sender(who)) { return false }
       edit asked = @requests[Int(who)]
-      [some(title), some(pay)] = copy asked.allowed else return false
-      return asked.close([title, pay])
+      [some(title), some(pay), some(end_date)] = copy asked.allowed else return false
+      return asked.close([title, pay, end_date])
     }
-    :turn_down(who) => return @requests[Int(who)].close(["No answer", "No answer"])
+    :turn_down(who) => return @requests[Int(who)].close(["No answer", "No answer", "No answer"])
     :withdraw(who) => return @requests[Int(who)].close(none)
     :disable_or_enable(party) if @disabled.has(party) => @disabled.retain(it => it != party)
     :disable_or_enable(party) => @disabled.push(party)
     :restart => {}
+  }
+
+  if @has_left() != had_left {
+    @cancel(:title)
+    @cancel(:pay)
   }
 
   true
@@ -112,22 +161,25 @@ type Office {
 
 // `after` says which value each fact should have after this step, and who should be disabled.
 fn Office.apply(edit self, step: Step, after: Model) {
-  Model { is_met, disabled, .. } = after
+  Model { is_title_met, is_pay_met, last_day, disabled, .. } = after
   match step {
     :ask(who) => {
       form = RequestForm {
         ..form_about("eve"),
-        topics: [:title, :pay],
+        topics: [:title, :pay, :end_date],
         expected_title: "site engineer",
+        earliest_end: day("2027-03-02"),
       }
 
       @ids[Int(who)] = @outsiders[Int(who)].send(Server.asking.ask(form))
     }
     :choose(who, fact, choice) => allow(@eve, @ids[Int(who)], fact.topic, choice)
-    :change(_) => change_eves_facts(@clerk, Facts {
-      ..with_pay(if is_met[Int(Fact.pay)] { "84,000" } else { "83,999.99" }),
-      title: if is_met[Int(Fact.title)] { "Site Engineer" } else { "Engineer" },
+    :change_title | :change_pay | :set_end_date(_) => change_eves_facts(@clerk, Facts {
+      ..with_pay(if is_pay_met { "84,000" } else { "83,999.99" }),
+      title: if is_title_met { "Site Engineer" } else { "Engineer" },
+      end_date: if last_day is some(days) { day("2027-02-28").plus_days(days) } else { none },
     })
+    :next_day => wait(24h)
     :release(who) => @clerk.send(releasing(@clerk, @ids[Int(who)]))
     :turn_down(who) => @clerk.send(turning_down(@clerk, @ids[Int(who)]))
     :withdraw(who) => @outsiders[Int(who)].send(Server.asking.withdraw(@ids[Int(who)]))
@@ -159,14 +211,20 @@ fn Office.check(edit self, edit model: Model, step: Step) {
   }
 }
 
-test "outsiders are told what a plain model says" (first: Choice, second: Choice, steps: Steps)
-    with scenarios {
+test "outsiders are told what a plain model says" (
+  first: Choice,
+  second: Choice,
+  last_day: LastDay,
+  steps: Steps,
+) with scenarios {
   set_time_limit(5m)
 
   // Both responses start out ready, and a release is tried at the end, or few runs would have one.
   opening: List<Step> = [
+    :set_end_date(last_day),
     :ask(:lou), :choose(:lou, :title, first), :choose(:lou, :pay, :yes_or_no),
     :ask(:mal), :choose(:mal, :title, :exact), :choose(:mal, :pay, second),
+    :choose(:lou, :end_date, :nothing), :choose(:mal, :end_date, first),
   ]
   ending: List<Step> = [:release(:lou), :release(:mal)]
 
