@@ -63,6 +63,11 @@ pub fn answer(question: Question, facts: Facts, choice: Choice, now: Moment) -> 
       == if is_past and question.has_minimum() { some(false) } else { question.is_met_by(facts) }
   }
 
+  // Whatever else it says, it can't be read as confirming a job that has ended.
+  claim if is_past {
+    result.is_met != true and (result.value is not some(words) or words.starts_with("Formerly "))
+  }
+
   topic = question.topic()
   is_former = topic.ends_with_job() and facts.has_left(now)
   is_met = question.is_met_by(facts).map(would_meet => would_meet and not is_former)

@@ -12,6 +12,7 @@ import ./account
 import ./notices
 import ./request { Asker, AskerKind, Inquiry, Organization, Purpose, Request, Status }
 import ./response { Letter }
+import ./rules
 import ./state { State }
 
 const time_to_answer = 24h * 30
@@ -58,6 +59,8 @@ pub data RequestForm {
 }
 
 fn RequestForm.questions(self) -> List<Question> {
+  claim rules.has_each_topic_once(result)
+
   Topic.all.filter(topic => @topics.has(topic)).map(topic => match topic {
     :title => Question.title(@expected_title)
     :start_date => Question.start_date(@latest_start)

@@ -38,8 +38,10 @@ fn Preview.new(request_id: Str, question: Question, record: Record, now: Moment)
     request_id,
     topic: question.topic(),
     question: question.written(),
-    options: answers.choices_for(question)
-      .map(choice => Option { choice, answer: answers.answer(question, record.facts, choice, now) }),
+    options: answers.choices_for(question).map(choice => Option {
+      choice,
+      answer: answers.answer(question, record.facts, choice, now),
+    }),
     decision: record.decision(request_id, question.topic(), now),
   }
 }
@@ -124,6 +126,24 @@ export mutation choose(
         decided_at: tx.now,
         had_left: saved.facts.has_left(tx.now),
       })
+  }
+
+  // What they saw is what the record gives at this moment, and it has no other choice for that.
+  claim if succeeds {
+    db.requests.row(seen.value.request_id) is some(asked)
+      and asked.inquiry.questions.first_where(it => it.topic() == seen.value.topic)
+        is some(question)
+      and db.records.row(asked.inquiry.employee_email) is some(stored)
+      and access.read_record(user, stored) is some(saved)
+      and seen.value.question == question.written()
+      and every it in saved.decisions {
+        if it.request_id == seen.value.request_id and it.topic == seen.value.topic {
+          it.choice == choice and it.had_left == saved.facts.has_left(tx.now)
+        }
+      }
+      and every option in seen.value.options {
+        option.answer == answers.answer(question, saved.facts, option.choice, tx.now)
+      }
   }
 
   // One press decides one question, and leaves their other choices as they were.

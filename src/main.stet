@@ -24,7 +24,12 @@ import ./secrecy  // so that its claims are proved
 import ./state { database }
 
 // Nothing else can look inside a private row.
-claim never uses private_rows.read_as except [access.read_record, access.letter, leaving.watch_last_days, state.State.rules]
+claim never uses private_rows.read_as except [
+  access.read_record,
+  access.letter,
+  leaving.watch_last_days,
+  state.State.rules,
+]
 
 // So every choice is one that previewed.stet's proof covers.
 claim never uses record.Record.decide except [consent.choose]

@@ -37,9 +37,9 @@ pub fn is_released_as_previewed(
   questions = request.inquiry.questions
   question = questions.first_where(it => it.topic() == preview.topic) else return false
   employee = access.employee_asked_about(db, user, request) else return false
-  spec facts = employee.record.facts
-  spec chosen_at: Moment = tx.now
-  prove answers.answer(question, facts, pressed.choice, chosen_at) == pressed.answer
+  facts = copy employee.record.facts
+  chosen_at: Moment = tx.now
+  if answers.answer(question, facts, pressed.choice, chosen_at) != pressed.answer { return false }
   prove preview.question == question.written()
 
   var record: Record? = employee.record

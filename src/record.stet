@@ -47,6 +47,17 @@ pub fn Record.new(take name: Name, take facts: Facts, updated_at: Moment) -> Rec
 }
 
 pub fn Record.decision(self, request_id: Str, topic: Topic, now: Moment) -> Decision? {
+  // Time cancels only a consent to title or pay, and only by changing whether they've left.
+  spec saved = @saved_decision(request_id, topic)
+  claim result?.choice == saved?.choice
+  claim if saved is some(it) {
+    result?.is_canceled
+      == (it.is_canceled
+        or (topic is :title | :pay
+          and it.choice is not :nothing
+          and it.had_left != @facts.has_left(now)))
+  }
+
   @saved_decision(request_id, topic)?.as_of(@facts, now)
 }
 
@@ -73,7 +84,8 @@ pub fn Record.decide(edit self, decision: Decision) {
     }
   }
 
-  // The choices for other questions are left as they were.
+  // The facts, and the choices for other questions, are left as they were.
+  claim @name == old @name and @facts == old @facts
   claim every other: Decision {
     if other.request_id != decision.request_id or other.topic != decision.topic {
       @decisions.has(other) == (old @decisions).has(other)
@@ -102,6 +114,22 @@ pub fn Record.change_facts(edit self, take facts: Facts, now: Moment) {
     }
   }
 
+  // A new end date cancels no other consent, unless it changes whether they've left.
+  spec is_as_current = (old @facts).has_left(now) == (old facts).has_left(now)
+  claim every decision in old @decisions {
+    @decisions.has(decision) or match decision.topic {
+      :title => @facts.title != old @facts.title or not is_as_current
+      :start_date => @facts.start_date != old @facts.start_date
+      :pay => @facts.pay != old @facts.pay or not is_as_current
+      :end_date => @facts.end_date != old @facts.end_date
+    }
+  }
+
+  // It doesn't bring back a consent that has lapsed, even if that hasn't been saved yet.
+  claim every decision in @decisions {
+    if decision.as_of(old @facts, now).is_canceled { decision.as_of(@facts, now).is_canceled }
+  }
+
   // The rules would pass an edit that dropped the new facts, and outsiders would get the old ones.
   claim @facts == old facts
 
@@ -123,5 +151,7 @@ pub fn Record.consent_lapses_at(self) -> Moment? {
 }
 
 pub fn Record.cancel_lapsed_consents(edit self, now: Moment) {
+  claim @name == old @name and @facts == old @facts
+
   @decisions = @decisions.map(decision => decision.as_of(@facts, now))
 }
