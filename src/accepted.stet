@@ -86,7 +86,7 @@ proof fn topic_finds_question(questions: [Question], question: Question) {
 }
 
 // A clerk who is neither party can release an open request, once every answer has been chosen,
-// unless a party is disabled.
+// unless a party is disabled. `desk.one` claims to show them just what `case_for` gives.
 pub fn release_is_accepted(edit db: State, edit tx: Tx, staff: Staff, id: Str) -> Bool
     fails nothing {
   claim result

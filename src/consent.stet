@@ -10,7 +10,7 @@ import ./access
 import ./record { Decision, Record }
 import ./request { Inquiry, Request, Status }
 import ./response { DraftLine, Letter }
-import ./state { State, read_with_accounts }
+import ./state { State, read_with_accounts, were_read }
 
 pub data Option { key choice: Choice, answer: Answer }
 
@@ -80,6 +80,23 @@ fn Review.new(
 pub data Overview { facts: Facts, updated_at: Moment, requests: List<Review> }
 
 export query overview(user: User, call: backend.Request, now: Now) -> Overview {
+  // It sends just what `overview_for` gives this caller, so secrecy.stet's proof of that covers it.
+  claim before overview_for(caller, db, accounts, at) {
+    identical(caller, user) and were_read(db, accounts) and at == now
+  }
+
+  claim if succeeds {
+    any overview_for returned reply { identical(reply, result) }
+  }
+
+  claim if fails calls.CallError(sent) {
+    any overview_for failed refusal { identical(refusal, sent) }
+  }
+
+  claim if fails sent {
+    any read_with_accounts<Overview> failed failure { identical(failure, sent) }
+  }
+
   read_with_accounts(call, (db, accounts) => overview_for(user, db, accounts, now))
 }
 

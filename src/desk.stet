@@ -12,7 +12,7 @@ import ./notices
 import ./request { Inquiry, Request, Status }
 import ./response { DraftLine, Letter }
 import ./rules
-import ./state { State, read_with_accounts }
+import ./state { State, read_with_accounts, were_read }
 
 // The employee whose address a request names. If the request gives another name, an applicant may
 // be passing off a friend's job as their own.
@@ -90,6 +90,23 @@ export query about(staff: Staff, call: backend.Request, now: Now, employee_id: T
 }
 
 export query one(staff: Staff, call: backend.Request, now: Now, id: Text) -> Case {
+  // It sends just what `case_for` gives this clerk, so accepted.stet's proof of that covers it.
+  claim before case_for(db, accounts, clerk, asked_id, at) {
+    were_read(db, accounts) and identical(clerk, staff) and asked_id == id and at == now
+  }
+
+  claim if succeeds {
+    any case_for returned reply { identical(reply, result) }
+  }
+
+  claim if fails calls.CallError(sent) {
+    any case_for failed refusal { identical(refusal, sent) }
+  }
+
+  claim if fails sent {
+    any read_with_accounts<Case> failed failure { identical(failure, sent) }
+  }
+
   read_with_accounts(call, (db, accounts) => case_for(db, accounts, staff, id, now))
 }
 

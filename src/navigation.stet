@@ -1,16 +1,31 @@
 // Which parts of the app someone has, and how much is waiting for them in each.
+import calls
 import server/backend { Now, User }
 import server/members { Members }
 import ./access
 import ./holds
 import ./request { Request }
 import ./response
-import ./state { State, read_with_accounts }
+import ./state { State, read_with_accounts, were_read }
 
 // A count is none for someone who isn't a clerk, or who isn't an employee.
 pub data Waiting { to_release: Int?, to_choose: Int? }
 
 export query waiting(user: User, call: backend.Request, now: Now) -> Waiting {
+  // It sends just what `waiting_for` gives this caller, so secrecy.stet's proof of that covers it.
+  claim before waiting_for(caller, db, accounts, at) {
+    identical(caller, user) and were_read(db, accounts) and at == now
+  }
+
+  claim if succeeds {
+    any waiting_for returned reply { identical(reply, result) }
+  }
+
+  claim never fails calls.CallError(_)
+  claim if fails sent {
+    any read_with_accounts<Waiting> failed failure { identical(failure, sent) }
+  }
+
   read_with_accounts(call, (db, accounts) => waiting_for(user, db, accounts, now))
 }
 

@@ -164,6 +164,7 @@ fn is_outsider(db: State, user: User) -> Bool {
   user.role < Role.clerk.rank() and db.records.find(it => it.account, user.id) is none
 }
 
+// The queries `overview` and `waiting` claim to send just what the two functions here give.
 pub fn employee_queries_hide_records(
   edit db: State,
   accounts: Members,

@@ -103,8 +103,16 @@ pub fn read_with_accounts<T: Copy + Owned>(
   call: backend.Request,
   reply: pure fn(State, Members) -> T fails calls.CallError,
 ) -> T {
+  claim if fails { saved_state.Database.read failed }
+
   accounts = database.members()
   database.read(call, db => reply(db, accounts))
+}
+
+// For such a query's claims: these are the rows and the accounts that the store gave it.
+pub spec fn were_read(db: State, accounts: Members) -> Bool {
+  any saved_state.Store<State>.state returned saved { identical(saved.value, db) }
+    and any saved_state.Store<State>.members returned saved { identical(saved.value, accounts) }
 }
 
 // Users sign in with an email address that they've shown is theirs. Their session is in a cookie.
