@@ -2,14 +2,15 @@ import calls { Edit, ExportCall }
 import test_tabs { css }
 import server/scenarios { TestClient, kill, start, wait }
 import ../share/answers { Answer }
-import ../share/facts { Name, usual_facts }
+import ../share/facts { Name, Topic, ending_on, usual_facts }
 import ./account { joined, signed_in }
 import ./asking { RequestForm, ask_about, form_about }
 import ./consent { Cast, allow, asked_about_eve, preview_of }
 import ./employees { Details, address, change_eves_facts, hired, with_pay }
 import ./main { play }
-import ./people { id_of, invited }
+import ./people { disable, id_of, invited }
 import ./racing { each_start }
+import ./record { all_four, asked_with }
 
 with scenarios
 
@@ -130,6 +131,29 @@ test "a name that reads the same as the record's brings no warning" {
     _ = clerk.send(Server.employees.add("Eve O'Neil", address("eve"), usual_facts()))
     asking = Server.asking.ask(RequestForm { ..form_about("eve"), employee_name: typed })
     expect clerk.send(Server.desk.one(joined("lou").send(asking))).employee?.has_same_name == true
+  })
+}
+
+// The proofs end at the export. Both mutations refuse a case that differs in any way from what
+// `case_for` gives, so this covers the rest of the way to the page and back.
+test "the case that a clerk is sent is just the one that a release is proved to accept" {
+  (has_left, disabled) = (each(false, true), each<Text?>(none, "eve", "lou"))
+  play(() => {
+    facts = if has_left { ending_on("2027-02-28") } else { usual_facts() }
+    Cast { clerk, eve, id, .. } = asked_with(facts, all_four())
+    for topic in Topic.all { allow(eve, id, topic, :exact) }
+    if disabled is some(name) { disable(clerk, name) }
+
+    case = clerk.send(Server.desk.one(id))
+    expect clerk.send(Server.desk.queue()) == [case]
+    expect clerk.send(Server.desk.about(id_of(clerk, "eve"))) == [case]
+    altered = Seen.of(Case { ..case, employee: none })
+    expect clerk.send(Server.desk.release(altered)) fails e and e.code == "changed_elsewhere"
+
+    seen = Seen.of(case)
+    clerk.send(
+      if disabled is none { Server.desk.release(seen) } else { Server.desk.turn_down(seen) }
+    )
   })
 }
 

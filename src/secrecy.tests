@@ -1,7 +1,8 @@
-// Each of these plays a scene twice, changing only a secret, and fails if any route then sends the
+// Most of these play a scene twice, changing only a secret, and fail if any route then sends the
 // outsider something different.
 import calls { Edit, Seen }
-import server/scenarios { TestClient, anonymous }
+import server/saved_state
+import server/scenarios { TestClient, anonymous, wait }
 import server/two_worlds
 import ../share/facts { Topic, ending_on, usual_facts }
 import ./account { joined, signed_in }
@@ -11,8 +12,8 @@ import ./desk { ready_for_release, releasing, turning_down }
 import ./employees { address, with_pay }
 import ./letterhead
 import ./main { play }
-import ./people { id_of, invited }
-import ./record { all_four }
+import ./people { disable, id_of, invited }
+import ./record { all_four, leaving_on_march_2 }
 import ./reset
 
 with scenarios
@@ -129,5 +130,44 @@ test "an outsider can't tell an employee's silence from a clerk's refusal" {
 
     is_ready = clerk.send(Server.desk.one(id)).stage is :ready
     clerk.send(if is_ready { releasing(clerk, id) } else { turning_down(clerk, id) })
+  })
+}
+
+// ## Past the proofs
+// Those end at each export. This covers the rest of the way to the page, through sign-in and HTTP.
+
+// By the proofs, an outsider gets what these functions would give them if there were no records.
+fn check_replies_are_as_proved(outsider: TestClient, id: Str) {
+  (user, db, tx) = (backend.fake_user("lou"), State {}, saved_state.fake_tx("lou", Moment.epoch()))
+  expect outsider.send(Server.consent.overview()) fails sent
+    and consent.overview_for(user, db, tx.members, tx.now) fails proved
+    and says_only(sent, proved)
+  expect outsider.send(Server.consent.review(id)) fails sent
+    and consent.review(user, db, tx.now, id) fails calls.CallError(proved)
+    and says_only(sent, proved)
+  expect outsider.send(Server.consent.told_before(id)) fails sent
+    and consent.told_before(user, db, id) fails calls.CallError(proved)
+    and says_only(sent, proved)
+  expect outsider.send(Server.navigation.waiting())
+    == navigation.waiting_for(user, db, tx.members, tx.now)
+}
+
+// This compares the whole body of the reply.
+fn says_only(sent: calls.CallError, proved: calls.CallError) -> Bool {
+  sent.status == 404
+    and sent.reply == "\{\"kind\":\"{proved.kind.name}\",\"message\":\"{proved.message}\"}"
+}
+
+test "the employees' queries send an outsider just what's proved, whatever the office holds" {
+  play(() => {
+    check_replies_are_as_proved(joined("mal"), "no such id")
+    Cast { clerk, lou, id, .. } = leaving_on_march_2()
+    check_replies_are_as_proved(lou, id)
+    wait(48h)
+    check_replies_are_as_proved(lou, id)
+    disable(clerk, "eve")
+    check_replies_are_as_proved(lou, id)
+    clerk.send(turning_down(clerk, id))
+    check_replies_are_as_proved(lou, id)
   })
 }
