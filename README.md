@@ -1,6 +1,6 @@
 # Confirm Only What I Allow
 
-An employment verification desk. A landlord or a lender asks about an employee's job title, start date or pay. The employee previews each answer, and allows the exact value, only a yes or no, or nothing. A personnel clerk releases the response, and all three can read the same dated copy. SPEC.md is the brief, and NOTES.md has the rules and the open questions.
+An employment verification desk. A landlord or a lender asks about an employee's job title, start date, pay or end date. The employee previews each answer, and allows the exact value, only a yes or no, or nothing. A personnel clerk releases the response, and all three can read the same dated copy. SPEC.md is the brief, and NOTES.md has the rules and the open questions.
 
 ## Starting it
 
@@ -15,7 +15,8 @@ While you work on it, use `stet run --watch`, `stet test` and `stet prove`. The 
 These are proved of every mutation, and are also checked on every save (`State.rules`, in src/state.stet). No change may skip the proof.
 - A response repeats each question once, in order and as it was asked. Its only other text is the employer's name and the clerk's.
 - Each answer in it is either silence, or worked out from the current facts in the form that the employee allowed for that request. Unless it's all silence, the employee has chosen for every question, and nothing that they allowed is left out.
-- Only the employee can allow an answer, and changing a fact cancels their consent to every answer about it.
+- Only the employee can allow an answer, and changing a fact cancels their consent to every answer about it. A change to whether they've left cancels their consent to title and pay, and one that they gave before their last day ran out allows nothing afterwards.
+- Once someone has left, no response says that their title or pay meets a minimum, or gives either without "Formerly".
 - Only a clerk changes the facts, and never their own. Only a clerk sets someone else's name, and only an admin the employer's.
 - Only a clerk releases a response, and not one that's about them or that they asked for. It goes to whoever asked, and only if the request hasn't been withdrawn or expired.
 - A response is all "No answer" if the employee's account or the sender's is disabled.
@@ -24,7 +25,7 @@ These are proved of every mutation, and are also checked on every save (`State.r
 - A copy has the time of its release, and is never changed or removed.
 
 These are proved of particular calls.
-- Unless a response is all silence, it has the question and the answer that the employee previewed when they last chose, however their record was edited in between (src/previewed.stet).
+- Unless a response is all silence, it has the question and the answer that the employee previewed when they last chose, however their record was edited in between, and however much time has passed (src/previewed.stet).
 - A choice decides one question of one request, and leaves the employee's other choices as they were (src/consent.stet).
 - A request gives its sender's address as it is on their account (src/asking.stet).
 - A release waits for every choice and for both accounts to be enabled, and saves the draft that the clerk saw. Turning a request down saves only silence (src/desk.stet).
@@ -32,38 +33,46 @@ These are proved of particular calls.
 - A new record goes to an account that already exists only if the clerk says that it's the same person (src/employees.stet).
 - What an outsider gets by listing, opening, sending or withdrawing requests doesn't depend on anyone else's record, on the choices in it, or on whether there is one. That includes refusals, and trying the employees' calls (src/secrecy.stet).
 - Nor does what they get from those four calls depend on whether the employee is disabled. Sending and withdrawing ignore every other account, and listing and opening read only tables that disabling leaves alone (src/secrecy.stet, src/people.stet).
+- The proofs that a release is accepted, and that the employees' calls tell an outsider nothing, reach the queries that the page calls. `desk.one`, `consent.overview` and `navigation.waiting` each send just the reply or the refusal of the function that those proofs are about, for that caller, that time and the store's own rows, unless the store's read fails.
 
 These are proved of single functions.
-- Pay and start dates are compared exactly, and one that equals its minimum meets it. A title gets a yes just when it has the same words in the same order, apart from capitals, once its typography has been made plain. That step keeps every visible character but apostrophes and dashes. Stet's Unicode library decides what's a word, a capital or visible.
-- An exact answer is the title, the date or the pay on the record, to the cent. A question's words name the minimum that's compared, and a yes is worded as Yes. share/wording.stet says how values and questions read.
-- Silence holds nothing, a yes or no depends only on the comparison, and an answer about one fact doesn't depend on the other two.
-- A preview always offers silence and the exact value, and offers a yes or no just when there's a minimum. A change to the facts leaves standing every choice of silence, and every choice about an unchanged fact.
+- Someone has left just when their last day is over, in UTC.
+- Pay and dates are compared exactly, and one that equals its minimum meets it. So does having no end date. A leaver's title and pay meet none. Anyone else's title gets a yes just when it has the same words in the same order, apart from capitals, once its typography has been made plain. That step keeps every visible character but apostrophes and dashes. Stet's Unicode library decides what's a word, a capital or visible.
+- An exact answer is the title, the date or the pay on the record, to the cent. It's "Open-ended" if there's no end date, and "Formerly" is added just to a leaver's title and pay. A question's words name the minimum that's compared, and a yes is worded as Yes. share/wording.stet says how values and questions read.
+- Silence holds nothing, and a yes or no holds only whether the minimum is met, so a leaver's no is like anyone else's. An answer about one fact doesn't depend on the others, except that title and pay depend on whether they've left. So only an answer about the end date shows that someone is going to leave, or when they did.
+- A preview always offers silence and the exact value, and offers a yes or no just when there's a minimum. A change to the facts leaves standing every choice of silence, and every choice about an unchanged fact, apart from title and pay if it changes whether they've left. It brings back no consent that has lapsed, and time alone cancels none but those to title and pay.
 - An address's mailbox is that address without its +tag, with its capitals folded by Stet's Unicode library (src/mailbox.stet).
 - Only its employee or a clerk can open a record. Only they or the outsider who was told can open a copy, and they get it as it was saved.
 - src/access.stet gives an outsider only the requests that they sent, an employee only those about them, and only a clerk the queue.
 
 Where the proofs stop:
-- They trust Stet's store and sign-in, and say nothing of a call that panics, or of how long one takes.
+- They trust Stet's store and sign-in and the server's clock, and say nothing of a call that panics, or of how long one takes.
 - The rules cover this build's changes. Rows that an earlier build saved aren't checked again.
 - They end at what the server sends and is sent. They don't cover the page's drawing, or mail.
-- A query that needs the accounts runs inside `read_with_accounts`, which a proof can't see through. So for the desk, the employee's lists and the counts, they cover the function that the query runs there.
- `consent.choose` calls `Record.decide`. Any other way to add a choice would have to be written in src/record.stet, and would need its own proof about previews.
+- `consent.choose` calls `Record.decide`. Any other way to add a choice would have to be written in src/record.stet, and would need its own proof about previews.
 
 ## What's only tested
 - That each screen shows what the server sent, and sends back the preview or the draft that it showed.
+- That the employees' queries reach an outsider, and a request's case reaches a clerk, just as they're proved to leave the export (src/secrecy.tests, src/desk.tests).
+- That the employee is mailed when their last day runs out, and the reason that their screen gives. How leavers are listed and marked.
 - That every query gets its requests from src/access.stet, and that lists leave none out, apart from a disabled sender's.
 - Which of a disabled sender's requests an employee still lists and counts, and how the desk lists, counts and explains a hold.
 - That the calls for accounts, the letterhead and clerks give an outsider nothing from the records, and that mail and the log hold no facts.
+- That an end date before the start date is refused. The type `Facts` checks that whenever one is made or read.
 - That a request or a record holds what was typed, and that valid calls other than choosing and releasing are accepted.
 - That a new employee's record goes to the account that's invited at their address. The rules take a record's account to be its employee.
 - That a curly apostrophe, another dash or an unseen character changes no answer about a title.
 - The limits on asking other than the daily one, accounts, who is mailed, and crashes.
 - Whole histories, which src/model.tests compares with a plain model.
-- Six races of three calls each. Each is tried in all six orders with four gaps between the calls (src/racing.tests).
+- Seven races of three calls each. Each is tried in all six orders with four gaps between the calls (src/racing.tests).
 
 ## What it doesn't stop
 - Clerks see everyone's pay, and are trusted to enter the facts truly.
 - The rules go by account, and not by person. So any clerk can vouch for themselves under a second address, and an admin who makes a second account a clerk can use it on their own record. Any admin can demote or disable another.
+- Days end in UTC, wherever the office is. So in New York someone has left from the evening of their last day, and in Tokyo not until 9 the next morning.
+- A leaver's mail still goes to their work address, which they may no longer read. That includes a link to reset their password, so whoever does read it can sign in as them.
+- Leaving changes no role. A clerk who has left sees everyone's pay until an admin demotes or disables them.
+- A yes about the end date is about the day that was named. One asked with "Today" may be released after the employee has left.
 - An outsider may guess something from how long a response takes. A request that's turned down at once suggests that there's no such employee.
 - A few yes or no answers can add up to a figure. An employee is reminded only of those that the same account was given.
 - The daily limit joins only addresses that differ in capitals or a +tag. Other aliases, such as extra dots or a second domain, and other mailboxes count separately. So someone with many can still flood an employee, until a clerk disables each account.
@@ -73,7 +82,7 @@ Where the proofs stop:
 
 ## Finding your way
 - share/ has the questions, the comparisons and the answers, as pure functions.
-- src/ is the server. state.stet has the tables and their rules, and access.stet says who may see what. asking.stet is the outsider's side, consent.stet the employee's, and desk.stet, employees.stet and copies.stet the clerk's. holds.stet says when a request is on hold, and mailbox.stet who shares a daily limit. previewed.stet, accepted.stet and secrecy.stet hold only proofs.
+- src/ is the server. state.stet has the tables and their rules, and access.stet says who may see what. asking.stet is the outsider's side, consent.stet the employee's, and desk.stet, employees.stet and copies.stet the clerk's. holds.stet says when a request is on hold, and mailbox.stet who shares a daily limit. record.stet says when a consent is canceled, and leaving.stet has the employee mailed when their last day runs out. previewed.stet, accepted.stet and secrecy.stet hold only proofs.
 - site/ is the page, which starts in site/src/app.stet. It uses Stet's look, data tables, dialogs, toasts, tabs, menus and icons. It leaves out the combobox for picking an employee, since its suggestions would tell outsiders who works here. It leaves out tooltips because the hints are always on show, and shortcuts because a release shouldn't be one keystroke.
 
 ## Putting it online
