@@ -11,6 +11,7 @@ import ./record { Decision, Record }
 import ./request { Inquiry, Request, Status }
 import ./response { DraftLine, Letter }
 import ./state { State, read_with_accounts, were_read }
+import ./rules
 
 pub data Option { key choice: Choice, answer: Answer }
 
@@ -195,6 +196,7 @@ export mutation choose(
   var record = copy own.record
   had_left = record.facts.has_left(tx.now)
   record.decide(Decision { request_id, topic, choice, decided_at: tx.now, had_left })
+  prove rules.are_facts_kept(own.record, record)
   db.records.put(own.email, Private(own.id, record))
 }
 

@@ -197,6 +197,8 @@ fn checked_case(db: State, staff: Staff, tx: Tx, seen: Seen<Case>) -> (Request, 
 
 fn send(edit db: State, edit tx: Tx, id: Str, request: Request, take lines: List<Line>) {
   claim identical(saved_lines(db, id), some(old lines))
+  claim identical(db.records, old db.records) and identical(db.requests, old db.requests)
+  claim db.letters.differs_only_at(old db.letters, id) and tx.now == old tx.now
 
   letter = Letter {
     employer: db.employer,

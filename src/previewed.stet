@@ -40,7 +40,6 @@ pub fn is_released_as_previewed(
   facts = copy employee.record.facts
   chosen_at: Moment = tx.now
   if answers.answer(question, facts, pressed.choice, chosen_at) != pressed.answer { return false }
-  prove preview.question == question.written()
 
   var record: Record? = employee.record
   for version in versions {

@@ -152,6 +152,9 @@ pub fn Record.consent_lapses_at(self) -> Moment? {
 
 pub fn Record.cancel_lapsed_consents(edit self, now: Moment) {
   claim @name == old @name and @facts == old @facts
+  claim every decision in old @decisions {
+    if not decision.as_of(@facts, now).is_canceled { @decisions.has(decision) }
+  }
 
   @decisions = @decisions.map(decision => decision.as_of(@facts, now))
 }

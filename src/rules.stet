@@ -18,6 +18,8 @@ pub fn has_no_new_decision(before: Record?, after: Record?) -> Bool {
 
 // This compares the facts itself, so that it shares no mistake with the code that cancels.
 pub fn has_no_stale_consent(before: Record?, after: Record?, changed_at: Moment) -> Bool {
+  claim if are_facts_kept(before, after) { result }
+
   now = after else return true
   now.decisions.all(decision => {
     if decision.is_canceled or decision.choice is :nothing { return true }
