@@ -9,7 +9,7 @@ An employment verification desk. A landlord or a lender asks about an employee's
 
 Sign in as the admin, set the letterhead, and add employees, who are invited by mail. Invite clerks from People. Landlords and lenders create their own accounts. With SMTP=log, the server prints each mail instead of sending it.
 
-While you work on it, use `stet run --watch`, `stet test` and `stet prove`. The first two need Node 22.15 or later.
+While you work on it, use `stet run --watch`, `stet test` and `stet prove`. The first two need Node 22.15 or later, and the test of the desk's tabs on a phone needs Chromium.
 
 ## What's proved
 These are proved of every mutation, and are also checked on every save (`State.rules`, in src/state.stet). No change may skip the proof.
