@@ -1,7 +1,10 @@
 # Notes
 
 ## Open questions
-There are none. The owner has settled these ten, and accepts that a request lasts 30 days. README.md lists the harms that remain.
+- **Does a reminder count if nobody is mailed?** For now, yes. It's accepted, uses up one of the three, and reads "Reminded on" for everyone. Anything else would tell the sender whether that person works here, has chosen, or is disabled.
+- **What if the request expires before the next reminder could go?** For now the button stays disabled and says so, in place of a time at which it couldn't be used.
+
+The owner has settled the ten below, and accepts that a request lasts 30 days. They've also agreed that the form's dates go by the outsider's own calendar, and that nobody is mailed about a lapse once they've chosen again. README.md lists the harms that remain, and they accept those about leavers.
 
 - **What is a minimum for a job title?** Titles have no order, so the outsider names the title that they expect. The answer is yes if it has the same words in the same order, whatever their capitals and their kinds of space, apostrophe and dash. A character that can't be seen doesn't count, unless it reorders the others.
 - **What is a minimum for a start date?** It's a minimum length of service, given as a date. Starting on or before that date meets it. A fixed date can't turn a previewed no into a yes while the request waits.
@@ -17,7 +20,7 @@ There are none. The owner has settled these ten, and accepts that a request last
 ## Rules that always hold
 Who may see and do what:
 
-- **An outsider** is anyone with an account. They ask about an employee, withdraw their own requests, and read the responses that were released to them.
+- **An outsider** is anyone with an account. They ask about an employee, withdraw their own requests or send reminders of them, and read the responses that were released to them.
 - **An employee** is someone with a record. They see their own record, the requests about them and the copies of what was told, and choose what each answer says.
 - **A clerk** keeps the records, sees every request and copy, and releases responses. **An admin** is a clerk who also gives out roles, and names the employer on the letterhead.
 
@@ -43,6 +46,9 @@ The rules:
 18. Until someone has left, only an allowed answer about their end date shows an outsider anything of it.
 19. Leaving cancels consent to title and pay at once, and so does becoming current again. A canceled consent never comes back.
 20. An end date is never before the start date.
+21. Only its sender sends a reminder of a request, and only while it's open. There are at most three, each at least 72 hours after the request and after the one before.
+22. A reminder changes no question, choice or expiry date.
+23. Nothing that a sender is shown depends on whether a reminder was mailed.
 
 ## Other rules
 - Pay is a year's pay in dollars, before tax. A monthly minimum is multiplied by 12, so nothing is rounded.
@@ -60,5 +66,10 @@ The rules:
 - If a new record's address already has an account, the clerk is told whose it is, and has to say that it's the same person.
 - Removing a record also removes the employee's choices, and they no longer see the requests about them. It's how a mistyped address is put right.
 - A clerk can turn down any open request, which sends "No answer" to each question.
-- An employee is mailed when they're asked about, when their record is added while a request waits, and when a change cancels their consent. An outsider is mailed when a response is released. Each mail has a link, and no facts. A hold stops no mail.
+- An employee is mailed when they're asked about, when their record is added while a request waits, and when a change cancels their consent. An outsider is mailed when a response is released. Each mail has a link, and no facts. A hold stops none of those.
 - When a last day runs out, the employee is mailed within an hour, or when the server next starts, once for each open request that lost a consent. If they've already chosen those answers again by then, there's nothing to ask, and they aren't mailed.
+- A reminder is mailed only if, when the mail is about to go, the request is open, the employee has an answer left to choose, and their account is enabled. A canceled consent is left to choose. One that isn't mailed then isn't mailed later.
+- If an outage delays a reminder's mail, the next one's waits until 72 hours after it went. One that's still unsent when the next reminder is accepted is dropped.
+- Reminders don't count toward the daily limit, and don't stop a clerk from releasing the draft that they have open.
+- While a request is open, its sender, its employee and the clerks see the date of its last reminder.
+- A draft says "Canceled, to be chosen again" of a canceled consent, whatever canceled it.
