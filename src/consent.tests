@@ -231,6 +231,8 @@ test "an employee is shown that a change canceled their consent, and the new ans
     expect tab.has_text(css(".alert"), "Your pay was changed after you chose")
     expect tab.texts(css("[aria-label=Pay] .answer")) == ["No: $70,000 a year", "No", "No answer"]
     expect tab.count(css("[aria-pressed=true]")) == 2 and tab.is_visible("1 answer to choose")
+    expect tab.texts(css(".lines dd"))
+      == ["Site Engineer", "No answer", "Canceled, to be chosen again"]
     tab.click("Pay: Only yes or no")
     expect tab.texts(css(".lines dd")) == ["Site Engineer", "No answer", "No"]
   })

@@ -9,8 +9,8 @@ import ./employees { Details, canceled_topics, change_eves_facts, hired }
 import ./main { play, wait_until }
 import ./people { disable, enable, id_of }
 import ./racing { each_start }
-import ./record { all_four, leaving_on_march_2, words_told }
-import ./asking
+import ./record { all_four, asked_with, leaving_on_march_2, words_told }
+import ./asking { RequestForm }
 
 with scenarios
 
@@ -170,5 +170,18 @@ test "a leaver is listed only under Left, and still signs in and reads a copy as
       == ["Site Engineer", "June 14, 2021", "$84,000 a year", "June 14, 2021"]
     tab.click("Harbor Lettings: Lease of 12 Quay Street")
     expect tab.texts(css(".lines dd")) == ["No answer", "June 14, 2021", "Yes", "March 2, 2027"]
+  })
+}
+
+test "after a last day, the draft says that title and pay are to be chosen again" with test_tabs {
+  play(() => {
+    form = RequestForm { ..all_four(), topics: [:title, :pay] }
+    Cast { clerk, eve, id, .. } = asked_with(ending_on("2027-03-02"), form)
+    for topic in form.topics { allow(eve, id, topic, :exact) }
+    wait_until("2027-03-03T09:00")
+    for tab in [eve.open_tab("/about-me/{id}"), clerk.open_tab("/desk/{id}")] {
+      expect tab.texts(css(".lines dd"))
+        == ["Canceled, to be chosen again", "Canceled, to be chosen again"]
+    }
   })
 }

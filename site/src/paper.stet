@@ -49,7 +49,7 @@ pub view DraftCopy(id: Str, inquiry: Inquiry, lines: List<DraftLine>) {
             match draft.progress {
               :chosen => <AnswerText answer={draft.line.answer}/>
               :undecided => <span class="badge">"Not chosen yet"</span>
-              :canceled => <span class="badge warning">"Canceled by a change to the record"</span>
+              :canceled => <span class="badge warning">"Canceled, to be chosen again"</span>
             }
           </dd>
         </div>
