@@ -1,5 +1,5 @@
 import server/access_test { Customer }
-import server/scenarios { anonymous }
+import server/scenarios { anonymous, wait }
 import server/two_worlds
 import ./account { joined, signed_in }
 import ./asking { RequestForm, ask_about, form_about }
@@ -8,6 +8,7 @@ import ./desk { releasing, turning_down }
 import ./employees { hired }
 import ./main { play }
 import ./people { invited }
+import ./reminders
 import ./secrecy { try_other_calls }
 
 // This fails if a user can see or change what's another's, or use what's only for staff. It finds
@@ -34,6 +35,7 @@ test "only staff can tell what a member's email address is" with scenarios {
       () => admin.post_call(Server.people.invite("Ann", "ann@example.com", :member)),
       () => admin.post_call(Server.people.invite("Ann", "amy@example.com", :member)),
     )
+    expect bo.send(releasing(admin, ask_about(bo, "eve"))) fails e and e.kind is :forbidden
     try_other_calls(bo)
   })
 }
@@ -52,7 +54,9 @@ fn set_up_users(name: Str) -> Customer {
   ((clerk, _), (leaver, leaver_id)) =
     (invited("clerk-{name}", :clerk), invited("left-{name}", :clerk))
 
-  _ = ask_about(user, "tenant-{name}")
+  about_tenant = ask_about(user, "tenant-{name}")
+  wait(72h, jumps: 1)
+  user.send(Server.reminders.send(about_tenant))
   title_only = RequestForm { ..form_about(name), topics: [:title], expected_title: "Chief {name}" }
   answered = signed_out.send(Server.asking.ask(title_only))
   allow(user, answered, :title, :exact)

@@ -25,6 +25,14 @@ pub data Inquiry {
   expires_at: Moment,
 }
 
-pub data Request { asker_id: Text, inquiry: Inquiry, is_withdrawn: Bool = false }
+// `reminders` has the time of each one that was accepted, whether or not anyone was mailed.
+pub data Request {
+  asker_id: Text,
+  inquiry: Inquiry,
+  is_withdrawn: Bool = false,
+  reminders: List<Moment> = [],
+}
+
+pub fn Request.last_reminder(self) -> Moment? { @reminders.max() }
 
 pub type Status = open | released | withdrawn | expired

@@ -13,6 +13,7 @@ import ./letterhead
 import ./navigation
 import ./notices
 import ./people
+import ./reminders
 import ./reset
 import ./state { database }
 
@@ -34,6 +35,7 @@ pub fn add(edit router: backend.Router) {
   letterhead.add_routes(edit router)
   navigation.add_routes(edit router)
   people.add_routes(edit router)
+  reminders.add_routes(edit router)
   reset.add_routes(edit router)
   backend.add_sign_out(edit router, database)
   router.background(() => account_mail.send_codes(database))

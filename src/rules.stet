@@ -34,10 +34,21 @@ pub fn has_no_stale_consent(before: Record?, after: Record?, changed_at: Moment)
   })
 }
 
-pub fn is_sent_or_withdrawn_by(user_id: Str, before: Request?, after: Request?) -> Bool {
+pub fn is_sent_reminded_or_withdrawn_by(user_id: Str, before: Request?, after: Request?) -> Bool {
   now = after else return false
   now.asker_id == user_id
-    and (before is not some(was) or now == Request { ..was, is_withdrawn: true })
+    and (before is not some(was)
+      or now == Request { ..was, is_withdrawn: true }
+      or now == Request { ..was, reminders: now.reminders })
+}
+
+// This has its own numbers, and looks at every earlier reminder, so that it would notice a slip in
+// the code that works out when the next can go.
+pub fn adds_one_spaced_reminder(before: Request, after: Request, now: Moment) -> Bool {
+  after.reminders == before.reminders + [now]
+    and after.reminders.size <= 3
+    and before.inquiry.asked_at + 72h <= now
+    and before.reminders.all(earlier => earlier + 72h <= now)
 }
 
 // This has its own 30 days, so that it would notice a slip in the code that sets the date.

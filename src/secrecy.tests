@@ -14,6 +14,7 @@ import ./letterhead
 import ./main { play }
 import ./people { disable, id_of, invited }
 import ./record { all_four, leaving_on_march_2 }
+import ./reminders
 import ./reset
 
 with scenarios
@@ -23,6 +24,15 @@ pub fn try_other_calls(outsider: TestClient) {
   expect outsider.send(Server.letterhead.set_employer(Edit.of("", "Mine"))) fails e
     and e.kind is :forbidden
   expect outsider.send(Server.reset.set_password("a-guess", "a-password")) fails _
+  remind_eve(outsider)
+}
+
+// Uses the request that they have waiting, if there is one.
+fn remind_eve(outsider: TestClient) {
+  waiting = outsider.send(Server.asking.list()).first_where(it => it.status is :open)
+  id = waiting?.id else ask_about(outsider, "eve")
+  wait(72h, jumps: 1)
+  outsider.send(Server.reminders.send(id))
 }
 
 test "an outsider can't tell whether someone works here" {
@@ -46,7 +56,8 @@ test "an outsider can't tell what was chosen before it's released" {
   two_worlds.run(play, worlds => {
     Cast { eve, lou, id, .. } = asked_about_eve()
     choosing = Server.consent.choose(Seen.of(preview_of(eve, id, :pay)), :exact)
-    _ = worlds.secretly(owner: eve, outsiders: [lou], () => eve.post_call(choosing))
+    _ = worlds.secretly(owner: eve, outsiders: [copy lou], () => eve.post_call(choosing))
+    remind_eve(lou)
   })
 }
 
@@ -126,10 +137,11 @@ test "an outsider can't tell an employee's silence from a clerk's refusal" {
     allow(eve, id, :title, :nothing)
     allow(eve, id, :start_date, :nothing)
     last_choice = Server.consent.choose(Seen.of(preview_of(eve, id, :pay)), :nothing)
-    _ = worlds.secretly(owner: eve, outsiders: [lou], () => eve.post_call(last_choice))
+    _ = worlds.secretly(owner: eve, outsiders: [copy lou], () => eve.post_call(last_choice))
 
     is_ready = clerk.send(Server.desk.one(id)).stage is :ready
     clerk.send(if is_ready { releasing(clerk, id) } else { turning_down(clerk, id) })
+    remind_eve(lou)
   })
 }
 

@@ -177,12 +177,24 @@ pub State is saved_state.Stored {
     proved require kept_owner
 
     by_sender = requests.all_changes(before.requests, (_, old_row, new_row) => {
-      rules.is_sent_or_withdrawn_by(tx.user_id, old_row, new_row)
+      rules.is_sent_reminded_or_withdrawn_by(tx.user_id, old_row, new_row)
     })
 
     kept_requests =
       tx.keeps_rule("a request is never reworded, and only its sender withdraws it", by_sender)
     proved require kept_requests
+
+    is_spaced = requests.all_changes(before.requests, (id, old_row, new_row) => {
+      request = new_row else return false
+      was = old_row else return request.reminders.is_empty()
+      request.reminders == was.reminders
+        or (before.status(id, was, tx.now) is :open
+          and rules.adds_one_spaced_reminder(was, request, tx.now))
+    })
+
+    kept_reminders =
+      tx.keeps_rule("an open request gets at most three reminders, 72 hours apart", is_spaced)
+    proved require kept_reminders
 
     is_dated = requests.all_new_values(
       before.requests,

@@ -21,7 +21,7 @@ fn eves_record() -> Record {
   record
 }
 
-fn lous_request() -> Request {
+pub fn lous_request() -> Request {
   inquiry = Inquiry {
     asker: Asker { name: "Lou", email: "lou@example.com", organization: "Harbor", kind: :landlord },
     employee_name: "Eve",
@@ -102,6 +102,65 @@ test "a request is never reworded, and only its sender withdraws it" {
   var reworded = lous_request()
   reworded.inquiry.questions[1] = pay_of_at_least("80,000")
   expect broken_rule("lou", :member, db => db.requests.put("1", reworded)) == rule
+}
+
+// Lou's request was sent 20 days ago, and has had reminders these times ago.
+fn reminded(ago: [Duration]) -> Request {
+  var request = Request { ..lous_request(), reminders: ago.map(it => Moment.epoch() - it) }
+  request.inquiry.asked_at -= 480h
+  request.inquiry.expires_at -= 480h
+  request
+}
+
+fn broken_by_reminding(user_id: Str, was: Request, request: Request) -> Text? {
+  var before = sample_state()
+  before.requests.put("1", was)
+  broken_rule_from(before, user_id, :clerk, db => db.requests.put("1", request))
+}
+
+const rule_on_reminders = "an open request gets at most three reminders, 72 hours apart"
+
+test "a request gets at most three reminders, 72 hours apart" {
+  (was, now, is_allowed) = each<(List<Duration>, List<Duration>, Bool)>(
+    ([], [0s], true),
+    ([144h, 72h], [144h, 72h, 0s], true),
+    ([216h, 144h, 72h], [216h, 144h, 72h, 0s], false),
+    ([72h - 1ms], [72h - 1ms, 0s], false),
+    ([-100h], [-100h, 0s], false),  // The clock has been set back.
+    ([], [1ms], false),
+    ([], [72h, 0s], false),
+    ([72h], [0s], false),
+    ([72h], [], false),
+  )
+  expect broken_by_reminding("lou", reminded(was), reminded(now))
+    == if is_allowed { none } else { some(Text(rule_on_reminders)) }
+}
+
+test "there's no reminder of a request that's new or closed" {
+  var was = reminded([])
+  match each(0..3) {
+    0 => was.inquiry.asked_at = Moment.epoch() - 72h + 1ms
+    1 => was.inquiry.expires_at = Moment.epoch()
+    else => was.is_withdrawn = true
+  }
+
+  expect broken_by_reminding("lou", was, Request { ..was, reminders: [Moment.epoch()] })
+    == rule_on_reminders
+
+  already_reminded = Request { ..lous_request(), reminders: [Moment.epoch()] }
+  expect broken_rule("lou", :member, db => db.requests.put("2", already_reminded))
+    == rule_on_reminders
+}
+
+test "only its sender reminds of a request, and that changes nothing else in it" {
+  rule = "a request is never reworded, and only its sender withdraws it"
+  expect broken_by_reminding(each("eve", "cal"), reminded([]), reminded([0s])) == rule
+
+  var extended = reminded([0s])
+  extended.inquiry.expires_at += 72h
+  expect broken_by_reminding("lou", reminded([]), extended) == rule
+  expect broken_by_reminding("lou", Request { ..reminded([]), is_withdrawn: true }, reminded([]))
+    == rule
 }
 
 // Returns the rule that Lou breaks by sending his usual request again with this edit, if any.

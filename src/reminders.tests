@@ -1,0 +1,153 @@
+import server/scenarios { TestClient, kill, start, wait }
+import ./account { joined, signed_in }
+import ./asking { RequestForm, ask_about, form_about }
+import ./consent { Cast, allow }
+import ./desk { releasing, turning_down }
+import ./employees { hired }
+import ./main { play, wait_until }
+import ./racing { each_start }
+import ./record { asked_with }
+import ../share/facts { moment, usual_facts }
+
+with scenarios
+
+fn title_and_pay() -> RequestForm { RequestForm { ..form_about("eve"), topics: [:title, :pay] } }
+
+// It's a few seconds past 09:00 on March 1, and Eve has chosen nothing.
+fn lou_has_asked() -> Cast { asked_with(usual_facts(), title_and_pay()) }
+
+// Days pass in these tests, so this signs in afresh.
+fn remind(name: Str, id: Str) { signed_in(name).send(Server.reminders.send(id)) }
+
+fn is_too_soon(id: Str) -> Bool {
+  remind("lou", id) catch e {
+    return e.kind is :invalid and e.message.contains("wait 72 hours")
+  }
+
+  false
+}
+
+test "a reminder is ready at just 72 hours, counted from the request and then from the last one" {
+  var request = state.lous_request()
+  (asked_at, late) = (request.inquiry.asked_at, each(0ms, 30h))
+  for turn in 0..3 {
+    due = asked_at + 72h + (72h + late) * turn
+    expect next_reminder(request, due - 1ms) == :not_before(due)
+    expect next_reminder(request, due) == :ready
+    request.reminders.push(due + late)
+  }
+
+  expect next_reminder(request, asked_at + each(0h, 700h)) == :used_up
+}
+
+test "the first reminder can go 72 hours after the request" {
+  play(() => {
+    Cast { id, .. } = lou_has_asked()
+    wait_until("2027-03-04T08:59")
+    expect is_too_soon(id)
+    wait(90s)
+    remind("lou", id)
+  })
+}
+
+test "there are three reminders, 72 hours apart, even after a restart" {
+  play(() => {
+    Cast { id, .. } = lou_has_asked()
+    wait_until("2027-03-05T15:00")
+    remind("lou", id)
+    kill()
+    start([])
+    wait_until("2027-03-08T14:59")
+    expect is_too_soon(id)
+    wait(90s)
+    remind("lou", id)
+    wait_until("2027-03-12T09:00")
+    remind("lou", id)
+    wait_until("2027-03-20T09:00")
+    expect remind("lou", id) fails e and e.message.contains("already sent three reminders")
+  })
+}
+
+test "of reminders that race, just one is accepted" {
+  starting = each_start()
+  play(() => {
+    Cast { id, .. } = lou_has_asked()
+    wait_until("2027-03-05T09:00")
+    lou = signed_in("lou")
+    won = starting.race(_ => lou.post_call(Server.reminders.send(id)))
+    expect won.count(it => it) == 1
+  })
+}
+
+test "a reminder leaves the questions, the choices and the expiry date as they were" {
+  play(() => {
+    Cast { eve, id, .. } = lou_has_asked()
+    allow(eve, id, :title, :exact)
+    before = eve.send(Server.consent.review(id))
+    wait_until("2027-03-27T09:00")
+    remind("lou", id)
+    after = signed_in("eve").send(Server.consent.review(id))
+    expect (after.inquiry, after.previews) == (before.inquiry, before.previews)
+    expect after.draft.map(it => it.progress) == [:chosen, :undecided]
+
+    wait_until("2027-03-31T08:59")
+    expect signed_in("lou").send(Server.asking.one(id)).status is :open
+    wait(90s)
+    expect signed_in("lou").send(Server.asking.one(id)).status is :expired
+    wait_until("2027-04-01T09:00")
+    expect remind("lou", id) fails e and e.message == "This request has expired."
+  })
+}
+
+test "there's no reminder of a request that was withdrawn or released" {
+  play(() => {
+    Cast { clerk, eve, lou, id: withdrawn } = lou_has_asked()
+    lou.send(Server.asking.withdraw(withdrawn))
+    released = lou.send(Server.asking.ask(title_and_pay()))
+    for topic in title_and_pay().topics { allow(eve, released, topic, :exact) }
+    clerk.send(releasing(clerk, released))
+    wait_until("2027-03-05T09:00")
+    expect remind("lou", withdrawn) fails e and e.message.contains("has been withdrawn")
+    expect remind("lou", released) fails e and e.message.contains("already been released")
+  })
+}
+
+test "anyone but its sender is told that there's no such request" {
+  play(() => {
+    (Cast { id, .. }, _) = (lou_has_asked(), joined("max"))
+    wait_until("2027-03-05T09:00")
+    for name in ["eve", "admin", "max"] {
+      expect remind(name, id) fails e
+        and remind(name, "no such id") fails missing
+        and e.kind is :not_found
+        and e.reply == missing.reply
+    }
+
+    remind("lou", id)
+  })
+}
+
+test "a reminder isn't counted toward the daily limit, or stopped by it" {
+  others_first = each(19, 20)
+  play(() => {
+    Cast { id, .. } = lou_has_asked()
+    wait_until("2027-03-05T09:00")
+    lou = signed_in("lou")
+    for n in 0..others_first { _ = ask_about(lou, "other{n}") }
+    remind("lou", id)
+    for n in others_first..20 { _ = ask_about(lou, "other{n}") }
+    expect ask_about(lou, "fay") fails e and e.message.contains("20 requests a day")
+  })
+}
+
+test "a reminder doesn't stop a release from a screen that was open before it" {
+  play(() => {
+    Cast { eve, id, .. } = lou_has_asked()
+    for topic in title_and_pay().topics { allow(eve, id, topic, :exact) }
+    wait_until("2027-03-05T09:00")
+    clerk = signed_in("admin")
+    from_old_screen = releasing(clerk, id)
+    remind("lou", id)
+    clerk.send(from_old_screen)
+  })
+}
