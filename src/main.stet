@@ -16,6 +16,7 @@ import ./accepted  // so that its claims are proved
 import ./access
 import ./consent
 import ./leaving
+import ./notices
 import ./people
 import ./previewed  // so that its claim is proved
 import ./record
@@ -28,6 +29,7 @@ claim never uses private_rows.read_as except [
   access.read_record,
   access.letter,
   leaving.watch_last_days,
+  notices.can_act_on,
   state.State.rules,
 ]
 

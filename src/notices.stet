@@ -6,14 +6,19 @@ import smtp
 import server/backend { Tx }
 import server/jobs
 import server/mail
+import server/members { Members }
+import server/private_rows
+import ./holds
 import ./mail_settings
 import ./record { Record }
+import ./response
 import ./state { database, State }
 
 pub table Occasion | subject: Str {
   asked            | "Someone has asked about your employment"
   canceled         | "Your record has changed, so please choose again"
   released         | "There's a response to your request"
+  reminded         | "A request about your employment is still waiting for you"
 }
 
 data Notice { occasion: Occasion, request_id: Text }
@@ -55,7 +60,23 @@ fn destination(db: State, notice: Notice, site_url: Href) -> (Text, Href)? {
   (inquiry.employee_email, "{site_url}/about-me/{id}")
 }
 
+// Whether the employee is enabled, and has an answer left to choose for this request. It's asked as
+// a reminder's mail is about to go, and not in the sender's call, which mustn't depend on it.
+fn can_act_on(db: State, accounts: Members, id: Str, now: Moment) -> Bool {
+  request = db.requests.get(id) else return false
+  stored = db.records.get(request.inquiry.employee_email) else return false
+  record = stored.read(private_rows.read_as(stored.owner))
+  db.status(id, request, now) is :open
+    and not holds.is_disabled(accounts, stored.owner)
+    and not response.is_complete(response.draft(id, request.inquiry.questions, record, now))
+}
+
 fn send(job: jobs.Job<Notice>) {
+  if job.value.occasion is :reminded
+      and not can_act_on(database.state(), database.members(), job.value.request_id, Clock.now()) {
+    return
+  }
+
   (mailer, site_url) = (mail_settings.mailer(), mail_settings.site_url())
   (to, link) = destination(database.state(), job.value, site_url) else return
   address = smtp.Address.parse_international(to) else fail jobs.give_up(error.other("bad address"))

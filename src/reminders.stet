@@ -3,6 +3,7 @@
 import calls
 import server/backend { Tx, User }
 import ./access
+import ./notices
 import ./request { Request }
 import ./state { State }
 
@@ -28,4 +29,5 @@ export mutation send(user: User, edit db: State, edit tx: Tx, id: Text) {
   }
 
   db.requests.put(id, Request { ..request, reminders: request.reminders + [tx.now] })
+  notices.add(edit tx, :reminded, id)
 }

@@ -1,13 +1,14 @@
-import server/scenarios { TestClient, kill, start, wait }
+import server/scenarios { Checkpoint, checkpoint, kill, set_peer, start, wait }
+import ../share/facts { ending_on, usual_facts }
 import ./account { joined, signed_in }
 import ./asking { RequestForm, ask_about, form_about }
 import ./consent { Cast, allow }
-import ./desk { releasing, turning_down }
-import ./employees { hired }
+import ./desk { releasing }
+import ./employees { change_eves_facts, remove_eves_record, with_pay }
 import ./main { play, wait_until }
+import ./people { disable, enable }
 import ./racing { each_start }
 import ./record { asked_with }
-import ../share/facts { moment, usual_facts }
 
 with scenarios
 
@@ -27,6 +28,14 @@ fn is_too_soon(id: Str) -> Bool {
   false
 }
 
+const subject = "A request about your employment is still waiting for you"
+
+// Counts the reminders that have been mailed to anyone, once any that's due has had time to go.
+fn count_mailed() -> Int {
+  wait(10s)
+  Checkpoint {}.outgoing_calls("MAIL").count(mail => mail.contains(subject))
+}
+
 test "a reminder is ready at just 72 hours, counted from the request and then from the last one" {
   var request = state.lous_request()
   (asked_at, late) = (request.inquiry.asked_at, each(0ms, 30h))
@@ -40,13 +49,20 @@ test "a reminder is ready at just 72 hours, counted from the request and then fr
   expect next_reminder(request, asked_at + each(0h, 700h)) == :used_up
 }
 
-test "the first reminder can go 72 hours after the request" {
+test "the first reminder can go 72 hours after the request, and its mail has only a link" {
   play(() => {
     Cast { id, .. } = lou_has_asked()
     wait_until("2027-03-04T08:59")
-    expect is_too_soon(id)
-    wait(90s)
+    since = checkpoint()
+    expect is_too_soon(id) and count_mailed() == 0
+    wait(80s)
     remind("lou", id)
+    expect count_mailed() == 1
+    expect since.outgoing_calls("MAIL eve@example.com").map(mail => mail.body.lines().join("|"))
+      == ["https://app.example/about-me/{id}||{subject}. Sign in at that link to see it."]
+    for text in ["Site Engineer", "84,000", "7,000", "Harbor", "Quay"] {
+      expect since.places_reached(text).is_empty()
+    }
   })
 }
 
@@ -55,6 +71,7 @@ test "there are three reminders, 72 hours apart, even after a restart" {
     Cast { id, .. } = lou_has_asked()
     wait_until("2027-03-05T15:00")
     remind("lou", id)
+    expect count_mailed() == 1
     kill()
     start([])
     wait_until("2027-03-08T14:59")
@@ -65,6 +82,7 @@ test "there are three reminders, 72 hours apart, even after a restart" {
     remind("lou", id)
     wait_until("2027-03-20T09:00")
     expect remind("lou", id) fails e and e.message.contains("already sent three reminders")
+    expect count_mailed() == 3
   })
 }
 
@@ -75,7 +93,7 @@ test "of reminders that race, just one is accepted" {
     wait_until("2027-03-05T09:00")
     lou = signed_in("lou")
     won = starting.race(_ => lou.post_call(Server.reminders.send(id)))
-    expect won.count(it => it) == 1
+    expect won.count(it => it) == 1 and count_mailed() == 1
   })
 }
 
@@ -109,6 +127,7 @@ test "there's no reminder of a request that was withdrawn or released" {
     wait_until("2027-03-05T09:00")
     expect remind("lou", withdrawn) fails e and e.message.contains("has been withdrawn")
     expect remind("lou", released) fails e and e.message.contains("already been released")
+    expect count_mailed() == 0
   })
 }
 
@@ -123,7 +142,9 @@ test "anyone but its sender is told that there's no such request" {
         and e.reply == missing.reply
     }
 
+    expect count_mailed() == 0
     remind("lou", id)
+    expect count_mailed() == 1
   })
 }
 
@@ -149,5 +170,98 @@ test "a reminder doesn't stop a release from a screen that was open before it" {
     from_old_screen = releasing(clerk, id)
     remind("lou", id)
     clerk.send(from_old_screen)
+  })
+}
+
+// ## Who is mailed
+
+table Event         | is_still_mailed: Bool {
+  one_chosen        | true
+  all_chosen        | false
+  all_silent        | false
+  consent_canceled  | true
+  employee_disabled | false
+  record_removed    | false
+}
+
+fn Event.happen(self, id: Str) {
+  (clerk, eve) = (signed_in("admin"), signed_in("eve"))
+  if self is :all_chosen | :all_silent | :consent_canceled {
+    for topic in title_and_pay().topics {
+      allow(eve, id, topic, if self is :all_silent { :nothing } else { :exact })
+    }
+  }
+
+  match self {
+    :one_chosen => allow(eve, id, :title, :exact)
+    :all_chosen | :all_silent => {}
+    :consent_canceled => change_eves_facts(clerk, with_pay("90,000"))
+    :employee_disabled => disable(clerk, "eve")
+    :record_removed => remove_eves_record(clerk)
+  }
+}
+
+test "a reminder is mailed only to someone who can act on it, and counts either way" {
+  event = each(Event.all)
+  play(() => {
+    Cast { id, .. } = lou_has_asked()
+    event.happen(id)
+    wait_until("2027-03-05T09:00")
+    remind("lou", id)
+    expect count_mailed() == Int(event.is_still_mailed) and is_too_soon(id)
+  })
+}
+
+test "a reminder that an outage has delayed is mailed only if they can still act on it" {
+  event = each(Event.all)
+  play(() => {
+    Cast { id, .. } = lou_has_asked()
+    wait_until("2027-03-05T09:00")
+    set_peer("smtp", :down)
+    remind("lou", id)
+    event.happen(id)
+    kill()
+    start([])
+    set_peer("smtp", :ok)
+    wait(15m)
+    expect count_mailed() == Int(event.is_still_mailed)
+  })
+}
+
+test "a delayed reminder isn't mailed once its request has been withdrawn" {
+  play(() => {
+    Cast { id, .. } = lou_has_asked()
+    wait_until("2027-03-05T09:00")
+    set_peer("smtp", :down)
+    remind("lou", id)
+    signed_in("lou").send(Server.asking.withdraw(id))
+    set_peer("smtp", :ok)
+    wait(15m)
+    expect count_mailed() == 0
+  })
+}
+
+test "a reminder that wasn't mailed isn't kept for when the employee is enabled" {
+  play(() => {
+    Cast { clerk, id, .. } = lou_has_asked()
+    disable(clerk, "eve")
+    wait_until("2027-03-05T09:00")
+    remind("lou", id)
+    expect count_mailed() == 0
+    _ = enable(signed_in("admin"), "eve")
+    wait_until("2027-03-09T09:00")
+    expect count_mailed() == 0
+    remind("lou", id)
+    expect count_mailed() == 1
+  })
+}
+
+test "a consent that lapsed with the last day is left to choose" {
+  play(() => {
+    Cast { eve, id, .. } = asked_with(ending_on("2027-03-02"), title_and_pay())
+    for topic in title_and_pay().topics { allow(eve, id, topic, :exact) }
+    wait_until("2027-03-05T09:00")
+    remind("lou", id)
+    expect count_mailed() == 1
   })
 }
