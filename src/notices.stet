@@ -11,6 +11,7 @@ import server/private_rows
 import ./holds
 import ./mail_settings
 import ./record { Record }
+import ./reminders
 import ./response
 import ./state { database, State }
 
@@ -48,7 +49,13 @@ pub fn add_for_cancellations(db: State, edit tx: Tx, before: Record, after: Reco
 }
 
 // Sends the notices until the server stops. One that fails is tried again later.
-pub fn send_all() { Notices {}.run_calls(database, :one_peer, send) }
+pub fn send_all() { Notices {}.run(database, :one_peer, send, note_mailed) }
+
+fn note_mailed(edit db: State, edit tx: Tx, notice: Notice, was_mailed: Bool) {
+  if was_mailed and notice.occasion is :reminded {
+    db.reminder_mails.put(notice.request_id, tx.now)
+  }
+}
 
 // Returns whom to write to, and their link. It's none if the request is about someone who doesn't
 // work here, so that outsiders can't have the desk write to strangers.
@@ -71,23 +78,39 @@ fn can_act_on(db: State, accounts: Members, id: Str, now: Moment) -> Bool {
     and not response.is_complete(response.draft(id, request.inquiry.questions, record, now))
 }
 
-fn send(job: jobs.Job<Notice>) {
-  if job.value.occasion is :reminded
-      and not can_act_on(database.state(), database.members(), job.value.request_id, Clock.now()) {
-    return
+// An outage can delay one reminder's mail until the next is nearly due. So a mail waits for its 72
+// hours too, and is dropped if a later reminder has overtaken it.
+fn should_mail_reminder(id: Str, accepted_at: Moment) -> Bool {
+  now = Clock.now()
+  if not can_act_on(database.state(), database.members(), id, now) { return false }
+  if database.state().requests.get(id)?.last_reminder() is some(last) and last > accepted_at {
+    return false
   }
 
+  last_mail = database.state().reminder_mails.get(id) else return true
+  due = last_mail + reminders.time_between
+  if now < due { fail jobs.again_in(due - now) }
+  true
+}
+
+// Returns whether anyone was mailed.
+fn send(job: jobs.Job<Notice>) -> Bool {
+  Notice { occasion, request_id } = job.value
+  if occasion is :reminded and not should_mail_reminder(request_id, job.added_at) { return false }
+
   (mailer, site_url) = (mail_settings.mailer(), mail_settings.site_url())
-  (to, link) = destination(database.state(), job.value, site_url) else return
+  (to, link) = destination(database.state(), job.value, site_url) else return false
   address = smtp.Address.parse_international(to) else fail jobs.give_up(error.other("bad address"))
   message = smtp.Mail {
     sender: smtp.Mailbox { name: "", address: mailer.sender },
     to: [smtp.Mailbox { name: "", address }],
-    subject: job.value.occasion.subject,
-    text: "{link}\n\n{job.value.occasion.subject}. Sign in at that link to see it.\n",
+    subject: occasion.subject,
+    text: "{link}\n\n{occasion.subject}. Sign in at that link to see it.\n",
   }
 
   with mail.Transport = mailer.relay {
     jobs.require_sent(mail.try_send(job.idempotency_key, message))
   }
+
+  true
 }

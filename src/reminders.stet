@@ -8,7 +8,7 @@ import ./request { Request }
 import ./state { State }
 
 const max_reminders = 3
-const time_between = 72h
+pub const time_between = 72h
 
 pub type NextReminder = ready | not_before(Moment) | used_up
 

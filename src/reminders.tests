@@ -265,3 +265,46 @@ test "a consent that lapsed with the last day is left to choose" {
     expect count_mailed() == 1
   })
 }
+
+test "after an outage has delayed one reminder, the next is still mailed 72 hours later" {
+  play(() => {
+    Cast { id, .. } = lou_has_asked()
+    wait_until("2027-03-05T09:00")
+    set_peer("smtp", :down)
+    remind("lou", id)
+    wait_until("2027-03-07T21:00")
+    set_peer("smtp", :ok)
+    wait_until("2027-03-08T09:01")
+    expect count_mailed() == 1
+    remind("lou", id)
+    kill()
+    start([])
+
+    // The mail that's waiting holds up no other.
+    since = checkpoint()
+    _ = ask_about(joined("max"), "eve")
+    wait(10s)
+    expect since.outgoing_calls("MAIL eve@example.com").size == 1
+
+    wait_until("2027-03-10T20:59")
+    expect count_mailed() == 1
+    wait_until("2027-03-10T22:00")
+    expect count_mailed() == 2
+  })
+}
+
+test "two reminders that an outage has held up are mailed as one" {
+  play(() => {
+    Cast { id, .. } = lou_has_asked()
+    wait_until("2027-03-05T09:00")
+    set_peer("smtp", :down)
+    remind("lou", id)
+    wait(72h)
+    remind("lou", id)
+    set_peer("smtp", :ok)
+    wait(30m)
+    expect count_mailed() == 1
+    wait_until("2027-03-12T09:00")
+    expect count_mailed() == 1
+  })
+}

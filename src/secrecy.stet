@@ -5,6 +5,7 @@ import calls { Seen }
 import server/backend { Now, Tx, User }
 import server/members { Members }
 import server/private_rows { Private }
+import server/store
 import ../share/answers { Choice }
 import ./asking { NewRequest }
 import ./record { Record }
@@ -32,8 +33,9 @@ fn dry_run<T, E>(
   (:replied(reply), rows)
 }
 
-// The record at this address becomes `record`, or is removed if that's none.
-pub data Swap { email: Text, record: Private<Record>? }
+// The record at this address becomes `record`, or is removed if that's none. Which reminders were
+// mailed depends on the records, so that changes too.
+pub data Swap { email: Text, record: Private<Record>?, reminder_mails: store.Table<Text, Moment> }
 
 fn Swap.is_about(self, db: State, user: User) -> Bool {
   db.records.get(@email)?.owner == user.id or @record?.owner == user.id
@@ -41,6 +43,7 @@ fn Swap.is_about(self, db: State, user: User) -> Bool {
 
 fn Swap.apply(self, edit db: State) {
   if @record is some(record) { db.records.put(@email, record) } else { db.records.remove(@email) }
+  db.reminder_mails = copy @reminder_mails
 }
 
 // ## An outsider's own calls
@@ -74,7 +77,7 @@ pub fn listing_hides_records(edit db: State, user: User, now: Now, swap: Swap) -
 
 // A write also has to save the same rows, or it could leave a secret for a later call to read.
 spec fn differ_only_in_records(one: State, other: State) -> Bool {
-  State { employer, names, requests, letters, records: _ } = one
+  State { employer, names, requests, letters, records: _, reminder_mails: _ } = one
   identical(
     (employer, names, requests, letters),
     (other.employer, other.names, other.requests, other.letters),

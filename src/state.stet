@@ -27,6 +27,9 @@ pub type State {
 
   // The key is the request's id, and the owner is the outsider who was told.
   pub letters: store.Table<Text, Private<Letter>> = store.Table(),
+
+  // When each request's latest reminder was really mailed. That's a secret from its sender.
+  pub reminder_mails: store.Table<Text, Moment> = store.Table(),
 }
 
 pub State is store.Tables
@@ -132,7 +135,7 @@ pub State is saved_state.Stored {
   // This runs after every change, and nothing is saved if a rule is broken. Each `proved require`
   // has `stet prove` show that no mutation can break that rule.
   fn rules(before: State, after: State, edit tx: saved_state.Tx) {
-    State { employer, names, records, requests, letters } = after
+    State { employer, names, records, requests, letters, reminder_mails: _ } = after
     is_clerk = tx.role >= Role.clerk.rank()
 
     is_admin = tx.role >= Role.admin.rank()
