@@ -10,6 +10,7 @@ import ../share/questions { MinimumPay, Period, Question }
 import ./access
 import ./account
 import ./notices
+import ./reminders { NextReminder }
 import ./request { Asker, AskerKind, Inquiry, Organization, Purpose, Request, Status }
 import ./response { Letter }
 import ./rules
@@ -18,7 +19,14 @@ import ./state { State }
 const time_to_answer = 24h * 30
 const max_requests_a_day = 20
 
-pub data OwnRequest { key id: Text, inquiry: Inquiry, status: Status, letter: Letter? }
+pub data OwnRequest {
+  key id: Text,
+  inquiry: Inquiry,
+  status: Status,
+  letter: Letter?,
+  last_reminder: Moment?,
+  next_reminder: NextReminder,
+}
 
 fn OwnRequest.new(db: State, user: User, id: Str, request: Request, now: Moment) -> OwnRequest {
   OwnRequest {
@@ -26,6 +34,8 @@ fn OwnRequest.new(db: State, user: User, id: Str, request: Request, now: Moment)
     inquiry: request.inquiry,
     status: db.status(id, request, now),
     letter: access.letter(db, user, id),
+    last_reminder: request.last_reminder(),
+    next_reminder: reminders.next_reminder(request, now),
   }
 }
 

@@ -58,6 +58,7 @@ pub data Review {
   previews: List<Preview>,
   draft: List<DraftLine>,
   letter: Letter?,
+  last_reminder: Moment?,
 }
 
 fn Review.new(
@@ -75,6 +76,7 @@ fn Review.new(
     previews: request.inquiry.questions.map(question => Preview(id, question, record, now)),
     draft: response.draft(id, request.inquiry.questions, record, now),
     letter: access.letter(db, user, id),
+    last_reminder: request.last_reminder(),
   }
 }
 

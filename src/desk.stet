@@ -118,6 +118,11 @@ export query sent_letter(staff: Staff, db: State, id: Text) -> Letter? {
   access.letter(db, User.of_staff(staff), id)
 }
 
+// This isn't part of the Case, or a reminder would stop a release as if the response had changed.
+export query last_reminder(staff: Staff, db: State, id: Text) -> Moment? {
+  access.any_request(db, staff, id).last_reminder()
+}
+
 export mutation release(staff: Staff, edit db: State, edit tx: Tx, seen: Seen<Case>) {
   // It sends the draft that the clerk saw. The rules alone would also let it send silence.
   claim if succeeds {

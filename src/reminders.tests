@@ -1,14 +1,16 @@
-import server/scenarios { Checkpoint, checkpoint, kill, set_peer, start, wait }
+import test_tabs { BrowserTab }
+import server/scenarios { Checkpoint, becomes_true, checkpoint, kill, set_peer, start, wait }
 import ../share/facts { ending_on, usual_facts }
 import ./account { joined, signed_in }
 import ./asking { RequestForm, ask_about, form_about }
 import ./consent { Cast, allow }
-import ./desk { releasing }
+import ./desk { releasing, turning_down }
 import ./employees { change_eves_facts, remove_eves_record, with_pay }
 import ./main { play, wait_until }
 import ./people { disable, enable }
 import ./racing { each_start }
 import ./record { asked_with }
+import ./request { Status }
 
 with scenarios
 
@@ -209,6 +211,7 @@ test "a reminder is mailed only to someone who can act on it, and counts either 
     wait_until("2027-03-05T09:00")
     remind("lou", id)
     expect count_mailed() == Int(event.is_still_mailed) and is_too_soon(id)
+    expect signed_in("lou").send(Server.asking.one(id)).last_reminder is not none
   })
 }
 
@@ -306,5 +309,100 @@ test "two reminders that an outage has held up are mailed as one" {
     expect count_mailed() == 1
     wait_until("2027-03-12T09:00")
     expect count_mailed() == 1
+  })
+}
+
+// ## Through the page
+
+// The request's screens for Lou, Eve and a clerk.
+fn open_screens(id: Str) -> List<BrowserTab> {
+  [
+    signed_in("lou").open_tab("/requests/{id}"),
+    signed_in("eve").open_tab("/about-me/{id}"),
+    signed_in("admin").open_tab("/desk/{id}"),
+  ]
+}
+
+test "the button names its time, and then all three screens show the reminder" with test_tabs {
+  play(() => {
+    Cast { id, .. } = lou_has_asked()
+    wait_until("2027-03-04T08:59")
+    tabs = open_screens(id)
+    expect tabs[0].is_disabled("Send a reminder")
+    expect tabs[0].is_visible("You can send one from Mar 4, 2027, 9:00 AM.")
+    expect tabs.all(tab => not tab.screen().contains("Reminded on"))
+
+    wait_until("2027-03-04T09:00")
+    expect becomes_true(50s, () => not tabs[0].is_disabled("Send a reminder"))
+    expect tabs.map(tab => tab.is_visible("Send a reminder")) == [true, false, false]
+    tabs[0].set_network(each(:ok, :lost_reply(1)))
+    tabs[0].click("Send a reminder")
+    wait(45s)
+    expect count_mailed() == 1 and tabs.all(tab => tab.is_visible("Reminded on Mar 4, 2027"))
+    expect tabs[0].is_disabled("Send a reminder")
+    expect tabs[0].is_visible("You can send one from Mar 7, 2027, 9:00 AM.")
+  })
+}
+
+test "after the third reminder there's no button, and the screens give its date" with test_tabs {
+  play(() => {
+    Cast { id, .. } = lou_has_asked()
+    for time in ["2027-03-05T15:00", "2027-03-08T15:01", "2027-03-12T09:00"] {
+      wait_until(time)
+      remind("lou", id)
+    }
+
+    wait_until("2027-03-20T09:00")
+    tabs = open_screens(id)
+    expect tabs.all(tab => tab.is_visible("Reminded on Mar 12, 2027"))
+    expect tabs[0].is_visible("Withdraw the request") and not tabs[0].is_visible("Send a reminder")
+  })
+}
+
+test "a press in each of two tabs at once brings one mail" with test_tabs {
+  play(() => {
+    Cast { id, .. } = lou_has_asked()
+    wait_until("2027-03-05T09:00")
+    lou = signed_in("lou")
+    tabs = [lou.open_tab("/requests/{id}"), lou.open_tab("/requests/{id}")]
+
+    // The first press is still on its way when the second is made.
+    tabs[0].set_network(:late_request(1s))
+    for tab in tabs { tab.click("Send a reminder") }
+    wait(3s)
+    expect tabs.count(tab => tab.screen().contains("has to wait 72 hours")) == 1
+    expect count_mailed() == 1 and tabs.all(tab => tab.is_visible("Reminded on Mar 5, 2027"))
+  })
+}
+
+test "the button names no time that's after the request expires" with test_tabs {
+  (time, hint) = each<(Text, Text)>(
+    ("2027-03-27T09:00", "You can send one from Mar 30, 2027, 9:00 AM."),
+    ("2027-03-28T09:01", "This request expires before you can send another."),
+  )
+  play(() => {
+    Cast { id, .. } = lou_has_asked()
+    wait_until(time)
+    remind("lou", id)
+    tab = signed_in("lou").open_tab("/requests/{id}")
+    expect tab.is_disabled("Send a reminder") and tab.is_visible(hint)
+    expect tab.is_visible("Expires Mar 31, 2027")
+  })
+}
+
+test "a closed request has no button, and doesn't show its reminder" with test_tabs {
+  status = each(Status.expired, Status.withdrawn, Status.released)
+  play(() => {
+    Cast { id, .. } = lou_has_asked()
+    wait_until("2027-03-27T09:00")
+    remind("lou", id)
+    (clerk, lou) = (signed_in("admin"), signed_in("lou"))
+    if status is :withdrawn { lou.send(Server.asking.withdraw(id)) }
+    if status is :released { clerk.send(turning_down(clerk, id)) }
+    wait_until("2027-04-01T09:00")
+    for tab in open_screens(id) {
+      expect tab.is_visible("Asked on") and not tab.is_visible("Send a reminder")
+      expect not tab.screen().contains("Reminded on")
+    }
   })
 }

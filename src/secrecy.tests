@@ -61,6 +61,19 @@ test "an outsider can't tell what was chosen before it's released" {
   })
 }
 
+test "an outsider can't tell whether their reminders were mailed" {
+  set_time_limit(5m)
+  two_worlds.run(play, worlds => {
+    Cast { eve, lou, id, .. } = asked_about_eve()
+    allow(eve, id, :title, :exact)
+    allow(eve, id, :start_date, :exact)
+    last_choice = Server.consent.choose(Seen.of(preview_of(eve, id, :pay)), :exact)
+    _ = worlds.secretly(owner: eve, outsiders: [copy lou], () => eve.post_call(last_choice))
+    remind_eve(lou)
+    remind_eve(lou)
+  })
+}
+
 test "an outsider can't tell that the employee is disabled" {
   set_time_limit(5m)
   two_worlds.run(play, worlds => {

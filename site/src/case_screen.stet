@@ -11,6 +11,7 @@ import ./shell { Shell }
 view CaseScreen(id: Text) at "/desk/{id}" in Shell {
   live case = await Server.desk.one(id)
   live sent = await Server.desk.sent_letter(id)
+  live last_reminder = await Server.desk.last_reminder(id)
   live asked = @case.inquiry
   live heading = "{@asked.asker.organization} asked about {@asked.employee_name}"
 
@@ -19,7 +20,7 @@ view CaseScreen(id: Text) at "/desk/{id}" in Shell {
     <hgroup><h1>{@heading}</h1><p>{@asked.purpose}</p></hgroup>
     if @sent is none { <CaseBadge case={@case}/> } else { <PrintButton/> }
   </header>
-  <InquiryDetails id={id} inquiry={@asked} is_open={@case.status is :open}/>
+  <InquiryDetails id={id} inquiry={@asked} is_open={@case.status is :open} last_reminder={@last_reminder}/>
   if @case.employee is some(employee) and employee.has_left {
     <div class="alert screen-only">"{employee.name} has left, and no longer works here."</div>
   }

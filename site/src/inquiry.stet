@@ -6,7 +6,7 @@ pub fn topics_of(inquiry: Inquiry) -> Text {
   inquiry.questions.map(question => Text(question.topic().label)).join(", ")
 }
 
-pub view InquiryDetails(id: Str, inquiry: Inquiry, is_open: Bool) {
+pub view InquiryDetails(id: Str, inquiry: Inquiry, is_open: Bool, last_reminder: Moment?) {
   asker = inquiry.asker
 
   <dl class="details screen-only">
@@ -22,6 +22,9 @@ pub view InquiryDetails(id: Str, inquiry: Inquiry, is_open: Bool) {
         {locale.moment_date(inquiry.asked_at)}
         if is_open {
           <small>"Expires {locale.moment_date(inquiry.expires_at)}"</small>
+          if last_reminder is some(sent_at) {
+            <small>"Reminded on {locale.moment_date(sent_at)}"</small>
+          }
         }
       </dd>
     </div>

@@ -5,6 +5,7 @@ import locale
 import extra/data_table { DataTable, column }
 import widgets/dialog
 import ../../src/asking { OwnRequest }
+import ../../src/reminders
 import ../../src/request { Status }
 import ./inquiry { InquiryDetails, topics_of }
 import ./paper { LetterCopy, PrintButton }
@@ -84,7 +85,7 @@ view RequestScreen(id: Text) at "/requests/{id}" in Shell {
     <hgroup><h1>"About {@asked.employee_name}"</h1><p>{@asked.purpose}</p></hgroup>
     if @request.letter is none { <StatusBadge status={@request.status}/> } else { <PrintButton/> }
   </header>
-  <InquiryDetails id={id} inquiry={@asked} is_open={@request.status is :open}/>
+  <InquiryDetails id={id} inquiry={@asked} is_open={@request.status is :open} last_reminder={@request.last_reminder}/>
   if @request.letter is some(letter) {
     <LetterCopy id={id} inquiry={@asked} letter={letter}/>
   } else {
@@ -101,6 +102,7 @@ view Unanswered(request: OwnRequest) {
     <p class="muted">
       "The employee chooses what each answer says, and then a clerk releases the response. We'll email you when it's here."
     </p>
+    <Reminding request={request}/>
     <div>
       <button
         on.click={
@@ -122,4 +124,25 @@ view Unanswered(request: OwnRequest) {
       "This request closed without a response. You can " <a href="/ask">"ask again"</a> "."
     </p>
   }
+}
+
+view Reminding(request: OwnRequest) {
+  hint: Text = match request.next_reminder {
+    :ready => "It's mailed only if they have an answer left to choose."
+    :not_before(due) if due < request.inquiry.expires_at =>
+      "You can send one from {locale.date_time(due)}."
+    :not_before(_) => "This request expires before you can send another."
+    :used_up => return
+  }
+
+  <div class="row">
+    <button
+      disabled={request.next_reminder is not :ready}
+      aria-description={hint}
+      on.click={await Server.reminders.send(request.id)}
+    >
+      <Icon name={icons.bell}/>"Send a reminder"
+    </button>
+    <small class="muted">{hint}</small>
+  </div>
 }
