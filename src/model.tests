@@ -10,6 +10,7 @@ import ./desk { releasing, told, turning_down }
 import ./employees { change_eves_facts, hired, with_pay }
 import ./main { play }
 import ./people { disable, enable }
+import ./reminders { count_mailed }
 
 type Outsider = lou | mal
 type Party = eve | sender(Outsider)
@@ -34,13 +35,16 @@ type Step =
   | change_pay
   | set_end_date(LastDay)
   | next_day
+  | three_days
+  | remind(Outsider)
   | release(Outsider)
   | turn_down(Outsider)
   | withdraw(Outsider)
   | disable_or_enable(Party)
   | restart
 
-type Steps = List<Step> where it.size <= 14
+// The model has only March, so no request expires.
+type Steps = List<Step> where it.size <= 14 and it.count(step => step is :three_days) <= 6
 
 // ## The model
 
@@ -49,6 +53,8 @@ data Asked {
   is_open: Bool = false,
   allowed: List<Text?> = [none, none, none],
   told: List<Text>? = none,
+  reminders: Int = 0,
+  asked_or_reminded_on: Int = 0,
 }
 
 // The title and the pay each go back and forth between two values, and the first just meets what's
@@ -60,6 +66,7 @@ data Model {
   today: Int = 1,
   requests: List<Asked> = [Asked {}, Asked {}],
   disabled: List<Party> = [],
+  reminders_mailed: Int = 0,
 }
 
 fn Model.has_left(self) -> Bool { @last_day is some(last_day) and @today > last_day }
@@ -91,7 +98,7 @@ fn Model.cancel(edit self, fact: Fact) {
 
 fn Model.is_signed_out(self, step: Step) -> Bool {
   match step {
-    :ask(who) | :withdraw(who) => @disabled.has(:sender(who))
+    :ask(who) | :remind(who) | :withdraw(who) => @disabled.has(:sender(who))
     :choose(_, _, _) => @disabled.has(:eve)
     else => false
   }
@@ -103,7 +110,7 @@ fn Model.apply(edit self, step: Step) -> Bool {
   match step {
     :ask(who) => {
       if @requests[Int(who)].is_open { return false }
-      @requests[Int(who)] = Asked { is_open: true }
+      @requests[Int(who)] = Asked { is_open: true, asked_or_reminded_on: @today }
     }
     :choose(who, fact, choice) => {
       if not @requests[Int(who)].is_open { return false }
@@ -123,6 +130,15 @@ fn Model.apply(edit self, step: Step) -> Bool {
       @last_day = last_day
     }
     :next_day => @today += 1
+    :three_days => @today += 3
+    :remind(who) => {
+      edit asked = @requests[Int(who)]
+      if not asked.is_open or asked.reminders == 3 { return false }
+      if @today - asked.asked_or_reminded_on < 3 { return false }
+      asked.reminders += 1
+      asked.asked_or_reminded_on = @today
+      if asked.allowed.has(none) and not @disabled.has(:eve) { @reminders_mailed += 1 }
+    }
     :release(who) => {
       if @disabled.has(:eve) or @disabled.has(:sender(who)) { return false }
       edit asked = @requests[Int(who)]
@@ -180,6 +196,8 @@ fn Office.apply(edit self, step: Step, after: Model) {
       end_date: if last_day is some(days) { day("2027-02-28").plus_days(days) } else { none },
     })
     :next_day => wait(24h)
+    :three_days => wait(72h)
+    :remind(who) => @outsiders[Int(who)].send(Server.reminders.send(@ids[Int(who)]))
     :release(who) => @clerk.send(releasing(@clerk, @ids[Int(who)]))
     :turn_down(who) => @clerk.send(turning_down(@clerk, @ids[Int(who)]))
     :withdraw(who) => @outsiders[Int(who)].send(Server.asking.withdraw(@ids[Int(who)]))
@@ -204,6 +222,7 @@ fn Office.check(edit self, edit model: Model, step: Step) {
     expect @apply(step, model) fails e and e.kind is :invalid
   }
 
+  if step is :remind(_) { expect count_mailed() == model.reminders_mailed }
   for at, who in Outsider.all {
     if @ids[at].is_empty() or model.disabled.has(:sender(who)) { continue }
     response = told(@outsiders[at], @ids[at]).map(all => all.map(answer => answer.written()))
@@ -241,5 +260,8 @@ test "outsiders are told what a plain model says" (
 
     enabling = model.disabled.map(party => Step.disable_or_enable(party))
     for step in enabling + ending { office.check(edit model, step) }
+
+    // Whatever is still open is waiting for Eve.
+    for step in [Step.three_days, :remind(:lou), :remind(:mal)] { office.check(edit model, step) }
   })
 }

@@ -33,7 +33,7 @@ fn is_too_soon(id: Str) -> Bool {
 const subject = "A request about your employment is still waiting for you"
 
 // Counts the reminders that have been mailed to anyone, once any that's due has had time to go.
-fn count_mailed() -> Int {
+pub fn count_mailed() -> Int {
   wait(10s)
   Checkpoint {}.outgoing_calls("MAIL").count(mail => mail.contains(subject))
 }
