@@ -70,6 +70,16 @@ fn destination(db: State, notice: Notice, site_url: Href) -> (Text, Href)? {
 // Whether the employee is enabled, and has an answer left to choose for this request. It's asked as
 // a reminder's mail is about to go, and not in the sender's call, which mustn't depend on it.
 fn can_act_on(db: State, accounts: Members, id: Str, now: Moment) -> Bool {
+  claim result
+    == (db.requests.row(id) is some(asked)
+      and db.status(id, asked, now) is :open
+      and db.records.row(asked.inquiry.employee_email) is some(row)
+      and accounts.get(row.owner)?.disabled != true
+      and row.read(private_rows.read_as(row.owner)) is some(saved)
+      and any question in asked.inquiry.questions {
+        saved.decision(id, question.topic(), now)?.is_canceled != false
+      })
+
   request = db.requests.get(id) else return false
   stored = db.records.get(request.inquiry.employee_email) else return false
   record = stored.read(private_rows.read_as(stored.owner))

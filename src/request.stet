@@ -33,6 +33,11 @@ pub data Request {
   reminders: List<Moment> = [],
 }
 
-pub fn Request.last_reminder(self) -> Moment? { @reminders.max() }
+pub fn Request.last_reminder(self) -> Moment? {
+  claim (result is none) == @reminders.is_empty()
+  claim if result is some(last) { @reminders.has(last) and @reminders.all(it => it <= last) }
+
+  @reminders.max()
+}
 
 pub type Status = open | released | withdrawn | expired

@@ -47,7 +47,7 @@ pub fn is_sent_reminded_or_withdrawn_by(user_id: Str, before: Request?, after: R
 pub fn adds_one_spaced_reminder(before: Request, after: Request, now: Moment) -> Bool {
   after.reminders == before.reminders + [now]
     and after.reminders.size <= 3
-    and before.inquiry.asked_at + 72h <= now
+    and (not before.reminders.is_empty() or before.inquiry.asked_at + 72h <= now)
     and before.reminders.all(earlier => earlier + 72h <= now)
 }
 

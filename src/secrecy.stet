@@ -9,6 +9,7 @@ import server/store
 import ../share/answers { Choice }
 import ./asking { NewRequest }
 import ./record { Record }
+import ./reminders
 import ./roles { Role }
 import ./state { State }
 import ./consent { Preview }
@@ -102,6 +103,24 @@ pub fn withdrawing_hides_records(
   proof_only(identical(before, after) and differ_only_in_records(saved_before, saved_after))
 }
 
+pub fn reminding_hides_records(
+  edit db: State,
+  tx: Tx,
+  user: User,
+  id: Str,
+  swap: Swap,
+) -> ProofOnly<Bool> fails nothing {
+  claim result
+
+  if swap.is_about(db, user) { return proof_only(true) }
+  (before, saved_before) =
+    dry_run(db, tx, (rows, change) => reminders.send(user, edit rows, edit change, id))
+  swap.apply(edit db)
+  (after, saved_after) =
+    dry_run(db, tx, (rows, change) => reminders.send(user, edit rows, edit change, id))
+  proof_only(identical(before, after) and differ_only_in_records(saved_before, saved_after))
+}
+
 // `ask` itself isn't given the store. It picks an id, and this is its transaction.
 pub fn asking_hides_records(
   edit db: State,
@@ -142,6 +161,21 @@ pub fn withdrawing_hides_accounts(
   before = dry_run(db, tx, (rows, change) => asking.withdraw(user, edit rows, edit change, id))
   tx.members = copy accounts
   after = dry_run(db, tx, (rows, change) => asking.withdraw(user, edit rows, edit change, id))
+  proof_only(identical(before, after))
+}
+
+pub fn reminding_hides_accounts(
+  db: State,
+  edit tx: Tx,
+  user: User,
+  id: Str,
+  accounts: Members,
+) -> ProofOnly<Bool> fails nothing {
+  claim result
+
+  before = dry_run(db, tx, (rows, change) => reminders.send(user, edit rows, edit change, id))
+  tx.members = copy accounts
+  after = dry_run(db, tx, (rows, change) => reminders.send(user, edit rows, edit change, id))
   proof_only(identical(before, after))
 }
 

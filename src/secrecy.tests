@@ -14,7 +14,6 @@ import ./letterhead
 import ./main { play }
 import ./people { disable, id_of, invited }
 import ./record { all_four, leaving_on_march_2 }
-import ./reminders
 import ./reset
 
 with scenarios

@@ -20,7 +20,12 @@ view CaseScreen(id: Text) at "/desk/{id}" in Shell {
     <hgroup><h1>{@heading}</h1><p>{@asked.purpose}</p></hgroup>
     if @sent is none { <CaseBadge case={@case}/> } else { <PrintButton/> }
   </header>
-  <InquiryDetails id={id} inquiry={@asked} is_open={@case.status is :open} last_reminder={@last_reminder}/>
+  <InquiryDetails
+    id={id}
+    inquiry={@asked}
+    is_open={@case.status is :open}
+    last_reminder={@last_reminder}
+  />
   if @case.employee is some(employee) and employee.has_left {
     <div class="alert screen-only">"{employee.name} has left, and no longer works here."</div>
   }

@@ -85,7 +85,12 @@ view RequestScreen(id: Text) at "/requests/{id}" in Shell {
     <hgroup><h1>"About {@asked.employee_name}"</h1><p>{@asked.purpose}</p></hgroup>
     if @request.letter is none { <StatusBadge status={@request.status}/> } else { <PrintButton/> }
   </header>
-  <InquiryDetails id={id} inquiry={@asked} is_open={@request.status is :open} last_reminder={@request.last_reminder}/>
+  <InquiryDetails
+    id={id}
+    inquiry={@asked}
+    is_open={@request.status is :open}
+    last_reminder={@request.last_reminder}
+  />
   if @request.letter is some(letter) {
     <LetterCopy id={id} inquiry={@asked} letter={letter}/>
   } else {

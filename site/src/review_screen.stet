@@ -22,7 +22,12 @@ view ReviewScreen(id: Text) at "/about-me/{id}" in Shell {
     <hgroup><h1>"{@asked.asker.organization} asked about you"</h1><p>{@asked.purpose}</p></hgroup>
     if @review.letter is none { <ReviewBadge review={@review}/> } else { <PrintButton/> }
   </header>
-  <InquiryDetails id={id} inquiry={@asked} is_open={@review.status is :open} last_reminder={@review.last_reminder}/>
+  <InquiryDetails
+    id={id}
+    inquiry={@asked}
+    is_open={@review.status is :open}
+    last_reminder={@review.last_reminder}
+  />
   if @review.letter is some(letter) {
     <LetterCopy id={id} inquiry={@asked} letter={letter}/>
   } else if @review.status is :open {
