@@ -1,6 +1,6 @@
 # Confirm Only What I Allow
 
-An employment verification desk. A landlord or a lender asks about an employee's job title, start date, pay or end date. The employee previews each answer, and allows the exact value, only a yes or no, or nothing. A personnel clerk releases the response, and all three can read the same dated copy. SPEC.md is the brief, and NOTES.md has the rules and the open questions.
+An employment verification desk. A landlord or a lender asks about an employee's job title, start date, pay or end date. The employee previews each answer, and allows the exact value, only a yes or no, or nothing. A personnel clerk releases the response, and all three can read the same dated copy. While a request waits, its sender can send up to three reminders. SPEC.md is the brief, and NOTES.md has the rules and the open questions.
 
 ## Starting it
 
@@ -22,17 +22,19 @@ These are proved of every mutation, and are also checked on every save (`State.r
 - A response is all "No answer" if the employee's account or the sender's is disabled.
 - No request takes its mailbox over 20 in any 24 hours, whatever became of the others.
 - A request has the time at which it was sent, expires 30 days later, and never asks twice about one fact. It's never reworded, and only its sender withdraws it.
+- Only its sender adds a reminder to a request, and only while it's open. It gets at most three. The first is at least 72 hours after the request, and no two are less than 72 hours apart. These are the times at which they're accepted, and their mail is only tested.
 - A copy has the time of its release, and is never changed or removed.
 
 These are proved of particular calls.
 - Unless a response is all silence, it has the question and the answer that the employee previewed when they last chose, however their record was edited in between, and however much time has passed (src/previewed.stet).
 - A choice decides one question of one request, and leaves the employee's other choices as they were (src/consent.stet).
 - A request gives its sender's address as it is on their account (src/asking.stet).
+- A reminder is accepted whenever those limits allow. It adds its time to that request, and changes nothing else in any of the app's tables, so no question, choice or expiry date (src/reminders.stet).
 - A release waits for every choice and for both accounts to be enabled, and saves the draft that the clerk saw. Turning a request down saves only silence (src/desk.stet).
 - An employee can choose any option that they're shown for an open request, and it's saved. One that tells less than they've allowed is accepted even if their screen doesn't show that earlier choice yet. Once they've chosen every answer, an uninvolved clerk can release it, unless either party is disabled (src/accepted.stet).
 - A new record goes to an account that already exists only if the clerk says that it's the same person (src/employees.stet).
-- What an outsider gets by listing, opening, sending or withdrawing requests doesn't depend on anyone else's record, on the choices in it, or on whether there is one. That includes refusals, and trying the employees' calls (src/secrecy.stet).
-- Nor does what they get from those four calls depend on whether the employee is disabled. Sending and withdrawing ignore every other account, and listing and opening read only tables that disabling leaves alone (src/secrecy.stet, src/people.stet).
+- What an outsider gets by listing, opening, sending or withdrawing requests, or by sending a reminder, doesn't depend on anyone else's record, on the choices in it, on whether there is one, or on which reminders were mailed. That includes refusals, and trying the employees' calls (src/secrecy.stet).
+- Nor does what they get from those five calls depend on whether the employee is disabled. Sending, reminding and withdrawing ignore every other account, and listing and opening read only tables that disabling leaves alone (src/secrecy.stet, src/people.stet).
 - The proofs that a release is accepted, and that the employees' calls tell an outsider nothing, reach the queries that the page calls. `desk.one`, `consent.overview` and `navigation.waiting` each send just the reply or the refusal of the function that those proofs are about, for that caller, that time and the store's own rows, unless the store's read fails.
 
 These are proved of single functions.
@@ -42,7 +44,8 @@ These are proved of single functions.
 - Silence holds nothing, and a yes or no holds only whether the minimum is met, so a leaver's no is like anyone else's. An answer about one fact doesn't depend on the others, except that title and pay depend on whether they've left. So only an answer about the end date shows that someone is going to leave, or when they did.
 - A preview always offers silence and the exact value, and offers a yes or no just when there's a minimum. A change to the facts leaves standing every choice of silence, and every choice about an unchanged fact, apart from title and pay if it changes whether they've left. It brings back no consent that has lapsed, and time alone cancels none but those to title and pay.
 - An address's mailbox is that address without its +tag, with its capitals folded by Stet's Unicode library (src/mailbox.stet).
-- Only its employee or a clerk can open a record. Only they or the outsider who was told can open a copy, and they get it as it was saved.
+- The check before a reminder's mail passes just when the request is open, the employee is enabled, and one of their answers is unchosen or canceled (src/notices.stet). That the mail follows that check is only tested.
+- Only its employee or a clerk can open a record, apart from the store's rules, that check, and the job that saves a lapse. Only they or the outsider who was told can open a copy, and they get it as it was saved.
 - src/access.stet gives an outsider only the requests that they sent, an employee only those about them, and only a clerk the queue.
 
 Where the proofs stop:
@@ -55,16 +58,17 @@ Where the proofs stop:
 - That each screen shows what the server sent, and sends back the preview or the draft that it showed.
 - That the employees' queries reach an outsider, and a request's case reaches a clerk, just as they're proved to leave the export (src/secrecy.tests, src/desk.tests).
 - That the employee is mailed when their last day runs out, and the reason that their screen gives. How leavers are listed and marked.
+- That each reminder brings at most one mail, and that those are 72 hours apart even after an outage. The button's state and its time, and the date of the last reminder on each screen.
 - That every query gets its requests from src/access.stet, and that lists leave none out, apart from a disabled sender's.
 - Which of a disabled sender's requests an employee still lists and counts, and how the desk lists, counts and explains a hold.
 - That the calls for accounts, the letterhead and clerks give an outsider nothing from the records, and that mail and the log hold no facts.
 - That an end date before the start date is refused. The type `Facts` checks that whenever one is made or read.
-- That a request or a record holds what was typed, and that valid calls other than choosing and releasing are accepted.
+- That a request or a record holds what was typed, and that valid calls other than choosing, reminding and releasing are accepted.
 - That a new employee's record goes to the account that's invited at their address. The rules take a record's account to be its employee.
 - That a curly apostrophe, another dash or an unseen character changes no answer about a title.
 - The limits on asking other than the daily one, accounts, who is mailed, and crashes.
 - Whole histories, which src/model.tests compares with a plain model.
-- Seven races of three calls each. Each is tried in all six orders with four gaps between the calls (src/racing.tests).
+- Eight races of three calls each. Each is tried in all six orders with four gaps between the calls (src/racing.tests).
 
 ## What it doesn't stop
 - Clerks see everyone's pay, and are trusted to enter the facts truly.
@@ -74,6 +78,7 @@ Where the proofs stop:
 - Leaving changes no role. A clerk who has left sees everyone's pay until an admin demotes or disables them.
 - A yes about the end date is about the day that was named. One asked with "Today" may be released after the employee has left.
 - An outsider may guess something from how long a response takes. A request that's turned down at once suggests that there's no such employee.
+- "Reminded on" doesn't mean that a mail went, since the sender mustn't learn that. Like any mail, a reminder can arrive twice if the server dies just as the relay takes it.
 - A few yes or no answers can add up to a figure. An employee is reminded only of those that the same account was given.
 - The daily limit joins only addresses that differ in capitals or a +tag. Other aliases, such as extra dots or a second domain, and other mailboxes count separately. So someone with many can still flood an employee, until a clerk disables each account.
 - No request is ever removed, and the desk and the employee's list load all of theirs at once. Turning down a disabled sender's request gives it a response, which puts it back in the employee's list, so leave a flood to expire.
@@ -82,7 +87,7 @@ Where the proofs stop:
 
 ## Finding your way
 - share/ has the questions, the comparisons and the answers, as pure functions.
-- src/ is the server. state.stet has the tables and their rules, and access.stet says who may see what. asking.stet is the outsider's side, consent.stet the employee's, and desk.stet, employees.stet and copies.stet the clerk's. holds.stet says when a request is on hold, and mailbox.stet who shares a daily limit. record.stet says when a consent is canceled, and leaving.stet has the employee mailed when their last day runs out. previewed.stet, accepted.stet and secrecy.stet hold only proofs.
+- src/ is the server. state.stet has the tables and their rules, and access.stet says who may see what. asking.stet and reminders.stet are the outsider's side, consent.stet the employee's, and desk.stet, employees.stet and copies.stet the clerk's. holds.stet says when a request is on hold, and mailbox.stet who shares a daily limit. record.stet says when a consent is canceled, and leaving.stet has the employee mailed when their last day runs out. notices.stet sends the mail, and decides whether a reminder's goes. previewed.stet, accepted.stet and secrecy.stet hold only proofs.
 - site/ is the page, which starts in site/src/app.stet. It uses Stet's look, data tables, dialogs, toasts, tabs, menus and icons. It leaves out the combobox for picking an employee, since its suggestions would tell outsiders who works here. It leaves out tooltips because the hints are always on show, and shortcuts because a release shouldn't be one keystroke.
 
 ## Putting it online
