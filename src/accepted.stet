@@ -67,6 +67,7 @@ pub fn taking_back_is_accepted(
   spec question = review.inquiry.questions[at]
   proof topic_finds_question(review.inquiry.questions, question)
   prove question.topic() == preview.topic and answers.choices_for(question).has(pressed.choice)
+  prove pressed.choice.tells_less_than(saved.choice)
 
   seen = Seen.of(Preview { ..preview, decision: shown_decision })
   consent.choose(user, edit db, edit tx, seen, pressed.choice) catch _ { return false }
