@@ -12,60 +12,66 @@ Sign in as the admin, set the letterhead, and add employees, who are invited by 
 While you work on it, use `stet run --watch`, `stet test` and `stet prove`. The first two need Node 22.15 or later, and the test of the desk's tabs on a phone needs Chromium.
 
 ## What's proved
-These are proved of every mutation, and are also checked on every save (`State.rules`, in src/state.stet). No change may skip the proof.
-- A response repeats each question once, in order and as it was asked. Its only other text is the employer's name and the clerk's.
-- Each answer in it is either silence, or worked out from the current facts in the form that the employee allowed for that request. Unless it's all silence, the employee has chosen for every question, and nothing that they allowed is left out.
-- Only the employee can allow an answer, and changing a fact cancels their consent to every answer about it. A change to whether they've left cancels their consent to title and pay, and one that they gave before their last day ran out allows nothing afterwards.
-- Once someone has left, no response says that their title or pay meets a minimum, or gives either without "Formerly".
+These hold whatever anyone sends the server. They're proved of every mutation, with no way to skip the proof, and are also checked on every save (`State.rules`, in src/state.stet).
+- A response repeats each question once, in order and as it was asked. Besides those and their answers, it saves only its time, the employer's name and the clerk's.
+- Each answer is either "No answer", or comes from the current facts in the form that the employee allowed for that request. Unless they're all "No answer", the employee has chosen for every question, and nothing that they allowed is left out.
+- Only the employee can allow an answer. Changing a fact cancels their consent to every answer about it.
+- Consent to title and pay is also canceled if a clerk changes whether they've left, or if their last day runs out.
+- Once someone has left, no new response says that their title or pay meets a minimum, or gives either without "Formerly".
 - Only a clerk changes the facts, and never their own. Only a clerk sets someone else's name, and only an admin the employer's.
 - Only a clerk releases a response, and not one that's about them or that they asked for. It goes to whoever asked, and only if the request hasn't been withdrawn or expired.
-- A response is all "No answer" if the employee's account or the sender's is disabled.
-- No request takes its mailbox over 20 in any 24 hours, whatever became of the others.
-- A request has the time at which it was sent, expires 30 days later, and never asks twice about one fact. It's never reworded, and only its sender withdraws it.
-- Only its sender adds a reminder to a request, and only while it's open. It gets at most three. The first is at least 72 hours after the request, and no two are less than 72 hours apart. These are the times at which they're accepted, and their mail is only tested.
-- A copy has the time of its release, and is never changed or removed.
+- Nothing but "No answer" is released while the employee's account or the sender's is disabled.
+- No mailbox sends more than 20 requests in any 24 hours, counting those that it withdraws.
+- A request is dated when it's sent, expires 30 days later, and never asks twice about one fact. It's never reworded, and only its sender withdraws it.
+- Only its sender can send a reminder of a request, and only while it's open. At most three are accepted, each at least 72 hours after the request and after the one before.
+- A copy is dated when it's released, and is never changed or removed.
 
 These are proved of particular calls.
-- Unless a response is all silence, it has the question and the answer that the employee previewed when they last chose, however their record was edited in between, and however much time has passed (src/previewed.stet).
+- Unless a response is all "No answer", each question and answer is the one that the employee previewed when they last chose. That holds however their record was edited since, and however much time has passed (src/previewed.stet).
 - A choice decides one question of one request, and leaves the employee's other choices as they were (src/consent.stet).
+- If an employee is shown an option for an open request, choosing it is accepted and saved. They can switch to one that tells less, even before their screen shows their earlier choice (src/accepted.stet).
+- Once the employee has chosen every answer of an open request, a clerk who is neither party can release it, unless a party is disabled (src/accepted.stet).
+- A release waits for every choice and for both accounts to be enabled, and saves the draft that the clerk saw. Turning a request down saves only "No answer" (src/desk.stet).
 - A request gives its sender's address as it is on their account (src/asking.stet).
-- A reminder is accepted whenever those limits allow. It adds its time to that request, and changes nothing else in any of the app's tables, so no question, choice or expiry date (src/reminders.stet).
-- A release waits for every choice and for both accounts to be enabled, and saves the draft that the clerk saw. Turning a request down saves only silence (src/desk.stet).
-- An employee can choose any option that they're shown for an open request, and it's saved. One that tells less than they've allowed is accepted even if their screen doesn't show that earlier choice yet. Once they've chosen every answer, an uninvolved clerk can release it, unless either party is disabled (src/accepted.stet).
-- A new record goes to an account that already exists only if the clerk says that it's the same person (src/employees.stet).
-- What an outsider gets by listing, opening, sending or withdrawing requests, or by sending a reminder, doesn't depend on anyone else's record, on the choices in it, on whether there is one, or on which reminders were mailed. That includes refusals, and trying the employees' calls (src/secrecy.stet).
-- Nor does what they get from those five calls depend on whether the employee is disabled. Sending, reminding and withdrawing ignore every other account, and listing and opening read only tables that disabling leaves alone (src/secrecy.stet, src/people.stet).
-- The proofs that a release is accepted, and that the employees' calls tell an outsider nothing, reach the queries that the page calls. `desk.one`, `consent.overview` and `navigation.waiting` each send just the reply or the refusal of the function that those proofs are about, for that caller, that time and the store's own rows, unless the store's read fails.
+- A reminder is accepted whenever the rule above allows one. It adds its time to that request, and changes no question, choice, expiry date or anything else in the app's tables (src/reminders.stet).
+- Apart from a released response, an outsider learns nothing about an employee by listing, opening, sending or withdrawing requests, or by sending a reminder. Each reply or refusal is the same whether or not that person works here, whatever their facts and choices, whether they're disabled, and whichever reminders were mailed. For sending, that's proved of the step that saves the request, and only tested of the check of the form before it (src/secrecy.stet, src/people.stet).
+- An outsider learns nothing from the records by trying the employees' calls (src/secrecy.stet).
 
-These are proved of single functions.
-- Someone has left just when their last day is over, in UTC.
-- Pay and dates are compared exactly, and one that equals its minimum meets it. So does having no end date. A leaver's title and pay meet none. Anyone else's title gets a yes just when it has the same words in the same order, apart from capitals, once its typography has been made plain. That step keeps every visible character but apostrophes and dashes. Stet's Unicode library decides what's a word, a capital or visible.
-- An exact answer is the title, the date or the pay on the record, to the cent. It's "Open-ended" if there's no end date, and "Formerly" is added just to a leaver's title and pay. A question's words name the minimum that's compared, and a yes is worded as Yes. share/wording.stet says how values and questions read.
-- Silence holds nothing, and a yes or no holds only whether the minimum is met, so a leaver's no is like anyone else's. An answer about one fact doesn't depend on the others, except that title and pay depend on whether they've left. So only an answer about the end date shows that someone is going to leave, or when they did.
-- A preview always offers silence and the exact value, and offers a yes or no just when there's a minimum. A change to the facts leaves standing every choice of silence, and every choice about an unchanged fact, apart from title and pay if it changes whether they've left. It brings back no consent that has lapsed, and time alone cancels none but those to title and pay.
-- An address's mailbox is that address without its +tag, with its capitals folded by Stet's Unicode library (src/mailbox.stet).
-- The check before a reminder's mail passes just when the request is open, the employee is enabled, and one of their answers is unchosen or canceled (src/notices.stet). That the mail follows that check is only tested.
-- Only its employee or a clerk can open a record, apart from the store's rules, that check, and the job that saves a lapse. Only they or the outsider who was told can open a copy, and they get it as it was saved.
-- src/access.stet gives an outsider only the requests that they sent, an employee only those about them, and only a clerk the queue.
+These are proved of single functions. That each call passes them the right things, and sends on what they return, is only tested, unless it's part of a rule above.
+- Someone has left when their last day is over in UTC, and not before.
+- Pay and dates are compared exactly, and a value that equals its minimum meets it. Having no end date meets any minimum for the end date. A leaver's title and pay meet none.
+- Anyone else's title gets a yes if, and only if, it has the expected words in the same order, apart from capitals. Apostrophes, dashes and unseen characters are tidied first, and that's proved only to leave every other character alone. Stet's Unicode library decides what's a word, a capital or unseen.
+- An exact answer is the title, the date or the pay on the record, to the cent. It's "Open-ended" if there's no end date, and "Formerly" is added only to a leaver's title and pay. A question names the minimum that's compared, and a yes reads Yes (share/wording.stet).
+- "No answer" holds nothing, and a yes or no holds only whether the minimum is met, so a leaver's no is like anyone else's. An answer about one fact says nothing of the others, except that title and pay can show that someone has left. Only an answer about the end date gives that date, or shows that they're going to leave.
+- A preview always offers the exact value and "No answer", and offers a yes or no if, and only if, there's a minimum.
+- A change to the facts, or time passing, cancels only the consents that the rules above name, and never a choice of "No answer". No change to the facts brings back a canceled consent.
+- Addresses share a mailbox if they differ only in capitals or a +tag (src/mailbox.stet).
+- The check before a reminder's mail passes if, and only if, the request is open, the employee is enabled, and one of their answers is unchosen or canceled (src/notices.stet).
+- A new record goes to an account that already exists only if it's marked as the same person's (src/employees.stet).
+- Only its employee or a clerk can open a record. The server itself looks inside one only to check its rules, to decide on a reminder's mail, and to cancel consent when a last day runs out.
+- Only the employee, a clerk or the outsider who was told can open a copy, and it opens as it was saved.
+- Looking up requests gives an outsider only those that they sent, an employee only those about them, and only a clerk the queue (src/access.stet).
 
 Where the proofs stop:
 - They trust Stet's store and sign-in and the server's clock, and say nothing of a call that panics, or of how long one takes.
 - The rules cover this build's changes. Rows that an earlier build saved aren't checked again.
-- They end at what the server sends and is sent. They don't cover the page's drawing, or mail.
-- `consent.choose` calls `Record.decide`. Any other way to add a choice would have to be written in src/record.stet, and would need its own proof about previews.
+- They don't cover the page, or any mail. So the limits on reminders are proved of the reminders that are accepted, and only tested of their mail.
+- They show that an employee's options and the draft that a clerk releases are right. That the rest of what a screen is sent is right is only tested.
+- The proof about previews is of `consent.choose`. Any other way to add a choice would need its own.
 
 ## What's only tested
 - That each screen shows what the server sent, and sends back the preview or the draft that it showed.
-- That the employees' queries reach an outsider, and a request's case reaches a clerk, just as they're proved to leave the export (src/secrecy.tests, src/desk.tests).
+- That an employee can open each request about them, and is sent every question, the choice that they made and the true draft. That the screens for a released response are sent its copy.
+- That the proved replies reach the page unchanged, for an outsider who tries the employees' calls and for a clerk who opens a request (src/secrecy.tests, src/desk.tests).
 - That the employee is mailed when their last day runs out, and the reason that their screen gives. How leavers are listed and marked.
 - That each reminder brings at most one mail, and that those are 72 hours apart even after an outage. The button's state and its time, and the date of the last reminder on each screen.
-- That every query gets its requests from src/access.stet, and that lists leave none out, apart from a disabled sender's.
+- That every query gets its requests from those lookups, so that an employee's list has nobody else's, and that lists leave none out, apart from a disabled sender's.
 - Which of a disabled sender's requests an employee still lists and counts, and how the desk lists, counts and explains a hold.
 - That the calls for accounts, the letterhead and clerks give an outsider nothing from the records, and that mail and the log hold no facts.
 - That an end date before the start date is refused. The type `Facts` checks that whenever one is made or read.
 - That a request or a record holds what was typed, and that valid calls other than choosing, reminding and releasing are accepted.
-- That a new employee's record goes to the account that's invited at their address. The rules take a record's account to be its employee.
-- That a curly apostrophe, another dash or an unseen character changes no answer about a title.
+- That a new employee's record goes to the account that's invited at their address, and is marked as the same person's only if the clerk says so. The rules take a record's account to be its employee.
+- That curly apostrophes, the common dashes and unseen characters change no answer about a title. REVIEWS.md has some that give a wrong answer.
 - The limits on asking other than the daily one, accounts, who is mailed, and crashes.
 - Whole histories, which src/model.tests compares with a plain model.
 - Eight races of three calls each. Each is tried in all six orders with four gaps between the calls (src/racing.tests).
