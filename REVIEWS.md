@@ -34,3 +34,31 @@ I saw each of these. The first six aren't in README.md's list of harms, or go fu
 - **One clerk can vouch for themselves.** The admin added admin+me@ at $900,000, allowed that as its employee, and released it.
 - **A response can lend one person's pay to another.** Once the clerk passed the warning, a copy about "Bob Applicant" gave Eve's pay.
 - **One wrong tick shows pay to the wrong person.** When a clerk said that a leaver's account was a new hire's, that account read both people's pay.
+
+## 2027-01-08, a second look at the same code (ee18036)
+This one looked where the review above didn't. It found one more small bug, and the three above are still open. Again, no outsider got an answer that wasn't allowed and released, and no record or copy was lost.
+
+**On the built server,** I upgraded the data of two earlier builds (9fb544b and 4954d56), with copies, consents, unsent mail, an invitation and open tabs, and then went back to each. I tried invitations that meet roles, disabling and joining, a changed ADMIN_EMAIL, a second server on the same data, and data behind a link. With 590 outsiders and 11,800 long requests, paging through 6,000 copies gave each one once. The slowest screen took 9 s, for an employee with 5,800 requests.
+
+**In Chromium,** I tried two-digit years, half-typed and impossible dates, markup in what an outsider types, odd page addresses, printing a copy in dark mode, other time zones and a 320-pixel screen. I also tried Back and a second tab after signing out, a session that ends under an open screen, and a record that changes under the dialog that removes it.
+
+**In scenes,** I lost the replies to adding a record, asking, reminding and releasing, and took back a consent while offline.
+
+**Not tried:** backups and the Dockerfile, since the toolchain here lacks the tool that writes them. `stet release` passed, but couldn't verify, for a like reason.
+
+### Bug
+1. **Capitals turn a Yes into a No for a Turkish title.**
+   - Input: the title is "Satış Müdürü", and the outsider expects "SATIŞ MÜDÜRÜ". Or it's "İnsan Kaynakları Uzmanı", and they expect "insan kaynakları uzmanı". The employee allows a yes or no, and a clerk releases it.
+   - Right answer: Yes. Each pair differs only in its capitals, and NOTES.md says that titles match whatever those are. README.md leaves capitals to Stet's library, but doesn't say that a true title can be denied.
+   - What it did: it released No for both. So it did for "ΔΙΕΥΘΥΝΤΗΣ" against "Διευθυντής", since Greek drops its accents in capitals, and for a full-width "ＩＴ Manager". The rule doesn't plainly cover those two.
+
+### For the owner to decide
+I saw each of these, and none is in README.md's list of harms or in the review above.
+- **Disabling an admin leaves their invitations working.** One invited a second address as an admin, and was then disabled. The link still worked, and the new account was let into Employees.
+- **An employee isn't told that a clerk turned their request down.** Eve had allowed both exact values. She got no mail, and her list said "Released", as it does when her answers go. Only opening the copy shows that the landlord got "No answer".
+- **A request that's ready can expire with nobody told.** Eve chose every answer, and no clerk opened the desk. In 31 days, no mail went to the clerk, to her or to the sender. A reminder can't help, since it goes only to an employee with something left to choose.
+- **A copy's date depends on who reads it, and it names no time zone.** One copy said "Released by Admin on Jan 8, 2027, 4:40 AM" in Los Angeles, and "Jan 9, 2027, 1:40 AM" in Auckland. Its stamp changed too, so two printouts can disagree.
+- **An employee whose address changes loses sight of their copies.** The only way to change it is to remove the record and add another. After nine responses about Eve, her new account said "Nobody has been told anything about you", and her old one couldn't open them.
+- **A new hire sees every earlier request about their address.** If it never had an account, the clerk isn't warned. Kim's list had a request that was turned down before her record existed, with its sender and purpose, though it may have been about another Kim.
+- **Disabling and enabling someone who's invited ends their link.** It then says that it "has been used or has expired", and "Forgot your password?" sends nothing. People still says only "Invited".
+- **A response can be released before the letterhead is set.** That copy names no employer, and can never be changed.
