@@ -1,6 +1,8 @@
 // What each rule in `State.rules` asks of a row. `before` is none for a row that's being added, and
 // `after` for one that's being removed.
+import time { Date }
 import ../share/answers { Answer, Line }
+import ../share/facts { written_date }
 import ../share/questions { Question }
 import ./record { Record }
 import ./request { Inquiry, Request }
@@ -103,6 +105,12 @@ pub fn confirms_no_job(lines: [Line]) -> Bool {
     Answer { value, is_met } = line.answer
     is_met != true and (value is not some(words) or words.starts_with("Formerly "))
   })
+}
+
+// So does this. Every topic but the start date is about a job that a new hire doesn't have yet.
+pub fn tells_of_job_only_with_start(lines: [Line], start_date: Date) -> Bool {
+  lines.all(line => line.topic is :start_date or line.answer == Answer {})
+    or lines.any(line => line.topic is :start_date and line.answer.value == written_date(start_date))
 }
 
 pub fn has_every_choice(

@@ -258,6 +258,18 @@ pub State is saved_state.Stored {
     kept_leavers = tx.keeps_rule("a leaver's title and pay are never confirmed", is_only_former)
     proved require kept_leavers
 
+    is_not_early = letters.all_changes(before.letters, (id, _, new_row) => {
+      request = requests.get(id) else return false
+      letter = inside(new_row) else return false
+      record = inside(records.get(request.inquiry.employee_email)) else return true
+      tx.now >= record.facts.start_date.start_of_day()
+        or rules.tells_of_job_only_with_start(letter.lines, record.facts.start_date)
+    })
+
+    kept_new_hires =
+      tx.keeps_rule("a new hire's job is told of only with their start date", is_not_early)
+    proved require kept_new_hires
+
     is_allowed = letters.all_changes(before.letters, (id, _, new_row) => {
       request = requests.get(id) else return false
       letter = inside(new_row) else return false

@@ -2,12 +2,15 @@
 // would notice if a rule were weakened or removed.
 import ../share/dollars { usd }
 import ../share/answers { Answer, Choice, Line }
-import ../share/facts { Facts, Topic, day, ending_on, usual_facts }
-import ../share/questions { pay_of_at_least }
+import ../share/facts { Facts, Topic, day, starting_on }
+import ../share/questions { Question, pay_of_at_least }
 import ./record { Decision, set_decisions }
 import ./request { Asker, Inquiry }
 
 const eves_address = "eve@example.com"
+
+// These tests run at the first moment of 1970.
+fn eves_facts() -> Facts { starting_on("1960-01-01") }
 
 fn decision(topic: Topic, choice: Choice) -> Decision {
   Decision { request_id: "1", topic, choice, decided_at: Moment.epoch() }
@@ -15,7 +18,7 @@ fn decision(topic: Topic, choice: Choice) -> Decision {
 
 // Eve has allowed Lou her exact title, and a yes or no about her pay.
 fn eves_record() -> Record {
-  var record = Record("Eve", usual_facts(), Moment.epoch())
+  var record = Record("Eve", eves_facts(), Moment.epoch())
   record.decide(decision(:title, :exact))
   record.decide(decision(:pay, :yes_or_no))
   record
@@ -80,7 +83,7 @@ test "only an admin names the employer" {
 fn give_raise(edit db: State) {
   edit_record(
     edit db,
-    record => record.change_facts(Facts { ..usual_facts(), pay: usd("90,000") }, Moment.epoch()),
+    record => record.change_facts(Facts { ..eves_facts(), pay: usd("90,000") }, Moment.epoch()),
   )
 }
 
@@ -234,7 +237,7 @@ test "only the employee can allow an answer" {
 
 test "changing a fact cancels the consent to answers about it" {
   facts =
-    each(Facts { ..usual_facts(), pay: usd("90,000") }, Facts { ..usual_facts(), title: "Chief" })
+    each(Facts { ..eves_facts(), pay: usd("90,000") }, Facts { ..eves_facts(), title: "Chief" })
   expect broken_rule("cal", :clerk, db => edit_record(edit db, record => { record.facts = facts }))
     == "changing a fact cancels the consent to answers about it"
 }
@@ -243,7 +246,7 @@ test "changing the end date cancels the consent to answers about it" {
   var before = sample_state(), record = eves_record()
   record.decide(decision(:end_date, :yes_or_no))
   before.records.put(eves_address, Private("eve", record))
-  record.facts = ending_on("2027-06-30")
+  record.facts = Facts { ..eves_facts(), end_date: day("2027-06-30") }
   expect broken_rule_from(
     before,
     "cal",
@@ -252,10 +255,7 @@ test "changing the end date cancels the consent to answers about it" {
   ) == "changing a fact cancels the consent to answers about it"
 }
 
-// These tests run at the first moment of 1970.
-fn just_left() -> Facts {
-  Facts { ..usual_facts(), start_date: day("1960-01-01"), end_date: day("1969-12-31") }
-}
+fn just_left() -> Facts { Facts { ..eves_facts(), end_date: day("1969-12-31") } }
 
 test "leaving cancels the consent to title and pay, and so does becoming current again" {
   current = Facts { ..just_left(), end_date: day("1970-01-01") }
@@ -420,6 +420,30 @@ test "a leaver's title and pay are never confirmed" {
 
   expect broken_rule_from(before, "cal", :clerk, db => db.letters.put("1", Private("lou", letter)))
     == broken
+}
+
+test "a new hire's job is told of only with their start date" {
+  job = each<Question>(:title("Chief"), pay_of_at_least("50,000"), :end_date(day("1970-01-01")))
+  (about_job, about_start, has_started) = (each(Choice.all), each(Choice.all), each(false, true))
+  facts = starting_on(if has_started { "1970-01-01" } else { "1970-01-02" })
+
+  var before = sample_state(), request = lous_request(), letter = letter_saying(Answer {})
+  var record = Record("Eve", facts, Moment.epoch())
+  (request.inquiry.questions, letter.lines) = ([], [])
+  for (question, choice) in [
+    (job, about_job),
+    (Question.start_date(day("1971-01-01")), about_start),
+  ] {
+    request.inquiry.questions.push(question)
+    record.decide(decision(question.topic(), choice))
+    letter.lines.push(Line(question, answers.answer(question, facts, choice, Moment.epoch())))
+  }
+
+  before.requests.put("1", request)
+  before.records.put(eves_address, Private("eve", record))
+  rule: Text? = "a new hire's job is told of only with their start date"
+  expect broken_rule_from(before, "cal", :clerk, db => db.letters.put("1", Private("lou", letter)))
+    == if has_started or about_job is :nothing or about_start is :exact { none } else { rule }
 }
 
 // Returns the new account's id.
