@@ -49,9 +49,12 @@ The rules:
 21. Only its sender sends a reminder of a request, and only while it's open. There are at most three, each at least 72 hours after the request and after the one before.
 22. A reminder changes no question, choice or expiry date.
 23. Nothing that a sender is shown depends on whether a reminder was mailed.
+24. Until someone's start date begins, in UTC, a response that answers anything about their title, pay or end date is released only if it also gives their exact start date.
 
 ## Other rules
 - Pay is a year's pay in dollars, before tax. A monthly minimum is multiplied by 12, so nothing is rounded.
+- A response that waits for a start date is listed under "With the employee", and isn't counted as ready. The employee's screen and the clerk's say why, and the outsider is shown nothing of it. It can be turned down or withdrawn, or expire. Starting cancels no consent.
+- That wait isn't an answer left to choose, so it brings no mail, not even a reminder's, and isn't in the employee's count.
 - An end date is optional, and is the last day of employment. Someone has left once that day is over, in UTC.
 - An end date meets a minimum that's on or before it. Having none meets any minimum, and reads "Open-ended". The form's "Today", "In 6 months" and "In 1 year" fill in fixed dates by the outsider's own calendar, as those for a start date do.
 - A leaver's title and pay meet no minimum, and their exact values begin with "Formerly". A change to the end date cancels consent to those two only if it changes whether they've left.

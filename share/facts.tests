@@ -6,7 +6,9 @@ pub fn usual_facts() -> Facts {
   Facts { title: "Site Engineer", start_date: day("2021-06-14"), pay: usd("84,000") }
 }
 
-pub fn starting_on(first_day: Str) -> Facts { Facts { ..usual_facts(), start_date: day(first_day) } }
+pub fn starting_on(first_day: Str) -> Facts {
+  Facts { ..usual_facts(), start_date: day(first_day) }
+}
 
 pub fn ending_on(last_day: Str) -> Facts { Facts { ..usual_facts(), end_date: day(last_day) } }
 

@@ -7,7 +7,8 @@ import ../share/questions { Question }
 import ./access
 import ./consent { Option, Preview }
 import ./desk
-import ./record { Decision }
+import ./record { Decision, Record }
+import ./response
 import ./rules
 import ./state { State }
 
@@ -87,7 +88,8 @@ proof fn topic_finds_question(questions: [Question], question: Question) {
 }
 
 // A clerk who is neither party can release an open request, once every answer has been chosen,
-// unless a party is disabled. `desk.one` claims to show them just what `case_for` gives.
+// unless a party is disabled, or a new hire has allowed other answers without their exact start
+// date. `desk.one` claims to show them just what `case_for` gives.
 pub fn release_is_accepted(edit db: State, edit tx: Tx, staff: Staff, id: Str) -> Bool
     fails nothing {
   claim result
@@ -107,7 +109,30 @@ pub fn release_is_accepted(edit db: State, edit tx: Tx, staff: Staff, id: Str) -
   )
   if not is_chosen { return true }
 
+  if waits_for_start(id, request.inquiry.questions, employee.record, tx.now) { return true }
+  proof draft_waits_only_for_start(id, request.inquiry.questions, employee.record, tx.now)
+
   case = desk.case_for(db, tx.members, staff, id, tx.now) catch _ { return false }
   desk.release(staff, edit db, edit tx, Seen.of(case)) catch _ { return false }
   true
+}
+
+// This goes by what the employee chose, where the desk goes by the draft.
+fn waits_for_start(id: Str, questions: [Question], record: Record, now: Moment) -> Bool {
+  allows_more = questions.any(question => {
+    question is not :start_date(_)
+      and record.decision(id, question.topic(), now)?.choice != :nothing
+  })
+
+  allows_start = questions.any(question => question is :start_date(_))
+    and record.decision(id, :start_date, now)?.choice == :exact
+  now < record.facts.start_date.start_of_day() and allows_more and not allows_start
+}
+
+proof fn draft_waits_only_for_start(id: Str, questions: [Question], record: Record, now: Moment) {
+  require questions.all(
+    question => record.decision(id, question.topic(), now)?.is_canceled == false
+  )
+  require not waits_for_start(id, questions, record, now)
+  claim response.waits_until(response.draft(id, questions, record, now), record, now) is none
 }

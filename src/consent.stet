@@ -1,5 +1,6 @@
 // An employee's side of the desk, where they preview each answer and choose what it says.
 import calls { Seen }
+import time { Date }
 import server/backend { Now, Tx, User }
 import server/members { Members }
 import server/private_rows { Private }
@@ -51,12 +52,14 @@ fn Preview.allows_more_than(self, choice: Choice) -> Bool {
   @decision is some(saved) and not saved.is_canceled and choice.tells_less_than(saved.choice)
 }
 
+// `waits_until` is their start date, if the draft has to wait for it.
 pub data Review {
   key id: Text,
   inquiry: Inquiry,
   status: Status,
   previews: List<Preview>,
   draft: List<DraftLine>,
+  waits_until: Date?,
   letter: Letter?,
   last_reminder: Moment?,
 }
@@ -69,12 +72,14 @@ fn Review.new(
   record: Record,
   now: Moment,
 ) -> Review {
+  draft = response.draft(id, request.inquiry.questions, record, now)
   Review {
     id,
     inquiry: request.inquiry,
     status: db.status(id, request, now),
     previews: request.inquiry.questions.map(question => Preview(id, question, record, now)),
-    draft: response.draft(id, request.inquiry.questions, record, now),
+    waits_until: response.waits_until(draft, record, now),
+    draft,
     letter: access.letter(db, user, id),
     last_reminder: request.last_reminder(),
   }

@@ -1,14 +1,17 @@
 // The clerks' side of the desk, where they check each response and release it.
 import calls { Seen }
+import time { Date }
 import server/backend { Now, Staff, Tx, User }
 import server/members { Members }
 import server/private_rows { Private }
 import ../share/answers { Line }
+import ../share/questions { Question }
 import ../share/spelling
 import ./access
 import ./account
 import ./holds { Hold }
 import ./notices
+import ./record { Record }
 import ./request { Inquiry, Request, Status }
 import ./response { DraftLine, Letter }
 import ./rules
@@ -27,14 +30,15 @@ fn Match.new(employee: access.Employee, inquiry: Inquiry, now: Moment) -> Match 
 // What a request is waiting for, while it's open.
 pub type Stage = ready | with_employee | no_record | on_hold
 
-table stage(is_held: Bool, has_record: Bool, is_complete: Bool) -> Stage {
+table stage(is_held: Bool, has_record: Bool, is_ready: Bool) -> Stage {
   true  | _     | _     => :on_hold
   false | false | _     => :no_record
   false | true  | false => :with_employee
   false | true  | true  => :ready
 }
 
-// `refusal` says why this clerk may not release it, if they may not.
+// `waits_until` is a new hire's start date, if the draft has to wait for it. `refusal` says why
+// this clerk may not release it, if they may not.
 pub data Case {
   key id: Text,
   inquiry: Inquiry,
@@ -43,6 +47,7 @@ pub data Case {
   hold: Hold?,
   employee: Match?,
   draft: List<DraftLine>,
+  waits_until: Date?,
   refusal: Text?,
 }
 
@@ -64,10 +69,11 @@ fn Case.new(
     stage: stage(
       is_held: hold is not none,
       has_record: employee is not none,
-      is_complete: response.is_complete(draft),
+      is_ready: response.is_ready(draft, employee?.record, now),
     ),
     hold,
     employee: employee.map(it => Match(it, request.inquiry, now)),
+    waits_until: response.waits_until(draft, employee?.record, now),
     draft,
     refusal: access.release_refusal(db, staff.id, request),
   }
@@ -156,7 +162,13 @@ export mutation release(staff: Staff, edit db: State, edit tx: Tx, seen: Seen<Ca
   }
 
   if case.stage is not :ready {
-    fail calls.invalid("The employee hasn't chosen every answer yet.")
+    fail calls.invalid(
+      if response.is_complete(case.draft) {
+        "The employee hasn't started yet, and this response doesn't give their exact start date."
+      } else {
+        "The employee hasn't chosen every answer yet."
+      }
+    )
   }
 
   spec record = access.employee_asked_about(db, User.of_staff(staff), request)?.record
@@ -167,7 +179,18 @@ export mutation release(staff: Staff, edit db: State, edit tx: Tx, seen: Seen<Ca
     record,
     tx.now,
   )
+  proof ready_draft_gives_start(case.id, request.inquiry.questions, record, tx.now)
   send(edit db, edit tx, case.id, request, case.draft.map(it => it.line))
+}
+
+proof fn ready_draft_gives_start(id: Str, questions: [Question], found: Record?, now: Moment) {
+  spec draft = response.draft(id, questions, found, now)
+
+  require response.waits_until(draft, found, now) is none
+
+  claim if found is some(record) and now < record.facts.start_date.start_of_day() {
+    rules.tells_of_job_only_with_start(draft.map(it => it.line), record.facts.start_date)
+  }
 }
 
 // To the outsider, this looks just as if the employee had allowed nothing.

@@ -39,7 +39,9 @@ pub fn waiting_for(user: User, db: State, accounts: Members, now: Moment) -> Wai
 fn count_to_release(user: User, db: State, accounts: Members, now: Moment) -> Int? {
   if not access.is_clerk(user) { return none }
   access.open_requests(db, user, now).count(((id, request)) => {
-    is_complete(user, db, id, request, now) and holds.find(db, accounts, request) is none
+    record = access.employee_asked_about(db, user, request)?.record
+    draft = response.draft(id, request.inquiry.questions, record, now)
+    response.is_ready(draft, record, now) and holds.find(db, accounts, request) is none
   })
 }
 

@@ -110,7 +110,9 @@ pub fn confirms_no_job(lines: [Line]) -> Bool {
 // So does this. Every topic but the start date is about a job that a new hire doesn't have yet.
 pub fn tells_of_job_only_with_start(lines: [Line], start_date: Date) -> Bool {
   lines.all(line => line.topic is :start_date or line.answer == Answer {})
-    or lines.any(line => line.topic is :start_date and line.answer.value == written_date(start_date))
+    or lines.any(
+      line => line.topic is :start_date and line.answer.value == written_date(start_date)
+    )
 }
 
 pub fn has_every_choice(

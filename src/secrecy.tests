@@ -4,7 +4,7 @@ import calls { Edit, Seen }
 import server/saved_state
 import server/scenarios { TestClient, anonymous, wait }
 import server/two_worlds
-import ../share/facts { Topic, ending_on, usual_facts }
+import ../share/facts { Topic, ending_on, starting_on, usual_facts }
 import ./account { joined, signed_in }
 import ./asking { ask_about }
 import ./consent { Cast, allow, asked_about_eve, preview_of }
@@ -138,6 +138,30 @@ test "a response doesn't show that someone has given notice, or when a leaver le
     }
 
     clerk.send(releasing(clerk, id))
+    try_other_calls(lou)
+  })
+}
+
+test "an outsider can't tell that a response is waiting for a start date" {
+  set_time_limit(5m)
+  two_worlds.run(play, worlds => {
+    (clerk, eve, lou) = (signed_in("admin"), joined("eve"), invited("lou").0)
+    new_hire = starting_on("2030-01-01")
+    _ = worlds.secretly_either(
+      owner: eve,
+      outsiders: [copy lou],
+      () => clerk.post_call(
+        Server.employees.add("Eve", address("eve"), usual_facts(), is_same_person: true)
+      ),
+      () => clerk.post_call(
+        Server.employees.add("Eve", address("eve"), new_hire, is_same_person: true)
+      ),
+    )
+
+    id = ask_about(lou, "eve")
+    allow(eve, id, :title, :exact)
+    allow(eve, id, :start_date, :nothing)
+    allow(eve, id, :pay, :yes_or_no)
     try_other_calls(lou)
   })
 }

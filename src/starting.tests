@@ -1,14 +1,17 @@
 // New hires, whose start date is still to come.
-import server/scenarios
+import test_tabs { css }
+import server/scenarios { wait }
 import ../share/dollars { usd }
 import ../share/facts { Topic, day, starting_on }
 import ./account { signed_in }
 import ./asking { RequestForm, form_about }
 import ./consent { Cast, allow }
-import ./desk { releasing, told }
+import ./desk { releasing, told, turning_down }
+import ./employees { change_eves_facts }
 import ./main { play, wait_until }
 import ./navigation
 import ./record { asked_with, words_told }
+import ./request { Status }
 
 with scenarios
 
@@ -59,5 +62,76 @@ test "a new hire's response goes at once if it gives their exact start date, or 
     clerk.send(releasing(clerk, id))
     expect words_told(lou, id)
       == if is_silent { ["No answer", "No answer"] } else { ["Yes: March 10, 2027", "Yes"] }
+  })
+}
+
+test "a release from an old screen is refused once the start date has been put off" {
+  play(() => {
+    Cast { clerk, id, .. } = new_hire_asked([each(:title, :pay, :end_date)])
+    change_eves_facts(clerk, starting_on("2027-03-01"))
+    from_old_screen = releasing(clerk, id)
+    change_eves_facts(clerk, starting_on("2027-03-02"))
+    expect clerk.send(from_old_screen) fails e and e.message.contains("changed since you saw it")
+    expect clerk.send(releasing(clerk, id)) fails e and e.message.contains("hasn't started")
+  })
+}
+
+test "a request that waits for a start date can be turned down or withdrawn, or expire" {
+  ending = each<Status>(:released, :withdrawn, :expired)
+  play(() => {
+    Cast { clerk, lou, id, .. } = new_hire_asked([:pay])
+    change_eves_facts(clerk, starting_on("2030-01-01"))
+    match ending {
+      :released => clerk.send(turning_down(clerk, id))
+      :withdrawn => lou.send(Server.asking.withdraw(id))
+      else => wait(720h)
+    }
+
+    expect signed_in("lou").send(Server.asking.one(id)).status == ending
+    expect words_told(signed_in("lou"), id).all(words => words == "No answer")
+  })
+}
+
+// ## Through the page
+
+test "the employee's screen and the clerk's say why a response waits, until the first day"
+    with test_tabs {
+  play(() => {
+    Cast { id, .. } = new_hire_asked([:pay])
+    wait_until("2027-03-09T23:59")
+    (clerk, alert) = (signed_in("admin"), css(".alert"))
+    (desk, case) = (clerk.open_tab("/desk"), clerk.open_tab("/desk/{id}"))
+    eves = signed_in("eve").open_tab("/about-me/{id}")
+    lous = signed_in("lou").open_tab("/requests/{id}")
+    expect desk.is_visible("Ready to release (0)") and desk.is_visible("With the employee (1)")
+    expect case.texts(alert) == [
+      "eve doesn't start until March 10, 2027. Before then, an answer about their job title, pay or end date can be released only with their exact start date, and this response doesn't give it.",
+    ]
+    expect case.is_disabled("Release the response") and not case.is_disabled("Turn it down")
+    expect not case.screen().contains("once they've chosen")
+    expect eves.texts(alert) == [
+      "You don't start until March 10, 2027. Before then, an answer about your job title, pay or end date can be released only with your exact start date. They didn't ask for that, so this waits until you start.",
+    ]
+    expect eves.is_visible("Waiting until you start") and lous.is_visible("Waiting")
+    shown_to_lou = lous.screen()
+
+    wait_until("2027-03-10T00:01")
+    expect desk.is_visible("Ready to release (1)") and lous.screen() == shown_to_lou
+    expect case.count(alert) == 0 and not case.is_disabled("Release the response")
+    expect eves.is_visible("With the clerk") and eves.has_text(alert, "That's all we need")
+  })
+}
+
+test "a new hire who was asked for their start date is told that allowing it ends the wait"
+    with test_tabs {
+  play(() => {
+    Cast { eve, id, .. } = new_hire_asked([:start_date, :pay])
+    tab = eve.open_tab("/about-me/{id}")
+    expect tab.has_text(
+      css(".alert"),
+      "exact start date. Allow that, or this waits until you start.",
+    )
+    tab.click("Start date: Allow exact value")
+    expect tab.is_visible("With the clerk") and tab.has_text(css(".alert"), "That's all we need")
   })
 }

@@ -53,6 +53,9 @@ pub view ReviewBadge(review: Review) {
     :open if left > 0 => <span class="badge warning">
       "{left.with_noun("answer", "answers")} to choose"
     </span>
+    :open if review.waits_until is not none => <span class="badge warning">
+      "Waiting until you start"
+    </span>
     :open => <span class="badge primary">"With the clerk"</span>
     :released => <span class="badge success">"Released"</span>
     :withdrawn => <span class="badge">"Withdrawn"</span>

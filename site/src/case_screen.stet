@@ -2,6 +2,7 @@
 import calls
 import icons { Icon }
 import widgets/dialog
+import ../../share/facts { written_date }
 import ../../src/desk { Case }
 import ./desk_screen { CaseBadge }
 import ./inquiry { InquiryDetails, LookAlikeWarning }
@@ -70,7 +71,12 @@ view Checks(case: Case) {
       <a href="/employees/{employee.id}">"{employee.name}'s record"</a>
       ". Check that it's current, and that {inquiry.asker.email} belongs to {inquiry.asker.organization}."
     </p>
-    if case.stage is :with_employee {
+    if case.waits_until is some(start_date) {
+      <p class="alert warning">
+        "{employee.name} doesn't start until {written_date(start_date)}. Before then, an answer about their job title, pay or end date can be released only with their exact start date, and this response doesn't give it."
+      </p>
+    }
+    if case.stage is :with_employee and case.draft.any(line => line.progress is not :chosen) {
       <p class="muted">"You can release this once they've chosen every answer."</p>
     }
   } else {

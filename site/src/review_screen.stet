@@ -3,7 +3,7 @@ import calls
 import icons { Icon }
 import locale
 import ../../share/answers { Choice }
-import ../../share/facts { Topic }
+import ../../share/facts { Topic, written_date }
 import ../../src/consent { Option, Preview, Review }
 import ../../src/record { Decision }
 import ../../src/response { Letter }
@@ -51,7 +51,16 @@ view OpenReview(review: Review, told_before: List<Letter>) {
     <aside class="stack">
       <DraftCopy id={review.id} inquiry={review.inquiry} lines={review.draft}/>
       <div role="status">
-        if review.draft.all(line => line.progress is :chosen) {
+        if review.waits_until is some(start_date) {
+          <p class="alert warning">
+            "You don't start until {written_date(start_date)}. Before then, an answer about your job title, pay or end date can be released only with your exact start date. "
+            if review.previews.any(preview => preview.topic is :start_date) {
+              "Allow that, or this waits until you start."
+            } else {
+              "They didn't ask for that, so this waits until you start."
+            }
+          </p>
+        } else if review.draft.all(line => line.progress is :chosen) {
           <p class="alert success">
             "That's all we need from you. You can change your mind until a clerk releases it."
           </p>
