@@ -1,7 +1,7 @@
 import test_tabs { css }
 import server/scenarios { TestClient, anonymous, checkpoint }
 import ../share/dollars { usd }
-import ../share/facts { Topic, day, ending_on, usual_facts }
+import ../share/facts { Topic, day, ending_on, starting_on, usual_facts }
 import ./account { joined, mailed_code, signed_in }
 import ./consent { Cast, allow, asked_about_eve, preview_of }
 import ./desk { ready_for_release, releasing }
@@ -258,6 +258,66 @@ test "a released answer isn't at stake, and outlasts its record" with test_tabs 
     expect tab.is_visible("There are no records yet.")
     tab.visit("/desk/{id}")
     expect tab.texts(css(".lines dd")) == ["Site Engineer", "No answer", "Yes"]
+  })
+}
+
+// ## The start date
+
+const too_early = "The start date can't be before 1900."
+
+// The page stops a year of two digits by itself.
+const refused_starts: List<(Text, Text)> = [
+  ("0021-06-14", "Enter the year in full."),
+  ("1899-12-31", too_early),
+]
+
+test "the server refuses a start date before 1900, even if the page doesn't" {
+  facts = starting_on(each("0021-06-14", "1899-12-31"))
+  play(() => {
+    clerk = signed_in("admin")
+    expect clerk.send(Server.employees.add("Eve", address("eve"), facts)) fails e
+      and e.message == too_early
+    _ = hired(clerk, "eve")
+    expect change_eves_facts(clerk, facts) fails e and e.message == too_early
+  })
+}
+
+test "a new record's start date can't be before 1900, and the form says so" with test_tabs {
+  play(() => {
+    tab = signed_in("admin").open_tab("/employees")
+    tab.click("Add an employee")
+    tab.type("Full name", "Eve Marsh")
+    tab.type("Email", "eve@example.com")
+    tab.type("Job title", "Site Engineer")
+    tab.type("Pay per year", "84,000")
+    for (first_day, reason) in refused_starts {
+      tab.type("Start date", first_day)
+      tab.click("Add")
+      expect tab.texts(css(".field-error")) == [reason]
+    }
+
+    tab.type("Start date", "1900-01-01")
+    tab.click("Add")
+    tab.click("Eve Marsh")
+    expect tab.value("Start date") == "1900-01-01"
+  })
+}
+
+test "a start date can't be changed to one before 1900, and the form says so" with test_tabs {
+  play(() => {
+    clerk = signed_in("admin")
+    eve = hired(clerk, "eve")
+    tab = clerk.open_tab("/employees/{id_of(clerk, "eve")}")
+    for (first_day, reason) in refused_starts {
+      tab.type("Start date", first_day)
+      tab.click("Save")
+      expect tab.texts(css(".field-error")) == [reason]
+      expect eve.send(Server.consent.overview()).facts == usual_facts()
+    }
+
+    tab.type("Start date", "1900-01-01")
+    tab.click("Save")
+    expect eve.send(Server.consent.overview()).facts == starting_on("1900-01-01")
   })
 }
 

@@ -3,17 +3,27 @@ import server/scenarios
 import ../share/facts { moment }
 import ./account { joined }  // so that stet eval has it
 
-// Starts the server and runs a scene. Put any settings that the server needs here, as in "LIMIT=5".
-pub fn play(scene: fn()) {
-  settings: [Str] = [
+// Starts the server and runs a scene.
+pub fn play(scene: fn()) { with_settings(settings => scenarios.run(main, settings: settings, scene)) }
+
+// Starts it an hour later instead, on a disk that has these files.
+pub fn play_on(files: [(Str, [u8])], scene: fn()) {
+  with_settings(settings => scenarios.run(main, autostart: false, settings: settings, files: files, () => {
+    scenarios.wait(1h)
+    scenarios.start([])
+    scene()
+  }))
+}
+
+// Put any settings that the server needs here, as in "LIMIT=5".
+fn with_settings(run: fn([Str])) {
+  run([
     "ADMIN_EMAIL=admin@example.com",
     "ADMIN_PASSWORD=a-password",
     "SMTP={scenarios.mail_relay_address("smtp")}",
     "MAIL_FROM=app@example.com",
     "SITE_URL=https://app.example",
-  ]
-
-  scenarios.run(main, settings: settings, scene)
+  ])
 }
 
 // Takes a time in UTC, such as "2027-03-02T23:59".

@@ -1,0 +1,42 @@
+// Starts this build on what an earlier one (f9da054) saved in a scene, which is in earlier_data/.
+// This build would refuse some of it, so it can't be made again. It has:
+// - Eve, a "Co-Director". Lou and Max expected "Co－Director", and asked about her pay. She allowed
+//   a yes or no to both, and previewed No for the title.
+// - Gus, an "Analyst, Grade 12". Both expected that, with a right-to-left mark before each digit.
+//   He allowed Max a yes or no, and Lou nothing.
+// - Fay, whose start date is 0021-06-14. Lou has sent her the usual request.
+// Max's responses have been released, and Lou's requests are open.
+import test_tabs
+import server/scenarios
+import ../share/facts { usual_facts }
+import ./account { signed_in }
+import ./consent { allow }
+import ./main { play_on }
+import ./asking
+
+with scenarios
+
+const journal: [u8] = embed "earlier_data/state.0"
+const spare_journal: [u8] = embed "earlier_data/state.1"
+
+fn play_on_earlier_data(scene: fn()) {
+  play_on([("data/state.0", journal), ("data/state.1", spare_journal)], scene)
+}
+
+fn request_id(sender: Str, employee: Str) -> Text {
+  sent = signed_in(sender).send(Server.asking.list())
+  copy (sent.first_where(it => it.inquiry.employee_name == employee) else panic("not asked")).id
+}
+
+test "a record with a start date before 1900 opens, and can be corrected" with test_tabs {
+  play_on_earlier_data(() => {
+    (clerk, fay) = (signed_in("admin"), signed_in("fay"))
+    allow(fay, request_id("lou", "fay"), :pay, :exact)
+    tab = clerk.open_tab("/employees")
+    tab.click("fay")
+    expect tab.value("Start date") == "0021-06-14"
+    tab.type("Start date", "2021-06-14")
+    tab.click("Save")
+    expect fay.send(Server.consent.overview()).facts == usual_facts()
+  })
+}
