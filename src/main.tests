@@ -4,15 +4,19 @@ import ../share/facts { moment }
 import ./account { joined }  // so that stet eval has it
 
 // Starts the server and runs a scene.
-pub fn play(scene: fn()) { with_settings(settings => scenarios.run(main, settings: settings, scene)) }
+pub fn play(scene: fn()) {
+  with_settings(settings => scenarios.run(main, settings: settings, scene))
+}
 
 // Starts it an hour later instead, on a disk that has these files.
 pub fn play_on(files: [(Str, [u8])], scene: fn()) {
-  with_settings(settings => scenarios.run(main, autostart: false, settings: settings, files: files, () => {
-    scenarios.wait(1h)
-    scenarios.start([])
-    scene()
-  }))
+  with_settings(
+    settings => scenarios.run(main, autostart: false, settings: settings, files: files, () => {
+      scenarios.wait(1h)
+      scenarios.start([])
+      scene()
+    })
+  )
 }
 
 // Put any settings that the server needs here, as in "LIMIT=5".

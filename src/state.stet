@@ -158,6 +158,16 @@ pub State is saved_state.Stored {
       tx.keeps_rule("only a clerk can change the facts, and never their own", by_another_clerk)
     proved require kept_facts
 
+    // A record that an earlier build saved with such a date can still hold its employee's choices.
+    has_likely_start = records.all_changes(before.records, (_, old_row, new_row) => {
+      record = inside(new_row) else return true
+      record.facts.start_date.year >= 1900 or rules.are_facts_kept(inside(old_row), record)
+    })
+
+    kept_start =
+      tx.keeps_rule("no facts are entered with a start date before 1900", has_likely_start)
+    proved require kept_start
+
     by_employee = records.all_changes(before.records, (_, old_row, new_row) => {
       new_row?.owner == tx.user_id or rules.has_no_new_decision(inside(old_row), inside(new_row))
     })

@@ -95,6 +95,16 @@ test "only a clerk can change the facts, and never their own" {
   expect broken_rule("lou", :member, db => db.records.remove(eves_address)) == rule
 }
 
+test "no facts are entered with a start date before 1900" {
+  rule: Text? = "no facts are entered with a start date before 1900"
+  (first_day, broken) =
+    each<(Text, Text?)>(("0021-06-14", rule), ("1899-12-31", rule), ("1900-01-01", none))
+  record = Private("eve", Record("Eve", starting_on(first_day), Moment.epoch()))
+  before = each(State {}, sample_state())
+  expect broken_rule_from(before, "cal", :clerk, db => db.records.put(eves_address, record))
+    == broken
+}
+
 test "a request is never reworded, and only its sender withdraws it" {
   rule = "a request is never reworded, and only its sender withdraws it"
   withdrawn = Request { ..lous_request(), is_withdrawn: true }
