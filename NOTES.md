@@ -45,7 +45,7 @@ The rules:
 17. An outsider is told only the answer that the employee previewed, however much time passes before release.
 18. Until someone has left, only an allowed answer about their end date shows an outsider anything of it.
 19. Leaving cancels consent to title and pay at once, and so does becoming current again. A canceled consent never comes back.
-20. An end date is never before the start date.
+20. An end date is never before the start date, and no start date before 1900 is entered.
 21. Only its sender sends a reminder of a request, and only while it's open. There are at most three, each at least 72 hours after the request and after the one before.
 22. A reminder changes no question, choice or expiry date.
 23. Nothing that a sender is shown depends on whether a reminder was mailed.
@@ -53,6 +53,7 @@ The rules:
 
 ## Other rules
 - Pay is a year's pay in dollars, before tax. A monthly minimum is multiplied by 12, so nothing is rounded.
+- A record that was saved with a start date before 1900 still opens and is still answered from, but any edit has to correct that date.
 - A response that waits for a start date is listed under "With the employee", and isn't counted as ready. The employee's screen and the clerk's say why, and the outsider is shown nothing of it. It can be turned down or withdrawn, or expire. Starting cancels no consent.
 - That wait isn't an answer left to choose, so it brings no mail, not even a reminder's, and isn't in the employee's count.
 - An end date is optional, and is the last day of employment. Someone has left once that day is over, in UTC.

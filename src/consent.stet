@@ -181,6 +181,14 @@ export mutation choose(
     }
   }
 
+  // It changes nobody's facts.
+  claim if succeeds {
+    every email: Text {
+      db.records.row(email) == (old db).records.row(email)
+        or rules.are_facts_kept(saved_record(old db, email), saved_record(db, email))
+    }
+  }
+
   Preview { request_id, topic, .. } = seen.value
   own = access.own_record(db, user)
   request = access.request_about(db, own, request_id)
@@ -213,4 +221,9 @@ spec fn is_saved(db: State, user: User, request_id: Str, decision: Decision) -> 
     and db.records.row(asked.inquiry.employee_email) is some(stored)
     and access.read_record(user, stored) is some(record)
     and record.decisions.has(decision)
+}
+
+spec fn saved_record(db: State, email: Str) -> Record? {
+  stored = try db.records.row(email)
+  stored.read(private_rows.read_as(stored.owner))
 }

@@ -67,6 +67,7 @@ NewEmployee is backend.Change {
       @is_same_person and db.records.row(@email)?.owner == holder.id
     }
 
+    check_start_date(@facts, field: "start_date")
     if db.records.has(@email) {
       fail calls.invalid("There's already a record for that address.", field: "email")
     }
@@ -86,6 +87,13 @@ NewEmployee is backend.Change {
     db.records.insert(@email, Private(account.id, record))
     tell_of_open_requests(db, edit tx, access.employee(db, staff, account.id))
     account.id
+  }
+}
+
+// This isn't a `where` on Facts, since a record that was saved with such a date still has to open.
+fn check_start_date(facts: Facts, field: Str) {
+  if facts.start_date.year < 1900 {
+    fail calls.invalid("The start date can't be before 1900.", field: field)
   }
 }
 
@@ -131,6 +139,7 @@ export mutation update(
   employee = access.employee(db, staff, id)
   access.check_may_keep_record(tx, employee.id)
   details = change.over(Details(employee.record))
+  check_start_date(details.facts, field: "facts.start_date")
   if details == Details(employee.record) { return details }
 
   var record = copy employee.record
