@@ -1,7 +1,7 @@
 import test_tabs { css }
 import server/scenarios { TestClient, anonymous, checkpoint, wait }
 import ../share/facts { usual_facts }
-import ./account { mailed_code, signed_in }
+import ./account { joined, mailed_code, signed_in }
 import ./consent
 import ./employees { address }
 import ./main { play }
@@ -88,5 +88,55 @@ test "an employee whose invitation has expired is invited again, and keeps their
     office.click("Invite again")
     anonymous().send(Server.reset.set_password(mailed_code("eve", since), "a-password"))
     expect signed_in("eve").send(Server.consent.overview()).facts == usual_facts()
+  })
+}
+
+// ## Invitations, when an admin goes
+
+// Returns the code in their link.
+fn send_invitation(staff: TestClient, name: Str, role: Role) -> Text {
+  since = checkpoint()
+  staff.send(Server.people.invite(name, "{name}@example.com", role))
+  mailed_code(name, since)
+}
+
+fn accept(name: Str, code: Str) -> TestClient {
+  anonymous().send(Server.reset.set_password(code, "a-password"))
+  signed_in(name)
+}
+
+fn can_open_employees(user: TestClient) -> Bool {
+  status = user.post_call(Server.employees.list()).status()
+  expect status is 200 | 403
+  status == 200
+}
+
+test "invitations that were waiting when an admin went make ordinary members" with scenarios {
+  is_demoted = each(false, true)
+  play(() => {
+    (admin, (ada, ada_id), (cal, _)) =
+      (signed_in("admin"), invited("ada", :admin), invited("cal", :clerk))
+    codes = [send_invitation(ada, "ada2", :admin), send_invitation(ada, "bo", :member)]
+    ada.send(Server.people.set_role(id_of(ada, "bo"), :clerk))
+    if is_demoted {
+      admin.send(Server.people.set_role(ada_id, :clerk))
+    } else {
+      disable(admin, "ada")
+    }
+
+    (ada2, bo) = (accept("ada2", codes[0]), accept("bo", codes[1]))
+    expect not can_open_employees(ada2) and not can_open_employees(bo) and can_open_employees(cal)
+    admin.send(Server.people.set_role(id_of(admin, "bo"), :clerk))
+    expect can_open_employees(bo)
+  })
+}
+
+test "disabling a clerk or an outsider changes nobody's role" with scenarios {
+  play(() => {
+    (admin, _, _) = (signed_in("admin"), invited("cal", :clerk), joined("lou"))
+    _ = (send_invitation(admin, "ada", :admin), send_invitation(admin, "bo", :clerk))
+    disable(admin, each("cal", "lou"))
+    expect admin.send(Server.people.list()).map(it => it.role)
+      == [:admin, :clerk, :member, :admin, :clerk]
   })
 }
