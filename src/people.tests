@@ -140,3 +140,75 @@ test "disabling a clerk or an outsider changes nobody's role" with scenarios {
       == [:admin, :clerk, :member, :admin, :clerk]
   })
 }
+
+type Colleague = ada | bo | cal
+
+type Step =
+  | invite(Colleague, Role)
+  | accept(Colleague)
+  | give(Colleague, Role)
+  | disable_or_enable(Colleague)
+
+type Steps = List<Step> where it.size <= 10
+
+// A plain model of an account. `code` is the one in their link, for as long as that works.
+data Account {
+  role: Role = :member,
+  has_accepted: Bool = false,
+  is_disabled: Bool = false,
+  code: Text? = none,
+}
+
+// The first admin takes this step on the server, if it can be taken, and the model follows.
+fn take_step(admin: TestClient, edit accounts: List<Account>, step: Step) {
+  who = match step {
+    :invite(it, _) | :accept(it) | :give(it, _) | :disable_or_enable(it) => it
+  }
+
+  edit account = accounts[Int(who)]
+  was = copy account
+  match step {
+    :invite(_, role) if not was.has_accepted and not was.is_disabled => account = Account {
+      role,
+      code: send_invitation(admin, who.name, role),
+    }
+    :accept(_) if was.code is some(code) => {
+      expect can_open_employees(accept(who.name, code)) == (was.role is not :member)
+      account = Account { role: was.role, has_accepted: true }
+    }
+    :give(_, role) => {
+      admin.send(Server.people.set_role(id_of(admin, who.name), role))
+      account.role = role
+    }
+    :disable_or_enable(_) => {
+      admin.send(Server.people.set_disabled(id_of(admin, who.name), not was.is_disabled))
+      account = Account { ..was, is_disabled: not was.is_disabled, code: none }
+    }
+    else => {}
+  }
+
+  is_shut_out = account.is_disabled and not was.is_disabled
+  if was.role is :admin and (account.role is not :admin or is_shut_out) {
+    for edit other in accounts {
+      if not other.has_accepted { other.role = :member }
+    }
+  }
+}
+
+test "everyone has the role that a plain model says, whatever an admin does" (steps: Steps)
+    with scenarios {
+  set_time_limit(2m)
+  opening: List<Step> = [
+    :invite(:ada, :admin), :invite(:bo, :admin), :invite(:cal, :clerk), :accept(:ada),
+  ]
+  play(() => {
+    admin = signed_in("admin")
+    var accounts = Colleague.all.map(_ => Account {})
+    for step in opening + steps + Colleague.all.map(who => Step.accept(who)) {
+      take_step(admin, edit accounts, step)
+      for at, person in admin.send(Server.people.list())[1..] {
+        expect person.role == accounts[at].role
+      }
+    }
+  })
+}
