@@ -50,6 +50,7 @@ The rules:
 22. A reminder changes no question, choice or expiry date.
 23. Nothing that a sender is shown depends on whether a reminder was mailed.
 24. Until someone's start date begins, in UTC, a response that answers anything about their title, pay or end date is released only if it also gives their exact start date.
+25. No invitation that was waiting when an admin was disabled or demoted makes a clerk or an admin, unless an admin gives that role again.
 
 ## Other rules
 - Pay is a year's pay in dollars, before tax. A monthly minimum is multiplied by 12, so nothing is rounded.
@@ -60,6 +61,7 @@ The rules:
 - An end date meets a minimum that's on or before it. Having none meets any minimum, and reads "Open-ended". The form's "Today", "In 6 months" and "In 1 year" fill in fixed dates by the outsider's own calendar, as those for a start date do.
 - A leaver's title and pay meet no minimum, and their exact values begin with "Formerly". A change to the end date cancels consent to those two only if it changes whether they've left.
 - Leaving changes no account or role. A leaver is listed under "Left" in Employees, and marked in People and on the clerk's screen for a request.
+- When any admin is disabled or demoted, every clerk or admin who hasn't accepted their invitation becomes a member, and their link still works. People says so beforehand, and asks before it disables an admin. "Invite again" leaves the role as it is.
 - An outsider has one request waiting about an address at a time, and can't ask about their own address.
 - Two senders share a mailbox if their addresses match, apart from capitals in any script, once everything from the first + up to the @ is dropped. They share only the daily limit, which counts withdrawn requests and those from disabled accounts too. Each address is shown in full.
 - An open request is on hold while either party is disabled. It can't be released, but it can be turned down or withdrawn, its choices can be changed or canceled, and it expires on its date. Once both are enabled, the choices that still stand can be released.

@@ -10,6 +10,7 @@ import server/compression
 import server/config
 import server/earlier_pages
 import server/http
+import server/members
 import server/private_rows
 import server/saved_state
 import ./accepted  // so that its claims are proved
@@ -35,6 +36,10 @@ claim never uses private_rows.read_as except [
 
 // So every choice is one that previewed.stet's proof covers.
 claim never uses record.Record.decide except [consent.choose]
+
+// So an admin can't be demoted or disabled by code that forgets the invitations.
+claim never uses members.set_role except [people.give_role, people.make_invitees_members]
+claim never uses members.disable except [people.set_disabled]
 
 fn main() {
   system.private_file_modes()  // so that this machine's other users can't read what it saves

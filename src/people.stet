@@ -73,20 +73,21 @@ export query list(staff: Staff, now: Now) -> List<Person> {
 }
 
 // Adds a member, and mails them a link. Until they've used it, inviting them again sends a new one.
-// Checking the mail settings needs a port, which a transaction can't use. So this returns `After`,
-// and Invitation's `save` is the transaction.
-export mutation invite(_: Staff, name: Name, email: Text, role: Role) -> After<Invitation, ()> {
+// With no `role` they keep the one that they have, so a screen that's out of date can't restore
+// one. Checking the mail settings needs a port, which a transaction can't use. So this returns
+// `After`, and Invitation's `save` is the transaction.
+export mutation invite(_: Staff, name: Name, email: Text, role: Role?) -> After<Invitation, ()> {
   account_mail.check_can_send()
   After(Invitation { name, email, role })
 }
 
-data Invitation { name: Name, email: Text, role: Role }
+data Invitation { name: Name, email: Text, role: Role? }
 
 Invitation is backend.Change {
   fn save(self, staff: Staff, edit db: State, edit tx: Tx) {
-    if @role is not :member { roles.check_at_least(staff.role, :admin) }
+    if @role is some(:clerk | :admin) { roles.check_at_least(staff.role, :admin) }
     member = password_reset.invite(edit tx, @email, members.as_staff(staff), database)
-    members.set_role(edit tx, member.id, @role.rank(), members.as_staff(staff), database)
+    if @role is some(role) { give_role(staff, edit tx, member.id, role) }
     db.names.put(member.id, @name)
   }
 }
@@ -103,7 +104,27 @@ export mutation withdraw(staff: Staff, edit db: State, edit tx: Tx, id: Text) {
 
 export mutation set_role(staff: Staff, edit _db: State, edit tx: Tx, id: Text, role: Role) {
   roles.check_at_least(staff.role, :admin)
+  give_role(staff, edit tx, id, role)
+}
+
+fn give_role(staff: Staff, edit tx: Tx, id: Str, role: Role) {
+  demotes_admin = is_admin(tx, id) and role is not :admin
   members.set_role(edit tx, id, role.rank(), members.as_staff(staff), database)
+  if demotes_admin { make_invitees_members(staff, edit tx) }
+}
+
+fn is_admin(tx: Tx, id: Str) -> Bool {
+  tx.members.get(id) is some(member) and member.role >= Role.admin.rank()
+}
+
+// An admin who is disabled or demoted could come back by an invitation to another address of
+// theirs. Nothing says whose an address is, so no invitation that's waiting keeps its role.
+fn make_invitees_members(staff: Staff, edit tx: Tx) {
+  for member in tx.members.list().items {
+    if member.invited and member.role > Role.member.rank() {
+      members.set_role(edit tx, member.id, Role.member.rank(), members.as_staff(staff), database)
+    }
+  }
 }
 
 // For a leaver or an impostor. They're signed out and can't sign in, and their rows stay.
@@ -119,6 +140,7 @@ export mutation set_disabled(
 
   if is_disabled {
     members.disable(edit tx, id, members.as_staff(staff), database)
+    if is_admin(tx, id) { make_invitees_members(staff, edit tx) }
   } else {
     members.enable(edit tx, id, members.as_staff(staff), database)
   }

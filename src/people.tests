@@ -6,6 +6,7 @@ import ./consent
 import ./employees { address }
 import ./main { play }
 import ./people
+import ./racing { each_start }
 import ./reset
 import ./roles { Role }
 
@@ -138,6 +139,62 @@ test "disabling a clerk or an outsider changes nobody's role" with scenarios {
     disable(admin, each("cal", "lou"))
     expect admin.send(Server.people.list()).map(it => it.role)
       == [:admin, :clerk, :member, :admin, :clerk]
+  })
+}
+
+test "People says what will become of the invitations before an admin goes"
+    with scenarios, test_tabs {
+  (item, button) = each(("Disable", "Disable this admin"), ("Make clerk", "Change their role"))
+  warning =
+    "every clerk or admin who hasn't yet accepted their invitation becomes an ordinary member"
+  play(() => {
+    _ = send_invitation(invited("ada", :admin).0, "bo", :clerk)
+    (tab, standings) = (signed_in("admin").open_tab("/people"), css("td .row span:first-child"))
+    expect tab.has_text(css("main > p"), warning)
+    tab.click("Change ada@example.com")
+    tab.click(item)
+    expect tab.has_text(css("dialog"), warning)
+      and tab.texts(standings) == ["Admin", "Admin", "Clerk"]
+    tab.click(button)
+    expect tab.texts(standings).last() == "Outsider" and not tab.screen().contains(warning)
+  })
+}
+
+test "inviting someone again keeps their role, and doesn't bring back one that they've just lost"
+    with scenarios, test_tabs {
+  does_ada_go = each(false, true)
+  play(() => {
+    (admin, (ada, _)) = (signed_in("admin"), invited("ada", :admin))
+    _ = send_invitation(ada, "ada2", :admin)
+    (tab, since) = (admin.open_tab("/people"), checkpoint())
+    tab.click("Change ada2@example.com")
+    tab.set_network(:late_request(5s))
+    tab.click("Invite again")
+    if does_ada_go { disable(admin, "ada") }
+    wait(20s)
+    expect can_open_employees(accept("ada2", mailed_code("ada2", since))) == not does_ada_go
+  })
+}
+
+test "an invitation that an admin sends as they're disabled makes no admin" with scenarios {
+  starting = each_start()
+  play(() => {
+    (admin, (ada, ada_id)) = (signed_in("admin"), invited("ada", :admin))
+    code = send_invitation(ada, "ada2", :admin)
+    won = starting.race(
+      i => match i {
+        0 => admin.post_call(Server.people.set_disabled(ada_id, true))
+        1 => ada.post_call(Server.people.invite("ada3", "ada3@example.com", :admin))
+        else => anonymous().post_call(Server.reset.set_password(code, "a-password"))
+      },
+      refusal: 401,
+    )
+
+    expect won[0] and won[2]
+    expect admin.send(Server.people.list()).all(it => not it.is_invited or it.role is :member)
+    if starting.is_in_turn() {
+      expect can_open_employees(signed_in("ada2")) == (starting.turns[2] < starting.turns[0])
+    }
   })
 }
 

@@ -21,12 +21,12 @@ pub fn Start.is_in_turn(self) -> Bool { @gap == long_gap }
 
 // Returns which calls took effect. The rest have to be refused by their own checks, since a 500
 // would mean that only a rule of the store had stopped them.
-pub fn Start.race(self, call: concurrent fn(Int) -> Reply) -> List<Bool> {
+pub fn Start.race(self, call: concurrent fn(Int) -> Reply, refusal: Int = 400) -> List<Bool> {
   statuses = simulate(only: [], () => tasks.map_index(3, i => {
     _ = tasks.sleep(@gap * @turns[i])
     call(i).status()
   }))
 
-  expect statuses.all(status => status is 200 | 400)
+  expect statuses.all(status => status == 200 or status == refusal)
   statuses.map(status => status == 200)
 }

@@ -41,6 +41,9 @@ view PeopleScreen() at "/people" in Shell {
       }
     }
   </DataTable>
+  if @is_admin and @everyone.any(person => person.is_invited and person.role is not :member) {
+    <p class="muted">{when_an_admin_goes}</p>
+  }
   if @is_inviting {
     <InviteDialog is_admin={@is_admin} on.close={@is_inviting = false}/>
   }
@@ -52,23 +55,44 @@ table powers_of(role: Role) -> Str {
   :admin  => "An admin sees everyone's pay, and can demote or disable any other admin, including you."
 }
 
+const when_an_admin_goes = "When an admin is disabled or demoted, every clerk or admin who hasn't yet accepted their invitation becomes an ordinary member. Their link still works, and an admin can give the role again."
+
 view PersonMenu(person: Person, is_admin: Bool) {
   action give_role(role: Role) {
     skip if running
 
     if await dialog.confirm(
       "Make {person.email} {role.name}?",
-      detail: powers_of(role),
+      detail: if person.role is :admin {
+        "{powers_of(role)} {when_an_admin_goes}"
+      } else {
+        powers_of(role)
+      },
       accept: "Change their role",
     ) {
       await Server.people.set_role(person.id, role)
     }
   }
 
+  action set_disabled(is_disabled: Bool) {
+    skip if running
+
+    if not is_disabled
+        or person.role is not :admin
+        or await dialog.confirm(
+          "Disable {person.email}?",
+          detail: when_an_admin_goes,
+          accept: "Disable this admin",
+          is_destructive: true,
+        ) {
+      await Server.people.set_disabled(person.id, is_disabled)
+    }
+  }
+
   action invite_again() {
     skip if running
 
-    await Server.people.invite(person.name, person.email, person.role)
+    await Server.people.invite(person.name, person.email, none)
     toasts.show("A new invitation is on its way.", kind: :success)
   }
 
@@ -77,7 +101,7 @@ view PersonMenu(person: Person, is_admin: Bool) {
     for role in Role.all if is_admin and role != person.role {
       <MenuItem on.click={give_role(role)}>"Make {role.name}"</MenuItem>
     }
-    <MenuItem on.click={Server.people.set_disabled(person.id, not person.is_disabled)}>
+    <MenuItem on.click={set_disabled(not person.is_disabled)}>
       if person.is_disabled { "Enable" } else { "Disable" }
     </MenuItem>
     if person.is_invited {
