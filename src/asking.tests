@@ -1,7 +1,7 @@
 import test_tabs { css }
 import server/scenarios { TestClient, anonymous, checkpoint, kill, start, wait }
 import ../share/dollars { usd }
-import ../share/facts { day }
+import ../share/facts { Facts, day, usual_facts }
 import ./account { joined, signed_in }
 import ./employees { address, hired }
 import ./main { play }
@@ -32,6 +32,21 @@ pub fn ask_about(outsider: TestClient, name: Str) -> Text {
 test "each topic is asked once, and a minimum for any other is ignored" {
   asked = RequestForm { ..form_about("eve"), topics: [:start_date, :title, :start_date] }
   expect asked.questions() == [:title(none), :start_date(day("2021-06-14"))]
+}
+
+// By Unicode's rules for direction, a mark or a filler can move the characters around it, and the
+// two joiners can't. No character outside these ranges is unseen.
+test "no character that a yes overlooks is left in the question, apart from a joiner" {
+  set_time_limit(2m)
+  facts = Facts { ..usual_facts(), title: "Grade 1.2" }
+  (first, last) = each((0, 0xd7ff), (0xe000, 0x1ffff), (0xe0000, 0xe0fff))
+  for code in first..=last {
+    char = Char.of(u32(code)) else panic("that isn't a character")
+    expected_title = Title.of("Grade 1.{char}2")
+    question = RequestForm { ..form_about("eve"), topics: [:title], expected_title }.questions()[0]
+    is_left_out = question.is_met_by(facts) == true and char is not '\u{200c}' | '\u{200d}'
+    expect question == :title(if is_left_out { some(facts.title) } else { expected_title })
+  }
 }
 
 test "a request needs a question, and someone else to be about" {
