@@ -62,6 +62,7 @@ The rules:
 - A leaver's title and pay meet no minimum, and their exact values begin with "Formerly". A change to the end date cancels consent to those two only if it changes whether they've left.
 - Leaving changes no account or role. A leaver is listed under "Left" in Employees, and marked in People and on the clerk's screen for a request.
 - When any admin is disabled or demoted, every clerk or admin who hasn't accepted their invitation becomes a member, and their link still works. People says so beforehand, and asks before it disables an admin. "Invite again" leaves the role as it is.
+- A new request's expected title is saved without the unseen characters that don't count, apart from the two joiners that some scripts are spelled with. If that leaves nothing, no title was named.
 - An outsider has one request waiting about an address at a time, and can't ask about their own address.
 - Two senders share a mailbox if their addresses match, apart from capitals in any script, once everything from the first + up to the @ is dropped. They share only the daily limit, which counts withdrawn requests and those from disabled accounts too. Each address is shown in full.
 - An open request is on hold while either party is disabled. It can't be released, but it can be turned down or withdrawn, its choices can be changed or canceled, and it expires on its date. Once both are enabled, the choices that still stand can be released.

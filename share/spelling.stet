@@ -19,6 +19,17 @@ pub fn plain(text: Str) -> Text {
   kept
 }
 
+// Leaves out the unseen characters that `key` ignores, since some would show the rest in another
+// order than it's compared in. The two joiners can't, and Persian and other scripts need them.
+pub fn without_unseen(text: Str) -> Text {
+  var kept = ""
+  for char in text.chars {
+    if plain_char(char) is not none or char is '\u{200c}' | '\u{200d}' { kept.push_char(char) }
+  }
+
+  kept
+}
+
 // Whether this can be seen, and isn't an apostrophe or a dash.
 spec fn is_ordinary(code: Int) -> Bool {
   0 <= code <= 0x10ffff

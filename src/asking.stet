@@ -7,6 +7,7 @@ import server/backend { After, Now, Tx, User }
 import ../share/dollars { Dollars }
 import ../share/facts { Name, Title, Topic }
 import ../share/questions { MinimumPay, Period, Question }
+import ../share/spelling
 import ./access
 import ./account
 import ./notices
@@ -72,11 +73,16 @@ fn RequestForm.questions(self) -> List<Question> {
   claim rules.has_each_topic_once(result)
 
   Topic.all.filter(topic => @topics.has(topic)).map(topic => match topic {
-    :title => Question.title(@expected_title)
+    :title => Question.title(@visible_title())
     :start_date => Question.start_date(@latest_start)
     :pay => Question.pay(@least_pay.map(amount => MinimumPay { amount, period: @period }))
     :end_date => Question.end_date(@earliest_end)
   })
+}
+
+// A title that's wholly unseen is as blank as it looks.
+fn RequestForm.visible_title(self) -> Title? {
+  Title.of(spelling.without_unseen(try @expected_title))
 }
 
 // Returns the new request's id.

@@ -49,6 +49,11 @@ test "no character that a yes overlooks is left in the question, apart from a jo
   }
 }
 
+test "an expected title with nothing to see counts as blank" {
+  asked = RequestForm { ..form_about("eve"), topics: [:title], expected_title: " \u{200f}" }
+  expect asked.questions() == [:title(none)]
+}
+
 test "a request needs a question, and someone else to be about" {
   play(() => {
     lou = joined("Lou")

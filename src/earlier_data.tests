@@ -7,7 +7,7 @@
 // - Fay, whose start date is 0021-06-14. Lou has sent her the usual request.
 // Max's responses have been released, and Lou's requests are open.
 import test_tabs
-import server/scenarios
+import server/scenarios { wait }
 import ../share/facts { usual_facts }
 import ./account { signed_in }
 import ./consent { allow }
@@ -38,5 +38,21 @@ test "a record with a start date before 1900 opens, and can be corrected" with t
     tab.type("Start date", "2021-06-14")
     tab.click("Save")
     expect fay.send(Server.consent.overview()).facts == usual_facts()
+  })
+}
+
+test "an earlier request isn't reworded, and no earlier copy changes" {
+  about_gus = "Is their job title “Analyst, Grade \u{200f}1\u{200f}2”?"
+  play_on_earlier_data(() => {
+    waiting = signed_in("lou").send(Server.asking.one(request_id("lou", "gus")))
+    expect waiting.inquiry.questions.map(it => it.written()) == [about_gus]
+
+    wait(1m)
+    lines = ["eve", "gus"].map(name => {
+      letter = signed_in("max").send(Server.asking.one(request_id("max", name))).letter
+      letter.map(it => Text("{it.lines[0].question} {it.lines[0].answer.written()}")) else ""
+    })
+
+    expect lines == ["Is their job title “Co\u{ff0d}Director”? No", "{about_gus} Yes"]
   })
 }
