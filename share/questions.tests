@@ -42,6 +42,27 @@ test "a title matches with a phone's apostrophe, or a character that can't be se
   expect Question.title(typed).is_met_by(facts) == true
 }
 
+test "a title matches from any keyboard and in Turkish capitals, but other accents count" {
+  (title, expected, is_met) = each<(Title, Title, Bool)>(
+    ("Co-Director", "Co\u{ff0d}Director", true),
+    ("Co-Director", "Co\u{2212}Director", true),
+    ("Driver's Mate", "Driver´s Mate", true),
+    ("Driver's Mate", "Driver\u{ff07}s Mate", true),
+    ("Engineer \"B\"", "Engineer “B”", true),
+    ("IT Manager", "ＩＴ Manager", true),
+    ("Satış Müdürü", "SATIŞ MÜDÜRÜ", true),
+    ("İnsan Kaynakları Uzmanı", "insan kaynakları uzmanı", true),
+    ("Café Manager", "Cafe Manager", false),
+    ("Engineer I", "Engineer II", false),
+    ("Satış Müdürü", "SATIS MUDURU", false),
+    ("Διευθυντής", "ΔΙΕΥΘΥΝΤΗΣ", false),
+    ("Manaġer", "Manager", false),
+    ("Engineer 2", "Engineer ²", false),
+  )
+  expect Question.title(expected).is_met_by(Facts { ..usual_facts(), title }) == is_met
+  expect Question.title(title).is_met_by(Facts { ..usual_facts(), title: expected }) == is_met
+}
+
 // The claim on titles rests on lib/unicode's words and capitals, and this test doesn't.
 table Word | lower: Str | upper: Str {
   chef     | "chef"     | "CHEF"
