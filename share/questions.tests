@@ -73,6 +73,9 @@ table Word | lower: Str | upper: Str {
   its      | "chef's"   | "CHEF'S"
   many     | "chefs"    | "CHEFS"
   joined   | "i-i"      | "I-I"
+  quoted   | "\"b\""    | "\"B\""
+  dotless  | "satış"    | "SATIŞ"
+  dotted   | "insan"    | "İNSAN"
 }
 
 type Words = List<Word> where 1 <= it.size <= 3
@@ -88,11 +91,15 @@ test "titles match only if they have the same words in the same order" (held: Wo
 }
 
 // What a phone or a word processor may do to a title, without changing how it reads.
-const apostrophes = ["'", "\u{2018}", "\u{2019}", "\u{2bc}"]
-const hyphens = ["-", "\u{2010}", "\u{2011}", "\u{2013}", "\u{2014}"]
+const apostrophes = ["'", "\u{2018}", "\u{2019}", "\u{2bc}", "\u{b4}", "\u{ff07}"]
+const quotes = ["\"", "\u{201c}", "\u{201d}", "\u{201e}", "\u{ff02}"]
+const hyphens = ["-", "\u{2010}", "\u{2011}", "\u{2013}", "\u{2014}", "\u{2212}", "\u{ff0d}"]
 const unseen = ["", "\u{ad}", "\u{200b}", "\u{200e}", "\u{2060}", "\u{feff}"]
 
-data Typography { apostrophe: u8, hyphen: u8, unseen: u8, unseen_at: u8 }
+// The last two are İ in two parts, and what a program's lower case makes of it.
+const letters_i = ["i", "I", "ı", "İ", "\u{ff49}", "\u{ff29}", "I\u{307}", "i\u{307}"]
+
+data Typography { apostrophe: u8, quote: u8, hyphen: u8, letter_i: u8, unseen: u8, unseen_at: u8 }
 
 fn Typography.set(self, words: Words) -> Title {
   plain = words.map(word => word.lower).join(" ")
@@ -100,6 +107,8 @@ fn Typography.set(self, words: Words) -> Title {
   text = "{plain[..at]}{unseen[Int(@unseen) % unseen.size]}{plain[at..]}"
     .replace("'", apostrophes[Int(@apostrophe) % apostrophes.size])
     .replace("-", hyphens[Int(@hyphen) % hyphens.size])
+    .replace("\"", quotes[Int(@quote) % quotes.size])
+    .replace("i", letters_i[Int(@letter_i) % letters_i.size])
   title_of(text)
 }
 
@@ -112,6 +121,21 @@ test "typography changes no answer" (
   facts = Facts { ..usual_facts(), title: ours.set(held) }
   for asked in [held, other] {
     expect Question.title(theirs.set(asked)).is_met_by(facts) == (asked == held)
+  }
+}
+
+// Unicode's own tables say what each one's ordinary form is. They take ￣ apart, to a space and a
+// mark.
+test "every full-width character counts as its ordinary form, and as no other" {
+  codes = List.filled_by(96, i => 0xff01 + i) + List.filled_by(7, i => 0xffe0 + i)
+  wide = codes.filter_map(code => Char.of(u32(code)))
+  ordinary = wide.map(char => if char == '￣' { Text("¯") } else { unicode.nfkc("{char}") })
+  for at, char in wide {
+    for form in ordinary {
+      facts = Facts { ..usual_facts(), title: title_of("Grade {form}") }
+      expect Question.title(title_of("Grade {char}")).is_met_by(facts)
+        == (form.lower_ascii() == ordinary[at].lower_ascii())
+    }
   }
 }
 
