@@ -6,7 +6,7 @@
 
 The owner has settled the ten below, and accepts that a request lasts 30 days. They've also agreed that the form's dates go by the outsider's own calendar, and that nobody is mailed about a lapse once they've chosen again. README.md lists the harms that remain, and they accept those about leavers.
 
-- **What is a minimum for a job title?** Titles have no order, so the outsider names the title that they expect. The answer is yes if it has the same words in the same order, whatever their capitals and their kinds of space, apostrophe and dash. A character that can't be seen doesn't count, unless it reorders the others.
+- **What is a minimum for a job title?** Titles have no order, so the outsider names the title that they expect. The answer is yes if it has the same words in the same order, whatever their capitals and their kinds of space, apostrophe, double quote and dash. A minus sign is a dash, ´ is an apostrophe, and full-width characters count as their ordinary forms. The letters i, I, ı and İ count as one, but other accents count. A character that can't be seen doesn't count, unless it reorders the others.
 - **What is a minimum for a start date?** It's a minimum length of service, given as a date. Starting on or before that date meets it. A fixed date can't turn a previewed no into a yes while the request waits.
 - **What is a yes or no if no minimum was named?** There's nothing to compare, so the employee chooses between the exact value and nothing.
 - **Is it a secret that someone works here?** Yes. A request about any address is accepted, and "No answer" reads the same whatever the reason for it.
@@ -63,13 +63,14 @@ The rules:
 - Leaving changes no account or role. A leaver is listed under "Left" in Employees, and marked in People and on the clerk's screen for a request.
 - When any admin is disabled or demoted, every clerk or admin who hasn't accepted their invitation becomes a member, and their link still works. People says so beforehand, and asks before it disables an admin. "Invite again" leaves the role as it is.
 - A new request's expected title is saved without the unseen characters that don't count, apart from the two joiners that some scripts are spelled with. If that leaves nothing, no title was named.
+- When a new build changes how titles are compared, every consent to a title from before is canceled. The employee is mailed about each open request that lost one, and their screen says why.
 - An outsider has one request waiting about an address at a time, and can't ask about their own address.
 - Two senders share a mailbox if their addresses match, apart from capitals in any script, once everything from the first + up to the @ is dropped. They share only the daily limit, which counts withdrawn requests and those from disabled accounts too. Each address is shown in full.
 - An open request is on hold while either party is disabled. It can't be released, but it can be turned down or withdrawn, its choices can be changed or canceled, and it expires on its date. Once both are enabled, the choices that still stand can be released.
 - The desk lists a held request only under "On hold", doesn't count it as ready, and says whose account is disabled. A clerk sees that there even if they sent it. An address with no record has no employee, so a request about it is held only for its sender.
 - While a sender is disabled, their requests leave the employee's lists and count, unless they have a response or a choice. Being turned down counts as a response, and a canceled consent as a choice. The others still open from a mailed link, and clerks still see them.
 - An employee can change a choice until the response is released. If two of their presses cross, the one that tells less stands. A choice of nothing isn't a consent, so a change to the facts leaves it standing.
-- A response names the employee as the outsider typed it, and the clerk is warned if the record has another name. The name on a record is never told, so changing it cancels nothing.
+- A response names the employee as the outsider typed it, and the clerk is warned if the record has another name, compared as titles are. The name on a record is never told, so changing it cancels nothing.
 - If a new record's address already has an account, the clerk is told whose it is, and has to say that it's the same person.
 - Removing a record also removes the employee's choices, and they no longer see the requests about them. It's how a mistyped address is put right.
 - A clerk can turn down any open request, which sends "No answer" to each question.

@@ -74,9 +74,10 @@ pub fn Question.is_met_by(self, facts: Facts) -> Bool? {
 
 // They have the same words in the same order, apart from capitals and typography.
 spec fn are_same_title(one: Str, other: Str) -> Bool {
-  (words, other_words) = (unicode.words(spelling.plain(one)), unicode.words(spelling.plain(other)))
+  words = unicode.words(spelling.plain(spelling.narrow(one)))
+  other_words = unicode.words(spelling.plain(spelling.narrow(other)))
   words.size == other_words.size and every i in 0..words.size {
-    unicode.name_key(words[i]) == unicode.name_key(other_words[i])
+    spelling.letters(words[i]) == spelling.letters(other_words[i])
   }
 }
 

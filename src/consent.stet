@@ -7,6 +7,7 @@ import server/private_rows { Private }
 import ../share/answers { Answer, Choice }
 import ../share/facts { Facts, Topic }
 import ../share/questions { Question }
+import ../share/spelling
 import ./access
 import ./record { Decision, Record }
 import ./request { Inquiry, Request, Status }
@@ -150,6 +151,7 @@ export mutation choose(
         choice,
         decided_at: tx.now,
         had_left: saved.facts.has_left(tx.now),
+        spelling_version: spelling.version,
       })
   }
 
@@ -210,7 +212,15 @@ export mutation choose(
 
   var record = copy own.record
   had_left = record.facts.has_left(tx.now)
-  record.decide(Decision { request_id, topic, choice, decided_at: tx.now, had_left })
+  record.decide(Decision {
+    request_id,
+    topic,
+    choice,
+    decided_at: tx.now,
+    had_left,
+    spelling_version: spelling.version,
+  })
+
   prove rules.are_facts_kept(own.record, record)
   db.records.put(own.email, Private(own.id, record))
 }

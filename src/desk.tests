@@ -125,7 +125,7 @@ test "a clerk who has no record can't turn down a request about themselves" {
 }
 
 test "a name that reads the same as the record's brings no warning" {
-  typed: Name = each("Eve O\u{2019}Neil", "Eve\u{a0}O'Neil", "eve  o'neil")
+  typed: Name = each("Eve O\u{2019}Neil", "Eve\u{a0}O'Neil", "eve  o'neil", "EVE O´NEİL")
   play(() => {
     clerk = signed_in("admin")
     _ = clerk.send(Server.employees.add("Eve O'Neil", address("eve"), usual_facts()))

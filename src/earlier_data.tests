@@ -6,12 +6,15 @@
 //   He allowed Max a yes or no, and Lou nothing.
 // - Fay, whose start date is 0021-06-14. Lou has sent her the usual request.
 // Max's responses have been released, and Lou's requests are open.
-import test_tabs
-import server/scenarios { wait }
+import test_tabs { css }
+import server/scenarios { Checkpoint, kill, start, wait }
 import ../share/facts { usual_facts }
 import ./account { signed_in }
 import ./consent { allow }
+import ./desk { releasing }
+import ./employees { canceled_topics }
 import ./main { play_on }
+import ./record { words_told }
 import ./asking
 
 with scenarios
@@ -54,5 +57,39 @@ test "an earlier request isn't reworded, and no earlier copy changes" {
     })
 
     expect lines == ["Is their job title “Co\u{ff0d}Director”? No", "{about_gus} Yes"]
+  })
+}
+
+test "a No that was previewed for a title isn't released as Yes until it's chosen again"
+    with test_tabs {
+  play_on_earlier_data(() => {
+    (clerk, eve, id) = (signed_in("admin"), signed_in("eve"), request_id("lou", "eve"))
+    expect clerk.send(releasing(clerk, id)) fails e and e.message.contains("hasn't chosen")
+    expect canceled_topics(eve, id) == [:title]
+
+    tab = eve.open_tab("/about-me/{id}")
+    expect tab.has_text(
+      css(".alert"),
+      "The way that we compare job titles was changed after you chose",
+    )
+    tab.click("Job title: Only yes or no")
+    kill()
+    start([])
+    clerk.send(releasing(clerk, id))
+    expect words_told(signed_in("lou"), id) == ["Yes", "Yes"]
+  })
+}
+
+test "an employee is mailed once for an open request whose consent to a title is outdated" {
+  play_on_earlier_data(() => {
+    wait(1m)
+    kill()
+    start([])
+    wait(1m)
+    links = Checkpoint {}.outgoing_calls("MAIL").map(mail => Text(mail.body.lines()[0]))
+    expect links == ["https://app.example/about-me/{request_id("lou", "eve")}"]
+
+    // Silence isn't a consent, so it stands.
+    expect signed_in("admin").send(Server.desk.one(request_id("lou", "gus"))).stage is :ready
   })
 }

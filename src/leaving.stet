@@ -1,5 +1,7 @@
 // When a last day runs out, this saves the consents that lapsed as canceled, and has the employee
-// mailed. Only the mail waits for it, since `Record.decision` already treats them as canceled.
+// mailed. Only the mail waits for it, since `Record.decision` already treats them as canceled. It
+// does the same for consents to a title, when a build that compares titles differently first
+// starts.
 import server/backend { Tx }
 import server/jobs
 import server/private_rows { Private }

@@ -8,11 +8,12 @@ pub fn play(scene: fn()) {
   with_settings(settings => scenarios.run(main, settings: settings, scene))
 }
 
-// Starts it an hour later instead, on a disk that has these files.
+// Starts it on a disk that has these files. Every scene numbers its calls alike, so this first
+// waits until the server wouldn't take them for repeats of those in the scene that saved the files.
 pub fn play_on(files: [(Str, [u8])], scene: fn()) {
   with_settings(
     settings => scenarios.run(main, autostart: false, settings: settings, files: files, () => {
-      scenarios.wait(1h)
+      scenarios.wait(48h)
       scenarios.start([])
       scene()
     })

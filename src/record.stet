@@ -3,12 +3,14 @@
 import server/store
 import ../share/answers { Choice }
 import ../share/facts { Facts, Name, Topic }
+import ../share/spelling
 
-// Why a consent was canceled. The last two are only for a title or pay.
-pub type Cause = fact_changed | end_date_changed | last_day_passed
+// Why a consent was canceled. The middle two are only for a title or pay, and the last for a title.
+pub type Cause = fact_changed | end_date_changed | last_day_passed | comparison_changed
 
 // What the employee chose for one question of one request. It's canceled if the fact then changes.
 // `had_left` says whether they had left when they chose, and `cause` counts once it's canceled.
+// `spelling_version` is the `spelling.version` by which their preview compared titles.
 pub data Decision {
   request_id: Text,
   topic: Topic,
@@ -17,6 +19,7 @@ pub data Decision {
   had_left: Bool = false,
   is_canceled: Bool = false,
   cause: Cause = :fact_changed,
+  spelling_version: Int = 1,
 }
 
 // A choice of silence isn't a consent, so it stands.
@@ -26,8 +29,13 @@ fn Decision.canceled_by(self, cause: Cause) -> Decision {
   if @is_consent() { Decision { ..self, is_canceled: true, cause } } else { self }
 }
 
-// A last day that runs out cancels consent at once, without waiting for that to be saved.
+// Whether an earlier build previewed this, and so may have shown another answer.
+fn Decision.is_outdated(self) -> Bool { @topic is :title and @spelling_version != spelling.version }
+
+// A last day that runs out cancels consent at once, without waiting for that to be saved. So does a
+// new way of comparing titles.
 fn Decision.as_of(self, facts: Facts, now: Moment) -> Decision {
+  if @is_outdated() { return @canceled_by(:comparison_changed) }
   has_lapsed = @topic.ends_with_job() and @had_left != facts.has_left(now)
   if has_lapsed { @canceled_by(:last_day_passed) } else { self }
 }
@@ -47,7 +55,8 @@ pub fn Record.new(take name: Name, take facts: Facts, updated_at: Moment) -> Rec
 }
 
 pub fn Record.decision(self, request_id: Str, topic: Topic, now: Moment) -> Decision? {
-  // Time cancels only a consent to title or pay, and only by changing whether they've left.
+  // Time cancels only a consent to title or pay, and only by changing whether they've left. A new
+  // way of comparing titles cancels only a consent to a title.
   spec saved = @saved_decision(request_id, topic)
   claim result?.choice == saved?.choice
   claim if saved is some(it) {
@@ -55,7 +64,10 @@ pub fn Record.decision(self, request_id: Str, topic: Topic, now: Moment) -> Deci
       == (it.is_canceled
         or (topic is :title | :pay
           and it.choice is not :nothing
-          and it.had_left != @facts.has_left(now)))
+          and it.had_left != @facts.has_left(now))
+        or (topic is :title
+          and it.choice is not :nothing
+          and it.spelling_version != spelling.version))
   }
 
   @saved_decision(request_id, topic)?.as_of(@facts, now)
@@ -142,8 +154,10 @@ pub fn Record.change_facts(edit self, take facts: Facts, now: Moment) {
   @facts = facts
 }
 
-// When their last day is over, if that will cancel any consent that's saved as standing.
+// When their last day is over, if that will cancel any consent that's saved as standing. An
+// outdated consent has lapsed already, so its time is in the past.
 pub fn Record.consent_lapses_at(self) -> Moment? {
+  if @decisions.any(it => it.is_consent() and it.is_outdated()) { return Moment.epoch() }
   last_day = try @facts.end_date
   is_at_stake =
     @decisions.any(it => it.is_consent() and it.topic.ends_with_job() and not it.had_left)

@@ -51,7 +51,13 @@ test "a consent lapses as the last day ends, and saving that changes nothing tha
   (chosen_at, midnight) = (moment("2027-03-01T09:00:00Z"), moment("2027-03-03T00:00:00Z"))
   (topic, choice) = (each(Topic.all), each(Choice.all))
   var record = Record("Eve", ending_on("2027-03-02"), chosen_at)
-  record.decide(Decision { request_id: "1", topic, choice, decided_at: chosen_at })
+  record.decide(Decision {
+    request_id: "1",
+    topic,
+    choice,
+    decided_at: chosen_at,
+    spelling_version: spelling.version,
+  })
 
   lapses = topic is :title | :pay and choice is not :nothing
   shown = record.decision("1", topic, midnight)

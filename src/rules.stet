@@ -4,6 +4,7 @@ import time { Date }
 import ../share/answers { Answer, Line }
 import ../share/facts { written_date }
 import ../share/questions { Question }
+import ../share/spelling
 import ./record { Record }
 import ./request { Inquiry, Request }
 
@@ -137,6 +138,10 @@ fn allowed_answer(request_id: Str, question: Question, found: Record?, now: Mome
   if decision.is_canceled { return none }
   if decision.topic is :title | :pay and decision.choice is not :nothing {
     if decision.had_left != record.facts.has_left(now) { return none }
+  }
+
+  if decision.topic is :title and decision.choice is not :nothing {
+    if decision.spelling_version != spelling.version { return none }
   }
 
   answers.answer(question, record.facts, decision.choice, now)

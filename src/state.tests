@@ -4,6 +4,7 @@ import ../share/dollars { usd }
 import ../share/answers { Answer, Choice, Line }
 import ../share/facts { Facts, Topic, day, starting_on }
 import ../share/questions { Question, pay_of_at_least }
+import ../share/spelling
 import ./record { Decision, set_decisions }
 import ./request { Asker, Inquiry }
 
@@ -13,7 +14,13 @@ const eves_address = "eve@example.com"
 fn eves_facts() -> Facts { starting_on("1960-01-01") }
 
 fn decision(topic: Topic, choice: Choice) -> Decision {
-  Decision { request_id: "1", topic, choice, decided_at: Moment.epoch() }
+  Decision {
+    request_id: "1",
+    topic,
+    choice,
+    decided_at: Moment.epoch(),
+    spelling_version: spelling.version,
+  }
 }
 
 // Eve has allowed Lou her exact title, and a yes or no about her pay.
@@ -366,6 +373,17 @@ test "a consent from before the last day ran out allows nothing, even if it's sa
 
   expect broken_rule_from(before, "cal", :clerk, db => db.letters.put("1", Private("lou", letter)))
     == "a response tells only what the employee allowed"
+}
+
+test "a consent to a title allows nothing once titles are compared differently" {
+  (topic, broken) =
+    each<(Topic, Text?)>((:title, "a response tells only what the employee allowed"), (:pay, none))
+  var before = sample_state()
+  edit_record(edit before, record => set_decisions(edit record, eves_record().decisions.map(it => {
+    if it.topic == topic { Decision { ..it, spelling_version: 1 } } else { it }
+  })))
+
+  expect broken_rule_from(before, "cal", :clerk, tell_yes) == broken
 }
 
 // Returns the rule that Cal breaks by releasing the proper letter with this edit, if any.

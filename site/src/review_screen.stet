@@ -101,6 +101,7 @@ fn what_happened(canceled: Decision) -> Text {
     :end_date_changed if canceled.had_left => "You were recorded as still working here"
     :end_date_changed => "You were recorded as having left"
     :last_day_passed => "Your last day of employment passed"
+    :comparison_changed => "The way that we compare job titles was changed"
   }
 }
 
