@@ -1,11 +1,11 @@
 import calls { Edit, Seen }
 import test_tabs { css }
-import server/scenarios { Checkpoint, checkpoint, kill, move_clock, start, wait }
-import ../share/facts { Topic, ending_on }
+import server/scenarios { Checkpoint, checkpoint, kill, move_clock, set_peer, start, wait }
+import ../share/facts { Facts, Topic, day, ending_on }
 import ./account { joined, signed_in }
 import ./consent { Cast, allow, preview_of }
 import ./desk { releasing }
-import ./employees { Details, canceled_topics, change_eves_facts, hired }
+import ./employees { Details, canceled_topics, change_eves_facts, hired, with_pay }
 import ./main { play, wait_until }
 import ./people { disable, enable, id_of }
 import ./racing { each_start }
@@ -17,7 +17,7 @@ with scenarios
 // Returns the request that each mail to Eve links to. They all have to ask her to choose again.
 fn mailed_about(since: Checkpoint) -> List<Text> {
   sent = since.outgoing_calls("MAIL eve@example.com")
-  expect sent.all(mail => mail.contains("Your record has changed, so please choose again."))
+  expect sent.all(mail => mail.contains("Your consent was canceled, so please choose again."))
   sent.map(mail => mail.body.lines()[0].replace("https://app.example/about-me/", "")).sorted()
 }
 
@@ -102,6 +102,45 @@ test "a past date is mailed when it's entered, and a day that was put off brings
     allow(eve, id, :pay, :exact)
     wait_until("2027-03-04T12:00")
     expect mailed_about(since) == [id] and canceled_topics(eve, id) == [:end_date]
+  })
+}
+
+type Meanwhile = chooses_both | chooses_pay | withdrawn
+
+test "a mail that an outage has delayed goes only if there's still something to choose again" {
+  meanwhile = each(Meanwhile.all)
+  play(() => {
+    form = RequestForm { ..all_four(), topics: [:title, :pay] }
+    Cast { eve, lou, id, .. } = asked_with(ending_on("2027-03-02"), form)
+    for topic in form.topics { allow(eve, id, topic, :exact) }
+    wait_until("2027-03-02T23:00")
+    set_peer("smtp", :down)
+    wait_until("2027-03-03T00:10")
+    if meanwhile is :withdrawn {
+      lou.send(Server.asking.withdraw(id))
+    } else {
+      allow(eve, id, :pay, :exact)
+    }
+
+    if meanwhile is :chooses_both { allow(eve, id, :title, :exact) }
+
+    wait_until("2027-03-03T00:20")
+    since = checkpoint()
+    set_peer("smtp", :ok)
+    wait_until("2027-03-03T02:00")
+    expect since.outgoing_calls("MAIL eve@example.com").size == Int(meanwhile is :chooses_pay)
+    expect mailed_about(since).all(mailed => mailed == id)
+  })
+}
+
+test "a clerk's change to the pay brings the same words as a last day" {
+  play(() => {
+    Cast { clerk, id, .. } = leaving_on_march_2()
+    wait(1m)
+    since = checkpoint()
+    change_eves_facts(clerk, Facts { ..with_pay("90,000"), end_date: day("2027-03-02") })
+    wait(1m)
+    expect mailed_about(since) == [id]
   })
 }
 
