@@ -1,12 +1,13 @@
-import server/scenarios { TestClient, checkpoint, last_as_reply, wait }
+import server/scenarios { TestClient, checkpoint, last_as_reply, set_peer, wait }
 import ../share/facts { usual_facts }
 import ./account { joined, signed_in }
 import ./asking { ask_about, form_about }
-import ./consent { Cast, allow }
+import ./consent { Cast, allow, asked_about_eve }
 import ./desk { ready_for_release, releasing, turning_down }
 import ./employees { address, change_eves_facts, remove_eves_record, with_pay }
 import ./main { play }
 import ./navigation
+import ./people { disable }
 
 // Returns the link in the mail that `step` has the server send to them, if it sends any.
 fn link_mailed<E>(name: Str, step: fn() fails E) -> Text? fails E {
@@ -85,6 +86,63 @@ test "an employee is mailed just when a request comes to need their choice" (ste
         == if is_new { open_id.map(id => Text("https://app.example/about-me/{id}")) } else { none }
     }
   })
+}
+
+type Event =
+  | raise_pay
+  | choose_pay
+  | choose_title
+  | withdraw
+  | turn_down
+  | remove_record
+  | disable_eve
+  | disable_lou
+
+type Events = List<Event> where it.size <= 4
+
+// Eve has allowed only her pay, so an answer that she has yet to choose mustn't count as canceled.
+test "a delayed mail to choose again goes just if the request is open and has a canceled consent" (
+  events: Events,
+) with scenarios {
+  set_time_limit(2m)
+  play(() => {
+    Cast { clerk, eve, lou, id } = asked_about_eve()
+    allow(eve, id, :pay, :exact)
+    wait(20s)
+    set_peer("smtp", :down)
+
+    // An event that's refused changes nothing, so any may follow any other.
+    var cancellations = 0
+    for turn, event in [Event.raise_pay] + events {
+      was_canceled = has_to_choose_again(clerk, id)
+      {
+        match event {
+          :raise_pay => change_eves_facts(clerk, with_pay("{90_000 + turn}"))
+          :choose_pay => allow(eve, id, :pay, :exact)
+          :choose_title => allow(eve, id, :title, :exact)
+          :withdraw => lou.send(Server.asking.withdraw(id))
+          :turn_down => clerk.send(turning_down(clerk, id))
+          :remove_record => remove_eves_record(clerk)
+          :disable_eve => disable(clerk, "eve")
+          :disable_lou => disable(clerk, "lou")
+        }
+      } catch _ {}
+
+      if has_to_choose_again(clerk, id) and not was_canceled { cancellations += 1 }
+      wait(20s)
+    }
+
+    since = checkpoint()
+    set_peer("smtp", :ok)
+    wait(15m)
+    expect since.outgoing_calls("MAIL eve@example.com").size
+      == if has_to_choose_again(clerk, id) { cancellations } else { 0 }
+  })
+}
+
+fn has_to_choose_again(clerk: TestClient, id: Str) -> Bool {
+  case = clerk.send(Server.desk.one(id))
+  case.status is :open and case.draft.any(line => line.progress is :canceled)
 }
 
 test "an outsider whose address has an accent is mailed too" with scenarios {
