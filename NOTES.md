@@ -75,7 +75,8 @@ The rules:
 - Removing a record also removes the employee's choices, and they no longer see the requests about them. It's how a mistyped address is put right.
 - A clerk can turn down any open request, which sends "No answer" to each question.
 - An employee is mailed when they're asked about, when their record is added while a request waits, and when a change cancels their consent. An outsider is mailed when a response is released. Each mail has a link, and no facts. A hold stops none of those.
-- When a last day runs out, the employee is mailed within an hour, or when the server next starts, once for each open request that lost a consent. If they've already chosen those answers again by then, there's nothing to ask, and they aren't mailed.
+- The mail to choose again says "Your consent was canceled, so please choose again", whatever canceled it. It's sent only if, when it's about to go, the request is open and still has a canceled consent.
+- When a last day runs out, the employee is mailed within an hour, or when the server next starts, once for each open request that lost a consent.
 - A reminder is mailed only if, when the mail is about to go, the request is open, the employee has an answer left to choose, and their account is enabled. A canceled consent is left to choose. One that isn't mailed then isn't mailed later.
 - If an outage delays a reminder's mail, the next one's waits until 72 hours after it went. One that's still unsent when the next reminder is accepted is dropped.
 - Reminders don't count toward the daily limit, and don't stop a clerk from releasing the draft that they have open.

@@ -31,6 +31,7 @@ claim never uses private_rows.read_as except [
   access.letter,
   leaving.watch_last_days,
   notices.can_act_on,
+  notices.has_canceled_consent,
   state.State.rules,
 ]
 

@@ -17,7 +17,7 @@ import ./state { database, State }
 
 pub table Occasion | subject: Str {
   asked            | "Someone has asked about your employment"
-  canceled         | "Your record has changed, so please choose again"
+  canceled         | "Your consent was canceled, so please choose again"
   released         | "There's a response to your request"
   reminded         | "A request about your employment is still waiting for you"
 }
@@ -88,6 +88,26 @@ fn can_act_on(db: State, accounts: Members, id: Str, now: Moment) -> Bool {
     and not response.is_complete(response.draft(id, request.inquiry.questions, record, now))
 }
 
+// Whether the employee still has to choose again for this request. That may have changed while an
+// outage delayed the mail which tells them to. A hold doesn't stop that mail.
+fn has_canceled_consent(db: State, id: Str, now: Moment) -> Bool {
+  claim result
+    == (db.requests.row(id) is some(asked)
+      and db.status(id, asked, now) is :open
+      and db.records.row(asked.inquiry.employee_email) is some(row)
+      and row.read(private_rows.read_as(row.owner)) is some(saved)
+      and any question in asked.inquiry.questions {
+        saved.decision(id, question.topic(), now)?.is_canceled == true
+      })
+
+  request = db.requests.get(id) else return false
+  stored = db.records.get(request.inquiry.employee_email) else return false
+  record = stored.read(private_rows.read_as(stored.owner))
+  db.status(id, request, now) is :open
+    and response.draft(id, request.inquiry.questions, record, now)
+      .any(it => it.progress is :canceled)
+}
+
 // An outage can delay one reminder's mail until the next is nearly due. So a mail waits for its 72
 // hours too, and is dropped if a later reminder has overtaken it.
 fn should_mail_reminder(id: Str, accepted_at: Moment) -> Bool {
@@ -107,6 +127,9 @@ fn should_mail_reminder(id: Str, accepted_at: Moment) -> Bool {
 fn send(job: jobs.Job<Notice>) -> Bool {
   Notice { occasion, request_id } = job.value
   if occasion is :reminded and not should_mail_reminder(request_id, job.added_at) { return false }
+  if occasion is :canceled and not has_canceled_consent(database.state(), request_id, Clock.now()) {
+    return false
+  }
 
   (mailer, site_url) = (mail_settings.mailer(), mail_settings.site_url())
   (to, link) = destination(database.state(), job.value, site_url) else return false
