@@ -124,6 +124,22 @@ test "a clerk who has no record can't turn down a request about themselves" {
   })
 }
 
+test "that clerk is told why in place of the buttons, and another can turn it down" with test_tabs {
+  play(() => {
+    (lou, (cal, _)) = (joined("lou"), invited("cal", :clerk))
+    id = ask_about(lou, "admin")
+    tab = signed_in("admin").open_tab("/desk/{id}")
+    expect tab.texts(css(".alert"))
+      == ["This request is about you, so another clerk has to answer it."]
+    expect tab.count(css("aside button")) == 0 and not tab.screen().contains("turn it down")
+
+    cals = cal.open_tab("/desk/{id}")
+    cals.click("Turn it down")
+    cals.click("Send no answers")
+    expect told(lou, id) == List.filled(3, Answer {})
+  })
+}
+
 test "a name that reads the same as the record's brings no warning" {
   typed: Name = each("Eve O\u{2019}Neil", "Eve\u{a0}O'Neil", "eve  o'neil", "EVE O´NEİL")
   play(() => {
