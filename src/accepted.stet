@@ -136,3 +136,28 @@ proof fn draft_waits_only_for_start(id: Str, questions: [Question], record: Reco
   require not waits_for_start(id, questions, record, now)
   claim response.waits_until(response.draft(id, questions, record, now), record, now) is none
 }
+
+// A clerk's screen for an open request has its buttons unless the case gives a refusal. So they can
+// turn it down just when it gives none, and release it just when it's also ready.
+pub fn offered_buttons_are_accepted(
+  edit db: State,
+  edit tx: Tx,
+  staff: Staff,
+  id: Str,
+  is_release: Bool,
+) -> Bool fails nothing {
+  claim result
+
+  if tx.user_id != staff.id { return true }
+  case = desk.case_for(db, tx.members, staff, id, tx.now) catch _ { return true }
+  if case.status is not :open { return true }
+
+  is_offered = case.refusal is none and (case.stage is :ready or not is_release)
+  if is_release {
+    desk.release(staff, edit db, edit tx, Seen.of(case)) catch _ { return not is_offered }
+  } else {
+    desk.turn_down(staff, edit db, edit tx, Seen.of(case)) catch _ { return not is_offered }
+  }
+
+  is_offered
+}
