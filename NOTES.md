@@ -73,7 +73,7 @@ The rules:
 - A response names the employee as the outsider typed it, and the clerk is warned if the record has another name, compared as titles are. The name on a record is never told, so changing it cancels nothing.
 - If a new record's address already has an account, the clerk is told whose it is, and has to say that it's the same person.
 - Removing a record also removes the employee's choices, and they no longer see the requests about them. It's how a mistyped address is put right.
-- A clerk can turn down any open request, which sends "No answer" to each question.
+- A clerk can turn down any open request that they could answer, which sends "No answer" to each question. If they sent it, or it's about their record or their address, its screen says so in place of the buttons.
 - An employee is mailed when they're asked about, when their record is added while a request waits, and when a change cancels their consent. An outsider is mailed when a response is released. Each mail has a link, and no facts. A hold stops none of those.
 - The mail to choose again says "Your consent was canceled, so please choose again", whatever canceled it. It's sent only if, when it's about to go, the request is open and still has a canceled consent.
 - When a last day runs out, the employee is mailed within an hour, or when the server next starts, once for each open request that lost a consent.

@@ -136,23 +136,24 @@ fn is_about(db: State, request: Request, user_id: Str) -> Bool {
   db.records.get(request.inquiry.employee_email)?.owner == user_id
 }
 
-const about_you = "This request is about you, so another clerk has to answer it."
-
 // Returns why this clerk may not release a response, or none if they may.
-pub fn release_refusal(db: State, clerk_id: Str, request: Request) -> Text? {
+pub fn release_refusal(db: State, accounts: Members, clerk_id: Str, request: Request) -> Text? {
   if request.asker_id == clerk_id {
     return "You sent this request, so another clerk has to answer it."
   }
 
-  if is_about(db, request, clerk_id) { return about_you }
+  // A clerk who has no record is known only by their address.
+  if is_about(db, request, clerk_id)
+      or accounts.by_name(request.inquiry.employee_email)?.id == clerk_id {
+    return "This request is about you, so another clerk has to answer it."
+  }
+
   none
 }
 
-// A clerk who has no record is known only by their address.
 pub fn check_may_release(db: State, tx: Tx, request: Request) {
-  if release_refusal(db, tx.user_id, request) is some(reason) { fail calls.forbidden(reason) }
-  if tx.members.by_name(request.inquiry.employee_email)?.id == tx.user_id {
-    fail calls.forbidden(about_you)
+  if release_refusal(db, tx.members, tx.user_id, request) is some(reason) {
+    fail calls.forbidden(reason)
   }
 }
 

@@ -75,7 +75,7 @@ fn Case.new(
     employee: employee.map(it => Match(it, request.inquiry, now)),
     waits_until: response.waits_until(draft, employee?.record, now),
     draft,
-    refusal: access.release_refusal(db, staff.id, request),
+    refusal: access.release_refusal(db, accounts, staff.id, request),
   }
 }
 

@@ -81,9 +81,12 @@ view Checks(case: Case) {
     }
   } else {
     <p>
-      "No record has the address {inquiry.employee_email}. If they work here, "
-      <a href="/employees">"add their record"</a>
-      ", and the request will reach them. If not, turn it down."
+      "No record has the address {inquiry.employee_email}."
+      if case.refusal is none {
+        " If they work here, "
+        <a href="/employees">"add their record"</a>
+        ", and the request will reach them. If not, turn it down."
+      }
     </p>
   }
 }
