@@ -92,6 +92,29 @@ test "an employee whose invitation has expired is invited again, and keeps their
   })
 }
 
+test "People offers to send or delete an invitation just when that would be accepted"
+    with scenarios, test_tabs {
+  (has_record, is_disabled) = (each(false, true), each(false, true))
+  play(() => {
+    admin = signed_in("admin")
+    inviting = Server.people.invite("Eve", "eve@example.com", :member)
+    admin.send(inviting)
+    if has_record {
+      _ = admin.send(Server.employees.add("Eve", address("eve"), usual_facts(), true))
+    }
+
+    if is_disabled { disable(admin, "eve") }
+
+    tab = admin.open_tab("/people")
+    tab.click("Change eve@example.com")
+    offered = ["Invite again", "Delete the invitation"].map(item => tab.is_visible(item))
+    expect offered == [
+      admin.post_call(inviting).status() == 200,
+      admin.post_call(Server.people.withdraw(id_of(admin, "eve"))).status() == 200,
+    ]
+  })
+}
+
 // ## Invitations, when an admin goes
 
 // Returns the code in their link.
