@@ -71,6 +71,7 @@ The rules:
 - While a sender is disabled, their requests leave the employee's lists and count, unless they have a response or a choice. Being turned down counts as a response, and a canceled consent as a choice. The others still open from a mailed link, and clerks still see them.
 - An employee can change a choice until the response is released. If two of their presses cross, the one that tells less stands. A choice of nothing isn't a consent, so a change to the facts leaves it standing.
 - A response names the employee as the outsider typed it, and the clerk is warned if the record has another name, compared as titles are. The name on a record is never told, so changing it cancels nothing.
+- Someone who is disabled can't be invited again, and an invitation can't be deleted while it has a record. People's menu says so in place of each.
 - If a new record's address already has an account, the clerk is told whose it is, and has to say that it's the same person.
 - Removing a record also removes the employee's choices, and they no longer see the requests about them. It's how a mistyped address is put right.
 - A clerk can turn down any open request that they could answer, which sends "No answer" to each question. If they sent it, or it's about their record or their address, its screen says so in place of the buttons.

@@ -37,6 +37,7 @@ pub data Person {
   standing: Text,
   is_invited: Bool,
   is_disabled: Bool,
+  has_record: Bool,
   has_left: Bool,
   may_change: Bool,
 }
@@ -63,6 +64,7 @@ export query list(staff: Staff, now: Now) -> List<Person> {
       standing: standing(roles.with_rank(member.role), employee is not none),
       is_invited: member.invited,
       is_disabled: member.disabled,
+      has_record: employee is not none,
       has_left: employee?.record.facts.has_left(now) == true,
       may_change: member.role < staff.role
         or (member.role == staff.role

@@ -105,8 +105,16 @@ view PersonMenu(person: Person, is_admin: Bool) {
       if person.is_disabled { "Enable" } else { "Disable" }
     </MenuItem>
     if person.is_invited {
-      <MenuItem on.click={invite_again()}>"Invite again"</MenuItem>
-      <MenuItem on.click={Server.people.withdraw(person.id)}>"Delete the invitation"</MenuItem>
+      <MenuItem disabled={person.is_disabled} on.click={invite_again()}>
+        if person.is_disabled { "Enable them to invite again" } else { "Invite again" }
+      </MenuItem>
+      <MenuItem disabled={person.has_record} on.click={Server.people.withdraw(person.id)}>
+        if person.has_record {
+          "Remove their record to delete the invitation"
+        } else {
+          "Delete the invitation"
+        }
+      </MenuItem>
     }
   </Menu>
 }
