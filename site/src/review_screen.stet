@@ -2,6 +2,7 @@
 import calls
 import icons { Icon }
 import locale
+import time { Date }
 import ../../share/answers { Choice }
 import ../../share/facts { Topic, written_date }
 import ../../src/consent { Option, Preview, Review }
@@ -49,18 +50,15 @@ view OpenReview(review: Review, told_before: List<Letter>) {
       }
     </div>
     <aside class="stack">
+      if review.waits_until is some(start_date) {
+        <WaitNotice
+          start_date={start_date}
+          was_asked={review.previews.any(it => it.topic is :start_date)}
+        />
+      }
       <DraftCopy id={review.id} inquiry={review.inquiry} lines={review.draft}/>
       <div role="status">
-        if review.waits_until is some(start_date) {
-          <p class="alert warning">
-            "You don't start until {written_date(start_date)}. Before then, an answer about your job title, pay or end date can be released only with your exact start date. "
-            if review.previews.any(preview => preview.topic is :start_date) {
-              "Allow that, or this waits until you start."
-            } else {
-              "They didn't ask for that, so this waits until you start."
-            }
-          </p>
-        } else if review.draft.all(line => line.progress is :chosen) {
+        if review.waits_until is none and review.draft.all(line => line.progress is :chosen) {
           <p class="alert success">
             "That's all we need from you. You can change your mind until a clerk releases it."
           </p>
@@ -68,6 +66,17 @@ view OpenReview(review: Review, told_before: List<Letter>) {
       </div>
     </aside>
   </div>
+}
+
+view WaitNotice(start_date: Date, was_asked: Bool) {
+  <p class="alert warning" role="status">
+    "You don't start until {written_date(start_date)}. Before then, an answer about your job title, pay or end date can be released only with your exact start date. "
+    if was_asked {
+      "Allow that, or this waits until you start."
+    } else {
+      "They didn't ask for that, so this waits until you start."
+    }
+  </p>
 }
 
 view QuestionChoices(preview: Preview, told_before: List<Letter>) {
