@@ -1,11 +1,13 @@
 # Notes
 
 ## Open questions
-- **Does a reminder count if nobody is mailed?** For now, yes. It's accepted, uses up one of the three, and reads "Reminded on" for everyone. Anything else would tell the sender whether that person works here, has chosen, or is disabled.
-- **What if the request expires before the next reminder could go?** For now the button stays disabled and says so, in place of a time at which it couldn't be used.
+- **What does an invited admin become if they're made a clerk before they accept?** For now, a member. That's an admin being demoted, so every waiting invitation loses its role, including theirs. A second "Make clerk" then gives it.
+- **Should a new hire be mailed when their response is only waiting for their start date?** For now, no. They have no answer left to choose, so a reminder isn't mailed either, and it isn't in their count.
 
-The owner has settled the ten below, and accepts that a request lasts 30 days. They've also agreed that the form's dates go by the outsider's own calendar, and that nobody is mailed about a lapse once they've chosen again. README.md lists the harms that remain, and they accept those about leavers.
+The owner has settled the twelve below, and accepts that a request lasts 30 days. They've also agreed that the form's dates go by the outsider's own calendar. README.md lists the harms that remain, and they accept those about leavers and those that the reviews found.
 
+- **Does a reminder count if nobody is mailed?** Yes. It's accepted, uses up one of the three, and reads "Reminded on" for everyone. Anything else would tell the sender whether that person works here, has chosen, or is disabled.
+- **What if the request expires before the next reminder could go?** The button stays disabled and says so, in place of a time at which it couldn't be used.
 - **What is a minimum for a job title?** Titles have no order, so the outsider names the title that they expect. The answer is yes if it has the same words in the same order, whatever their capitals and their kinds of space, apostrophe, double quote and dash. A minus sign is a dash, ´ is an apostrophe, and full-width characters count as their ordinary forms. The letters i, I, ı and İ count as one, but other accents count. A character that can't be seen doesn't count, unless it reorders the others.
 - **What is a minimum for a start date?** It's a minimum length of service, given as a date. Starting on or before that date meets it. A fixed date can't turn a previewed no into a yes while the request waits.
 - **What is a yes or no if no minimum was named?** There's nothing to compare, so the employee chooses between the exact value and nothing.
@@ -56,7 +58,6 @@ The rules:
 - Pay is a year's pay in dollars, before tax. A monthly minimum is multiplied by 12, so nothing is rounded.
 - A record that was saved with a start date before 1900 still opens and is still answered from, but any edit has to correct that date.
 - A response that waits for a start date is listed under "With the employee", and isn't counted as ready. The employee's screen and the clerk's say why, and the outsider is shown nothing of it. It can be turned down or withdrawn, or expire. Starting cancels no consent.
-- That wait isn't an answer left to choose, so it brings no mail, not even a reminder's, and isn't in the employee's count.
 - An end date is optional, and is the last day of employment. Someone has left once that day is over, in UTC.
 - An end date meets a minimum that's on or before it. Having none meets any minimum, and reads "Open-ended". The form's "Today", "In 6 months" and "In 1 year" fill in fixed dates by the outsider's own calendar, as those for a start date do.
 - A leaver's title and pay meet no minimum, and their exact values begin with "Formerly". A change to the end date cancels consent to those two only if it changes whether they've left.
@@ -75,7 +76,7 @@ The rules:
 - If a new record's address already has an account, the clerk is told whose it is, and has to say that it's the same person.
 - Removing a record also removes the employee's choices, and they no longer see the requests about them. It's how a mistyped address is put right.
 - A clerk can turn down any open request that they could answer, which sends "No answer" to each question. If they sent it, or it's about their record or their address, its screen says so in place of the buttons.
-- An employee is mailed when they're asked about, when their record is added while a request waits, and when a change cancels their consent. An outsider is mailed when a response is released. Each mail has a link, and no facts. A hold stops none of those.
+- An employee is mailed when they're asked about, when their record is added while a request waits, and when their consent is canceled. An outsider is mailed when a response is released. Each mail has a link, and no facts. A hold stops none of those.
 - The mail to choose again says "Your consent was canceled, so please choose again", whatever canceled it. It's sent only if, when it's about to go, the request is open and still has a canceled consent.
 - When a last day runs out, the employee is mailed within an hour, or when the server next starts, once for each open request that lost a consent.
 - A reminder is mailed only if, when the mail is about to go, the request is open, the employee has an answer left to choose, and their account is enabled. A canceled consent is left to choose. One that isn't mailed then isn't mailed later.
