@@ -14,7 +14,7 @@ pub fn key(text: Str) -> List<Text> {
 pub fn narrow(text: Str) -> Text {
   claim utf8_chars(result).size == utf8_chars(text).size
   claim every at, code in utf8_chars(text) {
-    0xff01 <= code <= 0xffe6 or utf8_chars(result)[at] == code
+    0xff01 <= code <= 0xff60 or 0xffe0 <= code <= 0xffe6 or utf8_chars(result)[at] == code
   }
 
   var narrowed = ""
