@@ -112,9 +112,7 @@ test "a delayed mail to choose again goes just if the request is open and has a 
     set_peer("smtp", :down)
 
     // An event that's refused changes nothing, so any may follow any other.
-    var cancellations = 0
     for turn, event in [Event.raise_pay] + events {
-      was_canceled = has_to_choose_again(clerk, id)
       {
         match event {
           :raise_pay => change_eves_facts(clerk, with_pay("{90_000 + turn}"))
@@ -128,21 +126,16 @@ test "a delayed mail to choose again goes just if the request is open and has a 
         }
       } catch _ {}
 
-      if has_to_choose_again(clerk, id) and not was_canceled { cancellations += 1 }
-      wait(20s)
+      wait(15m)  // The mail is tried again meanwhile, so one that's no longer true is dropped.
     }
 
     since = checkpoint()
     set_peer("smtp", :ok)
     wait(15m)
-    expect since.outgoing_calls("MAIL eve@example.com").size
-      == if has_to_choose_again(clerk, id) { cancellations } else { 0 }
+    case = clerk.send(Server.desk.one(id))
+    is_true = case.status is :open and case.draft.any(line => line.progress is :canceled)
+    expect since.outgoing_calls("MAIL eve@example.com").size == Int(is_true)
   })
-}
-
-fn has_to_choose_again(clerk: TestClient, id: Str) -> Bool {
-  case = clerk.send(Server.desk.one(id))
-  case.status is :open and case.draft.any(line => line.progress is :canceled)
 }
 
 test "an outsider whose address has an accent is mailed too" with scenarios {
