@@ -1,13 +1,12 @@
 import server/access_test { Customer }
 import server/scenarios { anonymous, wait }
 import server/two_worlds
-import ./account { joined, signed_in }
-import ./asking { RequestForm, ask_about, form_about }
-import ./consent { allow }
-import ./desk { releasing, turning_down }
-import ./employees { hired }
+import ./asking { RequestForm }
+import ./helpers {
+  allow, ask_about, form_about, hired, invited, joined, releasing, signed_in, turning_down,
+}
 import ./main { play }
-import ./people { invited }
+import ./people
 import ./reminders
 import ./secrecy { try_other_calls }
 

@@ -1,33 +1,11 @@
 import test_tabs { css }
-import server/scenarios { TestClient, anonymous, checkpoint, kill, start, wait }
-import ../share/dollars { usd }
+import server/scenarios { anonymous, checkpoint, kill, start, wait }
 import ../share/facts { Facts, day, usual_facts }
-import ./account { joined, signed_in }
-import ./employees { address, hired }
+import ./helpers { ask_about, disable, form_about, hired, joined, signed_in }
 import ./main { play }
-import ./people { disable }
 import ./racing { each_start }
 
 with scenarios
-
-// Asks about all but the end date. The usual facts just meet both minimums.
-pub fn form_about(name: Str) -> RequestForm {
-  RequestForm {
-    kind: :landlord,
-    organization: "Harbor Lettings",
-    employee_name: name,
-    employee_email: address(name),
-    purpose: "Lease of 12 Quay Street",
-    topics: [:title, :start_date, :pay],
-    latest_start: day("2021-06-14"),
-    least_pay: usd("7,000"),
-    period: :month,
-  }
-}
-
-pub fn ask_about(outsider: TestClient, name: Str) -> Text {
-  outsider.send(Server.asking.ask(form_about(name)))
-}
 
 test "each topic is asked once, and a minimum for any other is ignored" {
   asked = RequestForm { ..form_about("eve"), topics: [:start_date, :title, :start_date] }

@@ -1,37 +1,20 @@
 import calls { Edit }
 import test_tabs { css }
 import time { Date }
-import server/scenarios { TestClient, becomes_true, wait }
+import server/scenarios { becomes_true, wait }
 import ../share/facts { day, ending_on, usual_facts }
-import ./account { joined, signed_in }
-import ./asking { RequestForm, ask_about, form_about }
-import ./desk { ready_for_release, releasing, turning_down }
-import ./employees { Details, change_eves_facts, hired, with_pay }
+import ./asking { RequestForm }
+import ./desk
+import ./employees { Details }
+import ./helpers {
+  Cast, allow, ask_about, asked_about_eve, change_eves_facts, disable, enable, form_about, hired,
+  id_of, joined, preview_of, ready_for_release, releasing, signed_in, turning_down, with_pay,
+}
 import ./main { play }
 import ./navigation
-import ./people { disable, enable, id_of }
 import ./racing { each_start }
 
 with scenarios
-
-// Lou, a landlord, has asked about Eve's title, start date and pay.
-pub type Cast { pub clerk: TestClient, pub eve: TestClient, pub lou: TestClient, pub id: Text }
-
-pub fn asked_about_eve() -> Cast {
-  (clerk, lou) = (signed_in("admin"), joined("lou"))
-  eve = hired(clerk, "eve")
-  id = ask_about(lou, "eve")
-  Cast { clerk, eve, lou, id }
-}
-
-pub fn preview_of(employee: TestClient, id: Str, topic: Topic) -> Preview {
-  previews = employee.send(Server.consent.review(id)).previews
-  previews.first_where(it => it.topic == topic) else panic("that wasn't asked")
-}
-
-pub fn allow(employee: TestClient, id: Str, topic: Topic, choice: Choice) {
-  employee.send(Server.consent.choose(Seen.of(preview_of(employee, id, topic)), choice))
-}
 
 test "an employee previews what each choice would tell" {
   play(() => {

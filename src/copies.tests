@@ -1,8 +1,6 @@
 import test_tabs { css }
 import server/scenarios { wait }
-import ./asking { ask_about }
-import ./consent { Cast }
-import ./desk { ready_for_release, releasing, turning_down }
+import ./helpers { Cast, ask_about, ready_for_release, releasing, turning_down }
 import ./main { play }
 
 test "a copy says who was told, about whom, and on which day" with scenarios, test_tabs {

@@ -1,39 +1,21 @@
-import calls { Edit, ExportCall }
+import calls { Edit }
 import test_tabs { css }
-import server/scenarios { TestClient, kill, start, wait }
+import server/scenarios { kill, start, wait }
 import ../share/answers { Answer }
 import ../share/facts { Name, Topic, ending_on, usual_facts }
-import ./account { joined, signed_in }
-import ./asking { RequestForm, ask_about, form_about }
-import ./consent { Cast, allow, asked_about_eve, preview_of }
-import ./employees { Details, address, change_eves_facts, hired, with_pay }
+import ./asking { RequestForm }
+import ./consent
+import ./employees { Details }
+import ./helpers {
+  Cast, address, all_four, allow, ask_about, asked_about_eve, asked_with, change_eves_facts,
+  disable, form_about, hired, id_of, invited, joined, preview_of, ready_for_release, releasing,
+  signed_in, told, turning_down, with_pay,
+}
 import ./main { play }
-import ./people { disable, id_of, invited }
+import ./people
 import ./racing { each_start }
-import ./record { all_four, asked_with }
 
 with scenarios
-
-// Eve allows her exact title, nothing about her start date, and a yes or no about her pay.
-pub fn ready_for_release() -> Cast {
-  cast = asked_about_eve()
-  allow(cast.eve, cast.id, :title, :exact)
-  allow(cast.eve, cast.id, :start_date, :nothing)
-  allow(cast.eve, cast.id, :pay, :yes_or_no)
-  cast
-}
-
-pub fn releasing(clerk: TestClient, id: Str) -> ExportCall<()> {
-  Server.desk.release(Seen.of(clerk.send(Server.desk.one(id))))
-}
-
-pub fn turning_down(clerk: TestClient, id: Str) -> ExportCall<()> {
-  Server.desk.turn_down(Seen.of(clerk.send(Server.desk.one(id))))
-}
-
-pub fn told(outsider: TestClient, id: Str) -> List<Answer>? {
-  outsider.send(Server.asking.one(id)).letter.map(letter => letter.lines.map(it => it.answer))
-}
 
 pub fn allowed_answers() -> List<Answer> {
   [Answer { value: "Site Engineer" }, Answer {}, Answer { is_met: true }]

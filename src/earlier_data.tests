@@ -9,13 +9,11 @@
 import test_tabs { css }
 import server/scenarios { Checkpoint, kill, start, wait }
 import ../share/facts { usual_facts }
-import ./account { signed_in }
-import ./consent { allow }
-import ./desk { releasing }
-import ./employees { canceled_topics }
-import ./main { play_on }
-import ./record { words_told }
 import ./asking
+import ./consent
+import ./desk
+import ./helpers { allow, canceled_topics, releasing, signed_in, words_told }
+import ./main { play_on }
 
 with scenarios
 

@@ -1,40 +1,16 @@
 import test_tabs { css }
-import server/scenarios { TestClient, anonymous, checkpoint }
-import ../share/dollars { usd }
+import server/scenarios
 import ../share/facts { Topic, day, ending_on, starting_on, usual_facts }
-import ./account { joined, mailed_code, signed_in }
-import ./consent { Cast, allow, asked_about_eve, preview_of }
-import ./desk { ready_for_release, releasing }
+import ./account
+import ./consent
+import ./helpers {
+  Cast, address, allow, asked_about_eve, canceled_topics, change_eves_facts, hired, id_of, invited,
+  joined, preview_of, ready_for_release, releasing, remove_eves_record, signed_in, with_pay,
+}
 import ./main { play }
-import ./people { id_of, invited }
-import ./reset
+import ./people
 
 with scenarios
-
-pub fn address(name: Str) -> Email {
-  Email.read("{name}@example.com") else panic("that isn't an address")
-}
-
-// Adds a record with the usual facts, and has the employee accept their invitation.
-pub fn hired(clerk: TestClient, name: Str) -> TestClient {
-  since = checkpoint()
-  _ = clerk.send(Server.employees.add(name, address(name), usual_facts()))
-  anonymous().send(Server.reset.set_password(mailed_code(name, since), "a-password"))
-  signed_in(name)
-}
-
-pub fn change_eves_facts(clerk: TestClient, facts: Facts) {
-  folder = clerk.send(Server.employees.one(id_of(clerk, "eve")))
-  change = Edit.of(folder.details, Details { ..folder.details, facts })
-  _ = clerk.send(Server.employees.update(folder.id, change))
-}
-
-pub fn remove_eves_record(clerk: TestClient) {
-  folder = clerk.send(Server.employees.one(id_of(clerk, "eve")))
-  clerk.send(Server.employees.remove(folder.id, Seen.of(folder.details)))
-}
-
-pub fn with_pay(pay: Str) -> Facts { Facts { ..usual_facts(), pay: usd(pay) } }
 
 test "a clerk adds an employee, and is told of a mistake" with test_tabs {
   play(() => {
@@ -150,11 +126,6 @@ test "an invitation can't be deleted from under a record" {
 }
 
 // ## Changing the facts
-
-pub fn canceled_topics(employee: TestClient, id: Str) -> List<Topic> {
-  previews = employee.send(Server.consent.review(id)).previews
-  previews.filter(it => it.decision?.is_canceled == true).map(it => it.topic)
-}
 
 test "a change cancels the consent for that fact alone, and changing it back doesn't restore it" {
   (topic, facts) = each(

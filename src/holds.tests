@@ -1,12 +1,14 @@
 import test_tabs { css }
 import server/scenarios { TestClient, becomes_true, wait }
-import ./account { joined, signed_in }
-import ./asking { RequestForm, ask_about, form_about }
-import ./consent { Cast, allow }
-import ./desk { releasing, told, turning_down }
-import ./employees { change_eves_facts, hired, with_pay }
+import ./asking { RequestForm }
+import ./consent
+import ./desk
+import ./helpers {
+  Cast, allow, ask_about, change_eves_facts, disable, enable, form_about, hired, id_of, joined,
+  releasing, signed_in, told, turning_down, with_pay,
+}
 import ./main { play }
-import ./people { disable, enable, id_of }
+import ./people
 import ./racing { each_start }
 
 with scenarios

@@ -2,15 +2,18 @@ import calls { Edit, Seen }
 import test_tabs { css }
 import server/scenarios { Checkpoint, checkpoint, kill, move_clock, set_peer, start, wait }
 import ../share/facts { Facts, Topic, day, ending_on }
-import ./account { joined, signed_in }
-import ./consent { Cast, allow, preview_of }
-import ./desk { releasing }
-import ./employees { Details, canceled_topics, change_eves_facts, hired, with_pay }
-import ./main { play, wait_until }
-import ./people { disable, enable, id_of }
-import ./racing { each_start }
-import ./record { all_four, asked_with, leaving_on_march_2, words_told }
 import ./asking { RequestForm }
+import ./consent
+import ./desk
+import ./employees { Details }
+import ./helpers {
+  Cast, all_four, allow, asked_with, canceled_topics, change_eves_facts, disable, enable, hired,
+  id_of, joined, leaving_on_march_2, preview_of, releasing, signed_in, wait_until, with_pay,
+  words_told,
+}
+import ./main { play }
+import ./people
+import ./racing { each_start }
 
 with scenarios
 

@@ -1,9 +1,7 @@
 import test_tabs { css }
 import server/scenarios
-import ./consent { Cast }
-import ./desk { ready_for_release, releasing }
+import ./helpers { Cast, invited, ready_for_release, releasing }
 import ./main { play }
-import ./people { invited }
 
 test "an admin names the employer, and a copy keeps the name that it was sent under"
     with scenarios, test_tabs {

@@ -1,7 +1,6 @@
 // Scenes run the real main on a simulated network, disk and clock.
 import server/scenarios
-import ../share/facts { moment }
-import ./account { joined }  // so that stet eval has it
+import ./helpers { joined }  // so that stet eval has it
 
 // Starts the server and runs a scene.
 pub fn play(scene: fn()) {
@@ -29,9 +28,4 @@ fn with_settings(run: fn([Str])) {
     "MAIL_FROM=app@example.com",
     "SITE_URL=https://app.example",
   ])
-}
-
-// Takes a time in UTC, such as "2027-03-02T23:59".
-pub fn wait_until(time: Str) {
-  scenarios.wait(moment("{time}:00Z") - Moment.from_ms(scenarios.checkpoint().at))
 }

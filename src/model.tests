@@ -4,14 +4,13 @@ import time { Date }
 import server/scenarios { TestClient, kill, start, wait }
 import ../share/answers { Choice }
 import ../share/facts { Facts, Topic, day }
-import ./account { joined, signed_in }
-import ./asking { RequestForm, form_about }
-import ./consent { allow }
-import ./desk { releasing, told, turning_down }
-import ./employees { change_eves_facts, hired, with_pay }
+import ./asking { RequestForm }
+import ./helpers {
+  allow, change_eves_facts, count_reminders_mailed, disable, enable, form_about, hired, joined,
+  releasing, signed_in, told, turning_down, with_pay,
+}
 import ./main { play }
-import ./people { disable, enable }
-import ./reminders { count_mailed }
+import ./reminders
 
 type Outsider = lou | mal
 type Party = eve | sender(Outsider)
@@ -261,7 +260,7 @@ fn Office.check(edit self, edit model: Model, step: Step) {
     expect @apply(step, model) fails e and e.kind is :invalid
   }
 
-  if step is :remind(_) { expect count_mailed() == model.reminders_mailed }
+  if step is :remind(_) { expect count_reminders_mailed() == model.reminders_mailed }
   for at, who in Outsider.all {
     if @ids[at].is_empty() or model.disabled.has(:sender(who)) { continue }
     response = told(@outsiders[at], @ids[at]).map(all => all.map(answer => answer.written()))

@@ -1,10 +1,7 @@
 import test_tabs { css }
 import server/scenarios { becomes_true }
-import ./account { joined }
-import ./asking { ask_about }
-import ./consent { Cast }
-import ./desk { ready_for_release }
-import ./employees { change_eves_facts, with_pay }
+import ./asking
+import ./helpers { Cast, ask_about, change_eves_facts, joined, ready_for_release, with_pay }
 import ./main { play }
 
 test "each person starts at their own screen, and sees what waits for them"

@@ -1,13 +1,12 @@
-import server/scenarios { TestClient, checkpoint, last_as_reply, set_peer, wait }
-import ../share/facts { usual_facts }
-import ./account { joined, signed_in }
-import ./asking { ask_about, form_about }
-import ./consent { Cast, allow, asked_about_eve }
-import ./desk { ready_for_release, releasing, turning_down }
-import ./employees { address, change_eves_facts, remove_eves_record, with_pay }
+import server/scenarios { checkpoint, last_as_reply, set_peer, wait }
+import ./asking
+import ./desk
+import ./helpers {
+  Cast, add_eves_record, allow, ask_about, asked_about_eve, change_eves_facts, disable, form_about,
+  joined, ready_for_release, releasing, remove_eves_record, signed_in, turning_down, with_pay,
+}
 import ./main { play }
 import ./navigation
-import ./people { disable }
 
 // Returns the link in the mail that `step` has the server send to them, if it sends any.
 fn link_mailed<E>(name: Str, step: fn() fails E) -> Text? fails E {
@@ -48,10 +47,6 @@ test "an employee whose record is added late is mailed the request that waits" w
     id = ask_about(joined("lou"), "eve")
     expect link_mailed("eve", () => add_eves_record(clerk)) == "https://app.example/about-me/{id}"
   })
-}
-
-fn add_eves_record(clerk: TestClient) {
-  _ = clerk.send(Server.employees.add("Eve", address("eve"), usual_facts(), is_same_person: true))
 }
 
 type Step = ask_or_withdraw | add_or_remove_record | allow_all | raise_pay

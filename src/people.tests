@@ -1,37 +1,16 @@
 import test_tabs { css }
 import server/scenarios { TestClient, anonymous, checkpoint, wait }
 import ../share/facts { usual_facts }
-import ./account { joined, mailed_code, signed_in }
 import ./consent
-import ./employees { address }
+import ./employees
+import ./helpers {
+  accept, address, disable, id_of, invited, joined, mailed_code, send_invitation, signed_in,
+}
 import ./main { play }
 import ./people
 import ./racing { each_start }
 import ./reset
 import ./roles { Role }
-
-// Returns someone whom the admin has invited, and their account's id.
-pub fn invited(name: Str, role: Role = :member) -> (TestClient, Text) {
-  (admin, since) = (signed_in("admin"), checkpoint())
-  admin.send(Server.people.invite(name, "{name}@example.com", role))
-  anonymous().send(Server.reset.set_password(mailed_code(name, since), "a-password"))
-  (signed_in(name), id_of(admin, name))
-}
-
-pub fn id_of(staff: TestClient, name: Str) -> Text {
-  everyone = staff.send(Server.people.list())
-  copy (everyone.first_where(it => it.email == "{name}@example.com") else panic("not listed")).id
-}
-
-pub fn disable(staff: TestClient, name: Str) {
-  staff.send(Server.people.set_disabled(id_of(staff, name), true))
-}
-
-// Being disabled signed them out, so this returns a new client.
-pub fn enable(staff: TestClient, name: Str) -> TestClient {
-  staff.send(Server.people.set_disabled(id_of(staff, name), false))
-  signed_in(name)
-}
 
 test "an admin invites someone as a clerk, demotes them, and disables them"
     with scenarios, test_tabs {
@@ -116,18 +95,6 @@ test "People offers to send or delete an invitation just when that would be acce
 }
 
 // ## Invitations, when an admin goes
-
-// Returns the code in their link.
-fn send_invitation(staff: TestClient, name: Str, role: Role) -> Text {
-  since = checkpoint()
-  staff.send(Server.people.invite(name, "{name}@example.com", role))
-  mailed_code(name, since)
-}
-
-fn accept(name: Str, code: Str) -> TestClient {
-  anonymous().send(Server.reset.set_password(code, "a-password"))
-  signed_in(name)
-}
 
 fn can_open_employees(user: TestClient) -> Bool {
   status = user.post_call(Server.employees.list()).status()

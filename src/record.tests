@@ -2,14 +2,17 @@ import calls { Seen }
 import test_tabs { css }
 import server/scenarios { TestClient, wait }
 import ../share/facts { day, ending_on, moment, usual_facts }
-import ./account { joined, signed_in }
-import ./asking { RequestForm, ask_about, form_about }
-import ./consent { Cast, allow, preview_of }
-import ./desk { releasing, told }
-import ./employees { address, canceled_topics, change_eves_facts, hired, with_pay }
-import ./main { play, wait_until }
+import ./asking { RequestForm }
+import ./consent
+import ./desk
+import ./employees
+import ./helpers {
+  Cast, address, all_four, allow, ask_about, asked_with, canceled_topics, change_eves_facts,
+  form_about, id_of, joined, leaving_on_march_2, preview_of, releasing, wait_until, with_pay,
+  words_told,
+}
+import ./main { play }
 import ./navigation
-import ./people { id_of }
 
 with scenarios
 
@@ -19,33 +22,6 @@ pub fn set_decisions(edit record: Record, take decisions: List<Decision>) {
 }
 
 // ## Leaving
-
-pub fn asked_with(facts: Facts, form: RequestForm) -> Cast {
-  (clerk, lou) = (signed_in("admin"), joined("lou"))
-  eve = hired(clerk, "eve")
-  change_eves_facts(clerk, facts)
-  id = lou.send(Server.asking.ask(form))
-  Cast { clerk, eve, lou, id }
-}
-
-// Only the pay has a minimum.
-pub fn all_four() -> RequestForm {
-  RequestForm { ..form_about("eve"), topics: Topic.all, latest_start: none }
-}
-
-// Eve allows nothing about her title, a yes or no about her pay, and both exact dates.
-pub fn leaving_on_march_2() -> Cast {
-  cast = asked_with(ending_on("2027-03-02"), all_four())
-  allow(cast.eve, cast.id, :title, :nothing)
-  allow(cast.eve, cast.id, :start_date, :exact)
-  allow(cast.eve, cast.id, :pay, :yes_or_no)
-  allow(cast.eve, cast.id, :end_date, :exact)
-  cast
-}
-
-pub fn words_told(outsider: TestClient, id: Str) -> List<Text> {
-  (told(outsider, id) else []).map(answer => answer.written())
-}
 
 test "a consent lapses as the last day ends, and saving that changes nothing that's shown" {
   (chosen_at, midnight) = (moment("2027-03-01T09:00:00Z"), moment("2027-03-03T00:00:00Z"))

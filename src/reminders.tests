@@ -1,15 +1,14 @@
 import test_tabs { BrowserTab }
-import server/scenarios { Checkpoint, becomes_true, checkpoint, kill, set_peer, start, wait }
+import server/scenarios { becomes_true, checkpoint, kill, set_peer, start, wait }
 import ../share/facts { ending_on, usual_facts }
-import ./account { joined, signed_in }
-import ./asking { RequestForm, ask_about, form_about }
-import ./consent { Cast, allow }
-import ./desk { releasing, turning_down }
-import ./employees { change_eves_facts, remove_eves_record, with_pay }
-import ./main { play, wait_until }
-import ./people { disable, enable }
+import ./asking { RequestForm }
+import ./consent
+import ./helpers {
+  Cast, allow, ask_about, asked_with, change_eves_facts, count_reminders_mailed, disable, enable,
+  form_about, joined, releasing, remove_eves_record, signed_in, turning_down, wait_until, with_pay,
+}
+import ./main { play }
 import ./racing { each_start }
-import ./record { asked_with }
 import ./request { Status }
 
 with scenarios
@@ -32,12 +31,6 @@ fn is_too_soon(id: Str) -> Bool {
 
 const subject = "A request about your employment is still waiting for you"
 
-// Counts the reminders that have been mailed to anyone, once any that's due has had time to go.
-pub fn count_mailed() -> Int {
-  wait(10s)
-  Checkpoint {}.outgoing_calls("MAIL").count(mail => mail.contains(subject))
-}
-
 test "a reminder is ready at just 72 hours, counted from the request and then from the last one" {
   var request = state.lous_request()
   (asked_at, late) = (request.inquiry.asked_at, each(0ms, 30h))
@@ -56,10 +49,10 @@ test "the first reminder can go 72 hours after the request, and its mail has onl
     Cast { id, .. } = lou_has_asked()
     wait_until("2027-03-04T08:59")
     since = checkpoint()
-    expect is_too_soon(id) and count_mailed() == 0
+    expect is_too_soon(id) and count_reminders_mailed() == 0
     wait(80s)
     remind("lou", id)
-    expect count_mailed() == 1
+    expect count_reminders_mailed() == 1
     expect since.outgoing_calls("MAIL eve@example.com").map(mail => mail.body.lines().join("|"))
       == ["https://app.example/about-me/{id}||{subject}. Sign in at that link to see it."]
     for text in ["Site Engineer", "84,000", "7,000", "Harbor", "Quay"] {
@@ -73,7 +66,7 @@ test "there are three reminders, 72 hours apart, even after a restart" {
     Cast { id, .. } = lou_has_asked()
     wait_until("2027-03-05T15:00")
     remind("lou", id)
-    expect count_mailed() == 1
+    expect count_reminders_mailed() == 1
     kill()
     start([])
     wait_until("2027-03-08T14:59")
@@ -84,7 +77,7 @@ test "there are three reminders, 72 hours apart, even after a restart" {
     remind("lou", id)
     wait_until("2027-03-20T09:00")
     expect remind("lou", id) fails e and e.message.contains("already sent three reminders")
-    expect count_mailed() == 3
+    expect count_reminders_mailed() == 3
   })
 }
 
@@ -95,7 +88,7 @@ test "of reminders that race, just one is accepted" {
     wait_until("2027-03-05T09:00")
     lou = signed_in("lou")
     won = starting.race(_ => lou.post_call(Server.reminders.send(id)))
-    expect won.count(it => it) == 1 and count_mailed() == 1
+    expect won.count(it => it) == 1 and count_reminders_mailed() == 1
   })
 }
 
@@ -129,7 +122,7 @@ test "there's no reminder of a request that was withdrawn or released" {
     wait_until("2027-03-05T09:00")
     expect remind("lou", withdrawn) fails e and e.message.contains("has been withdrawn")
     expect remind("lou", released) fails e and e.message.contains("already been released")
-    expect count_mailed() == 0
+    expect count_reminders_mailed() == 0
   })
 }
 
@@ -144,9 +137,9 @@ test "anyone but its sender is told that there's no such request" {
         and e.reply == missing.reply
     }
 
-    expect count_mailed() == 0
+    expect count_reminders_mailed() == 0
     remind("lou", id)
-    expect count_mailed() == 1
+    expect count_reminders_mailed() == 1
   })
 }
 
@@ -210,7 +203,7 @@ test "a reminder is mailed only to someone who can act on it, and counts either 
     event.happen(id)
     wait_until("2027-03-05T09:00")
     remind("lou", id)
-    expect count_mailed() == Int(event.is_still_mailed) and is_too_soon(id)
+    expect count_reminders_mailed() == Int(event.is_still_mailed) and is_too_soon(id)
     expect signed_in("lou").send(Server.asking.one(id)).last_reminder is not none
   })
 }
@@ -227,7 +220,7 @@ test "a reminder that an outage has delayed is mailed only if they can still act
     start([])
     set_peer("smtp", :ok)
     wait(15m)
-    expect count_mailed() == Int(event.is_still_mailed)
+    expect count_reminders_mailed() == Int(event.is_still_mailed)
   })
 }
 
@@ -240,7 +233,7 @@ test "a delayed reminder isn't mailed once its request has been withdrawn" {
     signed_in("lou").send(Server.asking.withdraw(id))
     set_peer("smtp", :ok)
     wait(15m)
-    expect count_mailed() == 0
+    expect count_reminders_mailed() == 0
   })
 }
 
@@ -250,12 +243,12 @@ test "a reminder that wasn't mailed isn't kept for when the employee is enabled"
     disable(clerk, "eve")
     wait_until("2027-03-05T09:00")
     remind("lou", id)
-    expect count_mailed() == 0
+    expect count_reminders_mailed() == 0
     _ = enable(signed_in("admin"), "eve")
     wait_until("2027-03-09T09:00")
-    expect count_mailed() == 0
+    expect count_reminders_mailed() == 0
     remind("lou", id)
-    expect count_mailed() == 1
+    expect count_reminders_mailed() == 1
   })
 }
 
@@ -265,7 +258,7 @@ test "a consent that lapsed with the last day is left to choose" {
     for topic in title_and_pay().topics { allow(eve, id, topic, :exact) }
     wait_until("2027-03-05T09:00")
     remind("lou", id)
-    expect count_mailed() == 1
+    expect count_reminders_mailed() == 1
   })
 }
 
@@ -278,7 +271,7 @@ test "after an outage has delayed one reminder, the next is still mailed 72 hour
     wait_until("2027-03-07T21:00")
     set_peer("smtp", :ok)
     wait_until("2027-03-08T09:01")
-    expect count_mailed() == 1
+    expect count_reminders_mailed() == 1
     remind("lou", id)
     kill()
     start([])
@@ -290,9 +283,9 @@ test "after an outage has delayed one reminder, the next is still mailed 72 hour
     expect since.outgoing_calls("MAIL eve@example.com").size == 1
 
     wait_until("2027-03-10T20:59")
-    expect count_mailed() == 1
+    expect count_reminders_mailed() == 1
     wait_until("2027-03-10T22:00")
-    expect count_mailed() == 2
+    expect count_reminders_mailed() == 2
   })
 }
 
@@ -306,9 +299,9 @@ test "two reminders that an outage has held up are mailed as one" {
     remind("lou", id)
     set_peer("smtp", :ok)
     wait(30m)
-    expect count_mailed() == 1
+    expect count_reminders_mailed() == 1
     wait_until("2027-03-12T09:00")
-    expect count_mailed() == 1
+    expect count_reminders_mailed() == 1
   })
 }
 
@@ -338,7 +331,8 @@ test "the button names its time, and then all three screens show the reminder" w
     tabs[0].set_network(each(:ok, :lost_reply(1)))
     tabs[0].click("Send a reminder")
     wait(45s)
-    expect count_mailed() == 1 and tabs.all(tab => tab.is_visible("Reminded on Mar 4, 2027"))
+    expect count_reminders_mailed() == 1
+      and tabs.all(tab => tab.is_visible("Reminded on Mar 4, 2027"))
     expect tabs[0].is_disabled("Send a reminder")
     expect tabs[0].is_visible("You can send one from Mar 7, 2027, 9:00 AM.")
   })
@@ -371,7 +365,8 @@ test "a press in each of two tabs at once brings one mail" with test_tabs {
     for tab in tabs { tab.click("Send a reminder") }
     wait(3s)
     expect tabs.count(tab => tab.screen().contains("has to wait 72 hours")) == 1
-    expect count_mailed() == 1 and tabs.all(tab => tab.is_visible("Reminded on Mar 5, 2027"))
+    expect count_reminders_mailed() == 1
+      and tabs.all(tab => tab.is_visible("Reminded on Mar 5, 2027"))
   })
 }
 

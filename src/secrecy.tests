@@ -5,15 +5,18 @@ import server/saved_state
 import server/scenarios { TestClient, anonymous, wait }
 import server/two_worlds
 import ../share/facts { Topic, ending_on, starting_on, usual_facts }
-import ./account { joined, signed_in }
-import ./asking { ask_about }
-import ./consent { Cast, allow, asked_about_eve, preview_of }
-import ./desk { ready_for_release, releasing, turning_down }
-import ./employees { address, with_pay }
+import ./account
+import ./asking
+import ./consent
+import ./desk
+import ./employees
+import ./helpers {
+  Cast, address, all_four, allow, ask_about, asked_about_eve, disable, id_of, invited, joined,
+  leaving_on_march_2, preview_of, ready_for_release, releasing, signed_in, turning_down, with_pay,
+}
 import ./letterhead
 import ./main { play }
-import ./people { disable, id_of, invited }
-import ./record { all_four, leaving_on_march_2 }
+import ./people
 import ./reset
 
 with scenarios

@@ -3,14 +3,14 @@ import test_tabs { css }
 import server/scenarios { wait }
 import ../share/dollars { usd }
 import ../share/facts { Topic, day, starting_on }
-import ./account { signed_in }
-import ./asking { RequestForm, form_about }
-import ./consent { Cast, allow }
-import ./desk { releasing, told, turning_down }
-import ./employees { change_eves_facts }
-import ./main { play, wait_until }
+import ./asking { RequestForm }
+import ./desk
+import ./helpers {
+  Cast, allow, asked_with, change_eves_facts, form_about, releasing, signed_in, told, turning_down,
+  wait_until, words_told,
+}
+import ./main { play }
 import ./navigation
-import ./record { asked_with, words_told }
 import ./request { Status }
 
 with scenarios

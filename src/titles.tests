@@ -2,11 +2,9 @@
 import test_tabs { css }
 import server/scenarios
 import ../share/facts { Facts, Title, usual_facts }
-import ./asking { RequestForm, form_about }
-import ./consent { Cast, allow }
-import ./desk { releasing }
+import ./asking { RequestForm }
+import ./helpers { Cast, allow, asked_with, form_about, releasing }
 import ./main { play }
-import ./record { asked_with, words_told }
 
 fn expecting(title: Title) -> RequestForm {
   RequestForm { ..form_about("eve"), topics: [:title], expected_title: title }
