@@ -1,14 +1,13 @@
-import calls { Edit }
 import test_tabs { css }
 import time { Date }
 import server/scenarios { becomes_true, wait }
 import ../share/facts { day, ending_on, usual_facts }
 import ./asking { RequestForm }
 import ./desk
-import ./employees { Details }
 import ./helpers {
-  Cast, allow, ask_about, asked_about_eve, change_eves_facts, disable, enable, form_about, hired,
-  id_of, joined, preview_of, ready_for_release, releasing, signed_in, turning_down, with_pay,
+  Cast, allow, ask_about, asked_about_eve, change_eves_facts, changing_eves_facts, disable, enable,
+  form_about, hired, id_of, joined, preview_of, ready_for_release, releasing, signed_in,
+  turning_down, with_pay,
 }
 import ./main { play }
 import ./navigation
@@ -127,12 +126,11 @@ test "a consent that races a change to its fact never stands, and no other choic
   starting = each_start()
   play(() => {
     Cast { clerk, eve, id, .. } = asked_about_eve()
-    folder = clerk.send(Server.employees.one(id_of(clerk, "eve")))
-    raise = Edit.of(folder.details, Details { ..folder.details, facts: with_pay("90,000") })
+    raise = changing_eves_facts(clerk, with_pay("90,000"))
     (pay, title) = (Seen.of(preview_of(eve, id, :pay)), Seen.of(preview_of(eve, id, :title)))
     won = starting.race(i => match i {
       0 => eve.post_call(Server.consent.choose(pay, :yes_or_no))
-      1 => clerk.post_call(Server.employees.update(folder.id, raise))
+      1 => clerk.post_call(raise)
       else => eve.post_call(Server.consent.choose(title, :exact))
     })
 

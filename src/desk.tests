@@ -1,15 +1,14 @@
-import calls { Edit }
 import test_tabs { css }
 import server/scenarios { kill, start, wait }
 import ../share/answers { Answer }
 import ../share/facts { Name, Topic, ending_on, usual_facts }
 import ./asking { RequestForm }
 import ./consent
-import ./employees { Details }
+import ./employees
 import ./helpers {
-  Cast, address, all_four, allow, ask_about, asked_about_eve, asked_with, change_eves_facts,
-  disable, form_about, hired, id_of, invited, joined, preview_of, ready_for_release, releasing,
-  signed_in, told, turning_down, with_pay,
+  Cast, address, all_four, allow, ask_about, asked_about_eve, change_eves_facts,
+  changing_eves_facts, disable, form_about, hired, id_of, invited, joined, preview_of,
+  ready_for_release, releasing, signed_in, told, turning_down, with_pay,
 }
 import ./main { play }
 import ./people
@@ -17,7 +16,7 @@ import ./racing { each_start }
 
 with scenarios
 
-pub fn allowed_answers() -> List<Answer> {
+fn allowed_answers() -> List<Answer> {
   [Answer { value: "Site Engineer" }, Answer {}, Answer { is_met: true }]
 }
 
@@ -138,7 +137,7 @@ test "the case that a clerk is sent is just the one that a release is proved to 
   (has_left, disabled) = (each(false, true), each<Text?>(none, "eve", "lou"))
   play(() => {
     facts = if has_left { ending_on("2027-02-28") } else { usual_facts() }
-    Cast { clerk, eve, id, .. } = asked_with(facts, all_four())
+    Cast { clerk, eve, id, .. } = asked_about_eve(form: all_four(), facts: facts)
     for topic in Topic.all { allow(eve, id, topic, :exact) }
     if disabled is some(name) { disable(clerk, name) }
 
@@ -176,13 +175,12 @@ test "a release that races a pay cut or a change of mind sends what was allowed,
   starting = each_start()
   play(() => {
     Cast { clerk, eve, lou, id } = ready_for_release()
-    folder = clerk.send(Server.employees.one(id_of(clerk, "eve")))
-    pay_cut = Edit.of(folder.details, Details { ..folder.details, facts: with_pay("10,000") })
+    pay_cut = changing_eves_facts(clerk, with_pay("10,000"))
     (release, title) = (releasing(clerk, id), Seen.of(preview_of(eve, id, :title)))
     won = starting.race(i => match i {
       0 => clerk.post_call(release)
       1 => eve.post_call(Server.consent.choose(title, :nothing))
-      else => clerk.post_call(Server.employees.update(folder.id, pay_cut))
+      else => clerk.post_call(pay_cut)
     })
 
     (is_released, is_taken_back, is_cut) = (won[0], won[1], won[2])

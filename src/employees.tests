@@ -4,8 +4,9 @@ import ../share/facts { Topic, day, ending_on, starting_on, usual_facts }
 import ./account
 import ./consent
 import ./helpers {
-  Cast, address, allow, asked_about_eve, canceled_topics, change_eves_facts, hired, id_of, invited,
-  joined, preview_of, ready_for_release, releasing, remove_eves_record, signed_in, with_pay,
+  Cast, adding_eves_record, address, allow, asked_about_eve, canceled_topics, change_eves_facts,
+  hired, id_of, invited, joined, preview_of, ready_for_release, releasing, remove_eves_record,
+  signed_in, with_pay,
 }
 import ./main { play }
 import ./people
@@ -193,9 +194,7 @@ test "a record that's removed and added again brings back no consent" {
     allow(eve, id, :pay, :exact)
     remove_eves_record(clerk)
     expect eve.send(Server.consent.overview()) fails e and e.kind is :not_found
-    _ = clerk.send(
-      Server.employees.add("Eve", address("eve"), with_pay("90,000"), is_same_person: true)
-    )
+    _ = clerk.send(adding_eves_record(facts: with_pay("90,000")))
     expect preview_of(eve, id, :pay).decision is none
   })
 }

@@ -1,4 +1,5 @@
-// The steps that scenes share. A scene starts with `play`, from main.tests.
+// The steps that scenes share. A scene starts with `play`, from main.tests. A helper that returns
+// an ExportCall only builds the call, so that a test can send it late, twice or in a race.
 import calls { Edit, ExportCall, Seen }
 import email { Email }
 import test_tabs { BrowserTab }
@@ -7,7 +8,7 @@ import server/scenarios {
 }
 import ../share/answers { Answer, Choice }
 import ../share/dollars { usd }
-import ../share/facts { Facts, Topic, day, ending_on, moment, usual_facts }
+import ../share/facts { Facts, Topic, day, ending_on, moment, starting_on, usual_facts }
 import ../share/joining { anyone_may_join }
 import ./account
 import ./asking { RequestForm }
@@ -76,10 +77,8 @@ pub fn accept(name: Str, code: Str) -> TestClient {
 
 // Returns someone whom the admin has invited, and their account's id.
 pub fn invited(name: Str, role: Role = :member) -> (TestClient, Text) {
-  (admin, since) = (signed_in("admin"), checkpoint())
-  admin.send(Server.people.invite(name, "{name}@example.com", role))
-  anonymous().send(Server.reset.set_password(mailed_code(name, since), "a-password"))
-  (signed_in(name), id_of(admin, name))
+  admin = signed_in("admin")
+  (accept(name, send_invitation(admin, name, role)), id_of(admin, name))
 }
 
 pub fn id_of(staff: TestClient, name: Str) -> Text {
@@ -105,27 +104,30 @@ pub fn address(name: Str) -> Email {
 
 pub fn with_pay(pay: Str) -> Facts { Facts { ..usual_facts(), pay: usd(pay) } }
 
-// Adds a record with the usual facts, and has the employee accept their invitation.
-pub fn hired(clerk: TestClient, name: Str) -> TestClient {
+// Adds a record, and has the employee accept their invitation.
+pub fn hired(clerk: TestClient, name: Str, facts: Facts = usual_facts()) -> TestClient {
   since = checkpoint()
-  _ = clerk.send(Server.employees.add(name, address(name), usual_facts()))
-  anonymous().send(Server.reset.set_password(mailed_code(name, since), "a-password"))
-  signed_in(name)
+  _ = clerk.send(Server.employees.add(name, address(name), facts))
+  accept(name, mailed_code(name, since))
+}
+
+// For when she already has an account.
+pub fn adding_eves_record(facts: Facts = usual_facts()) -> ExportCall<Text> {
+  Server.employees.add("Eve", address("eve"), facts, is_same_person: true)
+}
+
+pub fn changing_eves_facts(clerk: TestClient, facts: Facts) -> ExportCall<Details> {
+  folder = clerk.send(Server.employees.one(id_of(clerk, "eve")))
+  Server.employees.update(folder.id, Edit.of(folder.details, Details { ..folder.details, facts }))
 }
 
 pub fn change_eves_facts(clerk: TestClient, facts: Facts) {
-  folder = clerk.send(Server.employees.one(id_of(clerk, "eve")))
-  change = Edit.of(folder.details, Details { ..folder.details, facts })
-  _ = clerk.send(Server.employees.update(folder.id, change))
+  _ = clerk.send(changing_eves_facts(clerk, facts))
 }
 
 pub fn remove_eves_record(clerk: TestClient) {
   folder = clerk.send(Server.employees.one(id_of(clerk, "eve")))
   clerk.send(Server.employees.remove(folder.id, Seen.of(folder.details)))
-}
-
-pub fn add_eves_record(clerk: TestClient) {
-  _ = clerk.send(Server.employees.add("Eve", address("eve"), usual_facts(), is_same_person: true))
 }
 
 // ## Asking, choosing and releasing
@@ -148,6 +150,10 @@ pub fn form_about(name: Str) -> RequestForm {
 // Only the pay has a minimum.
 pub fn all_four() -> RequestForm {
   RequestForm { ..form_about("eve"), topics: Topic.all, latest_start: none }
+}
+
+pub fn title_and_pay() -> RequestForm {
+  RequestForm { ..form_about("eve"), topics: [:title, :pay] }
 }
 
 pub fn ask_about(outsider: TestClient, name: Str) -> Text {
@@ -180,8 +186,8 @@ pub fn told(outsider: TestClient, id: Str) -> List<Answer>? {
   outsider.send(Server.asking.one(id)).letter.map(letter => letter.lines.map(it => it.answer))
 }
 
-pub fn words_told(outsider: TestClient, id: Str) -> List<Text> {
-  (told(outsider, id) else []).map(answer => answer.written())
+pub fn words_told(outsider: TestClient, id: Str) -> List<Text>? {
+  (try told(outsider, id)).map(answer => answer.written())
 }
 
 // Counts the reminders that have been mailed to anyone, once any that's due has had time to go.
@@ -193,20 +199,16 @@ pub fn count_reminders_mailed() -> Int {
 
 // ## Scenes to start from
 
-// Lou, a landlord, has asked about Eve's title, start date and pay.
+// Lou, a landlord, has asked about Eve, and `id` is his request's. The clerk is the first admin.
 pub type Cast { pub clerk: TestClient, pub eve: TestClient, pub lou: TestClient, pub id: Text }
 
-pub fn asked_about_eve() -> Cast {
+// It's a few seconds past 09:00 on March 1, and Eve has chosen nothing.
+pub fn asked_about_eve(
+  form: RequestForm = form_about("eve"),
+  facts: Facts = usual_facts(),
+) -> Cast {
   (clerk, lou) = (signed_in("admin"), joined("lou"))
-  eve = hired(clerk, "eve")
-  id = ask_about(lou, "eve")
-  Cast { clerk, eve, lou, id }
-}
-
-pub fn asked_with(facts: Facts, form: RequestForm) -> Cast {
-  (clerk, lou) = (signed_in("admin"), joined("lou"))
-  eve = hired(clerk, "eve")
-  change_eves_facts(clerk, facts)
+  eve = hired(clerk, "eve", facts: facts)
   id = lou.send(Server.asking.ask(form))
   Cast { clerk, eve, lou, id }
 }
@@ -222,10 +224,34 @@ pub fn ready_for_release() -> Cast {
 
 // Eve allows nothing about her title, a yes or no about her pay, and both exact dates.
 pub fn leaving_on_march_2() -> Cast {
-  cast = asked_with(ending_on("2027-03-02"), all_four())
+  cast = asked_about_eve(form: all_four(), facts: ending_on("2027-03-02"))
   allow(cast.eve, cast.id, :title, :nothing)
   allow(cast.eve, cast.id, :start_date, :exact)
   allow(cast.eve, cast.id, :pay, :yes_or_no)
   allow(cast.eve, cast.id, :end_date, :exact)
+  cast
+}
+
+// Lou has asked only for Eve's pay, and she has allowed the exact value.
+pub fn pay_allowed() -> Cast {
+  cast = asked_about_eve(form: RequestForm { ..form_about("eve"), topics: [:pay], least_pay: none })
+  allow(cast.eve, cast.id, :pay, :exact)
+  cast
+}
+
+// Eve starts on March 10, and has allowed a yes or no to each question. She meets every minimum.
+pub fn new_hire_asked(topics: List<Topic>) -> Cast {
+  form = RequestForm {
+    ..form_about("eve"),
+    topics,
+    expected_title: "Site Engineer",
+    latest_start: day("2027-04-01"),
+    least_pay: usd("80,000"),
+    period: :year,
+    earliest_end: day("2027-03-01"),
+  }
+
+  cast = asked_about_eve(form: form, facts: starting_on("2027-03-10"))
+  for topic in topics { allow(cast.eve, cast.id, topic, :yes_or_no) }
   cast
 }

@@ -1,31 +1,17 @@
 import test_tabs { css }
-import server/scenarios { TestClient, becomes_true, wait }
-import ./asking { RequestForm }
+import server/scenarios { becomes_true, wait }
+import ./asking
 import ./consent
 import ./desk
 import ./helpers {
-  Cast, allow, ask_about, change_eves_facts, disable, enable, form_about, hired, id_of, joined,
-  releasing, signed_in, told, turning_down, with_pay,
+  Cast, allow, ask_about, change_eves_facts, disable, enable, hired, id_of, pay_allowed, releasing,
+  signed_in, told, turning_down, with_pay, words_told,
 }
 import ./main { play }
 import ./people
 import ./racing { each_start }
 
 with scenarios
-
-// Lou has asked for Eve's pay, and she has allowed the exact value.
-fn pay_allowed() -> Cast {
-  (clerk, lou) = (signed_in("admin"), joined("lou"))
-  eve = hired(clerk, "eve")
-  form = RequestForm { ..form_about("eve"), topics: [:pay], least_pay: none }
-  id = lou.send(Server.asking.ask(form))
-  allow(eve, id, :pay, :exact)
-  Cast { clerk, eve, lou, id }
-}
-
-fn pay_told(outsider: TestClient, id: Str) -> Text? {
-  told(outsider, id).map(answers => answers[0].written())
-}
 
 test "pay isn't released while the employee is disabled, and the sender sees no difference" {
   play(() => {
@@ -40,7 +26,7 @@ test "pay isn't released while the employee is disabled, and the sender sees no 
 
     _ = enable(clerk, "eve")
     clerk.send(releasing(clerk, id))
-    expect pay_told(lou, id) == "$84,000 a year"
+    expect words_told(lou, id) == ["$84,000 a year"]
   })
 }
 
@@ -56,7 +42,7 @@ test "pay isn't released while the sender is disabled, and the employee can take
 
     lou = enable(clerk, "lou")
     clerk.send(releasing(clerk, id))
-    expect pay_told(lou, id) == "No answer"
+    expect words_told(lou, id) == ["No answer"]
   })
 }
 
@@ -68,7 +54,7 @@ test "a hold lasts until both accounts are enabled, and a clerk can still turn i
     lou = enable(clerk, "lou")
     expect clerk.send(releasing(clerk, id)) fails e and e.message.contains("on hold")
     clerk.send(turning_down(clerk, id))
-    expect pay_told(lou, id) == "No answer"
+    expect words_told(lou, id) == ["No answer"]
   })
 }
 
@@ -83,7 +69,7 @@ test "a change to a fact cancels consent during a hold" {
 
     allow(eve, id, :pay, :exact)
     clerk.send(releasing(clerk, id))
-    expect pay_told(lou, id) == "$85,000 a year"
+    expect words_told(lou, id) == ["$85,000 a year"]
   })
 }
 

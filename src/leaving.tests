@@ -1,15 +1,14 @@
-import calls { Edit, Seen }
+import calls { Seen }
 import test_tabs { css }
 import server/scenarios { Checkpoint, checkpoint, kill, move_clock, set_peer, start, wait }
 import ../share/facts { Facts, Topic, day, ending_on }
-import ./asking { RequestForm }
+import ./asking
 import ./consent
 import ./desk
-import ./employees { Details }
 import ./helpers {
-  Cast, all_four, allow, asked_with, canceled_topics, change_eves_facts, disable, enable, hired,
-  id_of, joined, leaving_on_march_2, preview_of, releasing, signed_in, wait_until, with_pay,
-  words_told,
+  Cast, all_four, allow, asked_about_eve, canceled_topics, change_eves_facts, changing_eves_facts,
+  disable, enable, hired, id_of, joined, leaving_on_march_2, preview_of, releasing, signed_in,
+  title_and_pay, wait_until, with_pay, words_told,
 }
 import ./main { play }
 import ./people
@@ -113,8 +112,8 @@ type Meanwhile = chooses_both | chooses_pay | withdrawn
 test "a mail that an outage has delayed goes only if there's still something to choose again" {
   meanwhile = each(Meanwhile.all)
   play(() => {
-    form = RequestForm { ..all_four(), topics: [:title, :pay] }
-    Cast { eve, lou, id, .. } = asked_with(ending_on("2027-03-02"), form)
+    form = title_and_pay()
+    Cast { eve, lou, id, .. } = asked_about_eve(form: form, facts: ending_on("2027-03-02"))
     for topic in form.topics { allow(eve, id, topic, :exact) }
     wait_until("2027-03-02T23:00")
     set_peer("smtp", :down)
@@ -152,8 +151,7 @@ test "a release and a later end date that race the end of the day bring back no 
   play(() => {
     Cast { clerk, eve, id, .. } = leaving_on_march_2()
     allow(eve, id, :end_date, :nothing)
-    folder = clerk.send(Server.employees.one(id_of(clerk, "eve")))
-    staying = Edit.of(folder.details, Details { ..folder.details, facts: ending_on("2027-12-31") })
+    staying = changing_eves_facts(clerk, ending_on("2027-12-31"))
     (release, start_date) = (releasing(clerk, id), Seen.of(preview_of(eve, id, :start_date)))
     wait(20s)
     since = checkpoint()
@@ -162,7 +160,7 @@ test "a release and a later end date that race the end of the day bring back no 
     move_clock(48h)
     won = starting.race(i => match i {
       0 => clerk.post_call(release)
-      1 => clerk.post_call(Server.employees.update(folder.id, staying))
+      1 => clerk.post_call(staying)
       else => eve.post_call(Server.consent.choose(start_date, :nothing))
     })
 
@@ -217,8 +215,8 @@ test "a leaver is listed only under Left, and still signs in and reads a copy as
 
 test "after a last day, the draft says that title and pay are to be chosen again" with test_tabs {
   play(() => {
-    form = RequestForm { ..all_four(), topics: [:title, :pay] }
-    Cast { clerk, eve, id, .. } = asked_with(ending_on("2027-03-02"), form)
+    form = title_and_pay()
+    Cast { clerk, eve, id, .. } = asked_about_eve(form: form, facts: ending_on("2027-03-02"))
     for topic in form.topics { allow(eve, id, topic, :exact) }
     wait_until("2027-03-03T09:00")
     for tab in [eve.open_tab("/about-me/{id}"), clerk.open_tab("/desk/{id}")] {

@@ -7,7 +7,7 @@ import ../share/facts { Facts, Topic, day }
 import ./asking { RequestForm }
 import ./helpers {
   allow, change_eves_facts, count_reminders_mailed, disable, enable, form_about, hired, joined,
-  releasing, signed_in, told, turning_down, with_pay,
+  releasing, signed_in, turning_down, with_pay, words_told,
 }
 import ./main { play }
 import ./reminders
@@ -263,8 +263,7 @@ fn Office.check(edit self, edit model: Model, step: Step) {
   if step is :remind(_) { expect count_reminders_mailed() == model.reminders_mailed }
   for at, who in Outsider.all {
     if @ids[at].is_empty() or model.disabled.has(:sender(who)) { continue }
-    response = told(@outsiders[at], @ids[at]).map(all => all.map(answer => answer.written()))
-    expect response == model.requests[at].told
+    expect words_told(@outsiders[at], @ids[at]) == model.requests[at].told
   }
 }
 

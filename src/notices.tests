@@ -2,8 +2,9 @@ import server/scenarios { checkpoint, last_as_reply, set_peer, wait }
 import ./asking
 import ./desk
 import ./helpers {
-  Cast, add_eves_record, allow, ask_about, asked_about_eve, change_eves_facts, disable, form_about,
-  joined, ready_for_release, releasing, remove_eves_record, signed_in, turning_down, with_pay,
+  Cast, adding_eves_record, allow, ask_about, asked_about_eve, change_eves_facts, disable,
+  form_about, joined, ready_for_release, releasing, remove_eves_record, signed_in, turning_down,
+  with_pay,
 }
 import ./main { play }
 import ./navigation
@@ -45,7 +46,8 @@ test "an employee whose record is added late is mailed the request that waits" w
   play(() => {
     (clerk, _) = (signed_in("admin"), joined("eve"))
     id = ask_about(joined("lou"), "eve")
-    expect link_mailed("eve", () => add_eves_record(clerk)) == "https://app.example/about-me/{id}"
+    expect link_mailed("eve", () => { _ = clerk.send(adding_eves_record()) })
+      == "https://app.example/about-me/{id}"
   })
 }
 
@@ -68,7 +70,7 @@ test "an employee is mailed just when a request comes to need their choice" (ste
           open_id = none
         }
         (:add_or_remove_record, _) if has_record => remove_eves_record(clerk)
-        (:add_or_remove_record, _) => add_eves_record(clerk)
+        (:add_or_remove_record, _) => _ = clerk.send(adding_eves_record())
         (:allow_all, some(id)) if has_record => {
           for topic in form_about("eve").topics { allow(eve, id, topic, :exact) }
         }

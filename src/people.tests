@@ -4,7 +4,8 @@ import ../share/facts { usual_facts }
 import ./consent
 import ./employees
 import ./helpers {
-  accept, address, disable, id_of, invited, joined, mailed_code, send_invitation, signed_in,
+  accept, adding_eves_record, address, disable, id_of, invited, joined, mailed_code,
+  send_invitation, signed_in,
 }
 import ./main { play }
 import ./people
@@ -22,9 +23,8 @@ test "an admin invites someone as a clerk, demotes them, and disables them"
     office.type("Their email", "ann@example.com")
     office.type("Their role", "clerk")
     office.click("Invite")
-    anonymous().send(Server.reset.set_password(mailed_code("ann", since), "a-password"))
 
-    ann = signed_in("ann")
+    ann = accept("ann", mailed_code("ann", since))
     expect ann.send(Server.people.list()).size == 2
     office.click("Change ann@example.com")
     office.click("Make member")
@@ -66,8 +66,8 @@ test "an employee whose invitation has expired is invited again, and keeps their
     expect office.has_text(css("tbody"), "Employee")
     office.click("Change eve@example.com")
     office.click("Invite again")
-    anonymous().send(Server.reset.set_password(mailed_code("eve", since), "a-password"))
-    expect signed_in("eve").send(Server.consent.overview()).facts == usual_facts()
+    eve = accept("eve", mailed_code("eve", since))
+    expect eve.send(Server.consent.overview()).facts == usual_facts()
   })
 }
 
@@ -78,9 +78,7 @@ test "People offers to send or delete an invitation just when that would be acce
     admin = signed_in("admin")
     inviting = Server.people.invite("Eve", "eve@example.com", :member)
     admin.send(inviting)
-    if has_record {
-      _ = admin.send(Server.employees.add("Eve", address("eve"), usual_facts(), true))
-    }
+    if has_record { _ = admin.send(adding_eves_record()) }
 
     if is_disabled { disable(admin, "eve") }
 

@@ -7,7 +7,7 @@ import ./consent
 import ./desk
 import ./employees
 import ./helpers {
-  Cast, address, all_four, allow, ask_about, asked_with, canceled_topics, change_eves_facts,
+  Cast, address, all_four, allow, ask_about, asked_about_eve, canceled_topics, change_eves_facts,
   form_about, id_of, joined, leaving_on_march_2, preview_of, releasing, wait_until, with_pay,
   words_told,
 }
@@ -48,7 +48,7 @@ test "a consent lapses as the last day ends, and saving that changes nothing tha
 test "a leaver previews what they used to have, and their no is like anyone else's" {
   play(() => {
     form = RequestForm { ..form_about("eve"), expected_title: "site engineer", latest_start: none }
-    Cast { clerk, eve, lou, id } = asked_with(ending_on("2027-02-28"), form)
+    Cast { clerk, eve, lou, id } = asked_about_eve(form: form, facts: ending_on("2027-02-28"))
     expect form.topics.map(topic => preview_of(eve, id, topic).options[0].answer.written())
       == ["No: Formerly Site Engineer", "June 14, 2021", "No: Formerly $84,000 a year"]
 
@@ -70,7 +70,7 @@ test "a leaver previews what they used to have, and their no is like anyone else
 test "a press on the last day's preview is refused if it arrives after midnight" with test_tabs {
   play(() => {
     form = RequestForm { ..form_about("eve"), topics: [:pay] }
-    Cast { eve, id, .. } = asked_with(ending_on("2027-03-02"), form)
+    Cast { eve, id, .. } = asked_about_eve(form: form, facts: ending_on("2027-03-02"))
     wait_until("2027-03-02T23:59")
     (tab, seen) = (eve.open_tab("/about-me/{id}"), Seen.of(preview_of(eve, id, :pay)))
     expect tab.texts(css(".option .answer")) == ["Yes: $84,000 a year", "Yes", "No answer"]
@@ -110,7 +110,7 @@ test "a release at midnight after the last day is refused, and the sender sees n
 test "a change to the end date cancels consent to pay only if it changes whether they've left" {
   play(() => {
     form = RequestForm { ..all_four(), topics: [:pay, :end_date], earliest_end: day("2027-04-01") }
-    Cast { clerk, eve, id, .. } = asked_with(usual_facts(), form)
+    Cast { clerk, eve, id, .. } = asked_about_eve(form: form)
     allow(eve, id, :pay, :exact)
     allow(eve, id, :end_date, :yes_or_no)
     change_eves_facts(clerk, ending_on("2027-06-30"))
@@ -139,7 +139,7 @@ test "putting an end date back doesn't bring back a consent" {
     (ending_on("2027-02-28"), ending_on("2027-03-01")),
   )
   play(() => {
-    Cast { clerk, eve, id, .. } = asked_with(first, all_four())
+    Cast { clerk, eve, id, .. } = asked_about_eve(form: all_four(), facts: first)
     for topic in Topic.all { allow(eve, id, topic, :exact) }
     change_eves_facts(clerk, second)
     change_eves_facts(clerk, first)

@@ -1,22 +1,18 @@
 import test_tabs { BrowserTab }
 import server/scenarios { becomes_true, checkpoint, kill, set_peer, start, wait }
-import ../share/facts { ending_on, usual_facts }
-import ./asking { RequestForm }
+import ../share/facts { ending_on }
+import ./asking
 import ./consent
 import ./helpers {
-  Cast, allow, ask_about, asked_with, change_eves_facts, count_reminders_mailed, disable, enable,
-  form_about, joined, releasing, remove_eves_record, signed_in, turning_down, wait_until, with_pay,
+  Cast, allow, ask_about, asked_about_eve, change_eves_facts, count_reminders_mailed, disable,
+  enable, joined, releasing, remove_eves_record, signed_in, title_and_pay, turning_down, wait_until,
+  with_pay,
 }
 import ./main { play }
 import ./racing { each_start }
 import ./request { Status }
 
 with scenarios
-
-fn title_and_pay() -> RequestForm { RequestForm { ..form_about("eve"), topics: [:title, :pay] } }
-
-// It's a few seconds past 09:00 on March 1, and Eve has chosen nothing.
-fn lou_has_asked() -> Cast { asked_with(usual_facts(), title_and_pay()) }
 
 // Days pass in these tests, so this signs in afresh.
 fn remind(name: Str, id: Str) { signed_in(name).send(Server.reminders.send(id)) }
@@ -46,7 +42,7 @@ test "a reminder is ready at just 72 hours, counted from the request and then fr
 
 test "the first reminder can go 72 hours after the request, and its mail has only a link" {
   play(() => {
-    Cast { id, .. } = lou_has_asked()
+    Cast { id, .. } = asked_about_eve(form: title_and_pay())
     wait_until("2027-03-04T08:59")
     since = checkpoint()
     expect is_too_soon(id) and count_reminders_mailed() == 0
@@ -63,7 +59,7 @@ test "the first reminder can go 72 hours after the request, and its mail has onl
 
 test "there are three reminders, 72 hours apart, even after a restart" {
   play(() => {
-    Cast { id, .. } = lou_has_asked()
+    Cast { id, .. } = asked_about_eve(form: title_and_pay())
     wait_until("2027-03-05T15:00")
     remind("lou", id)
     expect count_reminders_mailed() == 1
@@ -84,7 +80,7 @@ test "there are three reminders, 72 hours apart, even after a restart" {
 test "of reminders that race, just one is accepted" {
   starting = each_start()
   play(() => {
-    Cast { id, .. } = lou_has_asked()
+    Cast { id, .. } = asked_about_eve(form: title_and_pay())
     wait_until("2027-03-05T09:00")
     lou = signed_in("lou")
     won = starting.race(_ => lou.post_call(Server.reminders.send(id)))
@@ -94,7 +90,7 @@ test "of reminders that race, just one is accepted" {
 
 test "a reminder leaves the questions, the choices and the expiry date as they were" {
   play(() => {
-    Cast { eve, id, .. } = lou_has_asked()
+    Cast { eve, id, .. } = asked_about_eve(form: title_and_pay())
     allow(eve, id, :title, :exact)
     before = eve.send(Server.consent.review(id))
     wait_until("2027-03-27T09:00")
@@ -114,7 +110,7 @@ test "a reminder leaves the questions, the choices and the expiry date as they w
 
 test "there's no reminder of a request that was withdrawn or released" {
   play(() => {
-    Cast { clerk, eve, lou, id: withdrawn } = lou_has_asked()
+    Cast { clerk, eve, lou, id: withdrawn } = asked_about_eve(form: title_and_pay())
     lou.send(Server.asking.withdraw(withdrawn))
     released = lou.send(Server.asking.ask(title_and_pay()))
     for topic in title_and_pay().topics { allow(eve, released, topic, :exact) }
@@ -128,7 +124,7 @@ test "there's no reminder of a request that was withdrawn or released" {
 
 test "anyone but its sender is told that there's no such request" {
   play(() => {
-    (Cast { id, .. }, _) = (lou_has_asked(), joined("max"))
+    (Cast { id, .. }, _) = (asked_about_eve(form: title_and_pay()), joined("max"))
     wait_until("2027-03-05T09:00")
     for name in ["eve", "admin", "max"] {
       expect remind(name, id) fails e
@@ -146,7 +142,7 @@ test "anyone but its sender is told that there's no such request" {
 test "a reminder isn't counted toward the daily limit, or stopped by it" {
   others_first = each(19, 20)
   play(() => {
-    Cast { id, .. } = lou_has_asked()
+    Cast { id, .. } = asked_about_eve(form: title_and_pay())
     wait_until("2027-03-05T09:00")
     lou = signed_in("lou")
     for n in 0..others_first { _ = ask_about(lou, "other{n}") }
@@ -158,7 +154,7 @@ test "a reminder isn't counted toward the daily limit, or stopped by it" {
 
 test "a reminder doesn't stop a release from a screen that was open before it" {
   play(() => {
-    Cast { eve, id, .. } = lou_has_asked()
+    Cast { eve, id, .. } = asked_about_eve(form: title_and_pay())
     for topic in title_and_pay().topics { allow(eve, id, topic, :exact) }
     wait_until("2027-03-05T09:00")
     clerk = signed_in("admin")
@@ -199,7 +195,7 @@ fn Event.happen(self, id: Str) {
 test "a reminder is mailed only to someone who can act on it, and counts either way" {
   event = each(Event.all)
   play(() => {
-    Cast { id, .. } = lou_has_asked()
+    Cast { id, .. } = asked_about_eve(form: title_and_pay())
     event.happen(id)
     wait_until("2027-03-05T09:00")
     remind("lou", id)
@@ -211,7 +207,7 @@ test "a reminder is mailed only to someone who can act on it, and counts either 
 test "a reminder that an outage has delayed is mailed only if they can still act on it" {
   event = each(Event.all)
   play(() => {
-    Cast { id, .. } = lou_has_asked()
+    Cast { id, .. } = asked_about_eve(form: title_and_pay())
     wait_until("2027-03-05T09:00")
     set_peer("smtp", :down)
     remind("lou", id)
@@ -226,7 +222,7 @@ test "a reminder that an outage has delayed is mailed only if they can still act
 
 test "a delayed reminder isn't mailed once its request has been withdrawn" {
   play(() => {
-    Cast { id, .. } = lou_has_asked()
+    Cast { id, .. } = asked_about_eve(form: title_and_pay())
     wait_until("2027-03-05T09:00")
     set_peer("smtp", :down)
     remind("lou", id)
@@ -239,7 +235,7 @@ test "a delayed reminder isn't mailed once its request has been withdrawn" {
 
 test "a reminder that wasn't mailed isn't kept for when the employee is enabled" {
   play(() => {
-    Cast { clerk, id, .. } = lou_has_asked()
+    Cast { clerk, id, .. } = asked_about_eve(form: title_and_pay())
     disable(clerk, "eve")
     wait_until("2027-03-05T09:00")
     remind("lou", id)
@@ -254,7 +250,7 @@ test "a reminder that wasn't mailed isn't kept for when the employee is enabled"
 
 test "a consent that lapsed with the last day is left to choose" {
   play(() => {
-    Cast { eve, id, .. } = asked_with(ending_on("2027-03-02"), title_and_pay())
+    Cast { eve, id, .. } = asked_about_eve(form: title_and_pay(), facts: ending_on("2027-03-02"))
     for topic in title_and_pay().topics { allow(eve, id, topic, :exact) }
     wait_until("2027-03-05T09:00")
     remind("lou", id)
@@ -264,7 +260,7 @@ test "a consent that lapsed with the last day is left to choose" {
 
 test "after an outage has delayed one reminder, the next is still mailed 72 hours later" {
   play(() => {
-    Cast { id, .. } = lou_has_asked()
+    Cast { id, .. } = asked_about_eve(form: title_and_pay())
     wait_until("2027-03-05T09:00")
     set_peer("smtp", :down)
     remind("lou", id)
@@ -291,7 +287,7 @@ test "after an outage has delayed one reminder, the next is still mailed 72 hour
 
 test "two reminders that an outage has held up are mailed as one" {
   play(() => {
-    Cast { id, .. } = lou_has_asked()
+    Cast { id, .. } = asked_about_eve(form: title_and_pay())
     wait_until("2027-03-05T09:00")
     set_peer("smtp", :down)
     remind("lou", id)
@@ -318,7 +314,7 @@ fn open_screens(id: Str) -> List<BrowserTab> {
 
 test "the button names its time, and then all three screens show the reminder" with test_tabs {
   play(() => {
-    Cast { id, .. } = lou_has_asked()
+    Cast { id, .. } = asked_about_eve(form: title_and_pay())
     wait_until("2027-03-04T08:59")
     tabs = open_screens(id)
     expect tabs[0].is_disabled("Send a reminder")
@@ -340,7 +336,7 @@ test "the button names its time, and then all three screens show the reminder" w
 
 test "after the third reminder there's no button, and the screens give its date" with test_tabs {
   play(() => {
-    Cast { id, .. } = lou_has_asked()
+    Cast { id, .. } = asked_about_eve(form: title_and_pay())
     for time in ["2027-03-05T15:00", "2027-03-08T15:01", "2027-03-12T09:00"] {
       wait_until(time)
       remind("lou", id)
@@ -355,7 +351,7 @@ test "after the third reminder there's no button, and the screens give its date"
 
 test "a press in each of two tabs at once brings one mail" with test_tabs {
   play(() => {
-    Cast { id, .. } = lou_has_asked()
+    Cast { id, .. } = asked_about_eve(form: title_and_pay())
     wait_until("2027-03-05T09:00")
     lou = signed_in("lou")
     tabs = [lou.open_tab("/requests/{id}"), lou.open_tab("/requests/{id}")]
@@ -376,7 +372,7 @@ test "the button names no time that's after the request expires" with test_tabs 
     ("2027-03-28T09:01", "This request expires before you can send another."),
   )
   play(() => {
-    Cast { id, .. } = lou_has_asked()
+    Cast { id, .. } = asked_about_eve(form: title_and_pay())
     wait_until(time)
     remind("lou", id)
     tab = signed_in("lou").open_tab("/requests/{id}")
@@ -388,7 +384,7 @@ test "the button names no time that's after the request expires" with test_tabs 
 test "a closed request has no button, and doesn't show its reminder" with test_tabs {
   status = each(Status.expired, Status.withdrawn, Status.released)
   play(() => {
-    Cast { id, .. } = lou_has_asked()
+    Cast { id, .. } = asked_about_eve(form: title_and_pay())
     wait_until("2027-03-27T09:00")
     remind("lou", id)
     (clerk, lou) = (signed_in("admin"), signed_in("lou"))

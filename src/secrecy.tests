@@ -11,8 +11,9 @@ import ./consent
 import ./desk
 import ./employees
 import ./helpers {
-  Cast, address, all_four, allow, ask_about, asked_about_eve, disable, id_of, invited, joined,
-  leaving_on_march_2, preview_of, ready_for_release, releasing, signed_in, turning_down, with_pay,
+  Cast, adding_eves_record, address, all_four, allow, ask_about, asked_about_eve, disable, id_of,
+  invited, joined, leaving_on_march_2, preview_of, ready_for_release, releasing, signed_in,
+  turning_down, with_pay,
 }
 import ./letterhead
 import ./main { play }
@@ -101,12 +102,8 @@ test "a released yes doesn't tell an outsider the figure" {
     _ = worlds.secretly_either(
       owner: eve,
       outsiders: [copy lou],
-      () => clerk.post_call(
-        Server.employees.add("Eve", address("eve"), with_pay("84,000"), is_same_person: true)
-      ),
-      () => clerk.post_call(
-        Server.employees.add("Eve", address("eve"), with_pay("250,000"), is_same_person: true)
-      ),
+      () => clerk.post_call(adding_eves_record(facts: with_pay("84,000"))),
+      () => clerk.post_call(adding_eves_record(facts: with_pay("250,000"))),
     )
 
     id = ask_about(lou, "eve")
@@ -129,10 +126,8 @@ test "a response doesn't show that someone has given notice, or when a leaver le
     _ = worlds.secretly_either(
       owner: eve,
       outsiders: [copy lou],
-      () => clerk.post_call(Server.employees.add("Eve", address("eve"), one, is_same_person: true)),
-      () => clerk.post_call(
-        Server.employees.add("Eve", address("eve"), other, is_same_person: true)
-      ),
+      () => clerk.post_call(adding_eves_record(facts: one)),
+      () => clerk.post_call(adding_eves_record(facts: other)),
     )
 
     id = lou.send(Server.asking.ask(all_four()))
@@ -153,12 +148,8 @@ test "an outsider can't tell that a response is waiting for a start date" {
     _ = worlds.secretly_either(
       owner: eve,
       outsiders: [copy lou],
-      () => clerk.post_call(
-        Server.employees.add("Eve", address("eve"), usual_facts(), is_same_person: true)
-      ),
-      () => clerk.post_call(
-        Server.employees.add("Eve", address("eve"), new_hire, is_same_person: true)
-      ),
+      () => clerk.post_call(adding_eves_record()),
+      () => clerk.post_call(adding_eves_record(facts: new_hire)),
     )
 
     id = ask_about(lou, "eve")

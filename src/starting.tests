@@ -1,12 +1,11 @@
 // New hires, whose start date is still to come.
 import test_tabs { css }
 import server/scenarios { wait }
-import ../share/dollars { usd }
-import ../share/facts { Topic, day, starting_on }
-import ./asking { RequestForm }
+import ../share/facts { starting_on }
+import ./asking
 import ./desk
 import ./helpers {
-  Cast, allow, asked_with, change_eves_facts, form_about, releasing, signed_in, told, turning_down,
+  Cast, allow, change_eves_facts, new_hire_asked, releasing, signed_in, told, turning_down,
   wait_until, words_told,
 }
 import ./main { play }
@@ -14,23 +13,6 @@ import ./navigation
 import ./request { Status }
 
 with scenarios
-
-// Eve starts on March 10, and has allowed a yes or no to each question. She meets every minimum.
-fn new_hire_asked(topics: List<Topic>) -> Cast {
-  form = RequestForm {
-    ..form_about("eve"),
-    topics,
-    expected_title: "Site Engineer",
-    latest_start: day("2027-04-01"),
-    least_pay: usd("80,000"),
-    period: :year,
-    earliest_end: day("2027-03-01"),
-  }
-
-  cast = asked_with(starting_on("2027-03-10"), form)
-  for topic in topics { allow(cast.eve, cast.id, topic, :yes_or_no) }
-  cast
-}
 
 test "a new hire's pay waits for their first day, and the sender sees no difference" {
   play(() => {
@@ -88,7 +70,8 @@ test "a request that waits for a start date can be turned down or withdrawn, or 
     }
 
     expect signed_in("lou").send(Server.asking.one(id)).status == ending
-    expect words_told(signed_in("lou"), id).all(words => words == "No answer")
+    expect words_told(signed_in("lou"), id)
+      == if ending is :released { some(["No answer"]) } else { none }
   })
 }
 

@@ -3,7 +3,7 @@ import test_tabs { css }
 import server/scenarios
 import ../share/facts { Facts, Title, usual_facts }
 import ./asking { RequestForm }
-import ./helpers { Cast, allow, asked_with, form_about, releasing }
+import ./helpers { Cast, allow, asked_about_eve, form_about, releasing }
 import ./main { play }
 
 fn expecting(title: Title) -> RequestForm {
@@ -14,9 +14,9 @@ test "unseen right-to-left marks don't reorder a question, on any screen"
     with scenarios, test_tabs {
   question = "Is their job title “Analyst, Grade 12”?"
   play(() => {
-    Cast { clerk, eve, lou, id } = asked_with(
-      Facts { ..usual_facts(), title: "Analyst, Grade 12" },
-      expecting("Analyst, Grade \u{200f}1\u{200f}2"),
+    Cast { clerk, eve, lou, id } = asked_about_eve(
+      form: expecting("Analyst, Grade \u{200f}1\u{200f}2"),
+      facts: Facts { ..usual_facts(), title: "Analyst, Grade 12" },
     )
     tabs = [
       lou.open_tab("/requests/{id}"),
