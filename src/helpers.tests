@@ -190,6 +190,15 @@ pub fn words_told(outsider: TestClient, id: Str) -> List<Text>? {
   (try told(outsider, id)).map(answer => answer.written())
 }
 
+// ## Mail
+
+// Returns the request that each mail to Eve links to. They all have to ask her to choose again.
+pub fn told_to_choose_again(since: Checkpoint) -> List<Text> {
+  sent = since.outgoing_calls("MAIL eve@example.com")
+  expect sent.all(mail => mail.contains("Your consent was canceled, so please choose again."))
+  sent.map(mail => mail.body.lines()[0].replace("https://app.example/about-me/", "")).sorted()
+}
+
 // Counts the reminders that have been mailed to anyone, once any that's due has had time to go.
 pub fn count_reminders_mailed() -> Int {
   subject = "A request about your employment is still waiting for you"

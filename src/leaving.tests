@@ -1,26 +1,44 @@
+// Leavers, and what a last day does to a consent. notices.tests has the mail that it brings.
 import calls { Seen }
 import test_tabs { css }
-import server/scenarios { Checkpoint, checkpoint, kill, move_clock, set_peer, start, wait }
-import ../share/facts { Facts, Topic, day, ending_on }
-import ./asking
+import server/scenarios { TestClient, checkpoint, move_clock, wait }
+import ../share/facts { Topic, day, ending_on, usual_facts }
+import ./asking { RequestForm }
 import ./consent
 import ./desk
+import ./employees
 import ./helpers {
-  Cast, all_four, allow, asked_about_eve, canceled_topics, change_eves_facts, changing_eves_facts,
-  disable, enable, hired, id_of, joined, leaving_on_march_2, preview_of, releasing, signed_in,
-  title_and_pay, wait_until, with_pay, words_told,
+  Cast, address, all_four, allow, ask_about, asked_about_eve, canceled_topics, change_eves_facts,
+  changing_eves_facts, form_about, hired, id_of, joined, leaving_on_march_2, preview_of, releasing,
+  signed_in, title_and_pay, told_to_choose_again, wait_until, with_pay, words_told,
 }
 import ./main { play }
+import ./navigation
 import ./people
 import ./racing { each_start }
 
 with scenarios
 
-// Returns the request that each mail to Eve links to. They all have to ask her to choose again.
-fn mailed_about(since: Checkpoint) -> List<Text> {
-  sent = since.outgoing_calls("MAIL eve@example.com")
-  expect sent.all(mail => mail.contains("Your consent was canceled, so please choose again."))
-  sent.map(mail => mail.body.lines()[0].replace("https://app.example/about-me/", "")).sorted()
+test "a leaver previews what they used to have, and their no is like anyone else's" {
+  play(() => {
+    form = RequestForm { ..form_about("eve"), expected_title: "site engineer", latest_start: none }
+    Cast { clerk, eve, lou, id } = asked_about_eve(form: form, facts: ending_on("2027-02-28"))
+    expect form.topics.map(topic => preview_of(eve, id, topic).options[0].answer.written())
+      == ["No: Formerly Site Engineer", "June 14, 2021", "No: Formerly $84,000 a year"]
+
+    fay = joined("fay")
+    _ = clerk.send(Server.employees.add("fay", address("fay"), with_pay("50,000"), true))
+    fays_id = ask_about(lou, "fay")
+    for (employee, asked) in [(eve, copy id), (fay, copy fays_id)] {
+      allow(employee, asked, :title, :nothing)
+      allow(employee, asked, :start_date, :nothing)
+      allow(employee, asked, :pay, :yes_or_no)
+      clerk.send(releasing(clerk, asked))
+    }
+
+    lines = [id, fays_id].map(asked => lou.send(Server.asking.one(asked)).letter?.lines[2])
+    expect lines[0] == lines[1] and lines[0]?.answer.written() == "No"
+  })
 }
 
 test "a response from the last minute of the last day stays as it was, and brings no mail" {
@@ -33,116 +51,71 @@ test "a response from the last minute of the last day stays as it was, and bring
 
     before = lou.send(Server.asking.one(id))
     wait_until("2027-03-03T12:00")
-    expect lou.send(Server.asking.one(id)) == before and mailed_about(since).is_empty()
+    expect lou.send(Server.asking.one(id)) == before and told_to_choose_again(since).is_empty()
   })
 }
 
-test "when the last day runs out, the employee is mailed once, even after a restart" {
+test "a release at midnight after the last day is refused, and the sender sees no difference" {
   play(() => {
-    Cast { eve, id, .. } = leaving_on_march_2()
-    wait(1m)
-    (since, updated_at) = (checkpoint(), eve.send(Server.consent.overview()).updated_at)
+    Cast { clerk, eve, lou, id } = leaving_on_march_2()
     wait_until("2027-03-02T23:59")
-    expect mailed_about(since).is_empty()
-    wait_until("2027-03-03T01:00")
-    expect mailed_about(since) == [id]
+    from_old_screen = releasing(clerk, id)
+    before = (lou.send(Server.asking.list()), lou.send(Server.asking.one(id)))
+    expect clerk.send(Server.navigation.waiting()).to_release == 1
 
-    kill()
-    start([])
-    wait(25h)
-    expect mailed_about(since) == [id] and since.outgoing_calls("MAIL lou").is_empty()
-    expect eve.send(Server.consent.overview()).updated_at == updated_at
+    wait_until("2027-03-03T00:00")
+    expect clerk.send(from_old_screen) fails e and e.message.contains("changed since you saw it")
+    expect clerk.send(releasing(clerk, id)) fails e and e.message.contains("hasn't chosen")
+    expect clerk.send(Server.desk.sent_letter(id)) is none
+    expect clerk.send(Server.desk.one(id)).stage is :with_employee
+    expect clerk.send(Server.navigation.waiting()).to_release == 0
+    expect eve.send(Server.navigation.waiting()).to_choose == 1
+    expect canceled_topics(eve, id) == [:pay]
+    expect (lou.send(Server.asking.list()), lou.send(Server.asking.one(id))) == before
+
+    allow(eve, id, :pay, :yes_or_no)
+    clerk.send(releasing(clerk, id))
+    expect words_told(lou, id) == ["No answer", "June 14, 2021", "No", "March 2, 2027"]
   })
 }
 
-test "there's one mail for each open request that lost a consent, and none for any other" {
+test "a change to the end date cancels consent to pay only if it changes whether they've left" {
   play(() => {
-    Cast { eve, id, .. } = leaving_on_march_2()
-    senders = ["both", "neither", "withdrawn"].map(name => joined(name))
-    ids = senders.map(sender => sender.send(Server.asking.ask(all_four())))
-    for topic in Topic.all {
-      allow(eve, ids[0], topic, :exact)
-      allow(eve, ids[1], topic, if topic is :title | :pay { :nothing } else { :exact })
-      allow(eve, ids[2], topic, :exact)
-    }
-
-    senders[2].send(Server.asking.withdraw(ids[2]))
-    wait(1m)
-    since = checkpoint()
-    wait_until("2027-03-03T01:00")
-    expect mailed_about(since) == [id, ids[0]].sorted()
-  })
-}
-
-test "a day that runs out on hold, with the server stopped, is mailed and isn't undone" {
-  play(() => {
-    Cast { clerk, id, .. } = leaving_on_march_2()
-    disable(clerk, "eve")
-    wait_until("2027-03-02T12:00")
-    since = checkpoint()
-    kill()
-    wait_until("2027-03-04T12:00")
-    start([])
-    wait(1m)
-    expect mailed_about(since) == [id]
-
-    change_eves_facts(clerk, ending_on("2027-12-31"))
-    eve = enable(clerk, "eve")
-    expect eve.send(Server.consent.review(id)).draft.map(it => it.progress)
-      == [:chosen, :chosen, :canceled, :canceled]
-    expect preview_of(eve, id, :pay).options[1].answer.written() == "Yes"
-  })
-}
-
-test "a past date is mailed when it's entered, and a day that was put off brings no more mail" {
-  last_day = each("2027-02-28", "2027-12-31", "9999-12-30", "9999-12-31")
-  play(() => {
-    Cast { clerk, eve, id, .. } = leaving_on_march_2()
-    wait(1m)
-    since = checkpoint()
-    change_eves_facts(clerk, ending_on(last_day))
+    form = RequestForm { ..all_four(), topics: [:pay, :end_date], earliest_end: day("2027-04-01") }
+    Cast { clerk, eve, id, .. } = asked_about_eve(form: form)
     allow(eve, id, :pay, :exact)
-    wait_until("2027-03-04T12:00")
-    expect mailed_about(since) == [id] and canceled_topics(eve, id) == [:end_date]
+    allow(eve, id, :end_date, :yes_or_no)
+    change_eves_facts(clerk, ending_on("2027-06-30"))
+    expect canceled_topics(eve, id) == [:end_date]
+    expect pay_drafted(clerk, id) == "Yes: $84,000 a year"
+
+    change_eves_facts(clerk, ending_on("2027-02-26"))
+    expect canceled_topics(eve, id) == [:pay, :end_date]
+    allow(eve, id, :pay, :exact)
+    change_eves_facts(clerk, ending_on("2027-02-25"))
+    expect canceled_topics(eve, id) == [:end_date]
+    expect pay_drafted(clerk, id) == "No: Formerly $84,000 a year"
+
+    change_eves_facts(clerk, usual_facts())
+    expect canceled_topics(eve, id) == [:pay, :end_date]
   })
 }
 
-type Meanwhile = chooses_both | chooses_pay | withdrawn
-
-test "a mail that an outage has delayed goes only if there's still something to choose again" {
-  meanwhile = each(Meanwhile.all)
-  play(() => {
-    form = title_and_pay()
-    Cast { eve, lou, id, .. } = asked_about_eve(form: form, facts: ending_on("2027-03-02"))
-    for topic in form.topics { allow(eve, id, topic, :exact) }
-    wait_until("2027-03-02T23:00")
-    set_peer("smtp", :down)
-    wait_until("2027-03-03T00:10")
-    if meanwhile is :withdrawn {
-      lou.send(Server.asking.withdraw(id))
-    } else {
-      allow(eve, id, :pay, :exact)
-    }
-
-    if meanwhile is :chooses_both { allow(eve, id, :title, :exact) }
-
-    wait_until("2027-03-03T00:20")
-    since = checkpoint()
-    set_peer("smtp", :ok)
-    wait_until("2027-03-03T02:00")
-    expect since.outgoing_calls("MAIL eve@example.com").size == Int(meanwhile is :chooses_pay)
-    expect mailed_about(since).all(mailed => mailed == id)
-  })
+fn pay_drafted(clerk: TestClient, id: Str) -> Text {
+  clerk.send(Server.desk.one(id)).draft[0].line.answer.written()
 }
 
-test "a clerk's change to the pay brings the same words as a last day" {
+test "putting an end date back doesn't bring back a consent" {
+  (first, second) = each(
+    (usual_facts(), ending_on("2027-02-28")),
+    (ending_on("2027-02-28"), ending_on("2027-03-01")),
+  )
   play(() => {
-    Cast { clerk, id, .. } = leaving_on_march_2()
-    wait(1m)
-    since = checkpoint()
-    change_eves_facts(clerk, Facts { ..with_pay("90,000"), end_date: day("2027-03-02") })
-    wait(1m)
-    expect mailed_about(since) == [id]
+    Cast { clerk, eve, id, .. } = asked_about_eve(form: all_four(), facts: first)
+    for topic in Topic.all { allow(eve, id, topic, :exact) }
+    change_eves_facts(clerk, second)
+    change_eves_facts(clerk, first)
+    expect canceled_topics(eve, id) == [:title, :pay, :end_date]
   })
 }
 
@@ -166,11 +139,61 @@ test "a release and a later end date that race the end of the day bring back no 
 
     wait(20s)
     expect won == [false, true, true]
-    expect canceled_topics(eve, id) == [:pay] and mailed_about(since) == [id]
+    expect canceled_topics(eve, id) == [:pay] and told_to_choose_again(since) == [id]
   })
 }
 
 // ## Through the page
+
+test "a press on the last day's preview is refused if it arrives after midnight" with test_tabs {
+  play(() => {
+    form = RequestForm { ..form_about("eve"), topics: [:pay] }
+    Cast { eve, id, .. } = asked_about_eve(form: form, facts: ending_on("2027-03-02"))
+    wait_until("2027-03-02T23:59")
+    (tab, seen) = (eve.open_tab("/about-me/{id}"), Seen.of(preview_of(eve, id, :pay)))
+    expect tab.texts(css(".option .answer")) == ["Yes: $84,000 a year", "Yes", "No answer"]
+
+    wait(2m)
+    expect eve.send(Server.consent.choose(seen, each(:exact, :yes_or_no))) fails e
+      and e.message.contains("changed since you saw it")
+    expect preview_of(eve, id, :pay).decision is none
+    expect tab.texts(css(".option .answer")) == ["No: Formerly $84,000 a year", "No", "No answer"]
+  })
+}
+
+test "an employee's screen says why they must choose again about their pay" with test_tabs {
+  rest = "after you chose, which canceled your consent. Please choose again."
+  play(() => {
+    Cast { clerk, eve, id, .. } = leaving_on_march_2()
+    wait_until("2027-03-02T23:59")
+    (tab, notice) = (eve.open_tab("/about-me/{id}"), css("[aria-label=Pay] .alert"))
+    expect tab.count(notice) == 0
+    wait_until("2027-03-03T00:01")
+    expect tab.texts(notice) == ["Your last day of employment passed {rest}"]
+    expect tab.count(css("[aria-pressed=true]")) == 3 and tab.is_visible("1 answer to choose")
+
+    allow(eve, id, :pay, :exact)
+    change_eves_facts(clerk, usual_facts())
+    tab.reload()
+    expect tab.texts(notice) == ["You were recorded as still working here {rest}"]
+
+    allow(eve, id, :pay, :exact)
+    change_eves_facts(clerk, ending_on("2027-03-01"))
+    tab.reload()
+    expect tab.texts(notice) == ["You were recorded as having left {rest}"]
+  })
+}
+
+test "a clerk is warned of the consents that a new end date will cancel" with test_tabs {
+  play(() => {
+    Cast { clerk, .. } = leaving_on_march_2()
+    tab = clerk.open_tab("/employees/{id_of(clerk, "eve")}")
+    tab.type("End date", "2027-03-01")
+    expect tab.has_text(css(".alert"), "cancels their consent to 1 answer,")
+    tab.type("End date", "2027-02-28")
+    expect tab.has_text(css(".alert"), "cancels their consent to 2 answers,")
+  })
+}
 
 test "the office's open screens mark a leaver once their last day is over" with test_tabs {
   play(() => {
