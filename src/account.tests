@@ -1,4 +1,4 @@
-import test_tabs { open_tab }
+import test_tabs { css, open_tab }
 import server/scenarios { anonymous, checkpoint }
 import ./helpers { joined, mailed_code, post_join, sign_in_by_form }
 import ./main { play }
@@ -25,5 +25,25 @@ test "nobody joins without the code that was mailed to their address" with scena
     refusal = if anyone_may_join { "That code is wrong" } else { "You need an invitation" }
     expect post_join("bo", code).contains(refusal)
     expect anonymous().send(Server.account.sign_in("bo@example.com", "a-password")) fails _
+  })
+}
+
+test "a visitor joins with a mailed code, and starts at their own requests"
+    with scenarios, test_tabs {
+  play(() => {
+    (tab, since) = (open_tab("/"), checkpoint())
+    tab.click("Create an account")
+    tab.type("Email", "lou@example.com")
+    tab.type("Name", "Lou Park")
+    tab.type("Password", "a-password")
+    tab.click("Join")
+    expect tab.is_visible("We've emailed you a code.")
+
+    tab.type("Code", mailed_code("lou", since))
+    tab.click("Join")
+    expect tab.texts(css("h1")) == ["My requests"] and tab.texts(css("nav a")) == ["My requests"]
+    expect tab.texts(css(".who a")) == ["Lou Park"]
+    expect tab.texts(css(".steps strong"))
+      == ["A landlord or lender asks", "The employee chooses", "A personnel clerk releases"]
   })
 }

@@ -1,6 +1,6 @@
 import test_tabs { css }
 import server/scenarios { wait }
-import ./helpers { Cast, ask_about, ready_for_release, releasing, turning_down }
+import ./helpers { Cast, ask_about, joined, ready_for_release, releasing, signed_in, turning_down }
 import ./main { play }
 
 test "a copy says who was told, about whom, and on which day" with scenarios, test_tabs {
@@ -50,5 +50,29 @@ test "the file lists released responses, newest first, and finds one by its refe
     expect tab.texts(css(".row-link")) == ["zed"]
     tab.click("zed")
     expect tab.address() == "/desk/{turned_down}"
+  })
+}
+
+test "the file has 25 copies to a page, and a search covers every page" with scenarios, test_tabs {
+  play(() => {
+    clerk = signed_in("admin")
+    var ids = List<Text>()
+    for sender in [joined("lou"), joined("max")] {
+      for _ in 0..13 {
+        id = ask_about(sender, "eve")
+        clerk.send(turning_down(clerk, id))
+        ids.push(id)
+        wait(1s)
+      }
+    }
+
+    (tab, references) = (clerk.open_tab("/copies"), css("tbody td:last-child"))
+    expect tab.texts(references) == ids[1..].reversed()
+    tab.click("Next page")
+    expect tab.texts(references) == [ids[0]]
+
+    tab.type(css("input[type=search]"), "HARBOR max@")
+    wait(2s)
+    expect tab.texts(references) == ids[13..].reversed()
   })
 }

@@ -1,5 +1,5 @@
 import test_tabs { css }
-import server/scenarios { kill, start, wait }
+import server/scenarios { checkpoint, kill, start, wait }
 import ../share/answers { Answer }
 import ../share/facts { Name, Topic, ending_on, usual_facts }
 import ./asking { RequestForm }
@@ -269,5 +269,76 @@ test "a slow release is refused if the employee changes their mind first" with t
     allow(eve, id, :title, :nothing)
     wait(10s)
     expect tab.screen().contains("changed since you saw it") and told(lou, id) is none
+  })
+}
+
+test "every list marks a request that expired or was withdrawn, and its screens say so"
+    with test_tabs {
+  told_nothing = "This request closed without a response, so they were told nothing."
+  play(() => {
+    Cast { lou: sender, id: withdrawn, .. } = asked_about_eve()
+    sender.send(Server.asking.withdraw(withdrawn))
+    wait(1s)
+    expired = ask_about(sender, "eve")
+    wait(720h)
+
+    clerk = signed_in("admin")
+    (lous, eves) = (signed_in("lou").open_tab("/requests"), signed_in("eve").open_tab("/about-me"))
+    office = clerk.open_tab("/employees/{id_of(clerk, "eve")}")
+    for tab in [lous, eves, office] {
+      expect tab.texts(css("main .badge")) == ["Expired", "Withdrawn"]
+    }
+
+    for id in [expired, withdrawn] {
+      lous.visit("/requests/{id}")
+      eves.visit("/about-me/{id}")
+      office.visit("/desk/{id}")
+      expect lous.is_visible("This request closed without a response. You can ask again.")
+      expect eves.is_visible(told_nothing) and office.is_visible(told_nothing)
+    }
+  })
+}
+
+test "a clerk's desk counts their own response as ready, but they can't answer it or edit the facts"
+    with test_tabs {
+  play(() => {
+    Cast { clerk, eve, id, .. } = ready_for_release()
+    clerk.send(Server.people.set_role(id_of(clerk, "eve"), :clerk))
+    tab = eve.open_tab("/desk")
+    expect tab.is_visible("Ready to release (1)") and tab.texts(css("nav .badge")) == ["1"]
+
+    tab.visit("/desk/{id}")
+    expect tab.is_visible("This request is about you, so another clerk has to answer it.")
+    expect tab.count(css("main button")) == 0
+
+    tab.visit("/employees/{id_of(clerk, "eve")}")
+    expect tab.count(css("main input")) == 5 and tab.count(css("main input[readonly]")) == 5
+    expect tab.is_visible("Your own record has to be kept by another clerk.")
+    expect tab.count(css("main button")) == 0
+  })
+}
+
+test "a new name on the record cancels nothing, but stops a release from an old screen"
+    with test_tabs {
+  play(() => {
+    Cast { clerk, lou, id, .. } = ready_for_release()
+    wait(1m)
+    (from_old_screen, since) = (releasing(clerk, id), checkpoint())
+    tab = clerk.open_tab("/employees/{id_of(clerk, "eve")}")
+    tab.type("Full name", "Eve Stone")
+    tab.click("Save")
+    wait(1m)
+    expect since.outgoing_calls("MAIL").is_empty()
+    expect clerk.send(from_old_screen) fails e and e.message.contains("changed since you saw it")
+
+    tab.visit("/desk/{id}")
+    expect tab.has_text(
+      css(".alert"),
+      "They asked about eve, but that address belongs to Eve Stone.",
+    )
+    tab.click("Release the response")
+    tab.click("Release")
+    expect told(lou, id) == allowed_answers()
+    expect lou.open_tab("/requests/{id}").is_visible("eve (eve@example.com)")
   })
 }

@@ -148,6 +148,21 @@ test "People says what will become of the invitations before an admin goes"
   })
 }
 
+test "making an invited admin a clerk is a demotion, so it takes a second press"
+    with scenarios, test_tabs {
+  play(() => {
+    admin = signed_in("admin")
+    _ = (send_invitation(admin, "ada", :admin), send_invitation(admin, "bo", :clerk))
+    tab = admin.open_tab("/people")
+    for adas_role in [Role.member, Role.clerk] {
+      tab.click("Change ada@example.com")
+      tab.click("Make clerk")
+      tab.click("Change their role")
+      expect admin.send(Server.people.list()).map(it => it.role) == [:admin, adas_role, :member]
+    }
+  })
+}
+
 test "inviting someone again keeps their role, and doesn't bring back one that they've just lost"
     with scenarios, test_tabs {
   does_ada_go = each(false, true)

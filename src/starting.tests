@@ -1,12 +1,12 @@
 // New hires, whose start date is still to come.
 import test_tabs { css }
-import server/scenarios { wait }
+import server/scenarios { checkpoint, wait }
 import ../share/facts { starting_on }
 import ./asking
 import ./desk
 import ./helpers {
-  Cast, allow, change_eves_facts, new_hire_asked, releasing, signed_in, told, turning_down,
-  wait_until, words_told,
+  Cast, allow, asked_about_eve, change_eves_facts, disable, new_hire_asked, releasing, signed_in,
+  title_and_pay, told, turning_down, wait_until, words_told,
 }
 import ./main { play }
 import ./navigation
@@ -116,5 +116,56 @@ test "a new hire who was asked for their start date is told that allowing it end
     )
     tab.click("Start date: Allow exact value")
     expect tab.is_visible("With the clerk") and tab.has_text(css(".alert"), "That's all we need")
+  })
+}
+
+test "a new hire's wait brings them no mail, even after a reminder, and isn't in their count"
+    with test_tabs {
+  play(() => {
+    Cast { id, .. } = new_hire_asked([:pay])
+    wait(1m)
+    since = checkpoint()
+    wait_until("2027-03-05T09:00")
+    tab = signed_in("lou").open_tab("/requests/{id}")
+    tab.click("Send a reminder")
+    expect tab.is_visible("Reminded on Mar 5, 2027")
+    expect signed_in("eve").send(Server.navigation.waiting()).to_choose == 0
+
+    wait_until("2027-03-11T23:59")
+    expect since.outgoing_calls("MAIL").is_empty()
+  })
+}
+
+test "a hold comes before a new hire's wait at the desk, and the employee sees only the wait"
+    with test_tabs {
+  play(() => {
+    Cast { clerk, eve, id, .. } = new_hire_asked([:pay])
+    disable(clerk, "lou")
+    tab = clerk.open_tab("/desk")
+    expect tab.texts(css("[role=tab]"))
+      == ["Ready to release (0)", "With the employee (0)", "No record (0)", "On hold (1)"]
+
+    tab.visit("/desk/{id}")
+    expect tab.texts(css(".alert")).map(alert => Text(alert.cut('.').0))
+      == ["lou's account is disabled", "eve doesn't start until March 10, 2027"]
+    expect clerk.send(releasing(clerk, id)) fails e
+      and e.message == "This request is on hold while an account is disabled."
+    expect eve.open_tab("/about-me").texts(css(".tiles .badge")) == ["Waiting until you start"]
+  })
+}
+
+test "a new hire who has an answer left is told of both that and the wait, and so is the clerk"
+    with test_tabs {
+  play(() => {
+    Cast { clerk, eve, id, .. } =
+      asked_about_eve(form: title_and_pay(), facts: starting_on("2027-03-10"))
+    allow(eve, id, :pay, :exact)
+    (eves, case) = (eve.open_tab("/about-me/{id}"), clerk.open_tab("/desk/{id}"))
+    expect eves.is_visible("1 answer to choose") and eves.texts(css("nav .badge")) == ["1"]
+    expect eves.has_text(css(".alert"), "You don't start until March 10, 2027.")
+    expect case.has_text(css(".alert"), "eve doesn't start until March 10, 2027.")
+    expect case.is_visible("You can release this once they've chosen every answer.")
+    expect clerk.send(releasing(clerk, id)) fails e
+      and e.message == "The employee hasn't chosen every answer yet."
   })
 }
