@@ -11,6 +11,7 @@ import ./record { Decision, Record }
 import ./response
 import ./rules
 import ./state { State }
+import ./waits
 
 // An employee can press any option that they're shown for an open request.
 pub fn choice_is_accepted(
@@ -134,7 +135,7 @@ proof fn draft_waits_only_for_start(id: Str, questions: [Question], record: Reco
     question => record.decision(id, question.topic(), now)?.is_canceled == false
   )
   require not waits_for_start(id, questions, record, now)
-  claim response.waits_until(response.draft(id, questions, record, now), record, now) is none
+  claim waits.start_date_awaited(response.draft(id, questions, record, now), record, now) is none
 }
 
 // A clerk's screen for an open request has its buttons unless the case gives a refusal. So they can

@@ -12,8 +12,9 @@ import ./access
 import ./record { Decision, Record }
 import ./request { Inquiry, Request, Status }
 import ./response { DraftLine, Letter }
-import ./state { State, read_with_accounts, were_read }
 import ./rules
+import ./state { State, read_with_accounts, were_read }
+import ./waits { Awaited }
 
 pub data Option { key choice: Choice, answer: Answer }
 
@@ -53,13 +54,14 @@ fn Preview.allows_more_than(self, choice: Choice) -> Bool {
   @decision is some(saved) and not saved.is_canceled and choice.tells_less_than(saved.choice)
 }
 
-// `waits_until` is their start date, if the draft has to wait for it.
+// `waits_for` and `waits_until` come from waits.stet, and count only while it's open.
 pub data Review {
   key id: Text,
   inquiry: Inquiry,
   status: Status,
   previews: List<Preview>,
   draft: List<DraftLine>,
+  waits_for: Awaited,
   waits_until: Date?,
   letter: Letter?,
   last_reminder: Moment?,
@@ -74,13 +76,15 @@ fn Review.new(
   now: Moment,
 ) -> Review {
   draft = response.draft(id, request.inquiry.questions, record, now)
+  wait = waits.find(draft, record, hold: none, now)  // Only the clerks are told of a hold.
   Review {
     id,
     inquiry: request.inquiry,
     status: db.status(id, request, now),
     previews: request.inquiry.questions.map(question => Preview(id, question, record, now)),
-    waits_until: response.waits_until(draft, record, now),
     draft,
+    waits_for: wait.first,
+    waits_until: wait.until,
     letter: access.letter(db, user, id),
     last_reminder: request.last_reminder(),
   }

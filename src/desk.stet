@@ -16,6 +16,7 @@ import ./request { Inquiry, Request, Status }
 import ./response { DraftLine, Letter }
 import ./rules
 import ./state { State, read_with_accounts, were_read }
+import ./waits { Awaited, Stage }
 
 // The employee whose address a request names. If the request gives another name, an applicant may
 // be passing off a friend's job as their own.
@@ -27,18 +28,8 @@ fn Match.new(employee: access.Employee, inquiry: Inquiry, now: Moment) -> Match 
   Match { id: employee.id, name, has_same_name, has_left: employee.record.facts.has_left(now) }
 }
 
-// What a request is waiting for, while it's open.
-pub type Stage = ready | with_employee | no_record | on_hold
-
-table stage(is_held: Bool, has_record: Bool, is_ready: Bool) -> Stage {
-  true  | _     | _     => :on_hold
-  false | false | _     => :no_record
-  false | true  | false => :with_employee
-  false | true  | true  => :ready
-}
-
-// `waits_until` is a new hire's start date, if the draft has to wait for it. `refusal` says why
-// this clerk may not release it, if they may not.
+// `stage`, `waits_for` and `waits_until` come from waits.stet, and count only while it's open.
+// `refusal` says why this clerk may not release it, if they may not.
 pub data Case {
   key id: Text,
   inquiry: Inquiry,
@@ -47,6 +38,7 @@ pub data Case {
   hold: Hold?,
   employee: Match?,
   draft: List<DraftLine>,
+  waits_for: Awaited,
   waits_until: Date?,
   refusal: Text?,
 }
@@ -61,20 +53,18 @@ fn Case.new(
 ) -> Case {
   employee = access.employee_asked_about(db, User.of_staff(staff), request)
   draft = response.draft(id, request.inquiry.questions, employee?.record, now)
-  hold = holds.find(db, accounts, request)
+  hold = holds.find(accounts, employee?.id, request)
+  wait = waits.find(draft, employee?.record, hold, now)
   Case {
     id,
     inquiry: request.inquiry,
     status: db.status(id, request, now),
-    stage: stage(
-      is_held: hold is not none,
-      has_record: employee is not none,
-      is_ready: response.is_ready(draft, employee?.record, now),
-    ),
+    stage: wait.first.stage(),
     hold,
     employee: employee.map(it => Match(it, request.inquiry, now)),
-    waits_until: response.waits_until(draft, employee?.record, now),
     draft,
+    waits_for: wait.first,
+    waits_until: wait.until,
     refusal: access.release_refusal(db, accounts, staff.id, request),
   }
 }
@@ -157,18 +147,13 @@ export mutation release(staff: Staff, edit db: State, edit tx: Tx, seen: Seen<Ca
   }
 
   (request, case) = checked_case(db, staff, tx, seen)
-  if case.stage is :on_hold {
-    fail calls.invalid("This request is on hold while an account is disabled.")
-  }
-
-  if case.stage is not :ready {
-    fail calls.invalid(
-      if response.is_complete(case.draft) {
-        "The employee hasn't started yet, and this response doesn't give their exact start date."
-      } else {
-        "The employee hasn't chosen every answer yet."
-      }
+  match case.waits_for {
+    :enabled_accounts => fail calls.invalid("This request is on hold while an account is disabled.")
+    :record | :choices(_) => fail calls.invalid("The employee hasn't chosen every answer yet.")
+    :start_date => fail calls.invalid(
+      "The employee hasn't started yet, and this response doesn't give their exact start date."
     )
+    :clerk => {}
   }
 
   spec record = access.employee_asked_about(db, User.of_staff(staff), request)?.record
@@ -186,7 +171,7 @@ export mutation release(staff: Staff, edit db: State, edit tx: Tx, seen: Seen<Ca
 proof fn ready_draft_gives_start(id: Str, questions: [Question], found: Record?, now: Moment) {
   spec draft = response.draft(id, questions, found, now)
 
-  require response.waits_until(draft, found, now) is none
+  require waits.start_date_awaited(draft, found, now) is none
 
   claim if found is some(record) and now < record.facts.start_date.start_of_day() {
     rules.tells_of_job_only_with_start(draft.map(it => it.line), record.facts.start_date)

@@ -4,9 +4,9 @@ import server/backend { Now, User }
 import server/members { Members }
 import ./access
 import ./holds
-import ./request { Request }
 import ./response
 import ./state { State, read_with_accounts, were_read }
+import ./waits
 
 // A count is none for someone who isn't a clerk, or who isn't an employee.
 pub data Waiting { to_release: Int?, to_choose: Int? }
@@ -39,20 +39,17 @@ pub fn waiting_for(user: User, db: State, accounts: Members, now: Moment) -> Wai
 fn count_to_release(user: User, db: State, accounts: Members, now: Moment) -> Int? {
   if not access.is_clerk(user) { return none }
   access.open_requests(db, user, now).count(((id, request)) => {
-    record = access.employee_asked_about(db, user, request)?.record
-    draft = response.draft(id, request.inquiry.questions, record, now)
-    response.is_ready(draft, record, now) and holds.find(db, accounts, request) is none
+    employee = access.employee_asked_about(db, user, request)
+    draft = response.draft(id, request.inquiry.questions, employee?.record, now)
+    hold = holds.find(accounts, employee?.id, request)
+    waits.find(draft, employee?.record, hold, now).first is :clerk
   })
 }
 
 fn count_to_choose(user: User, db: State, accounts: Members, now: Moment) -> Int? {
   own = try access.find_employee(db, user, user.id)
   access.requests_listed_for(db, accounts, own).count(((id, request)) => {
-    db.status(id, request, now) is :open and not is_complete(user, db, id, request, now)
+    db.status(id, request, now) is :open
+      and waits.answers_left(response.draft(id, request.inquiry.questions, own.record, now)) > 0
   })
-}
-
-fn is_complete(user: User, db: State, id: Str, request: Request, now: Moment) -> Bool {
-  employee = access.employee_asked_about(db, user, request)
-  response.is_complete(response.draft(id, request.inquiry.questions, employee?.record, now))
 }

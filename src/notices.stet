@@ -14,6 +14,7 @@ import ./record { Record }
 import ./reminders
 import ./response
 import ./state { database, State }
+import ./waits
 
 pub table Occasion | subject: Str {
   asked            | "Someone has asked about your employment"
@@ -85,7 +86,7 @@ fn can_act_on(db: State, accounts: Members, id: Str, now: Moment) -> Bool {
   record = stored.read(private_rows.read_as(stored.owner))
   db.status(id, request, now) is :open
     and not holds.is_disabled(accounts, stored.owner)
-    and not response.is_complete(response.draft(id, request.inquiry.questions, record, now))
+    and waits.answers_left(response.draft(id, request.inquiry.questions, record, now)) > 0
 }
 
 // Whether the employee still has to choose again for this request. That may have changed while an

@@ -47,13 +47,11 @@ view ReviewList(reviews: List<Review>, empty: Str) {
 }
 
 pub view ReviewBadge(review: Review) {
-  left = review.draft.count(line => line.progress is not :chosen)
-
   match review.status {
-    :open if left > 0 => <span class="badge warning">
+    :open if review.waits_for is :choices(left) => <span class="badge warning">
       "{left.with_noun("answer", "answers")} to choose"
     </span>
-    :open if review.waits_until is not none => <span class="badge warning">
+    :open if review.waits_for is :start_date => <span class="badge warning">
       "Waiting until you start"
     </span>
     :open => <span class="badge primary">"With the clerk"</span>

@@ -76,7 +76,7 @@ view Checks(case: Case) {
         "{employee.name} doesn't start until {written_date(start_date)}. Before then, an answer about their job title, pay or end date can be released only with their exact start date, and this response doesn't give it."
       </p>
     }
-    if case.stage is :with_employee and case.draft.any(line => line.progress is not :chosen) {
+    if case.waits_for is :choices(_) {
       <p class="muted">"You can release this once they've chosen every answer."</p>
     }
   } else {

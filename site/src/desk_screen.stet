@@ -4,7 +4,8 @@ import locale
 import extra/data_table { DataTable, column }
 import widgets/tabs
 import ../../src/account
-import ../../src/desk { Case, Stage }
+import ../../src/desk { Case }
+import ../../src/waits { Stage }
 import ./inquiry { topics_of }
 import ./letterhead_button { LetterheadButton }
 import ./shell { Shell }

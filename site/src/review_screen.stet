@@ -58,7 +58,7 @@ view OpenReview(review: Review, told_before: List<Letter>) {
       }
       <DraftCopy id={review.id} inquiry={review.inquiry} lines={review.draft}/>
       <div role="status">
-        if review.waits_until is none and review.draft.all(line => line.progress is :chosen) {
+        if review.waits_for is :clerk {
           <p class="alert success">
             "That's all we need from you. You can change your mind until a clerk releases it."
           </p>
