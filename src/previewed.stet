@@ -66,8 +66,8 @@ fn stands_for(decision: Decision, preview: Preview) -> Bool {
 }
 
 fn is_chosen_again(before: Record?, after: Record?, preview: Preview) -> Bool {
-  now = after else return false
-  now.decisions.any(
+  record = after else return false
+  record.decisions.any(
     it => stands_for(it, preview) and not (before is some(was) and was.decisions.has(it))
   )
 }

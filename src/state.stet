@@ -133,199 +133,137 @@ pub State is saved_state.Stored {
   staff_role = Role.clerk.rank()  // The lowest rank for an export that takes `Staff`.
 
   // This runs after every change, and nothing is saved if a rule is broken. Each `proved require`
-  // has `stet prove` show that no mutation can break that rule.
+  // has `stet prove` show that no mutation can break that rule. rules.stet has what each asks.
   fn rules(before: State, after: State, edit tx: saved_state.Tx) {
-    State { employer, names, records, requests, letters, reminder_mails: _ } = after
-    is_clerk = tx.role >= Role.clerk.rank()
+    // A new table won't compile until it's listed here, so that its rules aren't forgotten.
+    State { employer: _, names: _, records: _, requests: _, letters: _, reminder_mails: _ } = after
 
-    is_admin = tx.role >= Role.admin.rank()
-    kept_employer =
-      tx.keeps_rule("only an admin names the employer", is_admin or employer == before.employer)
+    // ## Names
+
+    kept_employer = tx.keeps_rule(
+      "only an admin names the employer",
+      rules.admin_names_employer(before, after, tx),
+    )
     proved require kept_employer
 
-    only_own_name = names.all_changes(before.names, (id, _, _) => id == tx.user_id)
-    kept_own_name =
-      tx.keeps_rule("only a clerk can set someone else's name", only_own_name or is_clerk)
+    kept_own_name = tx.keeps_rule(
+      "only a clerk can set someone else's name",
+      rules.clerk_names_others(before, after, tx),
+    )
     proved require kept_own_name
 
-    by_another_clerk = records.all_changes(before.records, (_, old_row, new_row) => {
-      (is_clerk and old_row?.owner != tx.user_id and new_row?.owner != tx.user_id)
-        or (old_row?.owner == new_row?.owner
-          and rules.are_facts_kept(inside(old_row), inside(new_row)))
-    })
+    // ## Records
 
-    kept_facts =
-      tx.keeps_rule("only a clerk can change the facts, and never their own", by_another_clerk)
+    kept_facts = tx.keeps_rule(
+      "only a clerk can change the facts, and never their own",
+      rules.another_clerk_changes_facts(before, after, tx),
+    )
     proved require kept_facts
 
-    // A record that an earlier build saved with such a date can still hold its employee's choices.
-    has_likely_start = records.all_changes(before.records, (_, old_row, new_row) => {
-      record = inside(new_row) else return true
-      record.facts.start_date.year >= 1900 or rules.are_facts_kept(inside(old_row), record)
-    })
-
-    kept_start =
-      tx.keeps_rule("no facts are entered with a start date before 1900", has_likely_start)
+    kept_start = tx.keeps_rule(
+      "no facts are entered with a start date before 1900",
+      rules.no_start_before_1900(before, after),
+    )
     proved require kept_start
 
-    by_employee = records.all_changes(before.records, (_, old_row, new_row) => {
-      new_row?.owner == tx.user_id or rules.has_no_new_decision(inside(old_row), inside(new_row))
-    })
-
-    kept_choices = tx.keeps_rule("only the employee can allow an answer", by_employee)
+    kept_choices = tx.keeps_rule(
+      "only the employee can allow an answer",
+      rules.employee_allows_answers(before, after, tx),
+    )
     proved require kept_choices
 
-    is_fresh = records.all_changes(before.records, (_, old_row, new_row) => {
-      rules.has_no_stale_consent(inside(old_row), inside(new_row), tx.now)
-    })
-
-    kept_fresh = tx.keeps_rule("changing a fact cancels the consent to answers about it", is_fresh)
+    kept_fresh = tx.keeps_rule(
+      "changing a fact cancels the consent to answers about it",
+      rules.change_cancels_consent(before, after, tx.now),
+    )
     proved require kept_fresh
 
-    same_owner = records.all_changes(before.records, (_, old_row, new_row) => {
-      old_row is none or new_row is none or old_row?.owner == new_row?.owner
-    })
-
-    kept_owner = tx.keeps_rule("a record never passes to someone else", same_owner)
+    kept_owner = tx.keeps_rule(
+      "a record never passes to someone else",
+      rules.record_keeps_owner(before, after),
+    )
     proved require kept_owner
 
-    by_sender = requests.all_changes(before.requests, (_, old_row, new_row) => {
-      rules.is_sent_reminded_or_withdrawn_by(tx.user_id, old_row, new_row)
-    })
+    // ## Requests
 
-    kept_requests =
-      tx.keeps_rule("a request is never reworded, and only its sender withdraws it", by_sender)
+    kept_requests = tx.keeps_rule(
+      "a request is never reworded, and only its sender withdraws it",
+      rules.sender_only_reminds_or_withdraws(before, after, tx),
+    )
     proved require kept_requests
 
-    is_spaced = requests.all_changes(before.requests, (id, old_row, new_row) => {
-      request = new_row else return false
-      was = old_row else return request.reminders.is_empty()
-      request.reminders == was.reminders
-        or (before.status(id, was, tx.now) is :open
-          and rules.adds_one_spaced_reminder(was, request, tx.now))
-    })
-
-    kept_reminders =
-      tx.keeps_rule("an open request gets at most three reminders, 72 hours apart", is_spaced)
+    kept_reminders = tx.keeps_rule(
+      "an open request gets at most three reminders, 72 hours apart",
+      rules.reminders_are_spaced(before, after, tx.now),
+    )
     proved require kept_reminders
 
-    is_dated = requests.all_new_values(
-      before.requests,
-      request => request.inquiry,
-      inquiry => rules.is_dated(inquiry, tx.now),
+    kept_dates = tx.keeps_rule(
+      "a request is dated when it's sent, and lasts 30 days",
+      rules.request_lasts_30_days(before, after, tx.now),
     )
-    kept_dates = tx.keeps_rule("a request is dated when it's sent, and lasts 30 days", is_dated)
     proved require kept_dates
 
-    is_asked_once = requests.all_new_values(
-      before.requests,
-      request => request.inquiry.questions,
-      questions => rules.has_each_topic_once(questions),
+    kept_topics = tx.keeps_rule(
+      "a request never asks twice about one fact",
+      rules.no_fact_is_asked_twice(before, after),
     )
-    kept_topics = tx.keeps_rule("a request never asks twice about one fact", is_asked_once)
     proved require kept_topics
 
-    is_in_limit = requests.all_new_values(
-      before.requests,
-      request => request.inquiry.asker.email,
-      address => after.count_sent_after(address, tx.now - 24h) <= 20,
+    kept_limit = tx.keeps_rule(
+      "a mailbox sends at most 20 requests in any 24 hours",
+      rules.mailbox_is_in_limit(before, after, tx.now),
     )
-    kept_limit = tx.keeps_rule("a mailbox sends at most 20 requests in any 24 hours", is_in_limit)
     proved require kept_limit
 
-    is_kept = letters.all_changes(before.letters, (_, old_row, new_row) => {
-      old_row is none and inside(new_row)?.released_at == tx.now
-    })
+    // ## Letters
 
-    kept_copies = tx.keeps_rule("a copy is dated, and never changed or removed", is_kept)
+    kept_copies = tx.keeps_rule(
+      "a copy is dated, and never changed or removed",
+      rules.copy_is_dated_and_kept(before, after, tx.now),
+    )
     proved require kept_copies
-
-    is_proper = letters.all_changes(before.letters, (id, _, new_row) => {
-      request = requests.get(id) else return false
-      employee_id = records.get(request.inquiry.employee_email)?.owner
-      is_clerk
-        and tx.user_id != request.asker_id
-        and employee_id != tx.user_id
-        and tx.members.by_name(request.inquiry.employee_email)?.id != tx.user_id
-        and not request.is_withdrawn
-        and tx.now < request.inquiry.expires_at
-        and new_row?.owner == request.asker_id
-    })
 
     kept_release = tx.keeps_rule(
       "only an uninvolved clerk releases, to the sender of an open request",
-      is_proper,
+      rules.uninvolved_clerk_releases(before, after, tx),
     )
     proved require kept_release
 
-    is_only_former = letters.all_changes(before.letters, (id, _, new_row) => {
-      request = requests.get(id) else return false
-      letter = inside(new_row) else return false
-      record = inside(records.get(request.inquiry.employee_email)) else return true
-      not record.facts.has_left(tx.now) or rules.confirms_no_job(letter.lines)
-    })
-
-    kept_leavers = tx.keeps_rule("a leaver's title and pay are never confirmed", is_only_former)
+    kept_leavers = tx.keeps_rule(
+      "a leaver's title and pay are never confirmed",
+      rules.leaver_is_not_confirmed(before, after, tx.now),
+    )
     proved require kept_leavers
 
-    is_not_early = letters.all_changes(before.letters, (id, _, new_row) => {
-      request = requests.get(id) else return false
-      letter = inside(new_row) else return false
-      record = inside(records.get(request.inquiry.employee_email)) else return true
-      tx.now >= record.facts.start_date.start_of_day()
-        or rules.tells_of_job_only_with_start(letter.lines, record.facts.start_date)
-    })
-
-    kept_new_hires =
-      tx.keeps_rule("a new hire's job is told of only with their start date", is_not_early)
+    kept_new_hires = tx.keeps_rule(
+      "a new hire's job is told of only with their start date",
+      rules.new_hire_is_told_with_start(before, after, tx.now),
+    )
     proved require kept_new_hires
 
-    is_allowed = letters.all_changes(before.letters, (id, _, new_row) => {
-      request = requests.get(id) else return false
-      letter = inside(new_row) else return false
-      record = inside(records.get(request.inquiry.employee_email))
-      rules.is_allowed(letter.lines, id, request.inquiry.questions, record, tx.now)
-    })
-
-    kept_allowed = tx.keeps_rule("a response tells only what the employee allowed", is_allowed)
+    kept_allowed = tx.keeps_rule(
+      "a response tells only what the employee allowed",
+      rules.response_is_allowed(before, after, tx.now),
+    )
     proved require kept_allowed
 
-    is_whole = letters.all_changes(before.letters, (id, _, new_row) => {
-      request = requests.get(id) else return false
-      letter = inside(new_row) else return false
-      record = inside(records.get(request.inquiry.employee_email))
-      rules.is_whole(letter.lines, id, request.inquiry.questions, record, tx.now)
-    })
-
-    kept_whole = tx.keeps_rule("a response waits for every choice, and leaves out none", is_whole)
+    kept_whole = tx.keeps_rule(
+      "a response waits for every choice, and leaves out none",
+      rules.response_is_whole(before, after, tx.now),
+    )
     proved require kept_whole
 
-    is_held_back = letters.all_changes(before.letters, (id, _, new_row) => {
-      request = requests.get(id) else return false
-      letter = inside(new_row) else return false
-      if rules.says_nothing(letter.lines) { return true }
-      record = records.get(request.inquiry.employee_email) else return false
-      tx.members.get(record.owner)?.disabled != true
-        and tx.members.get(request.asker_id)?.disabled != true
-    })
-
-    kept_holds = tx.keeps_rule("nothing is told while either party is disabled", is_held_back)
+    kept_holds = tx.keeps_rule(
+      "nothing is told while either party is disabled",
+      rules.hold_lets_nothing_out(before, after, tx),
+    )
     proved require kept_holds
 
-    // The outsider reads all of a letter, so a new field won't compile until it's listed here.
-    is_signed = letters.all_changes(before.letters, (_, _, new_row) => {
-      Letter { employer: heading, clerk_name, released_at: _, lines: _ } =
-        inside(new_row) else return false
-      heading == before.employer and clerk_name == (before.names.get(tx.user_id) else "")
-    })
-
-    kept_names = tx.keeps_rule("a response names just the employer and its clerk", is_signed)
+    kept_names = tx.keeps_rule(
+      "a response names just the employer and its clerk",
+      rules.response_is_signed(before, after, tx),
+    )
     proved require kept_names
   }
-}
-
-// The claim in main.stet lets only the rules call this.
-fn inside<T: Copy + Owned>(row: Private<T>?) -> T? {
-  stored = try row
-  stored.read(private_rows.read_as(stored.owner))
 }
