@@ -16,7 +16,7 @@ import server/saved_state
 import ./accepted  // so that its claims are proved
 import ./access
 import ./consent
-import ./leaving
+import ./lapses
 import ./notices
 import ./people
 import ./previewed  // so that its claim is proved
@@ -29,9 +29,8 @@ import ./state { database }
 claim never uses private_rows.read_as except [
   access.read_record,
   access.letter,
-  leaving.watch_last_days,
-  notices.can_act_on,
-  notices.has_canceled_consent,
+  lapses.save_when_due,
+  notices.is_still_true,
   state.State.rules,
 ]
 

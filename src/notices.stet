@@ -8,6 +8,7 @@ import server/jobs
 import server/mail
 import server/members { Members }
 import server/private_rows
+import ../share/questions { Question }
 import ./holds
 import ./mail_settings
 import ./record { Record }
@@ -68,57 +69,61 @@ fn destination(db: State, notice: Notice, site_url: Href) -> (Text, Href)? {
   (inquiry.employee_email, "{site_url}/about-me/{id}")
 }
 
-// Whether the employee is enabled, and has an answer left to choose for this request. It's asked as
-// a reminder's mail is about to go, and not in the sender's call, which mustn't depend on it.
-fn can_act_on(db: State, accounts: Members, id: Str, now: Moment) -> Bool {
-  claim result
-    == (db.requests.row(id) is some(asked)
-      and db.status(id, asked, now) is :open
-      and db.records.row(asked.inquiry.employee_email) is some(row)
-      and accounts.get(row.owner)?.disabled != true
-      and row.read(private_rows.read_as(row.owner)) is some(saved)
-      and any question in asked.inquiry.questions {
-        saved.decision(id, question.topic(), now)?.is_canceled != false
-      })
+// Whether a mail that asks the employee to choose still has cause to. That's checked as it's about
+// to go, since an outage may have delayed it, and a reminder's sender mustn't learn the answer.
+fn is_still_true(db: State, accounts: Members, notice: Notice, now: Moment) -> Bool {
+  spec found = open_about(db, notice.request_id, now)
+  claim if notice.occasion is :asked | :released { result }
 
+  // The mail to choose again needs a canceled consent, and a hold doesn't stop it.
+  claim if notice.occasion is :canceled {
+    result
+      == (found is some(open) and any question in open.questions {
+        open.record.decision(notice.request_id, question.topic(), now)?.is_canceled == true
+      })
+  }
+
+  // A reminder needs an employee who is enabled, and an answer that's canceled or unchosen.
+  claim if notice.occasion is :reminded {
+    result
+      == (found is some(open)
+        and accounts.get(open.employee_id)?.disabled != true
+        and any question in open.questions {
+          open.record.decision(notice.request_id, question.topic(), now)?.is_canceled != false
+        })
+  }
+
+  Notice { occasion, request_id: id } = notice
+  if occasion is :asked | :released { return true }
   request = db.requests.get(id) else return false
+  if db.status(id, request, now) is not :open { return false }
+
   stored = db.records.get(request.inquiry.employee_email) else return false
   record = stored.read(private_rows.read_as(stored.owner))
-  db.status(id, request, now) is :open
-    and not holds.is_disabled(accounts, stored.owner)
-    and waits.answers_left(response.draft(id, request.inquiry.questions, record, now)) > 0
+  draft = response.draft(id, request.inquiry.questions, record, now)
+  if occasion is :canceled { return draft.any(it => it.progress is :canceled) }
+  waits.answers_left(draft) > 0 and not holds.is_disabled(accounts, stored.owner)
 }
 
-// Whether the employee still has to choose again for this request. That may have changed while an
-// outage delayed the mail which tells them to. A hold doesn't stop that mail.
-fn has_canceled_consent(db: State, id: Str, now: Moment) -> Bool {
-  claim result
-    == (db.requests.row(id) is some(asked)
-      and db.status(id, asked, now) is :open
-      and db.records.row(asked.inquiry.employee_email) is some(row)
-      and row.read(private_rows.read_as(row.owner)) is some(saved)
-      and any question in asked.inquiry.questions {
-        saved.decision(id, question.topic(), now)?.is_canceled == true
-      })
+spec data OpenRequest { questions: [Question], employee_id: Text, record: Record }
 
-  request = db.requests.get(id) else return false
-  stored = db.records.get(request.inquiry.employee_email) else return false
-  record = stored.read(private_rows.read_as(stored.owner))
-  db.status(id, request, now) is :open
-    and response.draft(id, request.inquiry.questions, record, now)
-      .any(it => it.progress is :canceled)
+// This is none unless the request is open, and about someone who has a record.
+spec fn open_about(db: State, id: Str, now: Moment) -> OpenRequest? {
+  asked = try db.requests.row(id)
+  if db.status(id, asked, now) is not :open { return none }
+  row = try db.records.row(asked.inquiry.employee_email)
+  record = try row.read(private_rows.read_as(row.owner))
+  OpenRequest { questions: asked.inquiry.questions, employee_id: row.owner, record }
 }
 
 // An outage can delay one reminder's mail until the next is nearly due. So a mail waits for its 72
 // hours too, and is dropped if a later reminder has overtaken it.
-fn should_mail_reminder(id: Str, accepted_at: Moment) -> Bool {
-  now = Clock.now()
-  if not can_act_on(database.state(), database.members(), id, now) { return false }
-  if database.state().requests.get(id)?.last_reminder() is some(last) and last > accepted_at {
-    return false
-  }
+fn has_its_turn(db: State, job: jobs.Job<Notice>, now: Moment) -> Bool {
+  Notice { occasion, request_id: id } = job.value
+  if occasion is not :reminded { return true }
+  if db.requests.get(id)?.last_reminder() is some(last) and last > job.added_at { return false }
 
-  last_mail = database.state().reminder_mails.get(id) else return true
+  last_mail = db.reminder_mails.get(id) else return true
   due = last_mail + reminders.time_between
   if now < due { fail jobs.again_in(due - now) }
   true
@@ -126,20 +131,18 @@ fn should_mail_reminder(id: Str, accepted_at: Moment) -> Bool {
 
 // Returns whether anyone was mailed.
 fn send(job: jobs.Job<Notice>) -> Bool {
-  Notice { occasion, request_id } = job.value
-  if occasion is :reminded and not should_mail_reminder(request_id, job.added_at) { return false }
-  if occasion is :canceled and not has_canceled_consent(database.state(), request_id, Clock.now()) {
-    return false
-  }
+  (notice, now) = (job.value, Clock.now())
+  if not is_still_true(database.state(), database.members(), notice, now) { return false }
+  if not has_its_turn(database.state(), job, now) { return false }
 
   (mailer, site_url) = (mail_settings.mailer(), mail_settings.site_url())
-  (to, link) = destination(database.state(), job.value, site_url) else return false
+  (to, link) = destination(database.state(), notice, site_url) else return false
   address = smtp.Address.parse_international(to) else fail jobs.give_up(error.other("bad address"))
   message = smtp.Mail {
     sender: smtp.Mailbox { name: "", address: mailer.sender },
     to: [smtp.Mailbox { name: "", address }],
-    subject: occasion.subject,
-    text: "{link}\n\n{occasion.subject}. Sign in at that link to see it.\n",
+    subject: notice.occasion.subject,
+    text: "{link}\n\n{notice.occasion.subject}. Sign in at that link to see it.\n",
   }
 
   with mail.Transport = mailer.relay {

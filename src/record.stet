@@ -5,12 +5,18 @@ import ../share/answers { Choice }
 import ../share/facts { Facts, Name, Topic }
 import ../share/spelling
 
-// Why a consent was canceled. The middle two are only for a title or pay, and the last for a title.
-pub type Cause = fact_changed | end_date_changed | last_day_passed | comparison_changed
+// Why a consent was canceled. A clerk's edit saves the first two as it's made. The last two are
+// lapses, which take effect before they're saved.
+pub type Cause =
+  | fact_changed        // The fact that it's about was edited.
+  | end_date_changed    // It's to a title or pay, and an edit changed whether they've left.
+  | last_day_passed     // It's to a title or pay, and their last day ran out.
+  | comparison_changed  // It's to a title, and this build compares titles differently.
 
-// What the employee chose for one question of one request. It's canceled if the fact then changes.
-// `had_left` says whether they had left when they chose, and `cause` counts once it's canceled.
-// `spelling_version` is the `spelling.version` by which their preview compared titles.
+// What the employee chose for one question of one request. Any choice but silence is a consent, and
+// any of the four causes above cancels that. `had_left` says whether they had left when they chose,
+// and `cause` counts once it's canceled. `spelling_version` is the `spelling.version` by which
+// their preview compared titles.
 pub data Decision {
   request_id: Text,
   topic: Topic,
@@ -32,8 +38,7 @@ fn Decision.canceled_by(self, cause: Cause) -> Decision {
 // Whether an earlier build previewed this, and so may have shown another answer.
 fn Decision.is_outdated(self) -> Bool { @topic is :title and @spelling_version != spelling.version }
 
-// A last day that runs out cancels consent at once, without waiting for that to be saved. So does a
-// new way of comparing titles.
+// Cancels a consent that has lapsed, without waiting for that to be saved.
 fn Decision.as_of(self, facts: Facts, now: Moment) -> Decision {
   if @is_outdated() { return @canceled_by(:comparison_changed) }
   has_lapsed = @topic.ends_with_job() and @had_left != facts.has_left(now)
@@ -154,10 +159,13 @@ pub fn Record.change_facts(edit self, take facts: Facts, now: Moment) {
   @facts = facts
 }
 
-// When their last day is over, if that will cancel any consent that's saved as standing. An
-// outdated consent has lapsed already, so its time is in the past.
-pub fn Record.consent_lapses_at(self) -> Moment? {
-  if @decisions.any(it => it.is_consent() and it.is_outdated()) { return Moment.epoch() }
+// An index can't read the clock, so this stands for a time that has already come.
+const at_once = Moment.epoch()
+
+// When `cancel_lapsed_consents` will next have something to save. That's at once for an outdated
+// consent, and otherwise when their last day is over, if that will cancel any.
+pub fn Record.next_lapse_to_save(self) -> Moment? {
+  if @decisions.any(it => it.is_consent() and it.is_outdated()) { return at_once }
   last_day = try @facts.end_date
   is_at_stake =
     @decisions.any(it => it.is_consent() and it.topic.ends_with_job() and not it.had_left)

@@ -21,8 +21,8 @@ test "a consent lapses as the last day ends, and saving that changes nothing tha
   shown = record.decision("1", topic, midnight)
   expect record.decision("1", topic, midnight - 1ms)?.is_canceled == false
   expect shown?.is_canceled == lapses
-  expect record.consent_lapses_at() == if lapses { some(midnight) } else { none }
+  expect record.next_lapse_to_save() == if lapses { some(midnight) } else { none }
 
   record.cancel_lapsed_consents(midnight)
-  expect record.saved_decision("1", topic) == shown and record.consent_lapses_at() is none
+  expect record.saved_decision("1", topic) == shown and record.next_lapse_to_save() is none
 }

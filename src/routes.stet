@@ -8,7 +8,7 @@ import ./consent
 import ./copies
 import ./desk
 import ./employees
-import ./leaving
+import ./lapses
 import ./letterhead
 import ./navigation
 import ./notices
@@ -41,7 +41,7 @@ pub fn add(edit router: backend.Router) {
   router.background(() => account_mail.send_codes(database))
   router.background(() => account_mail.send_links(database))
   router.background(() => notices.send_all())
-  router.background(() => leaving.watch_last_days())
+  router.background(() => lapses.save_when_due())
 }
 
 // Says who sent each request.

@@ -39,7 +39,7 @@ pub data RecordIndexes { account: store.Index<Text>, lapse: store.Due }
 pub RecordIndexes is store.Indexes<Text, Private<Record>> {
   fn add_keys(edit self, _email: Text, record: Private<Record>) {
     @account.add_unique(record.owner)
-    @lapse.add(record.read_for_index(@lapse).consent_lapses_at())
+    @lapse.add(record.read_for_index(@lapse).next_lapse_to_save())
   }
 }
 
