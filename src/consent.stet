@@ -143,57 +143,17 @@ export mutation choose(
   seen: Seen<Preview>,
   choice: Choice,
 ) {
-  // The choice is saved on their own record, under the question that they saw.
-  claim if succeeds {
-    db.requests.row(seen.value.request_id) is some(asked)
-      and db.records.row(asked.inquiry.employee_email) is some(stored)
-      and stored.owner == user.id
-      and access.read_record(user, stored) is some(saved)
-      and saved.decisions.has(Decision {
-        request_id: seen.value.request_id,
-        topic: seen.value.topic,
-        choice,
-        decided_at: tx.now,
-        had_left: saved.facts.has_left(tx.now),
-        spelling_version: spelling.version,
-      })
-  }
+  // The choice is saved on their own record, in place of any other for that question.
+  claim if succeeds { holds_only_this_choice(db, user, seen.value, choice, tx.now) }
 
-  // What they saw is what the record gives at this moment, and it has no other choice for that.
-  claim if succeeds {
-    db.requests.row(seen.value.request_id) is some(asked)
-      and asked.inquiry.questions.first_where(it => it.topic() == seen.value.topic)
-        is some(question)
-      and db.records.row(asked.inquiry.employee_email) is some(stored)
-      and access.read_record(user, stored) is some(saved)
-      and seen.value.question == question.written()
-      and every it in saved.decisions {
-        if it.request_id == seen.value.request_id and it.topic == seen.value.topic {
-          it.choice == choice and it.had_left == saved.facts.has_left(tx.now)
-        }
-      }
-      and every option in seen.value.options {
-        option.answer == answers.answer(question, saved.facts, option.choice, tx.now)
-      }
-  }
+  // What they saw is what their record gives at this moment.
+  claim if succeeds { is_true_preview(db, user, seen.value, tx.now) }
 
   // One press decides one question, and leaves their other choices as they were.
-  claim if succeeds {
-    every other: Decision {
-      if other.request_id != seen.value.request_id or other.topic != seen.value.topic {
-        is_saved(db, user, seen.value.request_id, other)
-          == is_saved(old db, user, seen.value.request_id, other)
-      }
-    }
-  }
+  claim if succeeds { are_other_choices_kept(old db, db, user, seen.value) }
 
   // It changes nobody's facts.
-  claim if succeeds {
-    every email: Text {
-      db.records.row(email) == (old db).records.row(email)
-        or rules.are_facts_kept(saved_record(old db, email), saved_record(db, email))
-    }
-  }
+  claim if succeeds { are_all_facts_kept(old db, db) }
 
   Preview { request_id, topic, .. } = seen.value
   own = access.own_record(db, user)
@@ -229,12 +189,62 @@ export mutation choose(
   db.records.put(own.email, Private(own.id, record))
 }
 
-// Whether this decision is on the record of the employee whom a request is about.
-spec fn is_saved(db: State, user: User, request_id: Str, decision: Decision) -> Bool {
-  db.requests.row(request_id) is some(asked)
-    and db.records.row(asked.inquiry.employee_email) is some(stored)
-    and access.read_record(user, stored) is some(record)
-    and record.decisions.has(decision)
+// ## What `choose` claims
+
+spec fn holds_only_this_choice(
+  db: State,
+  user: User,
+  shown: Preview,
+  choice: Choice,
+  now: Moment,
+) -> Bool {
+  record = own_record_behind(db, user, shown) else return false
+  made = Decision {
+    request_id: shown.request_id,
+    topic: shown.topic,
+    choice,
+    decided_at: now,
+    had_left: record.facts.has_left(now),
+    spelling_version: spelling.version,
+  }
+
+  record.decisions.has(made)
+    and every saved in record.decisions { saved == made or not is_for(saved, shown) }
+}
+
+spec fn is_true_preview(db: State, user: User, shown: Preview, now: Moment) -> Bool {
+  record = own_record_behind(db, user, shown) else return false
+  asked = db.requests.row(shown.request_id) else return false
+  question = asked.inquiry.questions.first_where(it => it.topic() == shown.topic) else return false
+  shown.question == question.written() and every option in shown.options {
+    option.answer == answers.answer(question, record.facts, option.choice, now)
+  }
+}
+
+spec fn are_other_choices_kept(before: State, after: State, user: User, shown: Preview) -> Bool {
+  was = own_record_behind(before, user, shown) else return false
+  record = own_record_behind(after, user, shown) else return false
+  every other: Decision {
+    is_for(other, shown) or record.decisions.has(other) == was.decisions.has(other)
+  }
+}
+
+spec fn are_all_facts_kept(before: State, after: State) -> Bool {
+  every email: Text {
+    after.records.row(email) == before.records.row(email)
+      or rules.are_facts_kept(saved_record(before, email), saved_record(after, email))
+  }
+}
+
+spec fn is_for(decision: Decision, shown: Preview) -> Bool {
+  decision.request_id == shown.request_id and decision.topic == shown.topic
+}
+
+// The record that the preview's request is about. It's none unless that's the user's own.
+spec fn own_record_behind(db: State, user: User, shown: Preview) -> Record? {
+  email = (try db.requests.row(shown.request_id)).inquiry.employee_email
+  if db.records.row(email)?.owner != user.id { return none }
+  saved_record(db, email)
 }
 
 spec fn saved_record(db: State, email: Str) -> Record? {
