@@ -157,13 +157,9 @@ export mutation release(staff: Staff, edit db: State, edit tx: Tx, seen: Seen<Ca
   }
 
   spec record = access.employee_asked_about(db, User.of_staff(staff), request)?.record
-  prove rules.is_allowed(
-    case.draft.map(it => it.line),
-    case.id,
-    request.inquiry.questions,
-    record,
-    tx.now,
-  )
+  spec drafted = case.draft.map(it => it.line)
+  prove rules.is_allowed(drafted, case.id, request.inquiry.questions, record, tx.now)
+  prove rules.has_every_choice(drafted, case.id, request.inquiry.questions, record, tx.now)
   proof ready_draft_gives_start(case.id, request.inquiry.questions, record, tx.now)
   send(edit db, edit tx, case.id, request, case.draft.map(it => it.line))
 }

@@ -22,7 +22,11 @@ pub fn find(draft: [DraftLine], record: Record?, hold: Hold?, now: Moment) -> Wa
 }
 
 // An answer whose consent was canceled is left to choose again.
-pub fn answers_left(draft: [DraftLine]) -> Int { draft.count(it => it.progress is not :chosen) }
+pub fn answers_left(draft: [DraftLine]) -> Int {
+  claim (result == 0) == draft.all(it => it.progress is :chosen)
+
+  draft.count(it => it.progress is not :chosen)
+}
 
 // Until a new hire's first day begins in UTC, any other answer would pass for one about a job that
 // they have, unless it comes with that date.
