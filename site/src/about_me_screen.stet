@@ -2,6 +2,7 @@
 import locale
 import ../../share/facts { Topic }
 import ../../src/consent { Review }
+import ./badges { EmployeeBadge }
 import ./inquiry { InquiryTile }
 import ./shell { Shell }
 
@@ -40,23 +41,8 @@ view ReviewList(reviews: List<Review>, empty: Str) {
   <ul class="tiles">
     for review in reviews {
       <InquiryTile inquiry={review.inquiry} href="/about-me/{review.id}">
-        <ReviewBadge review={review}/>
+        <EmployeeBadge review={review}/>
       </InquiryTile>
     }
   </ul>
-}
-
-pub view ReviewBadge(review: Review) {
-  match review.status {
-    :open if review.waits_for is :choices(left) => <span class="badge warning">
-      "{left.with_noun("answer", "answers")} to choose"
-    </span>
-    :open if review.waits_for is :start_date => <span class="badge warning">
-      "Waiting until you start"
-    </span>
-    :open => <span class="badge primary">"With the clerk"</span>
-    :released => <span class="badge success">"Released"</span>
-    :withdrawn => <span class="badge">"Withdrawn"</span>
-    :expired => <span class="badge">"Expired"</span>
-  }
 }

@@ -4,7 +4,7 @@ import icons { Icon }
 import widgets/dialog
 import ../../share/facts { written_date }
 import ../../src/desk { Case }
-import ./desk_screen { CaseBadge }
+import ./badges { ClerkBadge }
 import ./inquiry { InquiryDetails, LookAlikeWarning }
 import ./paper { DraftCopy, LetterCopy, PrintButton }
 import ./shell { Shell }
@@ -19,7 +19,7 @@ view CaseScreen(id: Text) at "/desk/{id}" in Shell {
   <title>{@heading}</title>
   <header class="screen-only">
     <hgroup><h1>{@heading}</h1><p>{@asked.purpose}</p></hgroup>
-    if @sent is none { <CaseBadge case={@case}/> } else { <PrintButton/> }
+    if @sent is none { <ClerkBadge case={@case}/> } else { <PrintButton/> }
   </header>
   <InquiryDetails
     id={id}

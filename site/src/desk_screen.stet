@@ -1,21 +1,13 @@
 // The clerks' queue of open requests.
-import fields
-import locale
-import extra/data_table { DataTable, column }
+import extra/data_table { column }
 import widgets/tabs
 import ../../src/account
-import ../../src/desk { Case }
+import ../../src/desk
 import ../../src/waits { Stage }
-import ./inquiry { topics_of }
+import ./badges { title_of }
 import ./letterhead_button { LetterheadButton }
+import ./request_table { RequestTable, Row }
 import ./shell { Shell }
-
-table title_of(stage: Stage) -> Str {
-  :ready         => "Ready to release"
-  :with_employee => "With the employee"
-  :no_record     => "No record"
-  :on_hold       => "On hold"
-}
 
 table when_empty(stage: Stage) -> Str {
   :ready         => "There's nothing to release."
@@ -28,6 +20,12 @@ view DeskScreen(edit stage: Stage = :ready) at "/desk" in Shell {
   live queue = await Server.desk.queue()
   live is_admin = await Server.account.is_admin()
   live shown = @queue.filter(case => case.stage == @stage)
+  live columns = [
+    column("name", "About", also_shows: ["email", "id"]),
+    column("company", "Asked by", also_shows: ["asker"]),
+    column("topics", "Questions", sortable: false, cell_class: "wide-only"),
+    column("asked_at", "Asked"),
+  ]
 
   <title>"Desk"</title>
   <header>
@@ -49,68 +47,13 @@ view DeskScreen(edit stage: Stage = :ready) at "/desk" in Shell {
     if @shown.is_empty() {
       <p class="empty">{when_empty(@stage)}</p>
     } else {
-      <CaseTable key={@stage} cases={@shown}/>
+      <RequestTable
+        key={@stage}
+        rows={@shown.map(case => Row(case.id, case.inquiry, case.status))}
+        columns={@columns}
+        section="desk"
+        label="Open requests"
+      />
     }
   </tabs.Panel>
-}
-
-data Row {
-  id: Text,
-  name: Text,
-  email: Text,
-  company: Text,
-  asker: Text,
-  topics: Text,
-  asked_at: Moment,
-}
-
-Row is fields.Fields
-
-fn Row.new(case: Case) -> Row {
-  inquiry = case.inquiry
-  Row {
-    id: case.id,
-    name: inquiry.employee_name,
-    email: inquiry.employee_email,
-    company: inquiry.asker.organization,
-    asker: inquiry.asker.email,
-    topics: topics_of(inquiry),
-    asked_at: inquiry.asked_at,
-  }
-}
-
-view CaseTable(cases: List<Case>) {
-  live columns = [
-    column("name", "About", also_shows: ["email", "id"]),
-    column("company", "Asked by", also_shows: ["asker"]),
-    column("topics", "Questions", sortable: false, cell_class: "wide-only"),
-    column("asked_at", "Asked"),
-  ]
-  live table = data_table.table(cases.map(case => Row(case)), row => row.id, @columns)
-
-  <DataTable table={@table} label="Open requests">
-    view cell(row, field) {
-      match field {
-        "name" => {
-          <a class="row-link" href="/desk/{row.id}">{row.name}</a>
-          <small class="under">{row.email}</small>
-        }
-        "company" => {
-          "{row.company}"
-          <small class="under">{row.asker}</small>
-        }
-        "asked_at" => "{locale.moment_date(row.asked_at)}"
-        else => "{@table.cell_text(row, field)}"
-      }
-    }
-  </DataTable>
-}
-
-pub view CaseBadge(case: Case) {
-  match case.status {
-    :open => <span class="badge" class.primary={case.stage is :ready}>{title_of(case.stage)}</span>
-    :released => <span class="badge success">"Released"</span>
-    :withdrawn => <span class="badge">"Withdrawn"</span>
-    :expired => <span class="badge">"Expired"</span>
-  }
 }

@@ -8,7 +8,7 @@ import widgets/toasts
 import ../../share/facts { Facts }
 import ../../src/desk { Case }
 import ../../src/employees { Folder }
-import ./desk_screen { CaseBadge }
+import ./badges { ClerkBadge }
 import ./inquiry { InquiryTile }
 import ./layout { Field }
 import ./shell { Shell }
@@ -36,7 +36,7 @@ view RecordScreen(id: Text) at "/employees/{id}" in Shell {
       <ul class="tiles">
         for case in @cases {
           <InquiryTile inquiry={case.inquiry} href="/desk/{case.id}">
-            <CaseBadge case={case}/>
+            <ClerkBadge case={case}/>
           </InquiryTile>
         }
       </ul>

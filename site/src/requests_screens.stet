@@ -1,35 +1,25 @@
 // An outsider's own requests, as a list and one at a time.
-import fields
 import icons { Icon }
 import locale
-import extra/data_table { DataTable, column }
+import extra/data_table { column }
 import widgets/dialog
 import ../../src/asking { OwnRequest }
 import ../../src/reminders
-import ../../src/request { Status }
-import ./inquiry { InquiryDetails, topics_of }
+import ./badges { OutsiderBadge }
+import ./inquiry { InquiryDetails }
 import ./paper { LetterCopy, PrintButton }
+import ./request_table { RequestTable, Row }
 import ./shell { Shell }
 import ./welcome { HowItWorks }
 
-data Row { id: Text, name: Text, email: Text, topics: Text, asked_at: Moment, status: Status }
-
-Row is fields.Fields
-
-fn Row.new(request: OwnRequest) -> Row {
-  OwnRequest { id, inquiry, status, .. } = request
-  Row {
-    id,
-    name: inquiry.employee_name,
-    email: inquiry.employee_email,
-    topics: topics_of(inquiry),
-    asked_at: inquiry.asked_at,
-    status,
-  }
-}
-
 view RequestsScreen() at "/requests" in Shell {
   live requests = await Server.asking.list()
+  live columns = [
+    column("name", "About", also_shows: ["email", "id"]),
+    column("topics", "Questions", sortable: false),
+    column("asked_at", "Asked"),
+    column("status", "Status"),
+  ]
 
   <title>"My requests"</title>
   <header>
@@ -39,40 +29,12 @@ view RequestsScreen() at "/requests" in Shell {
   if @requests.is_empty() {
     <HowItWorks/>
   } else {
-    <RequestTable rows={@requests.map(it => Row(it))}/>
-  }
-}
-
-view RequestTable(rows: List<Row>) {
-  live columns = [
-    column("name", "About", also_shows: ["email", "id"]),
-    column("topics", "Questions", sortable: false),
-    column("asked_at", "Asked"),
-    column("status", "Status"),
-  ]
-  live table = data_table.table(rows, row => row.id, @columns)
-
-  <DataTable table={@table} label="My requests">
-    view cell(row, field) {
-      match field {
-        "name" => {
-          <a class="row-link" href="/requests/{row.id}">{row.name}</a>
-          <small class="under">{row.email}</small>
-        }
-        "asked_at" => "{locale.moment_date(row.asked_at)}"
-        "status" => <StatusBadge status={row.status}/>
-        else => "{@table.cell_text(row, field)}"
-      }
-    }
-  </DataTable>
-}
-
-view StatusBadge(status: Status) {
-  match status {
-    :open => <span class="badge warning">"Waiting"</span>
-    :released => <span class="badge success">"Released"</span>
-    :withdrawn => <span class="badge">"Withdrawn"</span>
-    :expired => <span class="badge">"Expired"</span>
+    <RequestTable
+      rows={@requests.map(it => Row(it.id, it.inquiry, it.status))}
+      columns={@columns}
+      section="requests"
+      label="My requests"
+    />
   }
 }
 
@@ -83,7 +45,7 @@ view RequestScreen(id: Text) at "/requests/{id}" in Shell {
   <title>"About {@asked.employee_name}"</title>
   <header class="screen-only">
     <hgroup><h1>"About {@asked.employee_name}"</h1><p>{@asked.purpose}</p></hgroup>
-    if @request.letter is none { <StatusBadge status={@request.status}/> } else { <PrintButton/> }
+    if @request.letter is none { <OutsiderBadge status={@request.status}/> } else { <PrintButton/> }
   </header>
   <InquiryDetails
     id={id}

@@ -8,7 +8,7 @@ import ../../share/facts { Topic, written_date }
 import ../../src/consent { Option, Preview, Review }
 import ../../src/record { Decision }
 import ../../src/response { Letter }
-import ./about_me_screen { ReviewBadge }
+import ./badges { EmployeeBadge }
 import ./inquiry { InquiryDetails, LookAlikeWarning }
 import ./paper { AnswerText, DraftCopy, LetterCopy, PrintButton }
 import ./shell { Shell }
@@ -21,7 +21,7 @@ view ReviewScreen(id: Text) at "/about-me/{id}" in Shell {
   <title>"{@asked.asker.organization} asked about you"</title>
   <header class="screen-only">
     <hgroup><h1>"{@asked.asker.organization} asked about you"</h1><p>{@asked.purpose}</p></hgroup>
-    if @review.letter is none { <ReviewBadge review={@review}/> } else { <PrintButton/> }
+    if @review.letter is none { <EmployeeBadge review={@review}/> } else { <PrintButton/> }
   </header>
   <InquiryDetails
     id={id}
