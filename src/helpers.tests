@@ -9,7 +9,6 @@ import server/scenarios {
 import ../share/answers { Answer, Choice }
 import ../share/dollars { usd }
 import ../share/facts { Facts, Topic, day, ending_on, moment, starting_on, usual_facts }
-import ../share/joining { anyone_may_join }
 import ./account
 import ./asking { RequestForm }
 import ./consent { Preview }
@@ -44,7 +43,6 @@ pub fn sign_in_by_form(tab: BrowserTab, name: Str, password: Str) {
 }
 
 pub fn joined(name: Str) -> TestClient {
-  if not anyone_may_join { return invited(name).0 }
   since = checkpoint()
   _ = post_join(name, none)
   as_user(name).with_login(post_join(name, mailed_code(name, since)))
