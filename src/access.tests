@@ -11,7 +11,7 @@ import ./reminders
 import ./secrecy { try_other_calls }
 
 // This fails if a user can see or change what's another's, or use what's only for staff. It finds
-// each export by itself. If the app is meant to share something, list that here.
+// each export by itself, and the list has what's meant to be shared.
 test "each route keeps users apart" with scenarios {
   set_time_limit(5m)
   access_test.run(play, set_up_users, [
@@ -39,7 +39,7 @@ test "only staff can tell what a member's email address is" with scenarios {
   })
 }
 
-// List what a lower role may use after `except`, so that a route that's added later is refused too.
+// What a clerk may use comes after `except`, so that a route that's added later is refused too.
 const only_for_admins = """
   /_calls/letterhead/set_employer /_calls/people/* except /_calls/people/list
   /_calls/people/invite /_calls/people/withdraw /_calls/people/set_disabled

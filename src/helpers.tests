@@ -42,6 +42,7 @@ pub fn sign_in_by_form(tab: BrowserTab, name: Str, password: Str) {
   tab.click("Sign in")
 }
 
+// Creates an account, as an outsider does.
 pub fn joined(name: Str) -> TestClient {
   since = checkpoint()
   _ = post_join(name, none)

@@ -19,7 +19,6 @@ pub fn play_on(files: [(Str, [u8])], scene: fn()) {
   )
 }
 
-// Put any settings that the server needs here, as in "LIMIT=5".
 fn with_settings(run: fn([Str])) {
   run([
     "ADMIN_EMAIL=admin@example.com",

@@ -5,7 +5,7 @@ import calls
 
 pub type Role = member | clerk | admin
 
-// The gap is for roles that you add later, since a saved rank can't change its meaning.
+// Accounts are saved with these ranks, so none can change its meaning.
 pub table Role.rank(self) -> Int {
   :member => 0
   :clerk  => 1

@@ -1,5 +1,4 @@
-// The page. Each screen is a view with an address. To add one, write it in a file of its own and
-// import that file here.
+// The page. Each screen is a view with an address, and is served because its file is imported here.
 import calls { CallError }
 import site
 import ./layout { Layout }
@@ -18,7 +17,6 @@ import ./reset_screens
 import ./review_screen
 import ./welcome { Welcome }
 
-// The page's settings, which an ordinary app leaves as they are.
 const config = site.Config {}
 
 // This takes a screen's place if there's no such address, or if a query that the screen awaits is
