@@ -18,7 +18,7 @@ import ./state { State }
 fn is_clerk(tx: Tx) -> Bool { tx.role >= Role.clerk.rank() }
 
 // The claim in main.stet lets only `State.rules` reach this.
-fn inside<T: Copy + Owned>(row: Private<T>?) -> T? {
+fn inside<T: Copy + Owned>(row: Private<T>?) -> read T? {
   stored = try row
   stored.read(private_rows.read_as(stored.owner))
 }
@@ -165,12 +165,12 @@ pub fn mailbox_is_in_limit(before: State, after: State, now: Moment) -> Bool {
 // A letter that's being saved, with what it answers. The last two are none if no record has the
 // address that the request names.
 data Release {
-  id: Text,
-  letter: Letter,
-  recipient_id: Text,
-  request: Request,
+  id: Str,
+  letter: read Letter,
+  recipient_id: Str,
+  request: read Request,
   employee_id: Text?,
-  record: Record?,
+  record: read Record?,
 }
 
 // A letter that's removed, or that answers no request, breaks every rule that calls this.
