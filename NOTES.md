@@ -5,7 +5,7 @@
 2. Only the employee can allow an answer about them, and it's told just as they previewed it, however much time passes before release.
 3. A value equal to the minimum meets it.
 4. A yes or no gives away nothing but whether the minimum is met, and "No answer" gives away nothing. Until someone has left, only an allowed answer about their end date shows anything of it.
-5. Apart from a released response, nothing that an outsider is shown depends on whether someone works here, what they chose, whether they're disabled, or whether a reminder was mailed.
+5. Apart from a released response, nothing that an outsider is shown depends on whether someone works here, what they chose, whether they're disabled, or whether a reminder was mailed. So a request about any address is accepted.
 6. A consent is canceled by any change to its fact before release, even if a yes would still be a yes. Consent to title and pay is also canceled at once by leaving or by becoming current again, and consent to a title by a build that compares titles differently. A canceled consent never comes back.
 7. Only a clerk changes the facts, and never their own. An end date is never before the start date, and no start date before 1900 is entered.
 8. A request is dated when it's sent, expires 30 days later, and asks at most one question about each fact. It's never reworded, and only its sender withdraws it.
@@ -14,9 +14,10 @@
 11. No clerk answers a request that's about them, that they sent, or that was withdrawn or has expired.
 12. A response repeats each question once, as it was asked. It's released whole, once the employee has chosen for every question, or else it's turned down and says "No answer" to each.
 13. Nothing but "No answer" is released while the employee's account or the sender's is disabled.
-14. A response tells of a job as current only while it is. Before the start date, it answers about title, pay or end date only if it also gives the exact start date. After the last day, title and pay meet no minimum, and their values begin with "Formerly".
+14. A response tells of a job as current only while it is, by the date in UTC. Before the start date, it answers about title, pay or end date only if it also gives the exact start date. After the last day, title and pay meet no minimum, and their values begin with "Formerly".
 15. Each response is kept with its date, just as it was told. Nobody can change or remove that copy.
-16. When an admin is disabled or demoted, every invitation that's waiting makes only a member, unless an admin gives its role again. That goes for an invited admin who is made a clerk too, so it takes a second "Make clerk".
+16. Anyone can join and ask, and sees only the requests that they sent. An employee, who is someone with a record, also sees that record and the requests and copies about them. A clerk sees them all. Only an admin gives roles or names the employer.
+17. When an admin is disabled or demoted, every invitation that's waiting makes only a member, unless an admin gives its role again. That goes for an invited admin who is made a clerk too, so it takes a second "Make clerk".
 
 ## Other rules
 
