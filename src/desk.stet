@@ -156,7 +156,10 @@ export mutation release(staff: Staff, edit db: State, edit tx: Tx, seen: Seen<Ca
     :clerk => {}
   }
 
+  // These steps show that the draft meets the store's rules, which open the record for themselves.
   spec record = access.employee_asked_about(db, User.of_staff(staff), request)?.record
+  prove db.records.row(request.inquiry.employee_email) is some(stored)
+    and identical(stored.read(private_rows.read_as(stored.owner)), record)
   spec drafted = case.draft.map(it => it.line)
   prove rules.is_allowed(drafted, case.id, request.inquiry.questions, record, tx.now)
   prove rules.has_every_choice(drafted, case.id, request.inquiry.questions, record, tx.now)
